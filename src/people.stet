@@ -1,0 +1,16 @@
+// The people who use the service, and their jobs.
+import json { Json }
+import ./names { District, Language }
+
+pub type PersonName = Text where 1 <= it.char_count() <= 100
+
+pub data Territory { districts: List<District> }
+  where 1 <= districts.size <= 1_000, "must have 1 to 1,000 districts"
+
+// Where an agent sells, and in what language.
+pub data Posting { district: District, language: Language }
+
+pub type Job = manager(Territory) | supervisor(Territory) | agent(Posting)
+pub Job is Json { tag = :member("role") }
+
+pub data Person { name: PersonName, job: Job, token_hash: Text, assigned_at: Moment }

@@ -1,0 +1,35 @@
+// The stored data, and the rules that every change to it has to follow.
+import error
+import server/saved_state { Tx }
+import server/store
+import ./access
+import ./people { Person }
+
+pub data PeopleIndexes { token_hash: store.Index<Text> }
+
+pub PeopleIndexes is store.Indexes<Text, Person> {
+  fn add_keys(edit self, _id: Text, person: Person) { @token_hash.add_unique(person.token_hash) }
+}
+
+pub type State {
+  pub people: store.Table<Text, Person, store.InMemory, PeopleIndexes> = store.Table(),
+}
+
+pub State is store.Tables
+
+pub const database = saved_state.Database<State>.new()
+
+pub State is saved_state.Stored {
+  // A token may be revoked while a request that used it is still running.
+  fn check_caller(self, user: saved_state.AppUser, _now: Moment) {
+    hash = user.key_hash else return
+    if @people.get(user.id)?.token_hash != hash { fail error.new(401, code: "token_revoked") }
+  }
+
+  fn rules(before: State, after: State, edit tx: Tx) {
+    State { people } = after  // A new table won't compile until it's listed here.
+
+    by_admin = people.all_changes(before.people, (_, _, _) => tx.role == access.admin_role)
+    tx.guard_rule("only the admin changes people", by_admin)
+  }
+}
