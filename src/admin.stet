@@ -1,19 +1,34 @@
 // The admin's routes, which enroll people and give them tokens.
 import codec
+import error
 import json { Json }
 import server/auth
 import server/http { Created, Reply, Request, Response, Staff }
 import server/verbs { Verbs }
+import ./paging { Page, PageRequest }
 import ./people { Job, Person, PersonName }
 import ./state { database }
 
-pub fn add_routes(edit router: http.Router<Text>) { router.write("POST /people", enroll) }
+pub fn add_routes(edit router: http.Router<Text>) {
+  router.read("GET /people", list)
+  router.write("POST /people", enroll)
+  router.write("PUT /people/:id", reassign)
+  router.write("POST /people/:id/token", replace_token)
+  router.write("DELETE /people/:id", dismiss)
+}
 
 data PersonForm is Json { name: PersonName, job: Job }
 data PersonView is Json { id: Text, name: Text, job: Job }
 
 fn view(id: Str, person: Person) -> PersonView {
   PersonView { id, name: person.name, job: person.job }
+}
+
+fn list(_: Staff<Text>, request: Request, wanted: PageRequest) -> Page<PersonView> {
+  database.read(request, state => {
+    page = state.people.all().page(wanted.from, wanted.limit, (id, person) => view(id, person))
+    Page { items: page.items, next: page.next }
+  })
 }
 
 fn enroll(admin: Staff<Text>, request: Request, form: PersonForm) -> Response {
@@ -24,5 +39,39 @@ fn enroll(admin: Staff<Text>, request: Request, form: PersonForm) -> Response {
     person = Person { name: form.name, job: form.job, token_hash, assigned_at: tx.now }
     state.people.insert(id, person)
     Created(view(id, person)).respond().with_token("token", token)
+  })
+}
+
+fn reassign(admin: Staff<Text>, request: Request, id: Str, form: PersonForm) -> Response {
+  database.write(request, admin, (state, tx) => {
+    var person = error.found(state.people.get(id))
+    person.name = form.name
+    if person.job != form.job {
+      person.job = form.job
+      person.assigned_at = tx.now
+      tx.withhold_stored_responses(id)
+    }
+
+    state.people.put(id, person)
+    http.json_of(200, view(id, person))
+  })
+}
+
+// For a token that's lost or stolen, or a new handset. The old token stops working.
+fn replace_token(admin: Staff<Text>, request: Request, id: Str) -> Response {
+  token = auth.new_token()
+  database.write(request, admin, (state, _) => {
+    var person = error.found(state.people.get(id))
+    person.token_hash = codec.hex(token.hash)
+    state.people.put(id, person)
+    http.json_of(200, view(id, person)).with_token("token", token)
+  })
+}
+
+fn dismiss(admin: Staff<Text>, request: Request, id: Str) -> Response {
+  database.write(request, admin, (state, _) => {
+    _ = error.found(state.people.get(id))
+    state.people.remove(id)
+    http.empty(204)
   })
 }
