@@ -1,0 +1,88 @@
+// A plan and its parts: terms, a price, a commission and a translation for each language.
+import json { Json }
+import sha256
+import server/store
+import ./names { Language }
+
+pub type Paise = Int where it >= 0
+pub type Allowance = Int where it >= 0
+pub type Days = Int where it >= 1
+pub type Title = Text where 1 <= it.char_count() <= 100
+pub type Prose = Text where it.char_count() <= 1_000
+
+// An allowance that's left out isn't sent to handsets either.
+pub data Terms is Json {
+  validity_days: Days,
+  data_mb: Allowance? = none,
+  talk_minutes: Allowance? = none,
+  sms: Allowance? = none,
+  conditions: Prose? = none,
+}
+
+// What an agent reads to a customer.
+pub data Wording is Json { name: Title, description: Prose }
+
+// A hash of a part's content and of the terms that it's for. Unlike a counter, it can't come to
+// mean something else after a restore from a backup, and a part that's published again needn't be
+// sent again.
+pub type Version = [u8; 6]
+
+fn version_of(content: Str) -> Version {
+  hash = sha256.sha256(content)
+  [hash[0], hash[1], hash[2], hash[3], hash[4], hash[5]]
+}
+
+// One published value of a part. `terms` is the version of the terms that it was published for.
+pub data Edition<T> { value: T, version: Version, terms: Version }
+
+fn edition<T: Json + Owned>(label: Str, take value: T, terms: Version) -> Edition<T> {
+  version = version_of("{label} {json.encode(terms)} {json.encode(value)}")
+  Edition { value, version, terms }
+}
+
+pub type Plan {
+  pub readonly terms: Edition<Terms>,
+  pub readonly price: Edition<Paise>,
+  pub readonly commission: Edition<Paise>,
+  pub readonly translations: Map<Language, Edition<Wording>>,
+}
+  // Every part of a plan was published for the terms that the plan has now.
+  claim @price.terms == @terms.version and @commission.terms == @terms.version
+  claim every _, translation in @translations { translation.terms == @terms.version }
+
+pub Plan is store.Row
+
+pub data Draft is Json {
+  terms: Terms,
+  price_paise: Paise,
+  commission_paise: Paise,
+  translations: Map<Language, Wording> = Map(),
+}
+
+// The previous plan's translations are kept only if its terms are.
+pub fn publish(previous: Plan?, draft: Draft) -> Plan {
+  terms = version_of("terms {json.encode(draft.terms)}")
+  var plan = Plan {
+    terms: Edition { value: draft.terms, version: terms, terms },
+    price: edition("price", draft.price_paise, terms),
+    commission: edition("commission", draft.commission_paise, terms),
+    translations: if previous is some(kept) and kept.terms.version == terms {
+      kept.translations
+    } else {
+      Map()
+    },
+  }
+
+  for language, wording in draft.translations { plan.translate(language, wording) }
+  plan
+}
+
+pub fn Plan.set_price(edit self, paise: Paise) { @price = edition("price", paise, @terms.version) }
+
+pub fn Plan.set_commission(edit self, paise: Paise) {
+  @commission = edition("commission", paise, @terms.version)
+}
+
+pub fn Plan.translate(edit self, language: Language, wording: Wording) {
+  @translations[language] = edition("translation {language}", wording, @terms.version)
+}
