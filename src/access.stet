@@ -1,9 +1,11 @@
 // Who a caller is, and what they may do.
 import codec
+import error
 import server/auth
 import server/config
 import server/http
-import ./state { database }
+import ./people { Job }
+import ./state { database, State }
 
 // Everyone else has role 0, and their job is looked up each time that it matters.
 pub const admin_role = 1
@@ -18,4 +20,25 @@ pub fn sign_in(admin: config.Tokens, request: http.SignInRequest) -> auth.SignIn
       database.state().people.find(it => it.token_hash, codec.hex(hash)) else return :unknown
     :found(id, 0)
   })
+}
+
+pub table Action | for_managers: Bool | for_supervisors: Bool {
+  see_catalog    | true               | true
+  publish        | true               | false
+}
+
+fn job_allows(job: Job, district: Str, action: Action) -> Bool {
+  match job {
+    :manager(territory) => territory.covers(district) and action.for_managers
+    :supervisor(territory) => territory.covers(district) and action.for_supervisors
+    :agent(_) => false
+  }
+}
+
+pub fn may(state: State, user_id: Str, district: Str, action: Action) -> Bool {
+  state.people.get(user_id) is some(person) and job_allows(person.job, district, action)
+}
+
+pub fn permit(state: State, user_id: Str, district: Str, action: Action) {
+  if not may(state, user_id, district, action) { fail error.forbidden() }
 }

@@ -2,6 +2,7 @@
 //
 // What must never happen, and what stops it:
 // - Someone other than the admin gives out a job or a token. `State.rules` refuses that.
+// - Someone changes the catalog of a district that they don't manage. `State.rules` refuses that.
 
 import cores
 import settings
@@ -11,10 +12,12 @@ import server/http
 import server/saved_state
 import ./access
 import ./admin
+import ./catalog
 import ./state { database }
 
 fn add_routes(edit router: http.Router<Text>) {
   admin.add_routes(edit router)
+  catalog.add_routes(edit router)
   router.health("/healthz", () => true)
 }
 
@@ -24,9 +27,9 @@ fn main() {
   port = settings.port("PORT") else 8080
   admin_token = config.token_from_env("ADMIN_TOKEN", "admin")
   http_config = http.Config {
-    max_body: 65_536,
+    max_body: 1 << 20,
     staff_role: access.admin_role,
-    logged_params: ["id"],
+    logged_params: ["id", "district", "plan"],
   }
 
   // Check the settings first, since opening the data may upgrade it, and that can't be undone.

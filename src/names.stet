@@ -4,6 +4,7 @@
 pub type Slug = Text where is_slug(it), "must be 1 to 40 lower-case letters, digits or hyphens"
 
 pub type District = Slug
+pub type PlanName = Slug
 pub type Language = Slug
 
 fn is_slug(text: Str) -> Bool {

@@ -7,6 +7,8 @@ pub type PersonName = Text where 1 <= it.char_count() <= 100
 pub data Territory { districts: List<District> }
   where 1 <= districts.size <= 1_000, "must have 1 to 1,000 districts"
 
+pub fn Territory.covers(self, district: Str) -> Bool { @districts.any(each => each == district) }
+
 // Where an agent sells, and in what language.
 pub data Posting { district: District, language: Language }
 

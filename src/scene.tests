@@ -34,3 +34,19 @@ pub fn hire(name: Str, form: Str) -> User {
   expect reply.status() == 201
   User { id: reply.text_at("id"), client: with_token(name, reply.text_at("token")) }
 }
+
+pub fn manager_of(district: Str) -> TestClient {
+  hire("meera", staff_form("Meera", "manager", district)).client
+}
+
+// A plan that's translated into Hindi alone.
+pub fn plan_form(price_paise: Int, validity_days: Int = 28) -> Text {
+  hindi = json.object().put("name", "महीना पैक").put("description", "{validity_days} दिन")
+  json
+    .object()
+    .object("terms", json.object().put("validity_days", validity_days))
+    .put("price_paise", price_paise)
+    .put("commission_paise", 600)
+    .object("translations", json.object().object("hi", hindi))
+    .finish()
+}

@@ -4,6 +4,10 @@ import server/saved_state { Tx }
 import server/store
 import ./access
 import ./people { Person }
+import ./plans { Plan }
+
+const max_plans_in_district = 1_000
+const max_languages_of_plan = 50
 
 pub data PeopleIndexes { token_hash: store.Index<Text> }
 
@@ -13,6 +17,7 @@ pub PeopleIndexes is store.Indexes<Text, Person> {
 
 pub type State {
   pub people: store.Table<Text, Person, store.InMemory, PeopleIndexes> = store.Table(),
+  pub plans: store.Table<(Text, Text), Plan> = store.Table(),  // by district and name
 }
 
 pub State is store.Tables
@@ -27,9 +32,26 @@ pub State is saved_state.Stored {
   }
 
   fn rules(before: State, after: State, edit tx: Tx) {
-    State { people } = after  // A new table won't compile until it's listed here.
+    State { people, plans } = after  // A new table won't compile until it's listed here.
 
     by_admin = people.all_changes(before.people, (_, _, _) => tx.role == access.admin_role)
     tx.guard_rule("only the admin changes people", by_admin)
+
+    by_manager = plans.all_changes(before.plans, ((district, _), _, _) => {
+      access.may(before, tx.user_id, district, :publish)
+    })
+
+    tx.guard_rule("only a district's managers change its plans", by_manager)
+
+    within_quota = plans.all_changes(before.plans, ((district, _), _, plan) => {
+      plans.count_under(district) <= max_plans_in_district
+        and (plan?.translations.size else 0) <= max_languages_of_plan
+    })
+
+    tx.guard_rule(
+      "a catalog stays within its quotas",
+      within_quota,
+      message: "A district can have 1,000 plans, and a plan 50 translations.",
+    )
   }
 }

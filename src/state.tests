@@ -1,6 +1,7 @@
 // These tests break each rule in `State.rules` on purpose. The routes never do, so nothing else
 // would notice if a rule were weakened.
-import ./people { Job, Posting }
+import ./people { Job, Posting, Territory }
+import ./plans { Draft, Terms, Wording }
 
 fn person(name: Str, take job: Job) -> Person {
   Person { name: "Someone", job, token_hash: name, assigned_at: Moment.epoch() }
@@ -9,7 +10,19 @@ fn person(name: Str, take job: Job) -> Person {
 fn staffed() -> State {
   var state = State {}
   state.people.put("asha", person("asha", :agent(Posting { district: "sitapur", language: "hi" })))
+  state.people.put("meera", person("meera", :manager(Territory { districts: ["sitapur"] })))
+  state.people.put("sunil", person("sunil", :supervisor(Territory { districts: ["sitapur"] })))
   state
+}
+
+fn add_plan(edit state: State, district: Str, name: Str, languages: Int = 0) {
+  draft = Draft { terms: Terms { validity_days: 28 }, price_paise: 19_900, commission_paise: 600 }
+  var plan = plans.publish(none, draft)
+  for i in 0..languages {
+    plan.translate("l{i}", Wording { name: "Pack", description: "" })
+  }
+
+  state.plans.put((district, name), plan)
 }
 
 fn is_allowed(user_id: Str, make_edit: fn(edit State)) -> Bool {
@@ -24,4 +37,23 @@ fn is_allowed(user_id: Str, make_edit: fn(edit State)) -> Bool {
 test "only the admin changes people" {
   expect is_allowed("admin", state => state.people.remove("asha"))
   expect not is_allowed("asha", state => state.people.remove("asha"))
+}
+
+test "only a district's managers change its plans" {
+  expect is_allowed("meera", state => add_plan(edit state, "sitapur", "r199"))
+  expect not is_allowed("meera", state => add_plan(edit state, "gonda", "r199"))
+  expect not is_allowed(
+    each("sunil", "asha", "admin", ""),
+    state => add_plan(edit state, "sitapur", "r199"),
+  )
+}
+
+test "a catalog stays within its quotas" {
+  expect is_allowed("meera", state => for i in 0..1_000 { add_plan(edit state, "sitapur", "p{i}") })
+  expect not is_allowed(
+    "meera",
+    state => for i in 0..1_001 { add_plan(edit state, "sitapur", "p{i}") },
+  )
+  expect is_allowed("meera", state => add_plan(edit state, "sitapur", "r199", languages: 50))
+  expect not is_allowed("meera", state => add_plan(edit state, "sitapur", "r199", languages: 51))
 }

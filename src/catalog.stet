@@ -1,0 +1,91 @@
+// The routes by which managers publish a district's plans.
+import error
+import json { Json }
+import server/http { Request, Response, SignedIn }
+import server/verbs { Verbs }
+import ./access
+import ./names { District, Language, PlanName }
+import ./paging { Page, PageRequest }
+import ./plans { Draft, Paise, Plan, Terms, Version, Wording }
+import ./state { database }
+
+pub fn add_routes(edit router: http.Router<Text>) {
+  router.read("GET /districts/:district/plans", list)
+  router.read("GET /districts/:district/plans/:plan", show)
+  router.write("PUT /districts/:district/plans/:plan", publish)
+  router.write("DELETE /districts/:district/plans/:plan", withdraw)
+}
+
+data PlanView is Json {
+  plan: Text,
+  terms_version: Version,
+  terms: Terms,
+  price_paise: Paise,
+  commission_paise: Paise,
+  translations: Map<Language, Wording>,
+}
+
+fn view(name: Str, plan: Plan) -> PlanView {
+  var translations = Map<Language, Wording>()
+  for language, translation in plan.translations { translations[language] = translation.value }
+  PlanView {
+    plan: name,
+    terms_version: plan.terms.version,
+    terms: plan.terms.value,
+    price_paise: plan.price.value,
+    commission_paise: plan.commission.value,
+    translations,
+  }
+}
+
+fn list(
+  caller: SignedIn<Text>,
+  request: Request,
+  district: District,
+  wanted: PageRequest,
+) -> Page<PlanView> {
+  database.read(request, state => {
+    access.permit(state, caller.id, district, :see_catalog)
+    rows = state.plans.all().under(district)
+    page = rows.page(wanted.from, wanted.limit, ((_, name), plan) => view(name, plan))
+    Page { items: page.items, next: page.next }
+  })
+}
+
+fn show(caller: SignedIn<Text>, request: Request, district: District, plan: PlanName) -> PlanView {
+  database.read(request, state => {
+    access.permit(state, caller.id, district, :see_catalog)
+    view(plan, error.found(state.plans.get((district, plan))))
+  })
+}
+
+fn publish(
+  caller: SignedIn<Text>,
+  request: Request,
+  district: District,
+  plan: PlanName,
+  draft: Draft,
+) -> Response {
+  database.write(request, caller, (state, tx) => {
+    access.permit(state, tx.user_id, district, :publish)
+    previous = state.plans.get((district, plan))
+    status: u16 = if previous is none { 201 } else { 200 }
+    published = plans.publish(previous, draft)
+    state.plans.put((district, plan), published)
+    http.json_of(status, view(plan, published))
+  })
+}
+
+fn withdraw(
+  caller: SignedIn<Text>,
+  request: Request,
+  district: District,
+  plan: PlanName,
+) -> Response {
+  database.write(request, caller, (state, tx) => {
+    access.permit(state, tx.user_id, district, :publish)
+    _ = error.found(state.plans.get((district, plan)))
+    state.plans.remove((district, plan))
+    http.empty(204)
+  })
+}

@@ -1,0 +1,56 @@
+import server/scenarios
+import ./scene { agent_form, hire, manager_of, plan_form, staff_form, the_admin, with_server }
+
+with scenarios
+
+const r199 = "/districts/sitapur/plans/r199"
+
+test "a plan is published, changed, listed and withdrawn" {
+  with_server(() => {
+    meera = manager_of("sitapur")
+    expect meera.put(r199, plan_form(19_900)).status() == 201
+    expect meera.put(r199, plan_form(20_900)).status() == 200
+    expect meera.get(r199).int_at("price_paise") == 20_900
+    expect meera.get(r199).text_at("translations.hi.name") == "महीना पैक"
+    expect meera.get("/districts/sitapur/plans").text_at("items.0.plan") == "r199"
+
+    expect meera.delete(r199).status() == 204
+    expect meera.get(r199).status() == 404 and meera.delete(r199).status() == 404
+    expect meera.get("/districts/sitapur/plans").int_at("items.size") == 0
+  })
+}
+
+test "only a district's managers publish there, and its supervisors may look" {
+  with_server(() => {
+    expect manager_of("sitapur").put(r199, plan_form(19_900)).status() == 201
+    supervisor = hire("sunil", staff_form("Sunil", "supervisor", "sitapur")).client
+    agent = hire("asha", agent_form("Asha", "sitapur", "hi")).client
+    outsiders = [manager_of("gonda"), agent, the_admin()]
+    for client in outsiders[..] + [supervisor] {
+      expect client.put(r199, plan_form(100)).status() == 403
+      expect client.delete(r199).status() == 403
+    }
+
+    for client in outsiders { expect client.get(r199).status() == 403 }
+    expect supervisor.get(r199).int_at("price_paise") == 19_900
+  })
+}
+
+test "a plan with a bad part is refused" {
+  with_server(() => {
+    meera = manager_of("sitapur")
+    good = plan_form(19_900)
+    for form in [
+      good.replace("19900", "-1"),
+      good.replace("19900", "199.5"),
+      good.replace(`"validity_days":28`, `"validity_days":0`),
+      good.replace(`"hi"`, `"Hindi"`),
+      good.replace("महीना पैक", ""),
+      `{"terms":{"validity_days":28},"commission_paise":600}`,
+    ] {
+      expect meera.put(r199, form).status() == 400
+    }
+
+    expect meera.get(r199).status() == 404
+  })
+}

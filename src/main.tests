@@ -1,0 +1,35 @@
+// Tests of the whole server, which find each route by themselves.
+import server/access_test { Customer }
+import server/request_search
+import server/scenarios
+import ./scene { agent_form, hire, plan_form, staff_form, the_admin, with_server }
+
+with scenarios
+
+// A district is what the server keeps apart.
+fn set_up_district(name: Str) -> Customer {
+  manager = hire("{name}-manager", staff_form("{name} manager", "manager", name))
+  supervisor = hire("{name}-supervisor", staff_form("{name} supervisor", "supervisor", name))
+  agent = hire("{name}-agent", agent_form("{name} agent", name, "hi"))
+  spare = hire("{name}-spare", staff_form("{name} spare", "manager", name))
+  plan = "/districts/{name}/plans/{name}-plan"
+  expect manager.client.put(plan, plan_form(19_900)).status() == 201
+  for path in ["/districts/{name}/plans", plan] { expect spare.client.get(path).status() == 200 }
+
+  Customer {
+    people: [manager.client, spare.client, supervisor.client, agent.client],
+    staff: [the_admin()],
+    staff_only: ["/people/*"],
+    refused: [(supervisor.client, "PUT DELETE /districts/*"), (agent.client, "/districts/*")],
+    leavers: [(spare.client, the_admin().new_request("DELETE", "/people/{spare.id}", ""))],
+  }
+}
+
+test "each route keeps districts and jobs apart" {
+  set_time_limit(5m)
+  access_test.run(with_server, set_up_district)
+}
+
+test "no sequence of requests breaks a rule" (seed: request_search.Seed) {
+  request_search.run(with_server, seed, set_up_district)
+}
