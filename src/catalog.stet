@@ -2,18 +2,22 @@
 import error
 import json { Json }
 import server/http { Request, Response, SignedIn }
+import server/saved_state { Tx }
 import server/verbs { Verbs }
 import ./access
 import ./names { District, Language, PlanName }
 import ./paging { Page, PageRequest }
-import ./plans { Draft, Paise, Plan, Terms, Version, Wording }
-import ./state { database }
+import ./plans { Draft, Paise, Plan, Prose, Terms, Title, Version, Wording }
+import ./state { database, State }
 
 pub fn add_routes(edit router: http.Router<Text>) {
   router.read("GET /districts/:district/plans", list)
   router.read("GET /districts/:district/plans/:plan", show)
   router.write("PUT /districts/:district/plans/:plan", publish)
   router.write("DELETE /districts/:district/plans/:plan", withdraw)
+  router.write("PUT /districts/:district/plans/:plan/price", set_price)
+  router.write("PUT /districts/:district/plans/:plan/commission", set_commission)
+  router.write("PUT /districts/:district/plans/:plan/translations/:language", translate)
 }
 
 data PlanView is Json {
@@ -87,5 +91,67 @@ fn withdraw(
     _ = error.found(state.plans.get((district, plan)))
     state.plans.remove((district, plan))
     http.empty(204)
+  })
+}
+
+// A part that's published alone names the terms that its author saw, since another manager may have
+// replaced them in the meantime.
+data AmountForm is Json { terms_version: Version, paise: Paise }
+data TranslationForm is Json { terms_version: Version, name: Title, description: Prose }
+
+fn amend(
+  edit state: State,
+  tx: Tx,
+  district: Str,
+  name: Str,
+  terms: Version,
+  change: fn(edit Plan),
+) -> Response {
+  access.permit(state, tx.user_id, district, :publish)
+  var plan = error.found(state.plans.get((district, name)))
+  if plan.terms.version != terms {
+    fail error.conflict("The plan has other terms now.", code: "terms_changed")
+  }
+
+  change(edit plan)
+  state.plans.put((district, name), plan)
+  http.json_of(200, view(name, plan))
+}
+
+fn set_price(
+  caller: SignedIn<Text>,
+  request: Request,
+  district: District,
+  plan: PlanName,
+  form: AmountForm,
+) -> Response {
+  database.write(request, caller, (state, tx) => {
+    amend(edit state, tx, district, plan, form.terms_version, it => it.set_price(form.paise))
+  })
+}
+
+fn set_commission(
+  caller: SignedIn<Text>,
+  request: Request,
+  district: District,
+  plan: PlanName,
+  form: AmountForm,
+) -> Response {
+  database.write(request, caller, (state, tx) => {
+    amend(edit state, tx, district, plan, form.terms_version, it => it.set_commission(form.paise))
+  })
+}
+
+fn translate(
+  caller: SignedIn<Text>,
+  request: Request,
+  district: District,
+  plan: PlanName,
+  language: Language,
+  form: TranslationForm,
+) -> Response {
+  wording = Wording { name: form.name, description: form.description }
+  database.write(request, caller, (state, tx) => {
+    amend(edit state, tx, district, plan, form.terms_version, it => it.translate(language, wording))
   })
 }

@@ -1,5 +1,9 @@
+import tasks
 import server/scenarios
-import ./scene { agent_form, hire, manager_of, plan_form, staff_form, the_admin, with_server }
+import ./scene {
+  agent_form, amount_form, hire, manager_of, plan_form, staff_form, the_admin, translation_form,
+  with_server,
+}
 
 with scenarios
 
@@ -52,5 +56,52 @@ test "a plan with a bad part is refused" {
     }
 
     expect meera.get(r199).status() == 404
+  })
+}
+
+test "a price, a commission and a translation can each be published alone" {
+  with_server(() => {
+    meera = manager_of("sitapur")
+    terms = meera.put(r199, plan_form(19_900)).text_at("terms_version")
+    expect meera.put("{r199}/price", amount_form(terms, 20_900)).status() == 200
+    expect meera.put("{r199}/commission", amount_form(terms, 700)).status() == 200
+    expect meera.put("{r199}/translations/ur", translation_form(terms, "ماہانہ")).status() == 200
+
+    plan = meera.get(r199)
+    expect plan.int_at("price_paise") == 20_900 and plan.int_at("commission_paise") == 700
+    expect plan.text_at("translations.ur.name") == "ماہانہ"
+    expect plan.text_at("translations.hi.name") == "महीना पैक"
+    expect meera.put("/districts/sitapur/plans/r1/price", amount_form(terms, 1)).status() == 404
+  })
+}
+
+test "a part that was written for replaced terms is refused" {
+  with_server(() => {
+    meera = manager_of("sitapur")
+    terms = meera.put(r199, plan_form(19_900)).text_at("terms_version")
+    expect meera.put(r199, plan_form(19_900, validity_days: 24)).status() == 200
+    for (part, form) in [
+      ("price", amount_form(terms, 1)),
+      ("commission", amount_form(terms, 1)),
+      ("translations/ur", translation_form(terms, "ماہانہ")),
+    ] {
+      reply = meera.put("{r199}/{part}", form)
+      expect reply.status() == 409 and reply.text_at("error") == "terms_changed"
+    }
+  })
+}
+
+test "a translation that races with new terms never ends up beside them" {
+  with_server(() => {
+    (meera, mohan) = (manager_of("sitapur"), manager_of("sitapur"))
+    terms = meera.put(r199, plan_form(19_900)).text_at("terms_version")
+    statuses = simulate(only: [], () => tasks.map_index(2, i => if i == 0 {
+      meera.put(r199, plan_form(19_900, validity_days: 24)).status()
+    } else {
+      mohan.put("{r199}/translations/ur", translation_form(terms, "ماہانہ")).status()
+    }))
+
+    expect statuses == [200, 200] or statuses == [200, 409]
+    expect not meera.get(r199).contains("ماہانہ")
   })
 }

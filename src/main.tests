@@ -2,7 +2,9 @@
 import server/access_test { Customer }
 import server/request_search
 import server/scenarios
-import ./scene { agent_form, hire, plan_form, staff_form, the_admin, with_server }
+import ./scene {
+  agent_form, amount_form, hire, plan_form, staff_form, the_admin, translation_form, with_server,
+}
 
 with scenarios
 
@@ -13,7 +15,15 @@ fn set_up_district(name: Str) -> Customer {
   agent = hire("{name}-agent", agent_form("{name} agent", name, "hi"))
   spare = hire("{name}-spare", staff_form("{name} spare", "manager", name))
   plan = "/districts/{name}/plans/{name}-plan"
-  expect manager.client.put(plan, plan_form(19_900)).status() == 201
+  terms = manager.client.put(plan, plan_form(19_900)).text_at("terms_version")
+  for (part, form) in [
+    ("price", amount_form(terms, 20_900)),
+    ("commission", amount_form(terms, 700)),
+    ("translations/ur", translation_form(terms, "{name} pack")),
+  ] {
+    expect manager.client.put("{plan}/{part}", form).status() == 200
+  }
+
   for path in ["/districts/{name}/plans", plan] { expect spare.client.get(path).status() == 200 }
 
   Customer {

@@ -50,3 +50,16 @@ pub fn plan_form(price_paise: Int, validity_days: Int = 28) -> Text {
     .object("translations", json.object().object("hi", hindi))
     .finish()
 }
+
+// For a price or a commission.
+pub fn amount_form(terms_version: Str, paise: Int) -> Text {
+  json.object().put("terms_version", terms_version).put("paise", paise).finish()
+}
+
+pub fn translation_form(terms_version: Str, name: Str) -> Text {
+  json.object()
+    .put("terms_version", terms_version)
+    .put("name", name)
+    .put("description", "")
+    .finish()
+}
