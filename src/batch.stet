@@ -1,0 +1,99 @@
+// Fills a handset's byte limit with changes that are already in order of usefulness.
+
+// One line of a batch, as it's sent. It has all that a handset needs to know about one plan.
+pub data Change { plan: Text, line: Text }
+
+pub data Selection { sent: List<Change>, left: List<Change> }
+
+pub spec fn total_bytes(changes: [Change]) -> Int { changes.sum(change => change.line.size) }
+
+// A change is passed over only if the more useful ones that are sent leave it no room.
+spec fn best_that_fit(changes: [Change], room: Int) -> [Change] {
+  last = changes.last() else return []
+  better = best_that_fit(changes[..changes.size - 1], room)
+  if total_bytes(better) + last.line.size <= room { better + [last] } else { better }
+}
+
+fn fit(changes: [Change], room: Size) -> Selection {
+  claim result.sent == best_that_fit(changes, room)
+  claim total_bytes(result.sent) <= room
+  claim every change in result.sent { changes.has(change) }
+  claim every change in changes { result.sent.has(change) or result.left.has(change) }
+  claim every change in result.left { total_bytes(result.sent) + change.line.size > room }
+
+  var sent = List<Change>(), left = List<Change>(), free = room
+  for at, change in changes {
+    invariant sent == best_that_fit(changes[..at], room)
+    invariant 0 <= free and free == room - total_bytes(sent)
+    invariant every each in sent { changes.has(each) }
+    invariant every each in changes[..at] { sent.has(each) or left.has(each) }
+    invariant every each in left { each.line.size > free }
+
+    if change.line.size <= free {
+      sent.push(change)
+      free -= change.line.size
+    } else {
+      left.push(change)
+    }
+  }
+
+  Selection { sent, left }
+}
+
+// `left` is what didn't fit, with the most useful first.
+pub data Batch { withdrawals: List<Change>, offers: List<Change>, left: List<Change> }
+
+pub spec fn Batch.size(self) -> Int { total_bytes(@withdrawals) + total_bytes(@offers) }
+
+pub fn fill(withdrawals: [Change], offers: [Change], limit: Size) -> Batch {
+  claim result.size() <= limit
+
+  // Nothing is offered while a withdrawal waits, even if there's room for it.
+  claim result.offers.is_empty() or every change in withdrawals { result.withdrawals.has(change) }
+
+  // Whatever waits is too large for the room that remains, or is held up by such a withdrawal.
+  claim every change in withdrawals {
+    result.withdrawals.has(change) or result.size() + change.line.size > limit
+  }
+
+  claim if total_bytes(withdrawals) <= limit {
+    every change in offers {
+      result.offers.has(change) or result.size() + change.line.size > limit
+    }
+  }
+
+  claim result.withdrawals == best_that_fit(withdrawals, limit)
+  claim if total_bytes(withdrawals) <= limit {
+    result.offers == best_that_fit(offers, limit - total_bytes(withdrawals))
+  }
+
+  first = fit(withdrawals, limit)
+  if not first.left.is_empty() {
+    return Batch { withdrawals: first.sent, offers: [], left: first.left + offers }
+  }
+
+  second = fit(offers, limit - first.sent.sum(change => change.line.size))
+  Batch { withdrawals: first.sent, offers: second.sent, left: second.left }
+}
+
+pub fn Batch.body(self) -> List<u8> {
+  claim result.size == @size()
+  claim result == bytes_of(@withdrawals) + bytes_of(@offers)
+
+  joined(@withdrawals) + joined(@offers)
+}
+
+spec fn bytes_of(changes: [Change]) -> [u8] { changes.flat_map(change => change.line.bytes) }
+
+fn joined(changes: [Change]) -> List<u8> {
+  claim result == bytes_of(changes) and result.size == total_bytes(changes)
+
+  var bytes = List<u8>()
+  for at, change in changes {
+    invariant bytes == bytes_of(changes[..at]) and bytes.size == total_bytes(changes[..at])
+
+    bytes.extend(change.line)
+  }
+
+  bytes
+}
