@@ -1,0 +1,80 @@
+// What a handset is told about one plan.
+import json { Json }
+import ./batch { Change }
+import ./plans { Edition, Paise, Plan, Terms, Version, Wording }
+
+// The version of each part of a plan that a handset holds.
+pub data Holding {
+  terms: Version? = none,
+  price: Version? = none,
+  commission: Version? = none,
+  translation: Version? = none,
+}
+
+// The parts of a plan that a handset lacks, each with its version.
+pub data Offer is Json {
+  plan: Text,
+  terms: (Version, Terms)?,
+  price_paise: (Version, Paise)?,
+  commission_paise: (Version, Paise)?,
+  translation: (Version, Wording)?,
+}
+
+spec fn after_storing(held: Holding, offer: Offer) -> Holding {
+  Holding {
+    terms: if offer.terms is some((version, _)) { version } else { held.terms },
+    price: if offer.price_paise is some((version, _)) { version } else { held.price },
+    commission: if offer.commission_paise is some((version, _)) {
+      version
+    } else {
+      held.commission
+    },
+    translation: if offer.translation is some((version, _)) { version } else { held.translation },
+  }
+}
+
+spec fn is_current(held: Holding, plan: Plan, language: Str) -> Bool {
+  held.terms == plan.terms.version
+    and held.price == plan.price.version
+    and held.commission == plan.commission.version
+    and plan.translations.get(language) is some(translation)
+    and held.translation == translation.version
+}
+
+// Returns none if there's nothing to send, or the plan has no translation to send it with.
+pub fn offer_for(name: Str, plan: Plan, language: Str, held: Holding) -> Offer? {
+  claim (result is none)
+    == (not plan.translations.has(language) or is_current(held, plan, language))
+
+  // One offer brings the whole plan up to date, so a handset never has half of a change.
+  claim if result is some(offer) { is_current(after_storing(held, offer), plan, language) }
+
+  translation = try plan.translations.get(language)
+  offer = Offer {
+    plan: name,
+    terms: unless_held(plan.terms, held.terms),
+    price_paise: unless_held(plan.price, held.price),
+    commission_paise: unless_held(plan.commission, held.commission),
+    translation: unless_held(translation, held.translation),
+  }
+
+  is_empty = offer.terms is none
+    and offer.price_paise is none
+    and offer.commission_paise is none
+    and offer.translation is none
+  if is_empty { none } else { offer }
+}
+
+fn unless_held<T: Copy>(edition: Edition<T>, held: Version?) -> (Version, T)? {
+  if held == edition.version { none } else { (edition.version, edition.value) }
+}
+
+pub fn Offer.change(self) -> Change { Change { plan: @plan, line: "{json.encode(self)}\n" } }
+
+data Withdrawal is Json { withdraw: Text }
+
+pub fn withdrawal(name: Str) -> Change {
+  claim result.plan == name
+
+  Change { plan: name, line: "{json.encode(Withdrawal { withdraw: name })}\n" }
+}
