@@ -4,7 +4,7 @@ import error
 import server/auth
 import server/config
 import server/http
-import ./people { Job }
+import ./people { Job, Posting }
 import ./state { database, State }
 
 // Everyone else has role 0, and their job is looked up each time that it matters.
@@ -41,4 +41,10 @@ pub fn may(state: State, user_id: Str, district: Str, action: Action) -> Bool {
 
 pub fn permit(state: State, user_id: Str, district: Str, action: Action) {
   if not may(state, user_id, district, action) { fail error.forbidden() }
+}
+
+// Fails unless the user is an agent.
+pub fn posting_of(state: State, user_id: Str) -> Posting {
+  some(:agent(posting)) = state.people.get(user_id)?.job else fail error.forbidden()
+  posting
 }

@@ -57,13 +57,15 @@ fn reassign(admin: Staff<Text>, request: Request, id: Str, form: PersonForm) -> 
   })
 }
 
-// For a token that's lost or stolen, or a new handset. The old token stops working.
+// For a token that's lost or stolen, or a new handset. The old token stops working, and what
+// its handset acknowledged is forgotten.
 fn replace_token(admin: Staff<Text>, request: Request, id: Str) -> Response {
   token = auth.new_token()
   database.write(request, admin, (state, _) => {
     var person = error.found(state.people.get(id))
     person.token_hash = codec.hex(token.hash)
     state.people.put(id, person)
+    state.handsets.remove(id)
     http.json_of(200, view(id, person)).with_token("token", token)
   })
 }
@@ -72,6 +74,7 @@ fn dismiss(admin: Staff<Text>, request: Request, id: Str) -> Response {
   database.write(request, admin, (state, _) => {
     _ = error.found(state.people.get(id))
     state.people.remove(id)
+    state.handsets.remove(id)
     http.empty(204)
   })
 }

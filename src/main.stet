@@ -3,6 +3,10 @@
 // What must never happen, and what stops it:
 // - Someone other than the admin gives out a job or a token. `State.rules` refuses that.
 // - Someone changes the catalog of a district that they don't manage. `State.rules` refuses that.
+// - A batch is over its handset's limit. The claims in sync.stet and batch.stet rule that out.
+// - An offer is sent while a withdrawal waits. `planner.next_batch` has a claim against that.
+// - A handset gets half of a plan's changes. `offers.offer_for` has a claim against that.
+// - A report is saved for someone else, or over a later one. `State.rules` refuses that.
 
 import cores
 import settings
@@ -14,10 +18,12 @@ import ./access
 import ./admin
 import ./catalog
 import ./state { database }
+import ./sync
 
 fn add_routes(edit router: http.Router<Text>) {
   admin.add_routes(edit router)
   catalog.add_routes(edit router)
+  sync.add_routes(edit router)
   router.health("/healthz", () => true)
 }
 

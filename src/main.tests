@@ -2,8 +2,9 @@
 import server/access_test { Customer }
 import server/request_search
 import server/scenarios
+import ./phone { phone_of }
 import ./scene {
-  agent_form, amount_form, hire, plan_form, staff_form, the_admin, translation_form, with_server,
+  amount_form, hire, plan_form, staff_form, the_admin, translation_form, with_server,
 }
 
 with scenarios
@@ -12,7 +13,7 @@ with scenarios
 fn set_up_district(name: Str) -> Customer {
   manager = hire("{name}-manager", staff_form("{name} manager", "manager", name))
   supervisor = hire("{name}-supervisor", staff_form("{name} supervisor", "supervisor", name))
-  agent = hire("{name}-agent", agent_form("{name} agent", name, "hi"))
+  var agent = phone_of("{name}-agent", name)
   spare = hire("{name}-spare", staff_form("{name} spare", "manager", name))
   plan = "/districts/{name}/plans/{name}-plan"
   terms = manager.client.put(plan, plan_form(19_900)).text_at("terms_version")
@@ -25,6 +26,8 @@ fn set_up_district(name: Str) -> Customer {
   }
 
   for path in ["/districts/{name}/plans", plan] { expect spare.client.get(path).status() == 200 }
+  expect manager.client.put("{plan}-2", plan_form(9_900)).status() == 201
+  expect agent.sync() == "{name}-plan {name}-plan-2" and agent.sync() == ""
 
   Customer {
     people: [manager.client, spare.client, supervisor.client, agent.client],

@@ -3,6 +3,7 @@ import error
 import server/saved_state { Tx }
 import server/store
 import ./access
+import ./handsets { Handset }
 import ./people { Person }
 import ./plans { Plan }
 
@@ -18,6 +19,7 @@ pub PeopleIndexes is store.Indexes<Text, Person> {
 pub type State {
   pub people: store.Table<Text, Person, store.InMemory, PeopleIndexes> = store.Table(),
   pub plans: store.Table<(Text, Text), Plan> = store.Table(),  // by district and name
+  pub handsets: store.Table<Text, Handset> = store.Table(),    // by agent
 }
 
 pub State is store.Tables
@@ -32,7 +34,7 @@ pub State is saved_state.Stored {
   }
 
   fn rules(before: State, after: State, edit tx: Tx) {
-    State { people, plans } = after  // A new table won't compile until it's listed here.
+    State { people, plans, handsets } = after  // A new table won't compile until it's listed here.
 
     by_admin = people.all_changes(before.people, (_, _, _) => tx.role == access.admin_role)
     tx.guard_rule("only the admin changes people", by_admin)
@@ -42,6 +44,14 @@ pub State is saved_state.Stored {
     })
 
     tx.guard_rule("only a district's managers change its plans", by_manager)
+
+    own_report = handsets.all_changes(before.handsets, (agent, earlier, later) => match later {
+      some(handset) =>
+        agent == tx.user_id and handset.report_number >= (earlier?.report_number else 0)
+      none => tx.role == access.admin_role
+    })
+
+    tx.guard_rule("a report is replaced only by the same agent's later one", own_report)
 
     within_quota = plans.all_changes(before.plans, ((district, _), _, plan) => {
       plans.count_under(district) <= max_plans_in_district

@@ -12,7 +12,17 @@ fn staffed() -> State {
   state.people.put("asha", person("asha", :agent(Posting { district: "sitapur", language: "hi" })))
   state.people.put("meera", person("meera", :manager(Territory { districts: ["sitapur"] })))
   state.people.put("sunil", person("sunil", :supervisor(Territory { districts: ["sitapur"] })))
+  add_report(edit state, "asha", 5)
   state
+}
+
+fn add_report(edit state: State, agent: Str, report_number: Size) {
+  state.handsets.put(agent, Handset {
+    report_number,
+    reported_at: Moment.epoch(),
+    max_bytes: 0,
+    holds: Map(),
+  })
 }
 
 fn add_plan(edit state: State, district: Str, name: Str, languages: Int = 0) {
@@ -56,4 +66,12 @@ test "a catalog stays within its quotas" {
   )
   expect is_allowed("meera", state => add_plan(edit state, "sitapur", "r199", languages: 50))
   expect not is_allowed("meera", state => add_plan(edit state, "sitapur", "r199", languages: 51))
+}
+
+test "a report is replaced only by the same agent's later one" {
+  expect is_allowed("asha", state => add_report(edit state, "asha", 6))
+  expect not is_allowed("asha", state => add_report(edit state, "asha", 4))
+  expect not is_allowed(each("sunil", "admin"), state => add_report(edit state, "asha", 6))
+  expect is_allowed("admin", state => state.handsets.remove("asha"))
+  expect not is_allowed("asha", state => state.handsets.remove("asha"))
 }

@@ -1,0 +1,62 @@
+// A handset for tests, which follows README.md and uses none of the server's code.
+import json { Json }
+import server/scenarios { Reply, TestClient }
+import ./scene { agent_form, hire }
+
+pub const plenty = 1_000_000
+const parts: [Str] = ["terms", "price_paise", "commission_paise", "translation"]
+
+data Report is Json { number: Int, max_bytes: Int, holds: Map<Text, List<Text?>> }
+
+pub data Phone {
+  id: Text,
+  client: TestClient,
+  number: Int = 0,
+  holds: Map<Text, List<Text?>> = Map(),
+}
+
+pub fn phone_of(name: Str, district: Str = "sitapur", language: Str = "hi") -> Phone {
+  agent = hire(name, agent_form(name, district, language))
+  Phone { id: agent.id, client: agent.client }
+}
+
+pub fn Phone.next_report(edit self, max_bytes: Int) -> Text {
+  @number += 1
+  json.encode(Report { number: @number, max_bytes, holds: @holds })
+}
+
+// Sends a report, and stores nothing of the reply.
+pub fn Phone.report(edit self, max_bytes: Int = 0) -> Reply {
+  report = @next_report(max_bytes)
+  reply = @client.post("/sync", report)
+  expect reply.status() == 200 and reply.body.size <= max_bytes
+  reply
+}
+
+// Returns the plans in the order that they came, with a minus before each that's withdrawn.
+pub fn Phone.store(edit self, batch: Str) -> Text {
+  var plans = List<Text>()
+  for line in batch.lines() {
+    change = json.parse(line)
+    if change.at("withdraw").opt_text() is some(plan) {
+      _ = @holds.swap_remove(plan)
+      plans.push("-{plan}")
+      continue
+    }
+
+    plan = change.at("plan").text()
+    edit versions = @holds.get_or_insert(plan, [none, none, none, none])
+    for at, part in parts {
+      if change.at(part).item(0).as_text() is some(version) { versions[at] = version }
+    }
+
+    plans.push(plan)
+  }
+
+  plans.join(" ")
+}
+
+pub fn Phone.sync(edit self, max_bytes: Int = plenty) -> Text {
+  reply = @report(max_bytes)
+  @store(reply.body)
+}

@@ -1,0 +1,45 @@
+// The one route that handsets use. It takes a report, and answers with the next batch.
+import error
+import server/http { Request, Response, SignedIn }
+import server/saved_state { Tx }
+import server/verbs { Verbs }
+import ./access
+import ./handsets { Handset, Report }
+import ./people { Posting }
+import ./planner
+import ./state { database, State }
+
+pub fn add_routes(edit router: http.Router<Text>) { router.write("POST /sync", sync) }
+
+// Nothing is saved about what's sent, so whatever a lost reply had is simply chosen again. A repeat
+// gets a fresh batch even under an idempotency key, since a stored one could miss a withdrawal.
+fn sync(caller: SignedIn<Text>, request: Request, report: Report) -> Response {
+  handset = database.change(caller, (state, tx) => save_report(edit state, tx, report))
+
+  // Other writers needn't wait while the batch is chosen.
+  database.read(request, state => reply(state, access.posting_of(state, caller.id), handset))
+}
+
+fn save_report(edit state: State, tx: Tx, report: Report) -> Handset {
+  claim if succeeds { result.max_bytes == report.max_bytes }
+
+  _ = access.posting_of(state, tx.user_id)
+  latest = state.handsets.get(tx.user_id)?.report_number else 0
+  if report.number < latest {
+    fail error.conflict("Report {latest} has already arrived.", code: "late_report")
+  }
+
+  handset = Handset.of(report, tx.now)
+  state.handsets.put(tx.user_id, handset)
+  handset
+}
+
+fn reply(state: State, posting: Posting, handset: Handset) -> Response {
+  claim before http.bytes(_, _, body) { body.size <= handset.max_bytes }
+
+  batch = planner.next_batch(state, posting, handset)
+  var response = http.bytes(200, "application/x-ndjson", batch.body())
+  response.set_header("changes-left", "{batch.left.size}")
+  if batch.left.first() is some(next) { response.set_header("next-bytes", "{next.line.size}") }
+  response
+}
