@@ -75,7 +75,7 @@ fn publish(
     previous = state.plans.get((district, plan))
     status: u16 = if previous is none { 201 } else { 200 }
     published = plans.publish(previous, draft)
-    state.plans.put((district, plan), published)
+    state.set_plan(district, plan, published, tx.now)
     http.json_of(status, view(plan, published))
   })
 }
@@ -89,7 +89,7 @@ fn withdraw(
   database.write(request, caller, (state, tx) => {
     access.permit(state, tx.user_id, district, :publish)
     _ = error.found(state.plans.get((district, plan)))
-    state.plans.remove((district, plan))
+    state.set_plan(district, plan, none, tx.now)
     http.empty(204)
   })
 }
@@ -114,7 +114,7 @@ fn amend(
   }
 
   change(edit plan)
-  state.plans.put((district, name), plan)
+  state.set_plan(district, name, plan, tx.now)
   http.json_of(200, view(name, plan))
 }
 

@@ -86,3 +86,20 @@ pub fn Plan.set_commission(edit self, paise: Paise) {
 pub fn Plan.translate(edit self, language: Language, wording: Wording) {
   @translations[language] = edition("translation {language}", wording, @terms.version)
 }
+
+pub type Kind = terms | price(Paise) | commission | translation(Language)
+
+// What a version stands for. It's kept for good, since a handset may still report it months later.
+pub data Part { kind: Kind, terms: Version, replaced_at: Moment? = none }
+
+pub fn Plan.parts(self) -> Map<Version, Part> {
+  var parts = Map<Version, Part>()
+  parts[@terms.version] = Part { kind: :terms, terms: @terms.version }
+  parts[@price.version] = Part { kind: :price(@price.value), terms: @price.terms }
+  parts[@commission.version] = Part { kind: :commission, terms: @commission.terms }
+  for language, translation in @translations {
+    parts[translation.version] = Part { kind: :translation(language), terms: translation.terms }
+  }
+
+  parts
+}

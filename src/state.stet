@@ -5,7 +5,7 @@ import server/store
 import ./access
 import ./handsets { Handset }
 import ./people { Person }
-import ./plans { Plan }
+import ./plans { Part, Plan, Version }
 
 const max_plans_in_district = 1_000
 const max_languages_of_plan = 50
@@ -18,13 +18,40 @@ pub PeopleIndexes is store.Indexes<Text, Person> {
 
 pub type State {
   pub people: store.Table<Text, Person, store.InMemory, PeopleIndexes> = store.Table(),
-  pub plans: store.Table<(Text, Text), Plan> = store.Table(),  // by district and name
-  pub handsets: store.Table<Text, Handset> = store.Table(),    // by agent
+  pub readonly plans: store.Table<(Text, Text), Plan> = store.Table(),  // by district and name
+  pub readonly parts: store.Table<(Text, Text, Version), Part> = store.Table(),  // of those plans
+  pub handsets: store.Table<Text, Handset> = store.Table(),  // by agent
 }
 
 pub State is store.Tables
 
+pub fn State.new() -> State { State {} }
+
 pub const database = saved_state.Database<State>.new()
+
+// Saves a plan, or with none withdraws it, and notes which parts came and went.
+pub fn State.set_plan(edit self, district: Str, name: Str, take plan: Plan?, now: Moment) {
+  earlier = @plans.get((district, name))?.parts() else Map()
+  later = plan?.parts() else Map()
+  for version, part in earlier {
+    if not later.has(version) {
+      @parts.put((district, name, version), Part { ..part, replaced_at: now })
+    }
+  }
+
+  for version, part in later {
+    if not earlier.has(version) { @parts.put((district, name, version), part) }
+  }
+
+  match take plan {
+    some(saved) => @plans.put((district, name), saved)
+    none => @plans.remove((district, name))
+  }
+}
+
+pub fn State.part(self, district: Str, name: Str, version: Version?) -> Part? {
+  @parts.get((district, name, try version))
+}
 
 pub State is saved_state.Stored {
   // A token may be revoked while a request that used it is still running.
@@ -34,7 +61,8 @@ pub State is saved_state.Stored {
   }
 
   fn rules(before: State, after: State, edit tx: Tx) {
-    State { people, plans, handsets } = after  // A new table won't compile until it's listed here.
+    // A new table won't compile until it's listed here.
+    State { people, plans, parts, handsets } = after
 
     by_admin = people.all_changes(before.people, (_, _, _) => tx.role == access.admin_role)
     tx.guard_rule("only the admin changes people", by_admin)
@@ -44,6 +72,12 @@ pub State is saved_state.Stored {
     })
 
     tx.guard_rule("only a district's managers change its plans", by_manager)
+
+    same_meaning = parts.all_changes(before.parts, (_, earlier, later) => {
+      earlier is none or (later?.kind == earlier?.kind and later?.terms == earlier?.terms)
+    })
+
+    tx.guard_rule("a version never changes its meaning", same_meaning)
 
     own_report = handsets.all_changes(before.handsets, (agent, earlier, later) => match later {
       some(handset) =>

@@ -13,6 +13,7 @@ fn staffed() -> State {
   state.people.put("meera", person("meera", :manager(Territory { districts: ["sitapur"] })))
   state.people.put("sunil", person("sunil", :supervisor(Territory { districts: ["sitapur"] })))
   add_report(edit state, "asha", 5)
+  add_plan(edit state, "gonda", "r99")
   state
 }
 
@@ -32,7 +33,7 @@ fn add_plan(edit state: State, district: Str, name: Str, languages: Int = 0) {
     plan.translate("l{i}", Wording { name: "Pack", description: "" })
   }
 
-  state.plans.put((district, name), plan)
+  state.set_plan(district, name, plan, Moment.epoch())
 }
 
 fn is_allowed(user_id: Str, make_edit: fn(edit State)) -> Bool {
@@ -74,4 +75,13 @@ test "a report is replaced only by the same agent's later one" {
   expect not is_allowed(each("sunil", "admin"), state => add_report(edit state, "asha", 6))
   expect is_allowed("admin", state => state.handsets.remove("asha"))
   expect not is_allowed("asha", state => state.handsets.remove("asha"))
+}
+
+test "a version never changes its meaning" {
+  key = staffed().parts.all().keys()[each(0..3)]
+  expect is_allowed("meera", state => _ =
+    state.parts.update(key, part => { part.replaced_at = Moment.epoch() }))
+  expect not is_allowed("meera", state => _ =
+    state.parts.update(key, part => { part.kind = :price(1) }))
+  expect not is_allowed("meera", state => state.parts.remove(key))
 }

@@ -1,0 +1,73 @@
+import ./plans { Days, Draft, Plan, Terms, Wording }
+
+const in_hindi = Posting { district: "sitapur", language: "hi" }
+const noon = Moment.from_seconds(43_200)
+
+// Publishes r199 in Hindi and Urdu, and returns what a Hindi handset holds once it has that.
+fn publish(edit state: State, validity_days: Days, price_paise: Paise) -> Holding {
+  var plan = plans.publish(none, Draft {
+    terms: Terms { validity_days },
+    price_paise,
+    commission_paise: 600,
+  })
+
+  for language in ["hi", "ur"] {
+    plan.translate(language, Wording { name: "Pack", description: "" })
+  }
+
+  state.set_plan("sitapur", "r199", plan, noon)
+  Holding {
+    terms: plan.terms.version,
+    price: plan.price.version,
+    commission: plan.commission.version,
+    translation: plan.translations["hi"].version,
+  }
+}
+
+test "of every mix of two editions' parts, only a matching set can be sold" {
+  var state = State()
+  editions = [Holding {}, publish(edit state, 28, 19_900), publish(edit state, 24, 19_900)]
+  (terms, price, translation) = (each(0..3), each(0..3), each(0..3))
+  held = Holding {
+    terms: editions[terms].terms,
+    price: editions[price].price,
+    translation: editions[translation].translation,
+  }
+
+  expect can_sell(state, in_hindi, "r199", held)
+    == (terms != 0 and terms == price and terms == translation)
+}
+
+test "a part doesn't count for another language, district, plan or kind of part" {
+  var state = State()
+  held = publish(edit state, 28, 19_900)
+  expect can_sell(state, in_hindi, "r199", held)
+  expect not can_sell(state, Posting { ..in_hindi, language: "ur" }, "r199", held)
+  expect not can_sell(state, Posting { ..in_hindi, district: "gonda" }, "r199", held)
+  expect not can_sell(state, in_hindi, "r99", held)
+  expect not can_sell(state, in_hindi, "r199", Holding { ..held, price: held.commission })
+}
+
+test "a price is outdated while its amount isn't the one on offer" {
+  var state = State()
+  held = publish(edit state, 28, 19_900)
+  _ = publish(edit state, 24, 19_900)
+  expect outdated_price(state, in_hindi, "r199", held) is none
+
+  _ = publish(edit state, 28, 20_900)
+  expect can_sell(state, in_hindi, "r199", held)
+  expect outdated_price(state, in_hindi, "r199", held)
+    == OutdatedPrice { plan: "r199", held_paise: 19_900, current_paise: 20_900, replaced_at: noon }
+  expect outdated_price(state, in_hindi, "r199", Holding { ..held, price: none }) is none
+}
+
+test "a withdrawn plan's price is outdated, and so is one that was never published" {
+  var state = State()
+  held = publish(edit state, 28, 19_900)
+  state.set_plan("sitapur", "r199", none, noon)
+  expect not can_sell(state, in_hindi, "r199", held)
+  expect outdated_price(state, in_hindi, "r199", held)
+    == OutdatedPrice { plan: "r199", held_paise: 19_900, current_paise: none, replaced_at: noon }
+  expect outdated_price(state, in_hindi, "r99", held)
+    == OutdatedPrice { plan: "r99", held_paise: none, current_paise: none, replaced_at: none }
+}
