@@ -25,6 +25,7 @@ pub fn sign_in(admin: config.Tokens, request: http.SignInRequest) -> auth.SignIn
 pub table Action | for_managers: Bool | for_supervisors: Bool {
   see_catalog    | true               | true
   publish        | true               | false
+  see_agents     | false              | true
 }
 
 fn job_allows(job: Job, district: Str, action: Action) -> Bool {

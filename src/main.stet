@@ -6,6 +6,7 @@
 // - A batch is over its handset's limit. The claims in sync.stet and batch.stet rule that out.
 // - An offer is sent while a withdrawal waits. `planner.next_batch` has a claim against that.
 // - A handset gets half of a plan's changes. `offers.offer_for` has a claim against that.
+// - A plan is sellable without matching parts. `readiness.can_sell` has a claim against that.
 // - A report is saved for someone else, or over a later one. `State.rules` refuses that.
 
 import cores
@@ -17,6 +18,7 @@ import server/saved_state
 import ./access
 import ./admin
 import ./catalog
+import ./oversight
 import ./state { database }
 import ./sync
 
@@ -24,6 +26,7 @@ fn add_routes(edit router: http.Router<Text>) {
   admin.add_routes(edit router)
   catalog.add_routes(edit router)
   sync.add_routes(edit router)
+  oversight.add_routes(edit router)
   router.health("/healthz", () => true)
 }
 

@@ -33,7 +33,11 @@ fn set_up_district(name: Str) -> Customer {
     people: [manager.client, spare.client, supervisor.client, agent.client],
     staff: [the_admin()],
     staff_only: ["/people/*"],
-    refused: [(supervisor.client, "PUT DELETE /districts/*"), (agent.client, "/districts/*")],
+    refused: [
+      (supervisor.client, "PUT DELETE /districts/*"),
+      (agent.client, "/districts/*"),
+      (manager.client, "/districts/:district/agents"),
+    ],
     leavers: [(spare.client, the_admin().new_request("DELETE", "/people/{spare.id}", ""))],
   }
 }

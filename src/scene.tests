@@ -39,6 +39,10 @@ pub fn manager_of(district: Str) -> TestClient {
   hire("meera", staff_form("Meera", "manager", district)).client
 }
 
+pub fn supervisor_of(district: Str) -> TestClient {
+  hire("sunil", staff_form("Sunil", "supervisor", district)).client
+}
+
 // A plan that's translated into Hindi alone.
 pub fn plan_form(price_paise: Int, validity_days: Int = 28) -> Text {
   hindi = json.object().put("name", "महीना पैक").put("description", "{validity_days} दिन")

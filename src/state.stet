@@ -10,10 +10,13 @@ import ./plans { Part, Plan, Version }
 const max_plans_in_district = 1_000
 const max_languages_of_plan = 50
 
-pub data PeopleIndexes { token_hash: store.Index<Text> }
+pub data PeopleIndexes { token_hash: store.Index<Text>, agent_district: store.Index<Text> }
 
 pub PeopleIndexes is store.Indexes<Text, Person> {
-  fn add_keys(edit self, _id: Text, person: Person) { @token_hash.add_unique(person.token_hash) }
+  fn add_keys(edit self, _id: Text, person: Person) {
+    @token_hash.add_unique(person.token_hash)
+    if person.job is :agent(posting) { @agent_district.add(posting.district) }
+  }
 }
 
 pub type State {

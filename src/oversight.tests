@@ -1,0 +1,60 @@
+import server/scenarios { TestClient }
+import ./phone { phone_of }
+import ./scene { manager_of, plan_form, supervisor_of, the_admin, with_server }
+
+with scenarios
+
+const r199 = "/districts/sitapur/plans/r199"
+const agents = "/districts/sitapur/agents"
+
+fn names(supervisor: TestClient, query: Str) -> Text {
+  page = supervisor.get("{agents}?{query}")
+  List.filled_by(page.int_at("items.size"), i => page.text_at("items.{i}.name")).join(" ")
+}
+
+test "a plan that was sent is sellable only once it's acknowledged, and until it's withdrawn" {
+  with_server(() => {
+    (meera, sunil) = (manager_of("sitapur"), supervisor_of("sitapur"))
+    _ = meera.put(r199, plan_form(19_900))
+    var asha = phone_of("asha")
+    expect sunil.get(agents).json_at("items.0.reported_at") == "null"
+    expect asha.sync() == "r199"
+    expect sunil.get(agents).json_at("items.0.can_sell") == "[]"
+
+    _ = asha.report()
+    expect sunil.get(agents).json_at("items.0.can_sell") == `["r199"]`
+    expect names(sunil, "can_sell=r199") == "asha" and names(sunil, "can_sell=r99") == ""
+
+    _ = meera.delete(r199)
+    expect names(sunil, "can_sell=r199") == "" and names(sunil, "outdated=true") == "asha"
+  })
+}
+
+test "a supervisor sees who still carries the old price" {
+  with_server(() => {
+    (meera, sunil) = (manager_of("sitapur"), supervisor_of("sitapur"))
+    var asha = phone_of("asha"), bina = phone_of("bina")
+    _ = meera.put(r199, plan_form(19_900))
+    expect asha.sync() == "r199" and bina.sync() == "r199"
+    _ = meera.put(r199, plan_form(20_900))
+    expect asha.sync() == "r199" and bina.sync(0) == ""
+    expect names(sunil, "outdated=true") == "asha bina"
+
+    _ = asha.report()
+    expect names(sunil, "outdated=true") == "bina" and names(sunil, "outdated=false") == "asha"
+    expect names(sunil, "can_sell=r199") == "asha bina"
+    page = sunil.get("{agents}?outdated=true&limit=1")
+    expect page.int_at("items.0.outdated_prices.0.held_paise") == 19_900
+    expect page.int_at("items.0.outdated_prices.0.current_paise") == 20_900
+  })
+}
+
+test "a district's agents are shown to its supervisors alone" {
+  with_server(() => {
+    (asha, _) = (phone_of("asha"), phone_of("gita", district: "gonda"))
+    expect names(supervisor_of("sitapur"), "") == "asha"
+    for client in [supervisor_of("gonda"), manager_of("sitapur"), asha.client, the_admin()] {
+      expect client.get(agents).status() == 403
+    }
+  })
+}
