@@ -9,6 +9,7 @@ import ./names { District, Language, PlanName }
 import ./paging { Page, PageRequest }
 import ./plans { Draft, Paise, Plan, Prose, Terms, Title, Version, Wording }
 import ./state { database, State }
+import ./urgency { Notice, Urgency }
 
 pub fn add_routes(edit router: http.Router<Text>) {
   router.read("GET /districts/:district/plans", list)
@@ -74,7 +75,7 @@ fn publish(
     access.permit(state, tx.user_id, district, :publish)
     previous = state.plans.get((district, plan))
     status: u16 = if previous is none { 201 } else { 200 }
-    published = plans.publish(previous, draft)
+    published = plans.publish(previous, draft, tx.now)
     state.set_plan(district, plan, published, tx.now)
     http.json_of(status, view(plan, published))
   })
@@ -96,8 +97,14 @@ fn withdraw(
 
 // A part that's published alone names the terms that its author saw, since another manager may have
 // replaced them in the meantime.
-data AmountForm is Json { terms_version: Version, paise: Paise }
-data TranslationForm is Json { terms_version: Version, name: Title, description: Prose }
+data AmountForm is Json { terms_version: Version, paise: Paise, urgency: Urgency = :routine }
+
+data TranslationForm is Json {
+  terms_version: Version,
+  name: Title,
+  description: Prose,
+  urgency: Urgency = :routine,
+}
 
 fn amend(
   edit state: State,
@@ -126,7 +133,15 @@ fn set_price(
   form: AmountForm,
 ) -> Response {
   database.write(request, caller, (state, tx) => {
-    amend(edit state, tx, district, plan, form.terms_version, it => it.set_price(form.paise))
+    notice = Notice { urgency: form.urgency, at: tx.now }
+    amend(
+      edit state,
+      tx,
+      district,
+      plan,
+      form.terms_version,
+      it => it.set_price(form.paise, notice),
+    )
   })
 }
 
@@ -138,7 +153,15 @@ fn set_commission(
   form: AmountForm,
 ) -> Response {
   database.write(request, caller, (state, tx) => {
-    amend(edit state, tx, district, plan, form.terms_version, it => it.set_commission(form.paise))
+    notice = Notice { urgency: form.urgency, at: tx.now }
+    amend(
+      edit state,
+      tx,
+      district,
+      plan,
+      form.terms_version,
+      it => it.set_commission(form.paise, notice),
+    )
   })
 }
 
@@ -152,6 +175,14 @@ fn translate(
 ) -> Response {
   wording = Wording { name: form.name, description: form.description }
   database.write(request, caller, (state, tx) => {
-    amend(edit state, tx, district, plan, form.terms_version, it => it.translate(language, wording))
+    notice = Notice { urgency: form.urgency, at: tx.now }
+    amend(
+      edit state,
+      tx,
+      district,
+      plan,
+      form.terms_version,
+      it => it.translate(language, wording, notice),
+    )
   })
 }

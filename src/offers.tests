@@ -1,9 +1,12 @@
 import ./plans { Draft }
+import ./urgency { Notice }
+
+const routine = Notice { urgency: :routine, at: Moment.epoch() }
 
 fn translated_plan() -> Plan {
   draft = Draft { terms: Terms { validity_days: 28 }, price_paise: 19_900, commission_paise: 600 }
-  var plan = plans.publish(none, draft)
-  plan.translate("hi", Wording { name: "पैक", description: "एक\nदो" })
+  var plan = plans.publish(none, draft, routine.at)
+  plan.translate("hi", Wording { name: "पैक", description: "एक\nदो" }, routine)
   plan
 }
 
@@ -27,7 +30,7 @@ test "a part that's held isn't sent again" {
 
   expect offer_for("r199", plan, "hi", held) is none
 
-  plan.set_price(20_900)
+  plan.set_price(20_900, routine)
   line = offer_for("r199", plan, "hi", held)?.change().line
   expect line == "\{\"plan\":\"r199\",\"price_paise\":[{json.encode(plan.price.version)},20900]}\n"
 }

@@ -3,6 +3,7 @@ import json { Json }
 import sha256
 import server/store
 import ./names { Language }
+import ./urgency { Notice, Timeline, Urgency, timeline_after }
 
 pub type Paise = Int where it >= 0
 pub type Allowance = Int where it >= 0
@@ -33,11 +34,20 @@ fn version_of(content: Str) -> Version {
 }
 
 // One published value of a part. `terms` is the version of the terms that it was published for.
-pub data Edition<T> { value: T, version: Version, terms: Version }
+pub data Edition<T> { value: T, version: Version, terms: Version, timeline: Timeline }
 
-fn edition<T: Json + Owned>(label: Str, take value: T, terms: Version) -> Edition<T> {
+// `terms` is none for the terms themselves.
+fn edition<T: Json + Owned>(
+  label: Str,
+  take value: T,
+  terms: Version?,
+  previous: Edition<T>?,
+  notice: Notice,
+) -> Edition<T> {
   version = version_of("{label} {json.encode(terms)} {json.encode(value)}")
-  Edition { value, version, terms }
+  timeline =
+    timeline_after(previous?.timeline, notice, is_same_edition: previous?.version == version)
+  Edition { value, version, terms: terms else version, timeline }
 }
 
 pub type Plan {
@@ -57,34 +67,46 @@ pub data Draft is Json {
   price_paise: Paise,
   commission_paise: Paise,
   translations: Map<Language, Wording> = Map(),
+  urgency: Urgency = :routine,
 }
 
 // The previous plan's translations are kept only if its terms are.
-pub fn publish(previous: Plan?, draft: Draft) -> Plan {
-  terms = version_of("terms {json.encode(draft.terms)}")
+pub fn publish(previous: Plan?, draft: Draft, now: Moment) -> Plan {
+  notice = Notice { urgency: draft.urgency, at: now }
+  terms = edition("terms", draft.terms, none, previous?.terms, notice)
   var plan = Plan {
-    terms: Edition { value: draft.terms, version: terms, terms },
-    price: edition("price", draft.price_paise, terms),
-    commission: edition("commission", draft.commission_paise, terms),
-    translations: if previous is some(kept) and kept.terms.version == terms {
+    terms,
+    price: edition("price", draft.price_paise, terms.version, previous?.price, notice),
+    commission: edition(
+      "commission",
+      draft.commission_paise,
+      terms.version,
+      previous?.commission,
+      notice,
+    ),
+    translations: if previous is some(kept) and kept.terms.version == terms.version {
       kept.translations
     } else {
       Map()
     },
   }
 
-  for language, wording in draft.translations { plan.translate(language, wording) }
+  for language, wording in draft.translations { plan.translate(language, wording, notice) }
   plan
 }
 
-pub fn Plan.set_price(edit self, paise: Paise) { @price = edition("price", paise, @terms.version) }
-
-pub fn Plan.set_commission(edit self, paise: Paise) {
-  @commission = edition("commission", paise, @terms.version)
+pub fn Plan.set_price(edit self, paise: Paise, notice: Notice) {
+  @price = edition("price", paise, @terms.version, @price, notice)
 }
 
-pub fn Plan.translate(edit self, language: Language, wording: Wording) {
-  @translations[language] = edition("translation {language}", wording, @terms.version)
+pub fn Plan.set_commission(edit self, paise: Paise, notice: Notice) {
+  @commission = edition("commission", paise, @terms.version, @commission, notice)
+}
+
+pub fn Plan.translate(edit self, language: Language, wording: Wording, notice: Notice) {
+  previous = @translations.get(language)
+  @translations[language] =
+    edition("translation {language}", wording, @terms.version, previous, notice)
 }
 
 pub type Kind = terms | price(Paise) | commission | translation(Language)

@@ -1,18 +1,17 @@
 import ./plans { Days, Draft, Plan, Terms, Wording }
+import ./urgency { Notice }
 
+const routine = Notice { urgency: :routine, at: Moment.epoch() }
 const in_hindi = Posting { district: "sitapur", language: "hi" }
 const noon = Moment.from_seconds(43_200)
 
 // Publishes r199 in Hindi and Urdu, and returns what a Hindi handset holds once it has that.
 fn publish(edit state: State, validity_days: Days, price_paise: Paise) -> Holding {
-  var plan = plans.publish(none, Draft {
-    terms: Terms { validity_days },
-    price_paise,
-    commission_paise: 600,
-  })
+  draft = Draft { terms: Terms { validity_days }, price_paise, commission_paise: 600 }
+  var plan = plans.publish(none, draft, noon)
 
   for language in ["hi", "ur"] {
-    plan.translate(language, Wording { name: "Pack", description: "" })
+    plan.translate(language, Wording { name: "Pack", description: "" }, routine)
   }
 
   state.set_plan("sitapur", "r199", plan, noon)

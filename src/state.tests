@@ -2,6 +2,9 @@
 // would notice if a rule were weakened.
 import ./people { Job, Posting, Territory }
 import ./plans { Draft, Terms, Wording }
+import ./urgency { Notice }
+
+const routine = Notice { urgency: :routine, at: Moment.epoch() }
 
 fn person(name: Str, take job: Job) -> Person {
   Person { name: "Someone", job, token_hash: name, assigned_at: Moment.epoch() }
@@ -28,9 +31,9 @@ fn add_report(edit state: State, agent: Str, report_number: Size) {
 
 fn add_plan(edit state: State, district: Str, name: Str, languages: Int = 0) {
   draft = Draft { terms: Terms { validity_days: 28 }, price_paise: 19_900, commission_paise: 600 }
-  var plan = plans.publish(none, draft)
+  var plan = plans.publish(none, draft, routine.at)
   for i in 0..languages {
-    plan.translate("l{i}", Wording { name: "Pack", description: "" })
+    plan.translate("l{i}", Wording { name: "Pack", description: "" }, routine)
   }
 
   state.set_plan(district, name, plan, Moment.epoch())
