@@ -4,7 +4,7 @@ import error
 import server/auth
 import server/config
 import server/http
-import ./people { Job, Posting }
+import ./people { Agent, Job }
 import ./state { database, State }
 
 // Everyone else has role 0, and their job is looked up each time that it matters.
@@ -45,7 +45,8 @@ pub fn permit(state: State, user_id: Str, district: Str, action: Action) {
 }
 
 // Fails unless the user is an agent.
-pub fn posting_of(state: State, user_id: Str) -> Posting {
-  some(:agent(posting)) = state.people.get(user_id)?.job else fail error.forbidden()
-  posting
+pub fn agent(state: State, user_id: Str) -> Agent {
+  person = state.people.get(user_id) else fail error.forbidden()
+  :agent(posting) = person.job else fail error.forbidden()
+  Agent { posting, assigned_at: person.assigned_at }
 }

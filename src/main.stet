@@ -6,6 +6,7 @@
 // - A batch is over its handset's limit. The claims in sync.stet and batch.stet rule that out.
 // - An offer is sent while a withdrawal waits. `planner.next_batch` has a claim against that.
 // - A handset gets half of a plan's changes. `offers.offer_for` has a claim against that.
+// - A critical change waits for a lesser one. `ranking.most_useful_first` has a claim against that.
 // - A plan is sellable without matching parts. `readiness.can_sell` has a claim against that.
 // - A report is saved for someone else, or over a later one. `State.rules` refuses that.
 

@@ -16,3 +16,6 @@ pub type Job = manager(Territory) | supervisor(Territory) | agent(Posting)
 pub Job is Json { tag = :member("role") }
 
 pub data Person { name: PersonName, job: Job, token_hash: Text, assigned_at: Moment }
+
+// A person whose job is to sell. `assigned_at` is when they got this posting.
+pub data Agent { posting: Posting, assigned_at: Moment }

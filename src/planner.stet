@@ -2,7 +2,9 @@
 import ./batch { Batch, Change }
 import ./handsets { Handset }
 import ./offers { Holding }
-import ./people { Posting }
+import ./people { Agent, Posting }
+import ./plans { Plan }
+import ./ranking { Candidate, Need }
 import ./state { State }
 
 // A plan without a translation can't be sold, so to that language's agents it's as if withdrawn.
@@ -20,34 +22,59 @@ fn withdrawals(state: State, posting: Posting, handset: Handset) -> List<Change>
   names.sorted().map(name => offers.withdrawal(name))
 }
 
-fn offers_for(state: State, posting: Posting, handset: Handset) -> List<Change> {
-  var changes = List<Change>()
-  for row in state.plans.all().under(posting.district) {
-    (_, name) = row.key()
+fn offers_for(state: State, agent: Agent, handset: Handset) -> List<Change> {
+  var candidates = List<Candidate>()
+  for row in state.plans.all().under(agent.posting.district) {
+    ((_, name), plan) = (row.key(), row.value())
     held = handset.holds.get(name) else Holding {}
-    offer = offers.offer_for(name, row.value(), posting.language, held) else continue
-    changes.push(offer.change())
+    offer = offers.offer_for(name, plan, agent.posting.language, held) else continue
+    candidates.push(Candidate {
+      change: offer.change(),
+      need: need_for(state, agent, name, plan, held),
+    })
   }
 
-  changes
+  ranking.most_useful_first(candidates).map(candidate => candidate.change)
 }
 
-pub fn next_batch(state: State, posting: Posting, handset: Handset) -> Batch {
+// A handset has waited for a part since the edition that it holds was replaced, however often that
+// has happened again. If it holds none, it has waited since there was one for this agent to have.
+fn need_for(state: State, agent: Agent, name: Str, plan: Plan, held: Holding) -> Need {
+  translation = plan.translations[agent.posting.language]
+  var need: Need? = none
+  for (held_version, version, timeline) in [
+    (held.terms, plan.terms.version, plan.terms.timeline),
+    (held.price, plan.price.version, plan.price.timeline),
+    (held.commission, plan.commission.version, plan.commission.timeline),
+    (held.translation, translation.version, translation.timeline),
+  ] {
+    if held_version == version { continue }
+    replaced_at = state.part(agent.posting.district, name, held_version)?.replaced_at
+    waiting_since = replaced_at else max(timeline.first_at, agent.assigned_at)
+    of_part = Need { urgency: timeline.urgency_since(waiting_since), waiting_since }
+    need = need?.joined(of_part) else of_part
+  }
+
+  need else panic("a plan is offered only if the handset lacks a part of it")
+}
+
+pub fn next_batch(state: State, agent: Agent, handset: Handset) -> Batch {
   claim result.size() <= handset.max_bytes
 
   // If anything is offered, each plan that's held is either still on offer or withdrawn.
   claim if not result.offers.is_empty() {
     every name, _ in handset.holds {
-      is_on_offer(state, posting, name) or any change in result.withdrawals { change.plan == name }
+      is_on_offer(state, agent.posting, name)
+        or any change in result.withdrawals { change.plan == name }
     }
   }
 
   // A plan that's on offer is never withdrawn.
-  claim every change in result.withdrawals { not is_on_offer(state, posting, change.plan) }
+  claim every change in result.withdrawals { not is_on_offer(state, agent.posting, change.plan) }
 
   batch.fill(
-    withdrawals(state, posting, handset),
-    offers_for(state, posting, handset),
+    withdrawals(state, agent.posting, handset),
+    offers_for(state, agent, handset),
     handset.max_bytes,
   )
 }

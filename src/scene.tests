@@ -44,13 +44,14 @@ pub fn supervisor_of(district: Str) -> TestClient {
 }
 
 // A plan that's translated into Hindi alone.
-pub fn plan_form(price_paise: Int, validity_days: Int = 28) -> Text {
+pub fn plan_form(price_paise: Int, validity_days: Int = 28, urgency: Str = "routine") -> Text {
   hindi = json.object().put("name", "महीना पैक").put("description", "{validity_days} दिन")
   json
     .object()
     .object("terms", json.object().put("validity_days", validity_days))
     .put("price_paise", price_paise)
     .put("commission_paise", 600)
+    .put("urgency", urgency)
     .object("translations", json.object().object("hi", hindi))
     .finish()
 }

@@ -5,7 +5,7 @@ import server/saved_state { Tx }
 import server/verbs { Verbs }
 import ./access
 import ./handsets { Handset, Report }
-import ./people { Posting }
+import ./people { Agent }
 import ./planner
 import ./state { database, State }
 
@@ -17,13 +17,13 @@ fn sync(caller: SignedIn<Text>, request: Request, report: Report) -> Response {
   handset = database.change(caller, (state, tx) => save_report(edit state, tx, report))
 
   // Other writers needn't wait while the batch is chosen.
-  database.read(request, state => reply(state, access.posting_of(state, caller.id), handset))
+  database.read(request, state => reply(state, access.agent(state, caller.id), handset))
 }
 
 fn save_report(edit state: State, tx: Tx, report: Report) -> Handset {
   claim if succeeds { result.max_bytes == report.max_bytes }
 
-  _ = access.posting_of(state, tx.user_id)
+  _ = access.agent(state, tx.user_id)
   latest = state.handsets.get(tx.user_id)?.report_number else 0
   if report.number < latest {
     fail error.conflict("Report {latest} has already arrived.", code: "late_report")
@@ -34,10 +34,10 @@ fn save_report(edit state: State, tx: Tx, report: Report) -> Handset {
   handset
 }
 
-fn reply(state: State, posting: Posting, handset: Handset) -> Response {
+fn reply(state: State, agent: Agent, handset: Handset) -> Response {
   claim before http.bytes(_, _, body) { body.size <= handset.max_bytes }
 
-  batch = planner.next_batch(state, posting, handset)
+  batch = planner.next_batch(state, agent, handset)
   var response = http.bytes(200, "application/x-ndjson", batch.body())
   response.set_header("changes-left", "{batch.left.size}")
   if batch.left.first() is some(next) { response.set_header("next-bytes", "{next.line.size}") }

@@ -1,0 +1,46 @@
+// The order of usefulness. Changes queue by how long they've waited, and some get a head start.
+import ./batch { Change }
+import ./urgency { Urgency }
+
+const high_head_start = 72h
+
+pub data Need { urgency: Urgency, waiting_since: Moment }
+
+// A plan's parts travel together, so the plan is as pressing as the most pressing of them.
+pub fn Need.joined(self, other: Need) -> Need {
+  Need {
+    urgency: @urgency.or_higher(other.urgency),
+    waiting_since: min(@waiting_since, other.waiting_since),
+  }
+}
+
+pub data Candidate { change: Change, need: Need }
+
+fn Candidate.is_critical(self) -> Bool { @need.urgency is :critical }
+
+fn Candidate.place_in_queue(self) -> Int {
+  head_start = if @need.urgency is :high { high_head_start } else { 0s }
+  @need.waiting_since.ms() - head_start.ms()
+}
+
+// Ties keep the order that they came in.
+pub fn most_useful_first(candidates: [Candidate]) -> List<Candidate> {
+  claim is_permutation(result, candidates)
+
+  // A critical change never waits for one that isn't.
+  claim every i in 0..result.size {
+    every j in i..result.size {
+      if result[j].need.urgency is :critical { result[i].need.urgency is :critical }
+    }
+  }
+
+  // Nothing waits for ever. Only a critical change can pass one that's more than three days older.
+  claim every i in 0..result.size {
+    every j in i..result.size {
+      result[i].need.urgency is :critical
+        or result[i].need.waiting_since.ms() - result[j].need.waiting_since.ms() <= (72h).ms()
+    }
+  }
+
+  candidates.sorted_by(candidate => (not candidate.is_critical(), candidate.place_in_queue()))
+}

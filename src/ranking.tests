@@ -1,0 +1,27 @@
+fn candidate(plan: Str, urgency: Urgency, waited: Duration) -> Candidate {
+  need = Need { urgency, waiting_since: Moment.epoch() + 10_000h - waited }
+  Candidate { change: Change { plan, line: "" }, need }
+}
+
+fn order(candidates: [Candidate]) -> Text {
+  most_useful_first(candidates).map(it => it.change.plan).join(" ")
+}
+
+test "high urgency is worth three days of waiting" {
+  high = candidate("high", :high, 0s)
+  expect order([candidate("old", :routine, 72h - 1ms), high]) == "high old"
+  expect order([high, candidate("old", :routine, 72h + 1ms)]) == "old high"
+}
+
+test "critical changes pass everything, and queue among themselves" {
+  expect order([
+    candidate("a", :high, 9_000h),
+    candidate("b", :critical, 0s),
+    candidate("c", :critical, 1s),
+  ]) == "c b a"
+}
+
+test "ties keep their order" {
+  expect order([candidate("b", :routine, 72h), candidate("a", :high, 0s)]) == "b a"
+  expect order([]) == ""
+}
