@@ -75,6 +75,7 @@ fn dismiss(admin: Staff<Text>, request: Request, id: Str) -> Response {
     _ = error.found(state.people.get(id))
     state.people.remove(id)
     state.handsets.remove(id)
+    state.sales.forget_agent(id)
     http.empty(204)
   })
 }

@@ -1,8 +1,10 @@
 // What a handset reports, and what's kept of that.
 import json { Json }
+import time { Date }
 import ./names { PlanName }
 import ./offers { Holding }
 import ./plans { Version }
+import ./sales { DailyCount }
 
 pub type ReportNumber = Int where it >= 0
 
@@ -14,7 +16,12 @@ pub type HeldVersions = (Version?, Version?, Version?, Version?)
 pub type HeldPlans = Map<PlanName, HeldVersions> where it.size <= 2_000, "has too many plans"
 
 // `holds` is everything that the handset has stored, so it's also the acknowledgment.
-pub data Report is Json { number: ReportNumber, max_bytes: Size, holds: HeldPlans }
+pub data Report is Json {
+  number: ReportNumber,
+  max_bytes: Size,
+  holds: HeldPlans,
+  sales: Map<Date, Map<PlanName, DailyCount>> = Map(),
+}
 
 // An agent's latest report.
 pub data Handset {

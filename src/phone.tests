@@ -6,13 +6,19 @@ import ./scene { agent_form, hire }
 pub const plenty = 1_000_000
 const parts: [Str] = ["terms", "price_paise", "commission_paise", "translation"]
 
-data Report is Json { number: Int, max_bytes: Int, holds: Map<Text, List<Text?>> }
+data Report is Json {
+  number: Int,
+  max_bytes: Int,
+  holds: Map<Text, List<Text?>>,
+  sales: Map<Text, Map<Text, Int>>,
+}
 
 pub data Phone {
   id: Text,
   client: TestClient,
   number: Int = 0,
   holds: Map<Text, List<Text?>> = Map(),
+  sales: Map<Text, Map<Text, Int>> = Map(),
 }
 
 pub fn phone_of(name: Str, district: Str = "sitapur", language: Str = "hi") -> Phone {
@@ -20,9 +26,14 @@ pub fn phone_of(name: Str, district: Str = "sitapur", language: Str = "hi") -> P
   Phone { id: agent.id, client: agent.client }
 }
 
+// A scene begins on 2027-03-01.
+pub fn Phone.sell(edit self, plan: Str, count: Int, day: Str = "2027-03-01") {
+  @sales.get_or_insert(day, Map()).get_or_insert(plan, 0) += count
+}
+
 pub fn Phone.next_report(edit self, max_bytes: Int) -> Text {
   @number += 1
-  json.encode(Report { number: @number, max_bytes, holds: @holds })
+  json.encode(Report { number: @number, max_bytes, holds: @holds, sales: @sales })
 }
 
 // Sends a report, and stores nothing of the reply.

@@ -5,6 +5,7 @@ import ./offers { Holding }
 import ./people { Agent, Posting }
 import ./plans { Plan }
 import ./ranking { Candidate, Need }
+import ./sales { Popularity }
 import ./state { State }
 
 // A plan without a translation can't be sold, so to that language's agents it's as if withdrawn.
@@ -17,12 +18,23 @@ pub fn is_on_offer(state: State, posting: Posting, name: Str) -> Bool {
     and plan.translations.has(posting.language)
 }
 
-fn withdrawals(state: State, posting: Posting, handset: Handset) -> List<Change> {
+// The plan that's likeliest to be sold by mistake goes first.
+fn withdrawals(
+  state: State,
+  posting: Posting,
+  handset: Handset,
+  popularity: Popularity,
+) -> List<Change> {
   names = handset.holds.keys().filter(name => not is_on_offer(state, posting, name))
-  names.sorted().map(name => offers.withdrawal(name))
+  names.sorted_by(name => (-popularity.of(name), name[..])).map(name => offers.withdrawal(name))
 }
 
-fn offers_for(state: State, agent: Agent, handset: Handset) -> List<Change> {
+fn offers_for(
+  state: State,
+  agent: Agent,
+  handset: Handset,
+  popularity: Popularity,
+) -> List<Change> {
   var candidates = List<Candidate>()
   for row in state.plans.all().under(agent.posting.district) {
     ((_, name), plan) = (row.key(), row.value())
@@ -31,6 +43,7 @@ fn offers_for(state: State, agent: Agent, handset: Handset) -> List<Change> {
     candidates.push(Candidate {
       change: offer.change(),
       need: need_for(state, agent, name, plan, held),
+      popularity: popularity.of(name),
     })
   }
 
@@ -72,9 +85,10 @@ pub fn next_batch(state: State, agent: Agent, handset: Handset) -> Batch {
   // A plan that's on offer is never withdrawn.
   claim every change in result.withdrawals { not is_on_offer(state, agent.posting, change.plan) }
 
+  popularity = state.sales.popularity(agent.posting.district, handset.reported_at)
   batch.fill(
-    withdrawals(state, agent.posting, handset),
-    offers_for(state, agent, handset),
+    withdrawals(state, agent.posting, handset, popularity),
+    offers_for(state, agent, handset, popularity),
     handset.max_bytes,
   )
 }

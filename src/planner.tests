@@ -54,3 +54,32 @@ test "a routine change doesn't hide the critical one before it" {
     expect asha.sync() == "b a" and bina.sync() == "a b"
   })
 }
+
+test "the district's best sellers are offered first, and withdrawn first" {
+  with_server(() => {
+    meera = manager_of("sitapur")
+    var asha = phone_of("asha"), bina = phone_of("bina")
+    for plan in ["a", "b", "c"] { publish(meera, plan, 100) }
+    expect asha.sync() == "a b c"
+    asha.sell("c", 5)
+    asha.sell("b", 2)
+    _ = asha.report()
+    expect bina.sync() == "c b a"
+
+    for plan in ["a", "b", "c"] { _ = meera.delete("/districts/sitapur/plans/{plan}") }
+    expect bina.sync() == "-c -b -a"
+  })
+}
+
+test "a sale doesn't count if the plan wasn't sellable, or the day hasn't come" {
+  with_server(() => {
+    meera = manager_of("sitapur")
+    var asha = phone_of("asha"), bina = phone_of("bina")
+    for plan in ["a", "b", "c"] { publish(meera, plan, 100) }
+    expect asha.sync() == "a b c"
+    asha.holds["b"][3] = none
+    asha.sell("b", 9)
+    asha.sell("c", 9, day: "9999-12-31")
+    expect asha.sync() == "b" and bina.sync() == "a b c"
+  })
+}

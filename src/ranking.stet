@@ -1,8 +1,10 @@
 // The order of usefulness. Changes queue by how long they've waited, and some get a head start.
 import ./batch { Change }
+import ./sales { Percent }
 import ./urgency { Urgency }
 
 const high_head_start = 72h
+const best_seller_head_start = 48h
 
 pub data Need { urgency: Urgency, waiting_since: Moment }
 
@@ -14,13 +16,14 @@ pub fn Need.joined(self, other: Need) -> Need {
   }
 }
 
-pub data Candidate { change: Change, need: Need }
+pub data Candidate { change: Change, need: Need, popularity: Percent }
 
 fn Candidate.is_critical(self) -> Bool { @need.urgency is :critical }
 
 fn Candidate.place_in_queue(self) -> Int {
-  head_start = if @need.urgency is :high { high_head_start } else { 0s }
-  @need.waiting_since.ms() - head_start.ms()
+  for_urgency = if @need.urgency is :high { high_head_start.ms() } else { 0 }
+  for_sales = best_seller_head_start.ms() / 100 * @popularity
+  @need.waiting_since.ms() - for_urgency - for_sales
 }
 
 // Ties keep the order that they came in.
@@ -34,11 +37,11 @@ pub fn most_useful_first(candidates: [Candidate]) -> List<Candidate> {
     }
   }
 
-  // Nothing waits for ever. Only a critical change can pass one that's more than three days older.
+  // Nothing waits for ever. Only a critical change can pass one that's more than five days older.
   claim every i in 0..result.size {
     every j in i..result.size {
       result[i].need.urgency is :critical
-        or result[i].need.waiting_since.ms() - result[j].need.waiting_since.ms() <= (72h).ms()
+        or result[i].need.waiting_since.ms() - result[j].need.waiting_since.ms() <= (120h).ms()
     }
   }
 

@@ -1,6 +1,6 @@
-fn candidate(plan: Str, urgency: Urgency, waited: Duration) -> Candidate {
+fn candidate(plan: Str, urgency: Urgency, waited: Duration, popularity: Percent = 0) -> Candidate {
   need = Need { urgency, waiting_since: Moment.epoch() + 10_000h - waited }
-  Candidate { change: Change { plan, line: "" }, need }
+  Candidate { change: Change { plan, line: "" }, need, popularity }
 }
 
 fn order(candidates: [Candidate]) -> Text {
@@ -11,6 +11,13 @@ test "high urgency is worth three days of waiting" {
   high = candidate("high", :high, 0s)
   expect order([candidate("old", :routine, 72h - 1ms), high]) == "high old"
   expect order([high, candidate("old", :routine, 72h + 1ms)]) == "old high"
+}
+
+test "the best seller gets two days' head start, and other plans their share of that" {
+  (popularity, head_start) = each((100, 48h), (25, 12h))
+  seller = candidate("seller", :routine, 0s, popularity)
+  expect order([candidate("old", :routine, head_start - 1ms), seller]) == "seller old"
+  expect order([seller, candidate("old", :routine, head_start + 1ms)]) == "old seller"
 }
 
 test "critical changes pass everything, and queue among themselves" {

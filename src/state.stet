@@ -6,6 +6,7 @@ import ./access
 import ./handsets { Handset }
 import ./people { Person }
 import ./plans { Part, Plan, Version }
+import ./sales { Sales }
 
 const max_plans_in_district = 1_000
 const max_languages_of_plan = 50
@@ -24,6 +25,7 @@ pub type State {
   pub readonly plans: store.Table<(Text, Text), Plan> = store.Table(),  // by district and name
   pub readonly parts: store.Table<(Text, Text, Version), Part> = store.Table(),  // of those plans
   pub handsets: store.Table<Text, Handset> = store.Table(),  // by agent
+  pub sales: Sales = Sales(),
 }
 
 pub State is store.Tables
@@ -65,7 +67,7 @@ pub State is saved_state.Stored {
 
   fn rules(before: State, after: State, edit tx: Tx) {
     // A new table won't compile until it's listed here.
-    State { people, plans, parts, handsets } = after
+    State { people, plans, parts, handsets, sales: _ } = after
 
     by_admin = people.all_changes(before.people, (_, _, _) => tx.role == access.admin_role)
     tx.guard_rule("only the admin changes people", by_admin)

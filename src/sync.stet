@@ -7,6 +7,7 @@ import ./access
 import ./handsets { Handset, Report }
 import ./people { Agent }
 import ./planner
+import ./readiness
 import ./state { database, State }
 
 pub fn add_routes(edit router: http.Router<Text>) { router.write("POST /sync", sync) }
@@ -23,7 +24,7 @@ fn sync(caller: SignedIn<Text>, request: Request, report: Report) -> Response {
 fn save_report(edit state: State, tx: Tx, report: Report) -> Handset {
   claim if succeeds { result.max_bytes == report.max_bytes }
 
-  _ = access.agent(state, tx.user_id)
+  posting = access.agent(state, tx.user_id).posting
   latest = state.handsets.get(tx.user_id)?.report_number else 0
   if report.number < latest {
     fail error.conflict("Report {latest} has already arrived.", code: "late_report")
@@ -31,6 +32,15 @@ fn save_report(edit state: State, tx: Tx, report: Report) -> Handset {
 
   handset = Handset.of(report, tx.now)
   state.handsets.put(tx.user_id, handset)
+  for day, totals in report.sales {
+    of_sellable_plans = totals.filter_map((name, total) => {
+      held = try handset.holds.get(name)
+      if readiness.can_sell(state, posting, name, held) { (name, total) } else { none }
+    })
+
+    state.sales.record(tx.user_id, posting.district, day, of_sellable_plans, tx.now)
+  }
+
   handset
 }
 
