@@ -57,14 +57,19 @@ pub fn plan_form(price_paise: Int, validity_days: Int = 28, urgency: Str = "rout
 }
 
 // For a price or a commission.
-pub fn amount_form(terms_version: Str, paise: Int) -> Text {
-  json.object().put("terms_version", terms_version).put("paise", paise).finish()
+pub fn amount_form(terms_version: Str, paise: Int, urgency: Str = "routine") -> Text {
+  json.object()
+    .put("terms_version", terms_version)
+    .put("paise", paise)
+    .put("urgency", urgency)
+    .finish()
 }
 
-pub fn translation_form(terms_version: Str, name: Str) -> Text {
+pub fn translation_form(terms_version: Str, name: Str, urgency: Str = "routine") -> Text {
   json.object()
     .put("terms_version", terms_version)
     .put("name", name)
     .put("description", "")
+    .put("urgency", urgency)
     .finish()
 }
