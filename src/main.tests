@@ -27,7 +27,9 @@ fn set_up_district(name: Str) -> Customer {
 
   for path in ["/districts/{name}/plans", plan] { expect spare.client.get(path).status() == 200 }
   expect manager.client.put("{plan}-2", plan_form(9_900)).status() == 201
-  expect agent.sync() == "{name}-plan {name}-plan-2" and agent.sync() == ""
+  expect agent.sync() == "{name}-plan {name}-plan-2"
+  agent.sell("{name}-plan", 2)
+  expect agent.sync() == ""
 
   Customer {
     people: [manager.client, spare.client, supervisor.client, agent.client],

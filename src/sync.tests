@@ -1,7 +1,9 @@
+import tasks
 import server/scenarios
 import ./phone { phone_of, plenty }
 import ./scene {
-  agent_form, manager_of, plan_form, the_admin, translation_form, with_server, with_token,
+  agent_form, manager_of, plan_form, supervisor_of, the_admin, translation_form, with_server,
+  with_token,
 }
 
 with scenarios
@@ -102,6 +104,75 @@ test "only an agent reports, and a report has to be whole" {
       `{"number":1,"max_bytes":9,"holds":{"a":[null]}}`,
     ] {
       expect asha.client.post("/sync", report).status() == 400
+    }
+  })
+}
+
+test "of two reports that race, the later one stands" {
+  with_server(() => {
+    _ = manager_of("sitapur").put("{catalog}/a", plan_form(19_900))
+    var asha = phone_of("asha")
+    expect asha.sync() == "a"
+    earlier = asha.next_report(0)
+    asha.holds.clear()
+    reports = [earlier, asha.next_report(0)]
+    statuses = simulate(
+      only: [],
+      () => tasks.map_index(2, i => asha.client.post("/sync", reports[i]).status()),
+    )
+    expect statuses == [200, 200] or statuses == [409, 200]
+    expect supervisor_of("sitapur").get("/districts/sitapur/agents").json_at("items.0.can_sell")
+      == "[]"
+  })
+}
+
+test "whatever fails, an answered report is kept, and retries count each sale once" {
+  set_time_limit(120s)
+  with_server(() => {
+    (meera, sunil) = (manager_of("sitapur"), supervisor_of("sitapur"))
+    for plan in ["b", "c", "d"] { _ = meera.put("{catalog}/{plan}", plan_form(19_900)) }
+    var phones = ["asha", "bina", "chitra"].map(name => phone_of(name)), reports = List<Text>()
+    for edit phone in phones { expect phone.sync() == "b c d" }
+    phones[0].sell("b", 2)
+    phones[0].sell("d", 4)
+    for edit phone in phones {
+      phone.sell("c", 1)
+      reports.push(phone.next_report(0))
+    }
+
+    replies = simulate(() => tasks.map_index(3, i => phones[i].client.post("/sync", reports[i])))
+    agents = sunil.get("/districts/sitapur/agents")
+    for i, reply in replies {
+      if reply.end is :status(200) { expect agents.int_at("items.{i}.can_sell.size") == 3 }
+      expect phones[i].client.post("/sync", reports[i]).status() == 200
+    }
+
+    // Ties go by name, so this is the order only if c has sold exactly three.
+    var newcomer = phone_of("divya")
+    expect newcomer.sync() == "d c b"
+  })
+}
+
+test "whatever fails as terms change, a handset gets one whole edition, and can sell it" {
+  set_time_limit(120s)
+  with_server(() => {
+    (meera, sunil) = (manager_of("sitapur"), supervisor_of("sitapur"))
+    var asha = phone_of("asha")
+    _ = meera.put("{catalog}/a", plan_form(19_900, 28))
+    report = asha.next_report(plenty)
+    replies = simulate(() => tasks.map_index(2, i => if i == 0 {
+      meera.put("{catalog}/a", plan_form(17_900, 24))
+    } else {
+      asha.client.post("/sync", report)
+    }))
+
+    batch = if replies[1].end is :status(200) { replies[1].body } else { asha.report(plenty).body }
+    expect asha.store(batch) == "a"
+    expect batch.contains("24 दिन") == batch.contains("17900")
+    _ = asha.report()
+    expect sunil.get("/districts/sitapur/agents").json_at("items.0.can_sell") == `["a"]`
+    if replies[0].end is :status(200) {
+      expect meera.get("{catalog}/a").int_at("price_paise") == 17_900
     }
   })
 }
