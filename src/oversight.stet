@@ -11,7 +11,11 @@ import ./readiness { OutdatedPrice }
 import ./state { database, State }
 
 pub fn add_routes(edit router: http.Router<Text>) {
-  router.read("GET /districts/:district/agents", list)
+  // A filter may have to look at every plan on every handset in a district.
+  router.with(
+    http.Options { slow: :finish },
+    group => group.read("GET /districts/:district/agents", list),
+  )
 }
 
 data Filter is http.Query { can_sell: PlanName?, outdated: Bool? }

@@ -3,7 +3,7 @@ import ./batch { Batch, Change }
 import ./handsets { Handset }
 import ./offers { Holding }
 import ./people { Agent, Posting }
-import ./plans { Plan }
+import ./plans { Paise, Plan }
 import ./ranking { Candidate, Need }
 import ./sales { Popularity }
 import ./state { State }
@@ -14,8 +14,14 @@ pub fn is_on_offer(state: State, posting: Posting, name: Str) -> Bool {
     == (state.plans.row((posting.district, name)) is some(plan)
       and plan.translations.has(posting.language))
 
-  state.plans.get((posting.district, name)) is some(plan)
-    and plan.translations.has(posting.language)
+  price_on_offer(state, posting, name) is not none
+}
+
+pub fn price_on_offer(state: State, posting: Posting, name: Str) -> Paise? {
+  // `get` would copy all of the plan's translations.
+  try state.plans.read((posting.district, name), plan => {
+    if plan.translations.has(posting.language) { some(plan.price.value) } else { none }
+  })
 }
 
 // The plan that's likeliest to be sold by mistake goes first.
@@ -36,14 +42,12 @@ fn offers_for(
   popularity: Popularity,
 ) -> List<Change> {
   var candidates = List<Candidate>()
-  for row in state.plans.all().under(agent.posting.district) {
-    ((_, name), plan) = (row.key(), row.value())
+  for (district, name) in state.plans.all().under(agent.posting.district).keys() {
     held = handset.holds.get(name) else Holding {}
-    offer = offers.offer_for(name, plan, agent.posting.language, held) else continue
-    candidates.push(Candidate {
-      change: offer.change(),
-      need: need_for(state, agent, name, plan, held),
-      popularity: popularity.of(name),
+    _ = state.plans.read((district, name), plan => {
+      offer = offers.offer_for(name, plan, agent.posting.language, held) else return
+      need = need_for(state, agent, name, plan, held)
+      candidates.push(Candidate { change: offer.change(), need, popularity: popularity.of(name) })
     })
   }
 

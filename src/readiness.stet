@@ -2,7 +2,7 @@
 import json { Json }
 import ./offers { Holding }
 import ./people { Posting }
-import ./planner { is_on_offer }
+import ./planner { is_on_offer, price_on_offer }
 import ./plans { Paise, Version }
 import ./state { State }
 
@@ -77,12 +77,7 @@ pub fn outdated_price(state: State, posting: Posting, name: Str, held: Holding) 
 
   part = state.part(posting.district, name, held.price)
   held_paise: Paise? = if part?.kind is some(:price(paise)) { paise } else { none }
-  current_paise = if is_on_offer(state, posting, name) {
-    state.plans.get((posting.district, name))?.price.value
-  } else {
-    none
-  }
-
+  current_paise = price_on_offer(state, posting, name)
   if held_paise is not none and held_paise == current_paise { return none }
   OutdatedPrice { plan: name, held_paise, current_paise, replaced_at: part?.replaced_at }
 }

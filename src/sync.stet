@@ -5,7 +5,7 @@ import server/saved_state { Tx }
 import server/verbs { Verbs }
 import ./access
 import ./handsets { Handset, Report }
-import ./people { Agent }
+import ./people { Agent, Posting }
 import ./planner
 import ./readiness
 import ./state { database, State }
@@ -32,16 +32,26 @@ fn save_report(edit state: State, tx: Tx, report: Report) -> Handset {
 
   handset = Handset.of(report, tx.now)
   state.handsets.put(tx.user_id, handset)
-  for day, totals in report.sales {
-    of_sellable_plans = totals.filter_map((name, total) => {
-      held = try handset.holds.get(name)
-      if readiness.can_sell(state, posting, name, held) { (name, total) } else { none }
-    })
+  record_sales(edit state, tx, posting, report, handset)
+  handset
+}
 
-    state.sales.record(tx.user_id, posting.district, day, of_sellable_plans, tx.now)
+// Only the sales of plans that the agent can sell are counted.
+fn record_sales(edit state: State, tx: Tx, posting: Posting, report: Report, handset: Handset) {
+  var sellable = Set<Text>()
+  for _, totals in report.sales {
+    for name, _ in totals { sellable.add(name) }
   }
 
-  handset
+  sellable.retain(
+    name => handset.holds.get(name) is some(held) and readiness.can_sell(state, posting, name, held)
+  )
+
+  for day, totals in report.sales {
+    counted =
+      totals.filter_map((name, total) => if sellable.has(name) { (name, total) } else { none })
+    state.sales.record(tx.user_id, posting.district, day, counted, tx.now)
+  }
 }
 
 fn reply(state: State, agent: Agent, handset: Handset) -> Response {

@@ -1,0 +1,121 @@
+#!/usr/bin/env python3
+"""Runs the largest catalog and reports through the built server, and restarts it after a kill."""
+import datetime
+import http.client
+import json
+import os
+import subprocess
+import time
+
+ADMIN = "the-admin-token-of-this-script"
+PLANS = [f"{i:04}".ljust(40, "p") for i in range(1000)]
+GONE = [f"{i:04}".ljust(40, "g") for i in range(1000)]
+LANGUAGES = [f"l{i}" for i in range(50)]
+PARTS = ["terms", "price_paise", "commission_paise", "translation"]
+CATALOG = "/districts/sitapur/plans"
+AGENTS = "/districts/sitapur/agents"
+LARGEST_LIMIT = 2**56
+slowest = {}
+
+
+def start():
+    server = subprocess.Popen(
+        [os.environ["PROGRAM"]],
+        env={**os.environ, "ADMIN_TOKEN": ADMIN},
+        stdout=subprocess.PIPE,
+        stderr=open("server.log", "ab"),
+    )
+    assert server.stdout.readline(), "the server didn't start"
+    return server
+
+
+def call(label, token, method, path, body=None, status=200):
+    data = None if body is None else json.dumps(body, ensure_ascii=False).encode()
+    headers = {"authorization": f"Bearer {token}", "content-type": "application/json"}
+    connection = http.client.HTTPConnection("127.0.0.1", int(os.environ["PORT"]), timeout=60)
+    began = time.monotonic()
+    connection.request(method, path, data, headers)
+    response = connection.getresponse()
+    reply = response.read()
+    slowest[label] = max(slowest.get(label, 0), time.monotonic() - began)
+    connection.close()
+    assert response.status == status, (label, response.status, reply[:200])
+    return reply
+
+
+def enroll(**job):
+    return json.loads(call("enroll", ADMIN, "POST", "/people", {"name": "A", "job": job}, 201))["token"]
+
+
+def sync(agent, max_bytes, holds, sales={}):
+    report = {"number": 1, "max_bytes": max_bytes, "holds": holds, "sales": sales}
+    batch = call("sync", agent, "POST", "/sync", report)
+    assert len(batch) <= max_bytes
+    return [json.loads(line) for line in batch.splitlines()]
+
+
+def all_pages(label, token, path):
+    items, cursor = [], ""
+    while cursor is not None:
+        page = json.loads(call(label, token, "GET", f"{path}&limit=200&from={cursor}"))
+        items += page["items"]
+        cursor = page["next"]
+    return items
+
+
+def publish_catalog(manager):
+    wording = {"name": "प" * 100, "description": "द" * 1000}
+    draft = {
+        "terms": {"validity_days": 28, "conditions": "श" * 1000},
+        "price_paise": 2**63 - 1,
+        "commission_paise": 0,
+        "translations": {language: wording for language in LANGUAGES},
+    }
+    for plan in PLANS:
+        call("publish", manager, "PUT", f"{CATALOG}/{plan}", draft, 201)
+    call("publish", manager, "PUT", f"{CATALOG}/one-too-many", draft, 409)
+    return json.loads(call("list plans", manager, "GET", f"{CATALOG}?limit=200"))["items"][0]
+
+
+def main():
+    server = start()
+    try:
+        manager = enroll(role="manager", districts=["sitapur"])
+        supervisor = enroll(role="supervisor", districts=["sitapur"])
+        agents = [enroll(role="agent", district="sitapur", language="l0") for _ in range(200)]
+        first_plan = publish_catalog(manager)
+
+        offers = sync(agents[0], LARGEST_LIMIT, {})
+        holds = {offer["plan"]: [offer[part][0] for part in PARTS] for offer in offers}
+        assert list(holds) == PLANS
+        assert len(sync(agents[0], 20_000, {})) == 3
+
+        india = datetime.timezone(datetime.timedelta(hours=5, minutes=30))
+        today = datetime.datetime.now(india).date()
+        week = [str(today - datetime.timedelta(days=i)) for i in range(7)]
+        sales = {day: {plan: 1_000_000 for plan in PLANS} for day in week}
+        too_much = {**holds, **{plan: holds[PLANS[0]] for plan in GONE}}
+        assert sync(agents[0], LARGEST_LIMIT, too_much, sales) == [{"withdraw": plan} for plan in GONE]
+        for agent in agents[1:]:
+            assert sync(agent, 0, holds) == []
+        assert len(all_pages("find outdated", supervisor, f"{AGENTS}?outdated=true")) == 1
+
+        price = {"terms_version": first_plan["terms_version"], "paise": 100}
+        call("set price", manager, "PUT", f"{CATALOG}/{PLANS[0]}/price", price)
+        server.kill()
+        server.wait()
+        server = start()
+
+        assert [offer["price_paise"][1] for offer in sync(agents[1], 200, holds)] == [100]
+        views = all_pages("list agents", supervisor, f"{AGENTS}?outdated=true")
+        assert len(views) == 200 and all(view["can_sell"] == PLANS for view in views)
+        server.terminate()
+        assert server.wait(20) == 0
+    finally:
+        server.kill()
+
+    for label, seconds in slowest.items():
+        print(f"slowest {label}: {seconds * 1000:.0f} ms")
+
+
+main()
