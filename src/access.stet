@@ -4,6 +4,7 @@ import error
 import server/auth
 import server/config
 import server/http
+import server/saved_state { Tx }
 import ./people { Agent, Job }
 import ./state { database, State }
 
@@ -42,6 +43,11 @@ pub fn may(state: State, user_id: Str, district: Str, action: Action) -> Bool {
 
 pub fn permit(state: State, user_id: Str, district: Str, action: Action) {
   if not may(state, user_id, district, action) { fail error.forbidden() }
+}
+
+// A staff route has tested this already, but the proofs of `State.rules` can't see that.
+pub fn permit_admin(tx: Tx) {
+  if tx.role != admin_role { fail error.forbidden() }
 }
 
 // Fails unless the user is an agent.

@@ -5,6 +5,7 @@ import json { Json }
 import server/auth
 import server/http { Created, Reply, Request, Response, Staff }
 import server/verbs { Verbs }
+import ./access
 import ./paging { Page, PageRequest }
 import ./people { Job, Person, PersonName }
 import ./state { database }
@@ -34,6 +35,7 @@ fn list(_: Staff<Text>, request: Request, wanted: PageRequest) -> Page<PersonVie
 fn enroll(admin: Staff<Text>, request: Request, form: PersonForm) -> Response {
   token = auth.new_token()
   database.write(request, admin, (state, tx) => {
+    access.permit_admin(tx)
     id = tx.new_id()
     token_hash = codec.hex(token.hash)
     person = Person { name: form.name, job: form.job, token_hash, assigned_at: tx.now }
@@ -44,6 +46,7 @@ fn enroll(admin: Staff<Text>, request: Request, form: PersonForm) -> Response {
 
 fn reassign(admin: Staff<Text>, request: Request, id: Str, form: PersonForm) -> Response {
   database.write(request, admin, (state, tx) => {
+    access.permit_admin(tx)
     var person = error.found(state.people.get(id))
     person.name = form.name
     if person.job != form.job {
@@ -61,7 +64,8 @@ fn reassign(admin: Staff<Text>, request: Request, id: Str, form: PersonForm) -> 
 // its handset acknowledged is forgotten.
 fn replace_token(admin: Staff<Text>, request: Request, id: Str) -> Response {
   token = auth.new_token()
-  database.write(request, admin, (state, _) => {
+  database.write(request, admin, (state, tx) => {
+    access.permit_admin(tx)
     var person = error.found(state.people.get(id))
     person.token_hash = codec.hex(token.hash)
     state.people.put(id, person)
@@ -71,7 +75,8 @@ fn replace_token(admin: Staff<Text>, request: Request, id: Str) -> Response {
 }
 
 fn dismiss(admin: Staff<Text>, request: Request, id: Str) -> Response {
-  database.write(request, admin, (state, _) => {
+  database.write(request, admin, (state, tx) => {
+    access.permit_admin(tx)
     _ = error.found(state.people.get(id))
     state.people.remove(id)
     state.handsets.remove(id)

@@ -47,6 +47,7 @@ pub spec fn Batch.size(self) -> Int { total_bytes(@withdrawals) + total_bytes(@o
 
 pub fn fill(withdrawals: [Change], offers: [Change], limit: Size) -> Batch {
   claim result.size() <= limit
+  claim every change in result.withdrawals { withdrawals.has(change) }
 
   // Nothing is offered while a withdrawal waits, even if there's room for it.
   claim result.offers.is_empty() or every change in withdrawals { result.withdrawals.has(change) }

@@ -8,6 +8,7 @@
 // - A handset gets half of a plan's changes. `offers.offer_for` has a claim against that.
 // - A critical change waits for a lesser one. `ranking.most_useful_first` has a claim against that.
 // - A plan is sellable without matching parts. `readiness.can_sell` has a claim against that.
+// - A version comes to mean another price or language. `State.rules` refuses that.
 // - A report is saved for someone else, or over a later one. `State.rules` refuses that.
 
 import cores

@@ -31,6 +31,12 @@ fn withdrawals(
   handset: Handset,
   popularity: Popularity,
 ) -> List<Change> {
+  claim every name, _ in handset.holds {
+    is_on_offer(state, posting, name) or any change in result { change.plan == name }
+  }
+
+  claim every change in result { not is_on_offer(state, posting, change.plan) }
+
   names = handset.holds.keys().filter(name => not is_on_offer(state, posting, name))
   names.sorted_by(name => (-popularity.of(name), name[..])).map(name => offers.withdrawal(name))
 }

@@ -70,13 +70,15 @@ pub State is saved_state.Stored {
     State { people, plans, parts, handsets, sales: _ } = after
 
     by_admin = people.all_changes(before.people, (_, _, _) => tx.role == access.admin_role)
-    tx.guard_rule("only the admin changes people", by_admin)
+    kept_by_admin = tx.keeps_rule("only the admin changes people", by_admin)
+    proved require kept_by_admin
 
     by_manager = plans.all_changes(before.plans, ((district, _), _, _) => {
       access.may(before, tx.user_id, district, :publish)
     })
 
-    tx.guard_rule("only a district's managers change its plans", by_manager)
+    kept_by_manager = tx.keeps_rule("only a district's managers change its plans", by_manager)
+    proved require kept_by_manager
 
     same_meaning = parts.all_changes(before.parts, (_, earlier, later) => {
       earlier is none or (later?.kind == earlier?.kind and later?.terms == earlier?.terms)
@@ -90,7 +92,9 @@ pub State is saved_state.Stored {
       none => tx.role == access.admin_role
     })
 
-    tx.guard_rule("a report is replaced only by the same agent's later one", own_report)
+    kept_own_report =
+      tx.keeps_rule("a report is replaced only by the same agent's later one", own_report)
+    proved require kept_own_report
 
     within_quota = plans.all_changes(before.plans, ((district, _), _, plan) => {
       plans.count_under(district) <= max_plans_in_district
