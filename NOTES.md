@@ -23,3 +23,24 @@
 6. A lost reply, a repeated report or a late one never loses a change or counts a sale twice.
 7. Only a district's managers change its catalog, only its supervisors see its agents, and only my
    own handset reports for me.
+
+## Other rules
+- A district, a plan or a language is named by 1 to 40 lower-case letters, digits or hyphens. A
+  district needs no setting up, beyond being in someone's job.
+- A district may have 1,000 plans, a plan 50 translations, a person 1,000 districts and a report
+  2,000 plans. A name may have 100 characters, a description or conditions 1,000, and a body 1 MiB.
+- Each person has one job. The admin manages people, and can't read or change a catalog.
+- A withdrawn plan is gone. Publishing it again takes all of its parts, and its urgency starts afresh.
+- Publishing a plan with the same terms keeps the translations that the request leaves out.
+- An urgency covers every part in the request, changed or not. Publishing the same content again can
+  raise its urgency but not lower it, and it stays that urgent for every handset that lacks it.
+- A plan can be sellable before its commission is acknowledged.
+- A price is outdated if its amount isn't the one on offer. That includes the price of a plan that's
+  no longer offered to the agent (`current_paise` is null), and one that their district never
+  published (`held_paise` is null).
+- Replacing an agent's token forgets what their handset acknowledged, and its report number. Their
+  sales are kept.
+- A day's sales may be up to 1,000,000 for each agent and plan, and a lower total never replaces a
+  higher one. Days are India's. Sales are ignored, without refusing the report, if their day isn't
+  one of the last seven, or the report doesn't make their plan sellable.
+- An error isn't a batch, so it may be larger than `max_bytes`.
