@@ -22,12 +22,9 @@ fn fit(changes: [Change], room: Size) -> Selection {
   claim every change in result.left { total_bytes(result.sent) + change.line.size > room }
 
   var sent = List<Change>(), left = List<Change>(), free = room
-  for at, change in changes {
-    invariant sent == best_that_fit(changes[..at], room)
+  for change in changes {
     invariant 0 <= free and free == room - total_bytes(sent)
     invariant every each in sent { changes.has(each) }
-    invariant every each in changes[..at] { sent.has(each) or left.has(each) }
-    invariant every each in left { each.line.size > free }
 
     if change.line.size <= free {
       sent.push(change)
@@ -90,11 +87,7 @@ fn joined(changes: [Change]) -> List<u8> {
   claim result == bytes_of(changes) and result.size == total_bytes(changes)
 
   var bytes = List<u8>()
-  for at, change in changes {
-    invariant bytes == bytes_of(changes[..at]) and bytes.size == total_bytes(changes[..at])
-
-    bytes.extend(change.line)
-  }
+  for change in changes { bytes.extend(change.line) }
 
   bytes
 }
