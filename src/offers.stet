@@ -41,6 +41,27 @@ spec fn is_current(held: Holding, plan: Plan, language: Str) -> Bool {
     and held.translation == translation.version
 }
 
+// A part is sent exactly when the handset lacks it, and then with the value of that version.
+spec fn sends_if_lacking<T: Copy>(
+  sent: (Version, T)?,
+  edition: Edition<T>,
+  held: Version?,
+) -> Bool {
+  match sent {
+    some((version, value)) =>
+      held != version and version == edition.version and identical(value, edition.value)
+    none => held == edition.version
+  }
+}
+
+pub spec fn Offer.has_what_is_lacking(self, plan: Plan, language: Str, held: Holding) -> Bool {
+  sends_if_lacking(@terms, plan.terms, held.terms)
+    and sends_if_lacking(@price_paise, plan.price, held.price)
+    and sends_if_lacking(@commission_paise, plan.commission, held.commission)
+    and plan.translations.get(language) is some(translation)
+    and sends_if_lacking(@translation, translation, held.translation)
+}
+
 // Returns none if there's nothing to send, or the plan has no translation to send it with.
 pub fn offer_for(name: Str, plan: Plan, language: Str, held: Holding) -> Offer? {
   claim (result is none)
@@ -48,6 +69,9 @@ pub fn offer_for(name: Str, plan: Plan, language: Str, held: Holding) -> Offer? 
 
   // One offer brings the whole plan up to date, so a handset never has half of a change.
   claim if result is some(offer) { is_current(after_storing(held, offer), plan, language) }
+  claim if result is some(offer) {
+    offer.plan == name and offer.has_what_is_lacking(plan, language, held)
+  }
 
   translation = try plan.translations.get(language)
   offer = Offer {
@@ -69,12 +93,25 @@ fn unless_held<T: Copy>(edition: Edition<T>, held: Version?) -> (Version, T)? {
   if held == edition.version { none } else { (edition.version, edition.value) }
 }
 
-pub fn Offer.change(self) -> Change { Change { plan: @plan, line: "{json.encode(self)}\n" } }
+// Whether a line is JSON that reads back as the value, and then a newline.
+pub spec fn line_says<T: Json>(line: [u8], value: T) -> Bool {
+  line.last() == '\n' and json.spells(line[..line.size - 1], value)
+}
+
+pub fn Offer.change(self) -> Change {
+  claim result.plan == @plan and line_says(result.line, self)
+
+  Change { plan: @plan, line: "{json.encode(self)}\n" }
+}
 
 data Withdrawal is Json { withdraw: Text }
 
+pub spec fn is_withdrawal(change: Change) -> Bool {
+  line_says(change.line, Withdrawal { withdraw: change.plan })
+}
+
 pub fn withdrawal(name: Str) -> Change {
-  claim result.plan == name
+  claim result.plan == name and is_withdrawal(result)
 
   Change { plan: name, line: "{json.encode(Withdrawal { withdraw: name })}\n" }
 }

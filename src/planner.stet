@@ -36,6 +36,9 @@ fn withdrawals(
   }
 
   claim every change in result { not is_on_offer(state, posting, change.plan) }
+  claim every change in result {
+    handset.holds.has(change.plan) and offers.is_withdrawal(change)
+  }
 
   names = handset.holds.keys().filter(name => not is_on_offer(state, posting, name))
   names.sorted_by(name => (-popularity.of(name), name[..])).map(name => offers.withdrawal(name))
@@ -94,6 +97,11 @@ pub fn next_batch(state: State, agent: Agent, handset: Handset) -> Batch {
 
   // A plan that's on offer is never withdrawn.
   claim every change in result.withdrawals { not is_on_offer(state, agent.posting, change.plan) }
+
+  // Each line among the withdrawals tells the handset to drop a plan that it holds.
+  claim every change in result.withdrawals {
+    handset.holds.has(change.plan) and offers.is_withdrawal(change)
+  }
 
   popularity = state.sales.popularity(agent.posting.district, handset.reported_at)
   batch.fill(

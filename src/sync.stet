@@ -15,6 +15,10 @@ pub fn add_routes(edit router: http.Router<Text>) { router.write("POST /sync", s
 // Nothing is saved about what's sent, so whatever a lost reply had is simply chosen again. A repeat
 // gets a fresh batch even under an idempotency key, since a stored one could miss a withdrawal.
 fn sync(caller: SignedIn<Text>, request: Request, report: Report) -> Response {
+  claim if succeeds {
+    result.bytes() is some(body) and body.size <= report.max_bytes
+  }
+
   handset = database.change(caller, (state, tx) => save_report(edit state, tx, report))
 
   // Other writers needn't wait while the batch is chosen.
@@ -55,7 +59,8 @@ fn record_sales(edit state: State, tx: Tx, posting: Posting, report: Report, han
 }
 
 fn reply(state: State, agent: Agent, handset: Handset) -> Response {
-  claim before http.bytes(_, _, body) { body.size <= handset.max_bytes }
+  claim result.bytes() is some(body) and body.size <= handset.max_bytes
+  claim result.status == 200 and result.bytes() == planner.next_batch(state, agent, handset).body()
 
   batch = planner.next_batch(state, agent, handset)
   var response = http.bytes(200, "application/x-ndjson", batch.body())
