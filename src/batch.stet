@@ -8,7 +8,7 @@ pub data Selection { sent: List<Change>, left: List<Change> }
 pub spec fn total_bytes(changes: [Change]) -> Int { changes.sum(change => change.line.size) }
 
 // A change is passed over only if the more useful ones that are sent leave it no room.
-spec fn best_that_fit(changes: [Change], room: Int) -> [Change] {
+pub spec fn best_that_fit(changes: [Change], room: Int) -> [Change] {
   last = changes.last() else return []
   better = best_that_fit(changes[..changes.size - 1], room)
   if total_bytes(better) + last.line.size <= room { better + [last] } else { better }
@@ -19,6 +19,7 @@ fn fit(changes: [Change], room: Size) -> Selection {
   claim total_bytes(result.sent) <= room
   claim every change in result.sent { changes.has(change) }
   claim every change in changes { result.sent.has(change) or result.left.has(change) }
+  claim is_permutation(result.sent + result.left, changes)
   claim every change in result.left { total_bytes(result.sent) + change.line.size > room }
 
   var sent = List<Change>(), left = List<Change>(), free = room
@@ -42,9 +43,15 @@ pub data Batch { withdrawals: List<Change>, offers: List<Change>, left: List<Cha
 
 pub spec fn Batch.size(self) -> Int { total_bytes(@withdrawals) + total_bytes(@offers) }
 
+pub spec fn Batch.all_changes(self) -> [Change] { @withdrawals + @offers + @left }
+
 pub fn fill(withdrawals: [Change], offers: [Change], limit: Size) -> Batch {
   claim result.size() <= limit
   claim every change in result.withdrawals { withdrawals.has(change) }
+  claim every change in result.offers { offers.has(change) }
+
+  // Each change is either sent or left, and just once.
+  claim is_permutation(result.all_changes(), withdrawals + offers)
 
   // Nothing is offered while a withdrawal waits, even if there's room for it.
   claim result.offers.is_empty() or every change in withdrawals { result.withdrawals.has(change) }
@@ -58,6 +65,11 @@ pub fn fill(withdrawals: [Change], offers: [Change], limit: Size) -> Batch {
     every change in offers {
       result.offers.has(change) or result.size() + change.line.size > limit
     }
+  }
+
+  claim every change in result.left {
+    result.size() + change.line.size > limit
+      or (offers.has(change) and any other in result.left { withdrawals.has(other) })
   }
 
   claim result.withdrawals == best_that_fit(withdrawals, limit)

@@ -33,7 +33,7 @@ spec fn after_storing(held: Holding, offer: Offer) -> Holding {
   }
 }
 
-spec fn is_current(held: Holding, plan: Plan, language: Str) -> Bool {
+pub spec fn is_current(held: Holding, plan: Plan, language: Str) -> Bool {
   held.terms == plan.terms.version
     and held.price == plan.price.version
     and held.commission == plan.commission.version
@@ -102,6 +102,26 @@ pub fn Offer.change(self) -> Change {
   claim result.plan == @plan and line_says(result.line, self)
 
   Change { plan: @plan, line: "{json.encode(self)}\n" }
+}
+
+pub spec fn is_offer(change: Change, plan: Plan, language: Str, held: Holding) -> Bool {
+  opaque
+  any offer: Offer {
+    line_says(change.line, offer)
+      and offer.plan == change.plan
+      and offer.has_what_is_lacking(plan, language, held)
+  }
+}
+
+// The line that brings a handset up to date with a plan, if it needs one.
+pub fn update(name: Str, plan: Plan, language: Str, held: Holding) -> Change? {
+  claim (result is none)
+    == (not plan.translations.has(language) or is_current(held, plan, language))
+  claim if result is some(change) {
+    change.plan == name and is_offer(change, plan, language, held)
+  }
+
+  offer_for(name, plan, language, held)?.change()
 }
 
 data Withdrawal is Json { withdraw: Text }

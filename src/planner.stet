@@ -40,8 +40,67 @@ fn withdrawals(
     handset.holds.has(change.plan) and offers.is_withdrawal(change)
   }
 
+  claim result.all_distinct(change => change.plan)
+
   names = handset.holds.keys().filter(name => not is_on_offer(state, posting, name))
   names.sorted_by(name => (-popularity.of(name), name[..])).map(name => offers.withdrawal(name))
+}
+
+spec fn held_of(handset: Handset, name: Str) -> Holding { handset.holds.get(name) else Holding {} }
+
+// Whether a plan is on offer, and the handset lacks a part of it.
+spec fn is_due(state: State, posting: Posting, handset: Handset, name: Str) -> Bool {
+  state.plans.row((posting.district, name)) is some(plan)
+    and plan.translations.has(posting.language)
+    and not offers.is_current(held_of(handset, name), plan, posting.language)
+}
+
+spec fn is_due_offer(state: State, posting: Posting, handset: Handset, change: Change) -> Bool {
+  is_due(state, posting, handset, change.plan)
+    and state.plans.row((posting.district, change.plan)) is some(plan)
+    and offers.is_offer(change, plan, posting.language, held_of(handset, change.plan))
+}
+
+fn candidates(
+  state: State,
+  agent: Agent,
+  handset: Handset,
+  popularity: Popularity,
+) -> List<Candidate> {
+  claim every it in result { is_due_offer(state, agent.posting, handset, it.change) }
+  claim every name: Text {
+    if is_due(state, agent.posting, handset, name) {
+      any it in result { it.change.plan == name }
+    }
+  }
+
+  claim result.all_distinct(it => it.change.plan)
+
+  var found = List<Candidate>()
+  keys = state.plans.all().under(agent.posting.district).keys()
+  for at, (district, name) in keys {
+    invariant every it in found { is_due_offer(state, agent.posting, handset, it.change) }
+    invariant every it in found {
+      any i in 0..at { keys[i].1 == it.change.plan }
+    }
+
+    invariant every i in 0..at {
+      if is_due(state, agent.posting, handset, keys[i].1) {
+        any it in found { it.change.plan == keys[i].1 }
+      }
+    }
+
+    invariant found.all_distinct(it => it.change.plan)
+
+    held = handset.holds.get(name) else Holding {}
+    _ = state.plans.read((district, name), plan => {
+      change = offers.update(name, plan, agent.posting.language, held) else return
+      need = need_for(state, agent, name, plan, held)
+      found.push(Candidate { change, need, popularity: popularity.of(name) })
+    })
+  }
+
+  found
 }
 
 fn offers_for(
@@ -50,17 +109,16 @@ fn offers_for(
   handset: Handset,
   popularity: Popularity,
 ) -> List<Change> {
-  var candidates = List<Candidate>()
-  for (district, name) in state.plans.all().under(agent.posting.district).keys() {
-    held = handset.holds.get(name) else Holding {}
-    _ = state.plans.read((district, name), plan => {
-      offer = offers.offer_for(name, plan, agent.posting.language, held) else return
-      need = need_for(state, agent, name, plan, held)
-      candidates.push(Candidate { change: offer.change(), need, popularity: popularity.of(name) })
-    })
+  claim every change in result { is_due_offer(state, agent.posting, handset, change) }
+  claim every name: Text {
+    if is_due(state, agent.posting, handset, name) {
+      any change in result { change.plan == name }
+    }
   }
 
-  ranking.most_useful_first(candidates).map(candidate => candidate.change)
+  claim result.all_distinct(change => change.plan)
+
+  ranking.most_useful_first(candidates(state, agent, handset, popularity)).map(it => it.change)
 }
 
 // A handset has waited for a part since the edition that it holds was replaced, however often that
@@ -101,6 +159,35 @@ pub fn next_batch(state: State, agent: Agent, handset: Handset) -> Batch {
   // Each line among the withdrawals tells the handset to drop a plan that it holds.
   claim every change in result.withdrawals {
     handset.holds.has(change.plan) and offers.is_withdrawal(change)
+  }
+
+  // Each offer has just the parts that the handset lacks of a plan that's on offer.
+  claim every change in result.offers { is_due_offer(state, agent.posting, handset, change) }
+
+  // No plan comes twice, whether it's sent or left.
+  claim result.all_changes().all_distinct(change => change.plan)
+
+  // No change is lost. It's either sent, or counted among those that are left.
+  claim every name, _ in handset.holds {
+    is_on_offer(state, agent.posting, name) or any change in result.withdrawals + result.left {
+      change.plan == name and offers.is_withdrawal(change)
+    }
+  }
+
+  claim every name: Text {
+    if is_due(state, agent.posting, handset, name) {
+      any change in result.offers + result.left {
+        change.plan == name and is_due_offer(state, agent.posting, handset, change)
+      }
+    }
+  }
+
+  // A line is left only if it's too large for the room that remains, or is an offer behind a
+  // withdrawal that's left.
+  claim every change in result.left {
+    result.size() + change.line.size > handset.max_bytes
+      or (is_on_offer(state, agent.posting, change.plan)
+        and any other in result.left { not is_on_offer(state, agent.posting, other.plan) })
   }
 
   popularity = state.sales.popularity(agent.posting.district, handset.reported_at)
