@@ -14,6 +14,32 @@ pub spec fn best_that_fit(changes: [Change], room: Int) -> [Change] {
   if total_bytes(better) + last.line.size <= room { better + [last] } else { better }
 }
 
+pub spec fn is_in_order(changes: [Change], rank: fn(Change) -> Int) -> Bool {
+  every i in 0..changes.size {
+    every j in i..changes.size { rank(changes[i]) <= rank(changes[j]) }
+  }
+}
+
+// The bytes of those changes that are at least as useful as `other`.
+pub spec fn bytes_ahead_of(other: Change, changes: [Change], rank: fn(Change) -> Int) -> Int {
+  changes.sum(change => if rank(change) <= rank(other) { change.line.size } else { 0 })
+}
+
+pub proof fn less_useful_never_crowds_out(changes: [Change], room: Int, rank: fn(Change) -> Int) {
+  require is_in_order(changes, rank)
+
+  spec sent = best_that_fit(changes, room)
+  claim every change in sent { changes.has(change) }
+  claim is_in_order(sent, rank)
+  claim every change in changes {
+    sent.has(change) or bytes_ahead_of(change, sent, rank) + change.line.size > room
+  }
+
+  if not changes.is_empty() {
+    less_useful_never_crowds_out(changes[..changes.size - 1], room, rank)
+  }
+}
+
 fn fit(changes: [Change], room: Size) -> Selection {
   claim result.sent == best_that_fit(changes, room)
   claim total_bytes(result.sent) <= room
@@ -70,6 +96,12 @@ pub fn fill(withdrawals: [Change], offers: [Change], limit: Size) -> Batch {
   claim every change in result.left {
     result.size() + change.line.size > limit
       or (offers.has(change) and any other in result.left { withdrawals.has(other) })
+  }
+
+  claim if total_bytes(withdrawals) <= limit {
+    result.withdrawals == withdrawals and every change in result.left { offers.has(change) }
+  } else {
+    result.offers.is_empty() and any change in result.left { withdrawals.has(change) }
   }
 
   claim result.withdrawals == best_that_fit(withdrawals, limit)

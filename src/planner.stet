@@ -3,10 +3,12 @@ import ./batch { Batch, Change }
 import ./handsets { Handset }
 import ./offers { Holding }
 import ./people { Agent, Posting }
-import ./plans { Paise, Plan }
+import ./plans { Edition, Paise, Plan, Version }
 import ./ranking { Candidate, Need }
 import ./sales { Popularity }
 import ./state { State }
+
+part planner_spec
 
 // A plan without a translation can't be sold, so to that language's agents it's as if withdrawn.
 pub fn is_on_offer(state: State, posting: Posting, name: Str) -> Bool {
@@ -41,24 +43,10 @@ fn withdrawals(
   }
 
   claim result.all_distinct(change => change.plan)
+  claim batch.is_in_order(result, change => -popularity.of(change.plan))
 
   names = handset.holds.keys().filter(name => not is_on_offer(state, posting, name))
   names.sorted_by(name => (-popularity.of(name), name[..])).map(name => offers.withdrawal(name))
-}
-
-spec fn held_of(handset: Handset, name: Str) -> Holding { handset.holds.get(name) else Holding {} }
-
-// Whether a plan is on offer, and the handset lacks a part of it.
-spec fn is_due(state: State, posting: Posting, handset: Handset, name: Str) -> Bool {
-  state.plans.row((posting.district, name)) is some(plan)
-    and plan.translations.has(posting.language)
-    and not offers.is_current(held_of(handset, name), plan, posting.language)
-}
-
-spec fn is_due_offer(state: State, posting: Posting, handset: Handset, change: Change) -> Bool {
-  is_due(state, posting, handset, change.plan)
-    and state.plans.row((posting.district, change.plan)) is some(plan)
-    and offers.is_offer(change, plan, posting.language, held_of(handset, change.plan))
 }
 
 fn candidates(
@@ -75,6 +63,10 @@ fn candidates(
   }
 
   claim result.all_distinct(it => it.change.plan)
+  claim every it in result {
+    ranking.rank(it.need, it.popularity)
+      == rank_of(state, agent, handset, popularity, it.change.plan)
+  }
 
   var found = List<Candidate>()
   keys = state.plans.all().under(agent.posting.district).keys()
@@ -91,6 +83,10 @@ fn candidates(
     }
 
     invariant found.all_distinct(it => it.change.plan)
+    invariant every it in found {
+      ranking.rank(it.need, it.popularity)
+        == rank_of(state, agent, handset, popularity, it.change.plan)
+    }
 
     held = handset.holds.get(name) else Holding {}
     _ = state.plans.read((district, name), plan => {
@@ -117,6 +113,7 @@ fn offers_for(
   }
 
   claim result.all_distinct(change => change.plan)
+  claim batch.is_in_order(result, change => rank_of(state, agent, handset, popularity, change.plan))
 
   ranking.most_useful_first(candidates(state, agent, handset, popularity)).map(it => it.change)
 }
@@ -124,6 +121,13 @@ fn offers_for(
 // A handset has waited for a part since the edition that it holds was replaced, however often that
 // has happened again. If it holds none, it has waited since there was one for this agent to have.
 fn need_for(state: State, agent: Agent, name: Str, plan: Plan, held: Holding) -> Need {
+  claim result == need_of(state, agent, name, plan, held)
+
+  // A price that's critical stays so, whatever travels with it.
+  claim if held.price != plan.price.version and plan.price.timeline.urgency is :critical {
+    result.urgency is :critical
+  }
+
   translation = plan.translations[agent.posting.language]
   var need: Need? = none
   for (held_version, version, timeline) in [
@@ -190,10 +194,38 @@ pub fn next_batch(state: State, agent: Agent, handset: Handset) -> Batch {
         and any other in result.left { not is_on_offer(state, agent.posting, other.plan) })
   }
 
+  // Lines go in order of usefulness, and no offer is crowded out by a less useful one.
+  spec sold = state.sales.popularity(agent.posting.district, handset.reported_at)
+  claim batch.is_in_order(result.withdrawals, it => -sold.of(it.plan))
+  claim batch.is_in_order(result.offers, it => rank_of(state, agent, handset, sold, it.plan))
+  claim if every change in result.left { is_on_offer(state, agent.posting, change.plan) } {
+    every change in result.left {
+      batch.total_bytes(result.withdrawals)
+          + batch.bytes_ahead_of(
+            change,
+            result.offers,
+            it => rank_of(state, agent, handset, sold, it.plan),
+          )
+          + change.line.size
+        > handset.max_bytes
+    }
+  }
+
   popularity = state.sales.popularity(agent.posting.district, handset.reported_at)
-  batch.fill(
-    withdrawals(state, agent.posting, handset, popularity),
-    offers_for(state, agent, handset, popularity),
+  withdrawn = withdrawals(state, agent.posting, handset, popularity)
+  offered = offers_for(state, agent, handset, popularity)
+  proof batch.less_useful_never_crowds_out(
+    withdrawn,
     handset.max_bytes,
+    it => -popularity.of(it.plan),
   )
+  proof batch.less_useful_never_crowds_out(
+    offered,
+    handset.max_bytes - batch.total_bytes(withdrawn),
+    it => rank_of(state, agent, handset, popularity, it.plan),
+  )
+  filled = batch.fill(withdrawn, offered, handset.max_bytes)
+  prove filled.all_changes().all_distinct(change => change.plan)
+  prove every change in filled.left { not filled.offers.has(change) }
+  filled
 }

@@ -26,9 +26,22 @@ fn Candidate.place_in_queue(self) -> Int {
   @need.waiting_since.ms() - for_urgency - for_sales
 }
 
+// These are the weights in README.md. They're written out again so that a slip in the code's own
+// can't pass.
+pub spec fn rank(need: Need, popularity: Int) -> Int {
+  head_start = (if need.urgency is :high { 72 * 3_600_000 } else { 0 }) + 48 * 36_000 * popularity
+  behind_critical = if need.urgency is :critical { 0 } else { 1 << 64 }
+  behind_critical + need.waiting_since.ms() - head_start
+}
+
 // Ties keep the order that they came in.
 pub fn most_useful_first(candidates: [Candidate]) -> List<Candidate> {
   claim is_permutation(result, candidates)
+  claim every i in 0..result.size {
+    every j in i..result.size {
+      rank(result[i].need, result[i].popularity) <= rank(result[j].need, result[j].popularity)
+    }
+  }
 
   // A critical change never waits for one that isn't.
   claim every i in 0..result.size {

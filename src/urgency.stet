@@ -39,6 +39,13 @@ pub fn timeline_after(previous: Timeline?, notice: Notice, is_same_edition: Bool
 
 // A routine change mustn't hide a critical one from a handset that has seen neither.
 pub fn Timeline.urgency_since(self, behind_since: Moment) -> Urgency {
+  claim (result is :critical)
+    == (@urgency is :critical or (@critical_at is some(at) and at >= behind_since))
+  claim (result is :routine)
+    == (@urgency is :routine
+      and not (@critical_at is some(at) and at >= behind_since)
+      and not (@high_at is some(at) and at >= behind_since))
+
   if @critical_at is some(at) and at >= behind_since { return :critical }
   if @high_at is some(at) and at >= behind_since { @urgency.or_higher(:high) } else { @urgency }
 }
