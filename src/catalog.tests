@@ -105,3 +105,18 @@ test "a translation that races with new terms never ends up beside them" {
     expect not meera.get(r199).contains("ماہانہ")
   })
 }
+
+// A search of a few seconds found these two prices, whose hashes begin with the same 48 bits.
+test "a price that has the same version as an earlier one is refused" {
+  with_server(() => {
+    meera = manager_of("sitapur")
+    terms = meera.put(r199, plan_form(2_443_829)).text_at("terms_version")
+    if each(false, true) {
+      expect meera.put("{r199}/price", amount_form(terms, 19_900)).status() == 200
+    }
+
+    before = meera.get(r199).body
+    reply = meera.put("{r199}/price", amount_form(terms, 12_090_703))
+    expect reply.status() == 409 and meera.get(r199).body == before
+  })
+}

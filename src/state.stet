@@ -44,8 +44,10 @@ pub fn State.set_plan(edit self, district: Str, name: Str, take plan: Plan?, now
     }
   }
 
+  // A part is compared whole, so that `State.rules` sees a new one that shares an old one's
+  // version.
   for version, part in later {
-    if not earlier.has(version) { @parts.put((district, name, version), part) }
+    if @parts.get((district, name, version)) != part { @parts.put((district, name, version), part) }
   }
 
   match take plan {
@@ -84,7 +86,11 @@ pub State is saved_state.Stored {
       earlier is none or (later?.kind == earlier?.kind and later?.terms == earlier?.terms)
     })
 
-    tx.guard_rule("a version never changes its meaning", same_meaning)
+    tx.guard_rule(
+      "a version never changes its meaning",
+      same_meaning,
+      message: "A part has the same version as an earlier one. Change it slightly.",
+    )
 
     own_report = handsets.all_changes(before.handsets, (agent, earlier, later) => match later {
       some(handset) =>
