@@ -72,6 +72,13 @@ pub data Draft is Json {
 
 // The previous plan's translations are kept only if its terms are.
 pub fn publish(previous: Plan?, draft: Draft, now: Moment) -> Plan {
+  claim result.terms.value == draft.terms
+    and result.price.value == draft.price_paise
+    and result.commission.value == draft.commission_paise
+  claim every language, wording in draft.translations {
+    result.translations.get(language)?.value == wording
+  }
+
   notice = Notice { urgency: draft.urgency, at: now }
   terms = edition("terms", draft.terms, none, previous?.terms, notice)
   var plan = Plan {
@@ -114,12 +121,38 @@ pub type Kind = terms | price(Paise) | commission | translation(Language)
 // What a version stands for. It's kept for good, since a handset may still report it months later.
 pub data Part { kind: Kind, terms: Version, replaced_at: Moment? = none }
 
+pub spec fn Plan.uses(self, version: Version) -> Bool {
+  version == @terms.version
+    or version == @price.version
+    or version == @commission.version
+    or any _, translation in @translations { translation.version == version }
+}
+
+// Whether the plan has a part of this version, and `part` says truly what that is.
+pub spec fn Plan.has_part(self, version: Version, part: Part) -> Bool {
+  part.terms == @terms.version and match part.kind {
+    :terms => version == @terms.version
+    :price(paise) => version == @price.version and paise == @price.value
+    :commission => version == @commission.version
+    :translation(language) => @translations.get(language)?.version == version
+  }
+}
+
 pub fn Plan.parts(self) -> Map<Version, Part> {
+  claim every version: Version { result.has(version) == @uses(version) }
+  claim every version, part in result { @has_part(version, part) and part.replaced_at is none }
+
   var parts = Map<Version, Part>()
   parts[@terms.version] = Part { kind: :terms, terms: @terms.version }
   parts[@price.version] = Part { kind: :price(@price.value), terms: @price.terms }
   parts[@commission.version] = Part { kind: :commission, terms: @commission.terms }
   for language, translation in @translations {
+    invariant every version, _ in parts { @uses(version) }
+    invariant parts.has(@terms.version)
+      and parts.has(@price.version)
+      and parts.has(@commission.version)
+    invariant every each, done in @translations { _rest.has(each) or parts.has(done.version) }
+
     parts[translation.version] = Part { kind: :translation(language), terms: translation.terms }
   }
 

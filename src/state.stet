@@ -36,17 +36,57 @@ pub const database = saved_state.Database<State>.new()
 
 // Saves a plan, or with none withdraws it, and notes which parts came and went.
 pub fn State.set_plan(edit self, district: Str, name: Str, take plan: Plan?, now: Moment) {
+  claim identical(@plans.row((district, name)), plan)
+  claim @plans.differs_only_at(old @plans, (district, name))
+
+  // Each of the plan's parts is recorded as current, and each that it no longer has as replaced
+  // now. Nothing else is recorded.
+  claim every version: Version {
+    row = @parts.row((district, name, version))
+    if plan is some(later) and later.uses(version) {
+      row is some(part) and later.has_part(version, part) and part.replaced_at is none
+    } else if (old @plans).row((district, name)) is some(earlier) and earlier.uses(version) {
+      row is some(part) and earlier.has_part(version, part) and part.replaced_at == now
+    } else {
+      row == (old @parts).row((district, name, version))
+    }
+  }
+
+  claim every key: (Text, Text, Version) {
+    (key.0 == district and key.1 == name) or @parts.row(key) == (old @parts).row(key)
+  }
+
   earlier = @plans.get((district, name))?.parts() else Map()
   later = plan?.parts() else Map()
   for version, part in earlier {
+    invariant every each: Version {
+      @parts.row((district, name, each))
+        == if earlier.get(each) is some(gone) and not _rest.has(each) and not later.has(each) {
+          some(Part { ..gone, replaced_at: now })
+        } else {
+          (old @parts).row((district, name, each))
+        }
+    }
+
     if not later.has(version) {
       @parts.put((district, name, version), Part { ..part, replaced_at: now })
     }
   }
 
+  spec marked = @parts
+
   // A part is compared whole, so that `State.rules` sees a new one that shares an old one's
   // version.
   for version, part in later {
+    invariant every each: Version {
+      @parts.row((district, name, each))
+        == if later.has(each) and not _rest.has(each) {
+          later.get(each)
+        } else {
+          marked.row((district, name, each))
+        }
+    }
+
     if @parts.get((district, name, version)) != part { @parts.put((district, name, version), part) }
   }
 
