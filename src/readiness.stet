@@ -3,7 +3,7 @@ import json { Json }
 import ./offers { Holding }
 import ./people { Posting }
 import ./planner { is_on_offer, price_on_offer }
-import ./plans { Paise, Version }
+import ./plans { Paise, Part, Plan, Version }
 import ./state { State }
 
 spec fn is_terms(state: State, district: Str, name: Str, version: Version) -> Bool {
@@ -60,6 +60,35 @@ pub fn can_sell(state: State, posting: Posting, name: Str, held: Holding) -> Boo
     and is_on_offer(state, posting, name)
 }
 
+// Two parts of a plan share a version only if their hashes collide.
+spec fn has_distinct_versions(plan: Plan, language: Str) -> Bool {
+  every other, translation in plan.translations {
+    translation.version != plan.terms.version
+      and translation.version != plan.price.version
+      and (other == language or translation.version != plan.translations.get(language)?.version)
+  }
+    and plan.terms.version != plan.price.version
+    and plan.commission.version != plan.terms.version
+    and plan.commission.version != plan.price.version
+    and plan.commission.version != plan.translations.get(language)?.version
+}
+
+// An agent who has acknowledged all that they were offered is never kept from selling, nor shown as
+// carrying an outdated price.
+pub proof fn whoever_is_current_can_sell(
+  state: State,
+  posting: Posting,
+  name: Str,
+  plan: Plan,
+  held: Holding,
+) {
+  require state.knows_its_parts(), identical(state.plans.row((posting.district, name)), some(plan))
+  require offers.is_current(held, plan, posting.language),
+    has_distinct_versions(plan, posting.language)
+  claim can_sell(state, posting, name, held)
+  claim outdated_price(state, posting, name, held) is none
+}
+
 // `held_paise` is none if this district never published that price, and `current_paise` is none if
 // the plan is no longer offered to this agent.
 pub data OutdatedPrice {
@@ -71,8 +100,38 @@ pub data OutdatedPrice {
 
 pub OutdatedPrice is Json { writes_null = true }
 
+spec fn amount_held(state: State, district: Str, name: Str, held: Holding) -> Paise? {
+  part = try state.parts.row((district, name, try held.price))
+  if part.kind is :price(paise) { paise } else { none }
+}
+
+spec fn amount_on_offer(state: State, posting: Posting, name: Str) -> Paise? {
+  plan = try state.plans.row((posting.district, name))
+  if plan.translations.has(posting.language) { plan.price.value } else { none }
+}
+
+// A price is in order only if it's known to be the amount that the agent should charge today.
+pub spec fn is_outdated(state: State, posting: Posting, name: Str, held: Holding) -> Bool {
+  held.price is not none
+    and not (amount_on_offer(state, posting, name) is some(current)
+      and amount_held(state, posting.district, name, held) == current)
+}
+
+pub spec fn OutdatedPrice.is_true_of(self, state: State, posting: Posting, held: Holding) -> Bool {
+  is_outdated(state, posting, @plan, held)
+    and @held_paise == amount_held(state, posting.district, @plan, held)
+    and @current_paise == amount_on_offer(state, posting, @plan)
+    and held.price is some(version)
+    and @replaced_at == state.parts.row((posting.district, @plan, version))?.replaced_at
+}
+
 // This compares amounts, since new terms give the same amount another version.
 pub fn outdated_price(state: State, posting: Posting, name: Str, held: Holding) -> OutdatedPrice? {
+  claim (result is not none) == is_outdated(state, posting, name, held)
+  claim if result is some(price) {
+    price.plan == name and price.is_true_of(state, posting, held)
+  }
+
   if held.price is none { return none }
 
   part = state.part(posting.district, name, held.price)

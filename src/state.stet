@@ -56,6 +56,8 @@ pub fn State.set_plan(edit self, district: Str, name: Str, take plan: Plan?, now
     (key.0 == district and key.1 == name) or @parts.row(key) == (old @parts).row(key)
   }
 
+  claim if (old self).knows_its_parts() { @knows_its_parts() }
+
   earlier = @plans.get((district, name))?.parts() else Map()
   later = plan?.parts() else Map()
   for version, part in earlier {
@@ -100,6 +102,17 @@ pub fn State.part(self, district: Str, name: Str, version: Version?) -> Part? {
   @parts.get((district, name, try version))
 }
 
+// Whether every part of every plan is recorded as what it is, and as current.
+pub spec fn State.knows_its_parts(self) -> Bool {
+  every key: (Text, Text, Version) {
+    if @plans.row((key.0, key.1)) is some(plan) and plan.uses(key.2) {
+      @parts.row(key) is some(part) and plan.has_part(key.2, part) and part.replaced_at is none
+    }
+  }
+}
+
+pub proof fn new_state_knows_its_parts() { claim State {}.knows_its_parts() }
+
 pub State is saved_state.Stored {
   // A token may be revoked while a request that used it is still running.
   fn check_caller(self, user: saved_state.AppUser, _now: Moment) {
@@ -131,6 +144,10 @@ pub State is saved_state.Stored {
       same_meaning,
       message: "A part has the same version as an earlier one. Change it slightly.",
     )
+
+    if not tx.skips_proof {
+      proved require if before.knows_its_parts() { after.knows_its_parts() }
+    }
 
     own_report = handsets.all_changes(before.handsets, (agent, earlier, later) => match later {
       some(handset) =>
