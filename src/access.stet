@@ -5,7 +5,7 @@ import server/auth
 import server/config
 import server/http
 import server/saved_state { Tx }
-import ./people { Agent, Job }
+import ./people { Agent, Job, Territory }
 import ./state { database, State }
 
 // Everyone else has role 0, and their job is looked up each time that it matters.
@@ -37,7 +37,26 @@ fn job_allows(job: Job, district: Str, action: Action) -> Bool {
   }
 }
 
+spec fn has_district(territory: Territory, district: Str) -> Bool {
+  any each in territory.districts { each == district }
+}
+
+pub spec fn manages(state: State, user_id: Str, district: Str) -> Bool {
+  state.people.row(user_id)?.job is some(:manager(territory)) and has_district(territory, district)
+}
+
+pub spec fn supervises(state: State, user_id: Str, district: Str) -> Bool {
+  state.people.row(user_id)?.job is some(:supervisor(territory))
+    and has_district(territory, district)
+}
+
 pub fn may(state: State, user_id: Str, district: Str, action: Action) -> Bool {
+  claim result == match action {
+    :publish => manages(state, user_id, district)
+    :see_agents => supervises(state, user_id, district)
+    :see_catalog => manages(state, user_id, district) or supervises(state, user_id, district)
+  }
+
   state.people.get(user_id) is some(person) and job_allows(person.job, district, action)
 }
 
@@ -52,6 +71,13 @@ pub fn permit_admin(tx: Tx) {
 
 // Fails unless the user is an agent.
 pub fn agent(state: State, user_id: Str) -> Agent {
+  claim succeeds == (state.people.row(user_id)?.job is some(:agent(_)))
+  claim if succeeds {
+    state.people.row(user_id) is some(person)
+      and person.job == :agent(result.posting)
+      and person.assigned_at == result.assigned_at
+  }
+
   person = state.people.get(user_id) else fail error.forbidden()
   :agent(posting) = person.job else fail error.forbidden()
   Agent { posting, assigned_at: person.assigned_at }

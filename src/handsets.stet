@@ -31,7 +31,21 @@ pub data Handset {
   holds: Map<Text, Holding>,
 }
 
+pub spec fn Handset.matches(self, report: Report) -> Bool {
+  @report_number == report.number
+    and @max_bytes == report.max_bytes
+    and every name, _ in @holds {
+      any reported, _ in report.holds { reported == name }
+    }
+    and every name, versions in report.holds {
+      @holds.get(name) is some(held)
+        and (held.terms, held.price, held.commission, held.translation) == versions
+    }
+}
+
 pub fn Handset.of(report: Report, now: Moment) -> Handset {
+  claim result.matches(report) and result.reported_at == now
+
   var holds = Map<Text, Holding>()
   for name, (terms, price, commission, translation) in report.holds {
     holds[name] = Holding { terms, price, commission, translation }

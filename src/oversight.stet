@@ -6,7 +6,7 @@ import ./access
 import ./names { District, PlanName }
 import ./offers { Holding }
 import ./paging { Page, PageRequest }
-import ./people { Person }
+import ./people { Person, Posting }
 import ./readiness { OutdatedPrice }
 import ./state { database, State }
 
@@ -38,16 +38,84 @@ fn list(
   filter: Filter,
   wanted: PageRequest,
 ) -> Page<AgentView> {
-  database.read(request, state => {
-    access.permit(state, caller.id, district, :see_agents)
-    agents = state.people.all_with_key(it => it.agent_district, district)
-    page = agents.page(wanted.from, wanted.limit, (id, person) => view(state, id, person, filter))
-    Page { items: page.items, next: page.next }
-  })
+  claim if succeeds { agents_page(_, caller.id, district, _, _) returned _ }
+
+  database.read(request, state => agents_page(state, caller.id, district, filter, wanted))
+}
+
+fn agents_page(
+  state: State,
+  viewer: Str,
+  district: Str,
+  filter: Filter,
+  wanted: PageRequest,
+) -> Page<AgentView> {
+  claim succeeds == access.supervises(state, viewer, district)
+  claim if succeeds {
+    every shown in result.items {
+      state.people.row(shown.id)?.job is some(:agent(posting))
+        and posting.district == district
+        and shown.is_true(state, posting)
+    }
+  }
+
+  access.permit(state, viewer, district, :see_agents)
+  agents = state.people.all_with_key(it => it.agent_district, district)
+  page = agents.page(wanted.from, wanted.limit, (id, person) => view(state, id, person, filter))
+  prove every shown in page.items {
+    any id: Text {
+      state.people.rows_with(it => it.agent_district, district).get(id) is some(person)
+        and view(state, id, person, filter) == shown
+    }
+  }
+
+  prove every shown in page.items {
+    state.people.row(shown.id)?.job is some(:agent(posting)) and posting.district == district
+  }
+
+  Page { items: page.items, next: page.next }
+}
+
+spec fn acknowledged(state: State, agent: Str, name: Str) -> Holding? {
+  (try state.handsets.row(agent)).holds.get(name)
+}
+
+spec fn sells(state: State, agent: Str, posting: Posting, name: Str) -> Bool {
+  acknowledged(state, agent, name) is some(held) and readiness.can_sell(state, posting, name, held)
+}
+
+spec fn carries_outdated(state: State, agent: Str, posting: Posting, name: Str) -> Bool {
+  acknowledged(state, agent, name) is some(held)
+    and readiness.is_outdated(state, posting, name, held)
+}
+
+// Whether it lists all that the agent can sell and all their outdated prices, and nothing else.
+spec fn AgentView.is_true(self, state: State, posting: Posting) -> Bool {
+  opaque
+  every name: Text { @can_sell.has(name) == sells(state, @id, posting, name) }
+    and every name: Text {
+      if carries_outdated(state, @id, posting, name) {
+        any price in @outdated_prices { price.plan == name }
+      }
+    }
+    and every price in @outdated_prices {
+      acknowledged(state, @id, price.plan) is some(held) and price.is_true_of(state, posting, held)
+    }
+}
+
+spec fn Filter.admits(self, state: State, agent: Str, posting: Posting) -> Bool {
+  (if @can_sell is some(name) { sells(state, agent, posting, name) } else { true })
+    and (@outdated is none
+      or @outdated == any name: Text { carries_outdated(state, agent, posting, name) })
 }
 
 // Returns none if the filter leaves this agent out.
 fn view(state: State, id: Str, person: Person, filter: Filter) -> AgentView? {
+  claim person.job is :agent(posting) and (result is not none) == filter.admits(state, id, posting)
+  claim if result is some(shown) and person.job is :agent(posting) {
+    shown.id == id and shown.is_true(state, posting)
+  }
+
   :agent(posting) = person.job else panic("only agents are in that index")
   handset = state.handsets.get(id)
   holds = handset?.holds else Map<Text, Holding>()
@@ -62,13 +130,24 @@ fn view(state: State, id: Str, person: Person, filter: Filter) -> AgentView? {
     return none
   }
 
-  sellable = holds.keys().filter(name => readiness.can_sell(state, posting, name, holds[name]))
   AgentView {
     id,
     name: person.name,
     language: posting.language,
     reported_at: handset?.reported_at,
-    can_sell: sellable.sorted(),
+    can_sell: sellable_plans(state, posting, holds),
     outdated_prices: outdated_prices.sorted_by(price => price.plan[..]),
   }
+}
+
+fn sellable_plans(state: State, posting: Posting, holds: Map<Text, Holding>) -> List<Text> {
+  claim every name in result {
+    holds.get(name) is some(held) and readiness.can_sell(state, posting, name, held)
+  }
+
+  claim every name, held in holds {
+    result.has(name) or not readiness.can_sell(state, posting, name, held)
+  }
+
+  holds.keys().filter(name => readiness.can_sell(state, posting, name, holds[name])).sorted()
 }

@@ -19,6 +19,11 @@ fn sync(caller: SignedIn<Text>, request: Request, report: Report) -> Response {
     result.bytes() is some(body) and body.size <= report.max_bytes
   }
 
+  claim before reply(_, _, handset) { handset.matches(report) }
+  claim if succeeds {
+    any reply(_, _, _) returned made { identical(made, result) }
+  }
+
   handset = database.change(caller, (state, tx) => save_report(edit state, tx, report))
 
   // Other writers needn't wait while the batch is chosen.
@@ -27,6 +32,14 @@ fn sync(caller: SignedIn<Text>, request: Request, report: Report) -> Response {
 
 fn save_report(edit state: State, tx: Tx, report: Report) -> Handset {
   claim if succeeds { result.max_bytes == report.max_bytes }
+
+  // An agent's report is refused only if it's late, and otherwise it's saved as it was sent.
+  claim succeeds
+    == ((old state).people.row(tx.user_id)?.job is some(:agent(_))
+      and report.number >= ((old state).handsets.row(tx.user_id)?.report_number else 0))
+  claim if succeeds {
+    result.matches(report) and identical(state.handsets.row(tx.user_id), some(result))
+  }
 
   posting = access.agent(state, tx.user_id).posting
   latest = state.handsets.get(tx.user_id)?.report_number else 0
