@@ -19,12 +19,46 @@ pub Sales is store.Tables
 
 pub fn Sales.new() -> Sales { Sales {} }
 
-data Week { first: Date, last: Date }
+pub data Week { first: Date, last: Date }
 
-fn week_until(now: Moment) -> Week {
+pub fn week_until(now: Moment) -> Week {
   Week {
     first: time.date(now + india_utc_offset - 24h * (days_counted - 1)),
     last: time.date(now + india_utc_offset),
+  }
+}
+
+type Days = store.Table<(Text, Date), Map<Text, Int>>
+
+spec fn sold(days: Days, owner: Str, day: Date, plan: Str) -> Int {
+  days.row((owner, day))?.get(plan) else 0
+}
+
+// Whether the only news since `before` is that this agent's totals rose, and this district's by the
+// same amounts. Days before `first` may have been dropped.
+pub spec fn Sales.adds_rises_to(
+  self,
+  before: Sales,
+  agent: Str,
+  district: Str,
+  first: Date,
+) -> Bool {
+  changes_only(@of_agents, before.of_agents, agent, first)
+    and changes_only(@of_districts, before.of_districts, district, first)
+    and every day: Date {
+      every plan: Text {
+        rise = sold(@of_agents, agent, day, plan) - sold(before.of_agents, agent, day, plan)
+        added =
+          sold(@of_districts, district, day, plan) - sold(before.of_districts, district, day, plan)
+        day < first or (rise >= 0 and added == rise)
+      }
+    }
+}
+
+spec fn changes_only(days: Days, before: Days, owner: Str, first: Date) -> Bool {
+  days.has_same_origin(before) and every key: (Text, Date) {
+    identical(days.row(key), before.row(key))
+      or (key.0 == owner and (key.1 < first) == (days.row(key) is none))
   }
 }
 
@@ -39,6 +73,28 @@ pub fn Sales.record(
   totals: [(PlanName, DailyCount)],
   now: Moment,
 ) {
+  proved require totals.all_distinct(((plan, _)) => plan)
+  spec counted = week_until(now)
+  claim @adds_rises_to(old self, agent, district, counted.first)
+
+  // The agent's total becomes the highest that they've reported, so no sale is lost either.
+  claim if counted.first <= day <= counted.last {
+    every (plan, total) in totals {
+      sold(@of_agents, agent, day, plan) == max(total, sold(old @of_agents, agent, day, plan))
+    }
+  }
+
+  claim every key: (Date, Text) {
+    key.0 < counted.first
+      or (key.0 == day and totals.any(((plan, _)) => plan == key.1))
+      or sold(@of_agents, agent, key.0, key.1) == sold(old @of_agents, agent, key.0, key.1)
+  }
+
+  // A repeat changes nothing at all.
+  claim if every (plan, total) in totals { total <= sold(old @of_agents, agent, day, plan) } {
+    identical(self, old self)
+  }
+
   week = week_until(now)
   if day < week.first or day > week.last { return }
 
@@ -47,7 +103,18 @@ pub fn Sales.record(
   if rises.is_empty() { return }
 
   var of_district = @of_districts.get((district, day)) else Map()
-  for (plan, total) in rises {
+  for at, (plan, total) in rises {
+    invariant every each: Text {
+      (of_district.get(each) else 0) - sold(@of_districts, district, day, each)
+        == (of_agent.get(each) else 0) - sold(@of_agents, agent, day, each)
+    }
+
+    invariant every i in 0..at { of_agent.get(rises[i].0) == rises[i].1 }
+    invariant every each: Text {
+      (of_agent.get(each) else 0) == sold(@of_agents, agent, day, each)
+        or any i in 0..at { rises[i].0 == each }
+    }
+
     of_district.get_or_insert(plan, 0) += total - (of_agent.get(plan) else 0)
     of_agent[plan] = total
   }
@@ -58,13 +125,60 @@ pub fn Sales.record(
   remove_days_before(edit @of_districts, district, week.first)
 }
 
-fn remove_days_before(
-  edit days: store.Table<(Text, Date), Map<Text, Int>>,
-  owner: Str,
-  first: Date,
-) {
-  for key in days.all().under(owner).before((owner, first)).keys() { days.remove(key) }
+fn remove_days_before(edit days: Days, owner: Str, first: Date) {
+  claim days.has_same_origin(old days)
+  claim every key: (Text, Date) {
+    identical(days.row(key), (old days).row(key))
+      or (key.0 == owner and key.1 < first and days.row(key) is none)
+  }
+
+  for (_, day) in days.all().under(owner).keys() {
+    invariant every key: (Text, Date) {
+      identical(days.row(key), (old days).row(key))
+        or (key.0 == owner and key.1 < first and days.row(key) is none)
+    }
+
+    if day < first { days.remove((owner, day)) }
+  }
 }
+
+// For `State.rules`. An agent's totals are what tells a repeat from a new sale, so they have to
+// last for as long as that agent could repeat them.
+pub fn Sales.keeps_agents_totals(
+  self,
+  before: Sales,
+  now: Moment,
+  is_enrolled: fn(Str) -> Bool,
+) -> Bool {
+  first = week_until(now).first
+  @of_agents.all_changes(before.of_agents, ((agent, day), earlier, later) => {
+    kept = earlier else return true
+    day < first
+      or not is_enrolled(agent)
+      or kept.all((plan, total) => count_in(later, plan) >= total)
+  })
+}
+
+// For `State.rules`. A district's count moves only with the totals of the agent who reports there.
+pub fn Sales.counts_only_rises(
+  self,
+  before: Sales,
+  now: Moment,
+  agent: Str,
+  posted_in: Str?,
+) -> Bool {
+  first = week_until(now).first
+  @of_districts.all_changes(before.of_districts, ((district, day), earlier, later) => {
+    counts = later else return day < first
+    (totals, earlier_totals) = (@of_agents.get((agent, day)), before.of_agents.get((agent, day)))
+    posted_in == district and counts.all((plan, count) => {
+      i128(count) - count_in(earlier, plan)
+        == i128(count_in(totals, plan)) - count_in(earlier_totals, plan)
+    })
+  })
+}
+
+fn count_in(row: Map<Text, Int>?, plan: Str) -> Int { row?.get(plan) else 0 }
 
 // Their sales go on counting for the district.
 pub fn Sales.forget_agent(edit self, agent: Str) { _ = @of_agents.remove_range(:under(agent)) }

@@ -122,7 +122,7 @@ pub State is saved_state.Stored {
 
   fn rules(before: State, after: State, edit tx: Tx) {
     // A new table won't compile until it's listed here.
-    State { people, plans, parts, handsets, sales: _ } = after
+    State { people, plans, parts, handsets, sales } = after
 
     by_admin = people.all_changes(before.people, (_, _, _) => tx.role == access.admin_role)
     kept_by_admin = tx.keeps_rule("only the admin changes people", by_admin)
@@ -158,6 +158,18 @@ pub State is saved_state.Stored {
     kept_own_report =
       tx.keeps_rule("a report is replaced only by the same agent's later one", own_report)
     proved require kept_own_report
+
+    posted_in: Text? = if people.get(tx.user_id)?.job is some(:agent(posting)) {
+      posting.district
+    } else {
+      none
+    }
+
+    counted_once = sales.keeps_agents_totals(before.sales, tx.now, agent => people.has(agent))
+      and sales.counts_only_rises(before.sales, tx.now, tx.user_id, posted_in)
+
+    kept_counted_once = tx.keeps_rule("a sale never counts twice", counted_once)
+    proved require kept_counted_once
 
     within_quota = plans.all_changes(before.plans, ((district, _), _, plan) => {
       plans.count_under(district) <= max_plans_in_district

@@ -1,5 +1,6 @@
 // These tests break each rule in `State.rules` on purpose. The routes never do, so nothing else
 // would notice if a rule were weakened.
+import time
 import ./people { Job, Posting, Territory }
 import ./plans { Draft, Terms, Wording }
 import ./urgency { Notice }
@@ -17,7 +18,13 @@ fn staffed() -> State {
   state.people.put("sunil", person("sunil", :supervisor(Territory { districts: ["sitapur"] })))
   add_report(edit state, "asha", 5)
   add_plan(edit state, "gonda", "r99")
+  add_sales(edit state, "asha", "sitapur", 3)
   state
+}
+
+fn add_sales(edit state: State, agent: Str, district: Str, total: u8) {
+  now = Moment.epoch()
+  state.sales.record(agent, district, time.date(now), [("r99", total)], now)
 }
 
 fn add_report(edit state: State, agent: Str, report_number: Size) {
@@ -87,4 +94,27 @@ test "a version never changes its meaning" {
   expect not is_allowed("meera", state => _ =
     state.parts.update(key, part => { part.kind = :price(1) }))
   expect not is_allowed("meera", state => state.parts.remove(key))
+}
+
+test "a sale counts only for the agent who reports it, in their own district" {
+  expect is_allowed("asha", state => add_sales(edit state, "asha", "sitapur", 4))
+  expect not is_allowed("asha", state => add_sales(edit state, "asha", "gonda", 4))
+  expect not is_allowed("asha", state => add_sales(edit state, "bina", "sitapur", 4))
+  expect not is_allowed(
+    each("meera", "admin"),
+    state => add_sales(edit state, "asha", "sitapur", 4),
+  )
+}
+
+test "an agent's totals are forgotten only with the agent, so that a repeat can't count again" {
+  expect not is_allowed("admin", state => state.sales.forget_agent("asha"))
+  expect not is_allowed("asha", state => {
+    state.sales.forget_agent("asha")
+    add_sales(edit state, "asha", "sitapur", 3)
+  })
+
+  expect is_allowed("admin", state => {
+    state.people.remove("asha")
+    state.sales.forget_agent("asha")
+  })
 }

@@ -8,6 +8,7 @@ import ./handsets { Handset, Report }
 import ./people { Agent, Posting }
 import ./planner
 import ./readiness
+import ./sales
 import ./state { database, State }
 
 pub fn add_routes(edit router: http.Router<Text>) { router.write("POST /sync", sync) }
@@ -41,6 +42,16 @@ fn save_report(edit state: State, tx: Tx, report: Report) -> Handset {
     result.matches(report) and identical(state.handsets.row(tx.user_id), some(result))
   }
 
+  claim if succeeds {
+    state.people.row(tx.user_id)?.job is some(:agent(posted))
+      and state.sales.adds_rises_to(
+        old state.sales,
+        tx.user_id,
+        posted.district,
+        sales.week_until(tx.now).first,
+      )
+  }
+
   posting = access.agent(state, tx.user_id).posting
   latest = state.handsets.get(tx.user_id)?.report_number else 0
   if report.number < latest {
@@ -55,6 +66,13 @@ fn save_report(edit state: State, tx: Tx, report: Report) -> Handset {
 
 // Only the sales of plans that the agent can sell are counted.
 fn record_sales(edit state: State, tx: Tx, posting: Posting, report: Report, handset: Handset) {
+  claim state.sales.adds_rises_to(
+    old state.sales,
+    tx.user_id,
+    posting.district,
+    sales.week_until(tx.now).first,
+  )
+
   var sellable = Set<Text>()
   for _, totals in report.sales {
     for name, _ in totals { sellable.add(name) }
@@ -65,6 +83,13 @@ fn record_sales(edit state: State, tx: Tx, posting: Posting, report: Report, han
   )
 
   for day, totals in report.sales {
+    invariant state.sales.adds_rises_to(
+      old state.sales,
+      tx.user_id,
+      posting.district,
+      sales.week_until(tx.now).first,
+    )
+
     counted =
       totals.filter_map((name, total) => if sellable.has(name) { (name, total) } else { none })
     state.sales.record(tx.user_id, posting.district, day, counted, tx.now)
