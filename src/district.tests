@@ -1,11 +1,14 @@
-// Runs generated steps on the real server and on the model, and compares what handsets and
-// supervisors are told.
+// Runs generated steps on the real server and on a model of each of two districts, and compares
+// what handsets and supervisors are told.
 import json
 import time
 import server/scenarios { TestClient, wait }
-import ./model { Edition, Held, Model, parts_in, plan_names }
+import ./model { Edition, Held, Model, languages, parts_in, plan_names }
 import ./phone { Phone, phone_of, plenty }
-import ./scene { amount_form, manager_of, plan_form, supervisor_of, translation_form, with_server }
+import ./scene {
+  agent_form, amount_form, manager_of, plan_form, supervisor_of, the_admin, translation_form,
+  with_server,
+}
 
 with scenarios
 
@@ -14,30 +17,38 @@ type Of3 = Int where 0 <= it < 3
 type Of4 = Int where 0 <= it < 4
 type Limit = Int where 0 <= it <= 600
 
+// A catalog is changed in the district of the agent `near`, so that someone is there to notice.
 type Step =
-  | publish(plan: Of3, terms: Of2, price: Of2, urgency: Of3)
-  | amend(plan: Of3, part: Of4, value: Of2, urgency: Of3)
-  | withdraw(plan: Of3)
+  | publish(near: Of2, plan: Of3, terms: Of2, price: Of2, urgency: Of3)
+  | amend(near: Of2, plan: Of3, part: Of4, value: Of2, urgency: Of3)
+  | withdraw(near: Of2, plan: Of3)
   | sync(agent: Of2, limit: Limit, is_reply_lost: Bool)
   | lose_part(agent: Of2, plan: Of3, part: Of4)
   | sell(agent: Of2, plan: Of3, count: Of4)
   | wait(days: Of4)
+  | reassign(agent: Of2, district: Of2, language: Of2)
+  | replace_token(agent: Of2, is_new_handset: Bool)
 
-const languages: [Str] = ["hi", "ur"]
 const urgencies: [Str] = ["routine", "high", "critical"]
 
-data World {
-  model: Model,
-  manager: TestClient,
-  supervisor: TestClient,
-  phones: List<Phone>,
-  held: List<Held>,
+data District { name: Text, manager: TestClient, supervisor: TestClient, model: Model = Model {} }
+
+data Agent {
+  phone: Phone,
+  language: Text,
+  district: Of2 = 0,
+  posted_ms: Int = 0,
+  held: Held = Map(),
+  acknowledged: Held = Map(),
+  counted: Map<(Text, Int), Int> = Map(),  // the highest total reported, by plan and day
 }
 
-fn path(plan: Str) -> Text { "/districts/sitapur/plans/{plan}" }
+data World { districts: List<District>, agents: List<Agent> }
 
-fn World.publish(edit self, plan: Str, days: Int, price: Int, urgency: Int) {
-  expect @manager.put(path(plan), plan_form(price, days, urgencies[urgency])).status() is 200 | 201
+fn District.path(self, plan: Str) -> Text { "/districts/{@name}/plans/{plan}" }
+
+fn District.publish(edit self, plan: Str, days: Int, price: Int, urgency: Int) {
+  expect @manager.put(@path(plan), plan_form(price, days, urgencies[urgency])).status() is 200 | 201
   if @model.current(plan, "terms")?.days != days {
     for language in languages { @model.set(plan, language, none) }
   }
@@ -47,27 +58,31 @@ fn World.publish(edit self, plan: Str, days: Int, price: Int, urgency: Int) {
   }
 }
 
-fn World.amend(edit self, plan: Str, part: Str, value: Int, urgency: Int) {
+fn District.amend(edit self, plan: Str, part: Str, value: Int, urgency: Int) {
   days = @model.current(plan, "terms")?.days else return
-  terms = @manager.get(path(plan)).text_at("terms_version")
+  terms = @manager.get(@path(plan)).text_at("terms_version")
   reply = if languages.has(part) {
     @manager.put(
-      "{path(plan)}/translations/{part}",
+      "{@path(plan)}/translations/{part}",
       translation_form(terms, "{value}", urgencies[urgency]),
     )
   } else {
-    @manager.put("{path(plan)}/{part}", amount_form(terms, value, urgencies[urgency]))
+    @manager.put("{@path(plan)}/{part}", amount_form(terms, value, urgencies[urgency]))
   }
 
   expect reply.status() == 200
   @model.set(plan, part, Edition { days, value }, urgency)
 }
 
-fn World.sync(edit self, agent: Of2, limit: Limit, is_reply_lost: Bool) {
-  language = languages[agent]
-  queue = @model.queue(@held[agent], language)
-  everything = @phones[agent].report(plenty).body
-  var scratch = copy @phones[agent]
+fn District.withdraw(edit self, plan: Str) {
+  _ = @manager.delete(@path(plan))
+  for part in parts_in("hi") + ["ur"] { @model.set(plan, part, none) }
+}
+
+fn Agent.sync(edit self, model: Model, limit: Limit, is_reply_lost: Bool) {
+  queue = model.queue(@held, @language, @posted_ms)
+  everything = @phone.report(plenty).body
+  var scratch = copy @phone
   expect scratch.store(everything) == queue.join(" ")
 
   var fitting = "", sent = List<Text>(), is_withdrawal_left = false
@@ -81,71 +96,142 @@ fn World.sync(edit self, agent: Of2, limit: Limit, is_reply_lost: Bool) {
     }
   }
 
-  reply = @phones[agent].report(limit)
+  reply = @phone.report(limit)
   expect reply.body == fitting and reply.header("changes-left") == "{queue.size - sent.size}"
-  @check_supervisors_view(agent)
+  @acknowledged = @held
   if is_reply_lost { return }
 
-  _ = @phones[agent].store(reply.body)
+  _ = @phone.store(reply.body)
   for change in sent {
     plan = change.trim_prefix("-")
-    @held[agent].retain(((name, _), _) => name != plan)
+    @held.retain(((name, _), _) => name != plan)
     if change != plan { continue }
-    for part in parts_in(language) {
-      @held[agent][(plan, part)] = @model.current(plan, part) else panic("it's on offer")
+    for part in parts_in(@language) {
+      @held[(plan, part)] = model.current(plan, part) else panic("it's on offer")
     }
   }
 }
 
-fn World.check_supervisors_view(self, agent: Of2) {
-  (held, language) = (@held[agent], languages[agent])
-  view = json.parse(@supervisor.get("/districts/sitapur/agents").json_at("items.{agent}"))
-  expect view.at("can_sell").json()
-    == json.encode(plan_names.filter(plan => @model.can_sell(held, plan, language)))
-  outdated = plan_names.filter(plan => @model.is_outdated(held, plan, language))
-  expect view.at("outdated_prices")
-      .items()
-      .map(it => "{it.at("plan").text()} {it.at("held_paise").int()}")
-    == outdated.map(plan => "{plan} {held[(plan, "price")].value}")
+fn Agent.lose_part(edit self, plan: Str, part: Of4) {
+  edit versions = @phone.holds.get(plan) else return
+  versions[part] = none
+  if versions.all(version => version is none) { _ = @phone.holds.swap_remove(plan) }
+  for language in languages { _ = @held.swap_remove((plan, parts_in(language)[part])) }
 }
 
 // The sale is reported at once, and again in each later report.
-fn World.sell(edit self, agent: Of2, plan: Str, count: Int) {
-  if not @model.can_sell(@held[agent], plan, languages[agent]) { return }
-  day = time.Date.of(2027, 3, 1)?.plus_days(@model.day()) else panic("that's a date")
-  @phones[agent].sell(plan, count, "{day}")
-  _ = @phones[agent].report()
-  @model.sales.get_or_insert((languages[agent], plan, @model.day()), 0) += count
+fn Agent.sell(edit self, edit model: Model, plan: Str, count: Int) {
+  if not model.can_sell(@held, plan, @language) { return }
+  day = time.Date.of(2027, 3, 1)?.plus_days(model.day()) else panic("that's a date")
+  @phone.sell(plan, count, "{day}")
+  _ = @phone.report()
+  @acknowledged = @held
+
+  edit counted = @counted.get_or_insert((plan, model.day()), 0)
+  rise = max(@phone.sales["{day}"][plan] - counted, 0)
+  counted += rise
+  model.sales.get_or_insert((plan, model.day()), 0) += rise
 }
+
+// The agent always gets a new name, and sometimes nothing else.
+fn World.reassign(edit self, at: Of2, district: Of2, language: Str) {
+  edit agent = @agents[at]
+  now_ms = @districts[district].model.now_ms
+  form = agent_form("Agent {now_ms}", @districts[district].name, language)
+  expect the_admin().put("/people/{agent.phone.id}", form).status() == 200
+  if agent.district != district or agent.language != language { agent.posted_ms = now_ms }
+  agent.district = district
+  agent.language = language
+}
+
+fn Agent.replace_token(edit self, is_new_handset: Bool) {
+  @phone.replace_token()
+  @acknowledged.clear()
+  if is_new_handset {
+    @held.clear()
+    @phone.holds.clear()
+    @phone.sales.clear()
+  }
+}
+
+fn World.check_supervisors_view(self, district: Of2) {
+  District { name, supervisor, model, .. } = @districts[district]
+  views = json.parse(supervisor.get("/districts/{name}/agents").json_at("items"))
+  agents = @agents.filter(agent => agent.district == district)
+  expect views.root().items().map(view => view.at("id").text()) == agents.map(it => it.phone.id)
+  for at, agent in agents {
+    (view, held, language) = (views.root().item(at), agent.acknowledged, agent.language)
+    expect view.at("language").text() == language
+    expect view.at("can_sell").json()
+      == json.encode(plan_names.filter(plan => model.can_sell(held, plan, language)))
+    shown = view.at("outdated_prices").items().map(it => {
+      (it.at("plan").text(), it.at("held_paise").opt_int(), it.at("current_paise").opt_int())
+    })
+
+    expect shown == plan_names.filter(plan => model.is_outdated(held, plan, language)).map(plan => {
+      (Text(plan), model.known(held, plan, "price")?.value, model.price_on_offer(plan, language))
+    })
+  }
+}
+
+fn World.district_of(self, agent: Of2) -> edit District { @districts[@agents[agent].district] }
 
 fn World.run(edit self, step: Step) {
   match step {
-    :publish(plan, terms, price, urgency) =>
-      @publish(plan_names[plan], 28 + terms, 100 + price, urgency)
-    :amend(plan, part, value, urgency) =>
-      @amend(plan_names[plan], ["price", "commission", "hi", "ur"][part], 100 + value, urgency)
-    :withdraw(plan) => {
-      _ = @manager.delete(path(plan_names[plan]))
-      for part in parts_in("hi") + ["ur"] { @model.set(plan_names[plan], part, none) }
+    :publish(near, plan, terms, price, urgency) =>
+      @district_of(near).publish(plan_names[plan], 28 + terms, 100 + price, urgency)
+    :amend(near, plan, part, value, urgency) => @district_of(near)
+      .amend(plan_names[plan], ["price", "commission", "hi", "ur"][part], 100 + value, urgency)
+    :withdraw(near, plan) => @district_of(near).withdraw(plan_names[plan])
+    :sync(at, limit, is_reply_lost) => {
+      edit agent = @agents[at]
+      agent.sync(@districts[agent.district].model, limit, is_reply_lost)
     }
-    :sync(agent, limit, is_reply_lost) => @sync(agent, limit, is_reply_lost)
-    :lose_part(agent, plan, part) => if edit @phones[agent].holds.get(plan_names[plan])
-        is some(versions) {
-      versions[part] = none
-      _ = @held[agent].swap_remove((plan_names[plan], parts_in(languages[agent])[part]))
-      if versions.all(version => version is none) {
-        _ = @phones[agent].holds.swap_remove(plan_names[plan])
-      }
+    :lose_part(at, plan, part) => @agents[at].lose_part(plan_names[plan], part)
+    :sell(at, plan, count) => {
+      edit agent = @agents[at]
+      agent.sell(edit @districts[agent.district].model, plan_names[plan], count)
     }
-    :sell(agent, plan, count) => @sell(agent, plan_names[plan], count)
-    :wait(days) => {
-      wait(25h * days)
-      @model.now_ms += (25h * days).ms()
-    }
+    :wait(days) => @wait(25h * days)
+    :reassign(at, district, language) => @reassign(at, district, languages[language])
+    :replace_token(at, is_new_handset) => @agents[at].replace_token(is_new_handset)
   }
 
-  wait(1ms)
-  @model.now_ms += 1
+  @wait(1ms)
+}
+
+fn World.wait(edit self, duration: Duration) {
+  wait(duration)
+  for edit district in @districts { district.model.now_ms += duration.ms() }
+}
+
+fn new_world() -> World {
+  var world = World {
+    districts: ["sitapur", "gonda"].map(name => District {
+      name,
+      manager: manager_of(name),
+      supervisor: supervisor_of(name),
+    }),
+    agents: languages.map(language => Agent {
+      phone: phone_of(language, language: language),
+      language,
+    }),
+  }
+
+  // Random steps would seldom get this far by themselves. Gonda has one of Sitapur's plans at a
+  // later price, one with other terms, and lacks the third.
+  for (plan, days, price) in [("b", 29, 100), ("a", 28, 100), ("a", 28, 101)] {
+    world.districts[1].publish(plan, days, price, 0)
+    world.wait(1ms)
+  }
+
+  for plan in 0..3 {
+    world.run(:publish(0, plan, 0, 0, 0))
+    world.run(:amend(0, plan, 3, 0, 0))
+  }
+
+  for agent in 0..2 { world.run(:sync(agent, 600, false)) }
+  world
 }
 
 type Steps = List<Step> where it.size <= 40
@@ -153,22 +239,10 @@ type Steps = List<Step> where it.size <= 40
 test "handsets and supervisors are told what the model says" (steps: Steps) {
   set_time_limit(120s)
   with_server(() => {
-    var world = World {
-      model: Model {},
-      manager: manager_of("sitapur"),
-      supervisor: supervisor_of("sitapur"),
-      phones: languages.map(language => phone_of(language, language: language)),
-      held: [Map(), Map()],
+    var world = new_world()
+    for step in steps[..] + [:sync(0, 600, false), :sync(1, 600, false)] {
+      world.run(step)
+      for district in 0..2 { world.check_supervisors_view(district) }
     }
-
-    // Random steps would seldom get this far by themselves.
-    for plan in 0..3 {
-      world.run(:publish(plan, 0, 0, 0))
-      world.run(:amend(plan, 3, 0, 0))
-    }
-
-    for agent in 0..2 { world.run(:sync(agent, 600, false)) }
-    for step in steps { world.run(step) }
-    for agent in 0..2 { world.run(:sync(agent, 600, false)) }
   })
 }

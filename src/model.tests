@@ -7,16 +7,17 @@ pub data Edition { days: Int, value: Int }
 // Urgency is 0, 1 or 2, and an edition of none takes the part away.
 data Event { plan: Text, part: Text, edition: Edition?, urgency: Int, at_ms: Int }
 
-// By plan and part. A translation's part is its language.
+// By plan and part. A translation's part is its language, and a plan has one at most.
 pub type Held = Map<(Text, Text), Edition>
 
 pub const plan_names: [Str] = ["a", "b", "c"]
+pub const languages: [Str] = ["hi", "ur"]
 const hour_ms = 3_600_000
 
 pub data Model {
   now_ms: Int = 0,
   events: List<Event> = [],
-  sales: Map<(Text, Text, Int), Int> = Map(),  // by agent, plan and day
+  sales: Map<(Text, Int), Int> = Map(),  // by plan and day
 }
 
 pub fn parts_in(language: Str) -> List<Text> { ["terms", "price", "commission", language] }
@@ -40,21 +41,32 @@ fn Model.is_offered(self, plan: Str, language: Str) -> Bool {
   parts_in(language).all(part => @current(plan, part) is not none)
 }
 
+// What's held of a part, unless it came from another district and this one never published it.
+pub fn Model.known(self, held: Held, plan: Str, part: Str) -> Edition? {
+  edition = try held.get((plan, part))
+  if @history(plan, part).any(event => event.edition == edition) { edition } else { none }
+}
+
 pub fn Model.can_sell(self, held: Held, plan: Str, language: Str) -> Bool {
-  terms = held.get((plan, "terms")) else return false
+  terms = @known(held, plan, "terms") else return false
   @is_offered(plan, language)
-    and held.get((plan, "price"))?.days == terms.days
-    and held.get((plan, language))?.days == terms.days
+    and @known(held, plan, "price")?.days == terms.days
+    and @known(held, plan, language)?.days == terms.days
+}
+
+pub fn Model.price_on_offer(self, plan: Str, language: Str) -> Int? {
+  if @is_offered(plan, language) { @current(plan, "price")?.value } else { none }
 }
 
 pub fn Model.is_outdated(self, held: Held, plan: Str, language: Str) -> Bool {
-  price = held.get((plan, "price")) else return false
-  not @is_offered(plan, language) or @current(plan, "price")?.value != price.value
+  if not held.has((plan, "price")) { return false }
+  price = @known(held, plan, "price") else return true
+  @price_on_offer(plan, language) != price.value
 }
 
 fn Model.popularity(self, plan: Str) -> Int {
   var totals = Map.of(plan_names, name => (name, 0))
-  for (_, sold, day), count in @sales {
+  for (sold, day), count in @sales {
     if day > @day() - 7 { totals[sold] += count }
   }
 
@@ -62,17 +74,21 @@ fn Model.popularity(self, plan: Str) -> Int {
   if best == 0 { 0 } else { totals[plan] * 100 / best }
 }
 
+// When this district replaced what's held of a part, if it has.
+fn Model.replaced_ms(self, held: Held, plan: Str, part: Str) -> Int? {
+  edition = try held.get((plan, part))
+  history = @history(plan, part)
+  last = try history.find_last_where(event => event.edition == edition)
+  history.get(last + 1)?.at_ms
+}
+
 // Returns since when a part has been lacking, and how urgent it is.
-fn Model.need(self, held: Held, plan: Str, part: Str) -> (Int, Int) {
+fn Model.need(self, held: Held, plan: Str, part: Str, posted_ms: Int) -> (Int, Int) {
   history = @history(plan, part)
   first = (history.find_last_where(event => event.edition is none) else -1) + 1
-  since = match held.get((plan, part)) {
-    some(edition) => history[
-      (history.find_last_where(event => event.edition == edition) else panic("it was published"))
-        + 1
-    ].at_ms
-    none => history[first].at_ms
-  }
+  in_its_place = if languages.has(part) { languages } else { [part] }
+  since = in_its_place.filter_map(each => @replaced_ms(held, plan, each)).first()
+    else max(history[first].at_ms, posted_ms)
 
   first_of_current =
     (history.find_last_where(event => event.edition != @current(plan, part)) else -1) + 1
@@ -87,7 +103,7 @@ fn Model.need(self, held: Held, plan: Str, part: Str) -> (Int, Int) {
 }
 
 // All that a handset has yet to be sent, in order, with a minus before each withdrawal.
-pub fn Model.queue(self, held: Held, language: Str) -> List<Text> {
+pub fn Model.queue(self, held: Held, language: Str, posted_ms: Int) -> List<Text> {
   var ranked = List<(Int, Int, Text)>()
   for plan in plan_names {
     if not @is_offered(plan, language) {
@@ -99,7 +115,7 @@ pub fn Model.queue(self, held: Held, language: Str) -> List<Text> {
     }
 
     lacking = parts_in(language).filter(part => held.get((plan, part)) != @current(plan, part))
-    needs = lacking.map(part => @need(held, plan, part))
+    needs = lacking.map(part => @need(held, plan, part, posted_ms))
     since = needs.map(need => need.0).min() else continue
     urgency = needs.map(need => need.1).max() else continue
     waited = @now_ms

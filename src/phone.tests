@@ -1,7 +1,7 @@
 // A handset for tests, which follows README.md and uses none of the server's code.
 import json { Json }
 import server/scenarios { Reply, TestClient }
-import ./scene { agent_form, hire }
+import ./scene { agent_form, hire, the_admin, with_token }
 
 pub const plenty = 1_000_000
 const parts: [Str] = ["terms", "price_paise", "commission_paise", "translation"]
@@ -24,6 +24,12 @@ pub data Phone {
 pub fn phone_of(name: Str, district: Str = "sitapur", language: Str = "hi") -> Phone {
   agent = hire(name, agent_form(name, district, language))
   Phone { id: agent.id, client: agent.client }
+}
+
+// The handset keeps what it has stored, and numbers its reports afresh.
+pub fn Phone.replace_token(edit self) {
+  @client = with_token("new-token", the_admin().post("/people/{@id}/token", "").text_at("token"))
+  @number = 0
 }
 
 // A scene begins on 2027-03-01.

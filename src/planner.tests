@@ -1,6 +1,6 @@
 import server/scenarios { TestClient, wait }
 import ./phone { phone_of }
-import ./scene { manager_of, plan_form, with_server }
+import ./scene { agent_form, manager_of, plan_form, the_admin, with_server }
 
 with scenarios
 
@@ -81,5 +81,69 @@ test "a sale doesn't count if the plan wasn't sellable, or the day hasn't come" 
     asha.sell("b", 9)
     asha.sell("c", 9, day: "9999-12-31")
     expect asha.sync() == "b" and bina.sync() == "a b c"
+  })
+}
+
+test "a new district or language restarts an agent's wait, and a new name or token doesn't" {
+  (district, language, order) =
+    each(("sitapur", "hi", "z a"), ("gonda", "hi", "a z"), ("sitapur", "ur", "a z"))
+  with_server(() => {
+    meera = manager_of("sitapur")
+    var asha = phone_of("asha", district, language)
+    for plan in ["z", "a"] { publish(meera, plan, 100) }
+    expect the_admin().put("/people/{asha.id}", agent_form("Asha Devi", "sitapur", "hi")).status()
+      == 200
+    asha.replace_token()
+
+    // Plans that have waited equally long go by name.
+    expect asha.sync() == order
+  })
+}
+
+test "a move doesn't restart the wait for a price that the new district has replaced too" {
+  with_server(() => {
+    (meera, gopal) = (manager_of("sitapur"), manager_of("gonda"))
+    var asha = phone_of("asha", district: "gonda")
+    _ = gopal.put("/districts/gonda/plans/z", plan_form(100))
+    expect asha.sync() == "z"
+    for (plan, price) in [("a", 100), ("z", 100), ("z", 200)] { publish(meera, plan, price) }
+    _ = the_admin().put("/people/{asha.id}", agent_form("Asha", "sitapur", "hi"))
+    expect asha.sync() == "z a"
+  })
+}
+
+type Upheaval = new_token | new_handset | moved_and_back | dismissed
+
+test "an agent's sales still count, and just once, whatever becomes of the agent" {
+  upheaval = each(Upheaval.all)
+  with_server(() => {
+    meera = manager_of("sitapur")
+    for plan in ["b", "c", "d"] { publish(meera, plan, 100) }
+    var asha = phone_of("asha"), bina = phone_of("bina")
+    expect asha.sync() == "b c d" and bina.sync() == "b c d"
+    asha.sell("c", 3)
+    bina.sell("b", 2)
+    bina.sell("d", 4)
+    expect asha.sync() == "" and bina.sync() == ""
+
+    match upheaval {
+      :new_token => asha.replace_token()
+      :new_handset => {
+        asha.replace_token()
+        asha.sales.clear()
+        asha.sell("c", 1)
+      }
+      :moved_and_back => for district in ["gonda", "sitapur"] {
+        _ = the_admin().put("/people/{asha.id}", agent_form("Asha", district, "hi"))
+        _ = asha.report()
+      }
+      :dismissed => expect the_admin().delete("/people/{asha.id}").status() == 204
+    }
+
+    if upheaval is not :dismissed { expect asha.sync() == "" }
+
+    // Ties go by name, so this is the order only if c has sold exactly three.
+    var newcomer = phone_of("divya")
+    expect newcomer.sync() == "d c b"
   })
 }
