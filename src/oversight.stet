@@ -55,6 +55,7 @@ fn agents_page(
     every shown in result.items {
       state.people.row(shown.id)?.job is some(:agent(posting))
         and posting.district == district
+        and state.people.row(shown.id)?.name == shown.name
         and shown.is_true(state, posting)
     }
   }
@@ -92,7 +93,9 @@ spec fn carries_outdated(state: State, agent: Str, posting: Posting, name: Str) 
 // Whether it lists all that the agent can sell and all their outdated prices, and nothing else.
 spec fn AgentView.is_true(self, state: State, posting: Posting) -> Bool {
   opaque
-  every name: Text { @can_sell.has(name) == sells(state, @id, posting, name) }
+  @language == posting.language
+    and @reported_at == state.handsets.row(@id)?.reported_at
+    and every name: Text { @can_sell.has(name) == sells(state, @id, posting, name) }
     and every name: Text {
       if carries_outdated(state, @id, posting, name) {
         any price in @outdated_prices { price.plan == name }
@@ -113,7 +116,7 @@ spec fn Filter.admits(self, state: State, agent: Str, posting: Posting) -> Bool 
 fn view(state: State, id: Str, person: Person, filter: Filter) -> AgentView? {
   claim person.job is :agent(posting) and (result is not none) == filter.admits(state, id, posting)
   claim if result is some(shown) and person.job is :agent(posting) {
-    shown.id == id and shown.is_true(state, posting)
+    shown.id == id and shown.name == person.name and shown.is_true(state, posting)
   }
 
   :agent(posting) = person.job else panic("only agents are in that index")
@@ -150,4 +153,32 @@ fn sellable_plans(state: State, posting: Posting, holds: Map<Text, Holding>) -> 
   }
 
   holds.keys().filter(name => readiness.can_sell(state, posting, name, holds[name])).sorted()
+}
+
+// Nothing calls this. It proves that whoever doesn't supervise a district gets the same answer
+// whatever is stored, so that a refusal gives nothing away.
+pub fn refusal_tells_nothing(
+  state: State,
+  other_state: State,
+  viewer: Str,
+  district: Str,
+  filter: Filter,
+  wanted: PageRequest,
+) -> ProofOnly<Bool> fails nothing {
+  claim result
+
+  if access.may(state, viewer, district, :see_agents)
+      or access.may(other_state, viewer, district, :see_agents) {
+    return proof_only(true)
+  }
+
+  one = outcome(() => agents_page(state, viewer, district, filter, wanted))
+  other = outcome(() => agents_page(other_state, viewer, district, filter, wanted))
+  proof_only(identical(one, other))
+}
+
+type Outcome<T, E> = replied(T) | refused(E)
+
+fn outcome<T, E>(f: fn() -> T fails E) -> Outcome<T, E> {
+  :replied(f() catch failure { return :refused(failure) })
 }
