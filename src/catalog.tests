@@ -120,3 +120,17 @@ test "a price that has the same version as an earlier one is refused" {
     expect reply.status() == 409 and meera.get(r199).body == before
   })
 }
+
+test "a manager who has left a district isn't shown its plan by repeating a request" {
+  with_server(() => {
+    meera = hire("meera", staff_form("Meera", "manager", "sitapur"))
+    repeating = meera.client.with_header("idempotency-key", "one-publication-of-r199")
+    for _ in 0..2 {
+      expect repeating.put(r199, plan_form(19_900)).status() == 201
+    }
+
+    _ = the_admin().put("/people/{meera.id}", staff_form("Meera", "manager", "gonda"))
+    reply = repeating.put(r199, plan_form(19_900))
+    expect reply.status() == 409 and not reply.contains("19900")
+  })
+}

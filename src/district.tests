@@ -86,18 +86,21 @@ fn Agent.sync(edit self, model: Model, limit: Limit, is_reply_lost: Bool) {
   expect scratch.store(everything) == queue.join(" ")
 
   var fitting = "", sent = List<Text>(), is_withdrawal_left = false
+  var next_bytes: Int? = none
   for at, line in everything.lines() {
     is_withdrawal = queue[at].starts_with("-")
     if fitting.size + line.size + 1 <= limit and (is_withdrawal or not is_withdrawal_left) {
       fitting.add("{line}\n")
       sent.push(queue[at])
-    } else if is_withdrawal {
-      is_withdrawal_left = true
+    } else {
+      if is_withdrawal { is_withdrawal_left = true }
+      if next_bytes is none { next_bytes = line.size + 1 }
     }
   }
 
   reply = @phone.report(limit)
   expect reply.body == fitting and reply.header("changes-left") == "{queue.size - sent.size}"
+  if next_bytes is some(size) { expect reply.header("next-bytes") == "{size}" }
   @acknowledged = @held
   if is_reply_lost { return }
 

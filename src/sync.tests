@@ -38,6 +38,22 @@ test "a plan is sent whole or not at all, and the reply says what it needs" {
   })
 }
 
+test "the size that a reply asks for is that of the most useful line that's left" {
+  with_server(() => {
+    meera = manager_of("sitapur")
+    for plan in ["a", "bb", "ccc"] {
+      _ = meera.put(
+        "{catalog}/{plan}",
+        plan_form(19_900, urgency: if plan == "bb" { "high" } else { "routine" }),
+      )
+    }
+
+    var asha = phone_of("asha")
+    needed = asha.report(0).header("next-bytes").to_int() else panic("it's a number")
+    expect asha.sync(needed - 1) == "a" and asha.sync(needed) == "bb"
+  })
+}
+
 test "withdrawals come first, and only of plans that are held" {
   with_server(() => {
     meera = manager_of("sitapur")
@@ -123,6 +139,24 @@ test "of two reports that race, the later one stands" {
     expect statuses == [200, 200] or statuses == [409, 200]
     expect supervisor_of("sitapur").get("/districts/sitapur/agents").json_at("items.0.can_sell")
       == "[]"
+  })
+}
+
+test "a report that races with its token's replacement leaves nothing behind" {
+  with_server(() => {
+    _ = manager_of("sitapur").put("{catalog}/a", plan_form(19_900))
+    var asha = phone_of("asha")
+    expect asha.sync() == "a"
+    report = asha.next_report(0)
+    statuses = simulate(only: [], () => tasks.map_index(2, i => if i == 0 {
+      the_admin().post("/people/{asha.id}/token", "").status()
+    } else {
+      asha.client.post("/sync", report).status()
+    }))
+
+    expect statuses == [200, 200] or statuses == [200, 401]
+    agents = supervisor_of("sitapur").get("/districts/sitapur/agents")
+    expect agents.json_at("items.0.reported_at") == "null"
   })
 }
 
