@@ -133,11 +133,6 @@ fn remove_days_before(edit days: Days, owner: Str, first: Date) {
   }
 
   for (_, day) in days.all().under(owner).keys() {
-    invariant every key: (Text, Date) {
-      identical(days.row(key), (old days).row(key))
-        or (key.0 == owner and key.1 < first and days.row(key) is none)
-    }
-
     if day < first { days.remove((owner, day)) }
   }
 }

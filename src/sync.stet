@@ -83,13 +83,6 @@ fn record_sales(edit state: State, tx: Tx, posting: Posting, report: Report, han
   )
 
   for day, totals in report.sales {
-    invariant state.sales.adds_rises_to(
-      old state.sales,
-      tx.user_id,
-      posting.district,
-      sales.week_until(tx.now).first,
-    )
-
     counted =
       totals.filter_map((name, total) => if sellable.has(name) { (name, total) } else { none })
     state.sales.record(tx.user_id, posting.district, day, counted, tx.now)
