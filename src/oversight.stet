@@ -38,7 +38,11 @@ fn list(
   filter: Filter,
   wanted: PageRequest,
 ) -> Page<AgentView> {
-  claim if succeeds { agents_page(_, caller.id, district, _, _) returned _ }
+  claim if succeeds {
+    any agents_page(_, viewer, asked, given, _) returned page {
+      viewer == caller.id and asked == district and given == filter and identical(page, result)
+    }
+  }
 
   database.read(request, state => agents_page(state, caller.id, district, filter, wanted))
 }
@@ -56,6 +60,7 @@ fn agents_page(
       state.people.row(shown.id)?.job is some(:agent(posting))
         and posting.district == district
         and state.people.row(shown.id)?.name == shown.name
+        and filter.admits(state, shown.id, posting)
         and shown.is_true(state, posting)
     }
   }

@@ -20,7 +20,13 @@ fn sync(caller: SignedIn<Text>, request: Request, report: Report) -> Response {
     result.bytes() is some(body) and body.size <= report.max_bytes
   }
 
-  claim before reply(_, _, handset) { handset.matches(report) }
+  claim before reply(stored, agent, handset) {
+    handset.matches(report)
+      and stored.people.row(caller.id) is some(person)
+      and person.job == :agent(agent.posting)
+      and person.assigned_at == agent.assigned_at
+  }
+
   claim if succeeds {
     any reply(_, _, _) returned made { identical(made, result) }
   }
@@ -39,7 +45,9 @@ fn save_report(edit state: State, tx: Tx, report: Report) -> Handset {
     == ((old state).people.row(tx.user_id)?.job is some(:agent(_))
       and report.number >= ((old state).handsets.row(tx.user_id)?.report_number else 0))
   claim if succeeds {
-    result.matches(report) and identical(state.handsets.row(tx.user_id), some(result))
+    result.matches(report)
+      and result.reported_at == tx.now
+      and identical(state.handsets.row(tx.user_id), some(result))
   }
 
   claim if succeeds {
