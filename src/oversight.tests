@@ -49,6 +49,31 @@ test "a supervisor sees who still carries the old price" {
   })
 }
 
+test "the pages show each agent once, however many a filter passes over" {
+  (filter, expected) = each(("", "asha bina chitra divya esha"), ("&can_sell=r199", "asha divya"))
+  limit = each(1, 2, 5)
+  with_server(() => {
+    (meera, sunil) = (manager_of("sitapur"), supervisor_of("sitapur"))
+    _ = meera.put(r199, plan_form(19_900))
+    for name in ["asha", "bina", "chitra", "divya", "esha"] {
+      var phone = phone_of(name)
+      _ = phone_of("{name}-elsewhere", district: "gonda")
+      if name == "asha" or name == "divya" { expect phone.sync() == "r199" and phone.sync() == "" }
+    }
+
+    var shown = List<Text>(), from = ""
+    for _ in 0..6 {
+      page = sunil.get("{agents}?limit={limit}&from={from}{filter}")
+      expect page.int_at("items.size") <= limit
+      for i in 0..page.int_at("items.size") { shown.push(page.text_at("items.{i}.name")) }
+      if page.json_at("next") == "null" { break }
+      from = page.text_at("next")
+    }
+
+    expect shown.join(" ") == expected
+  })
+}
+
 test "a district's agents are shown to its supervisors alone" {
   with_server(() => {
     (asha, _) = (phone_of("asha"), phone_of("gita", district: "gonda"))
