@@ -11,6 +11,10 @@
   never split, so they wait. The handset is told how many bytes it needs.
 - **How do urgency, sales and waiting weigh against each other?** The spec gives no weights. Those
   in README.md are a first guess.
+- **Should a move restart every wait?** Here it doesn't if the handset holds a part that the new
+  district also had and has replaced. Then it has waited since that was replaced.
+- **Is someone who's dismissed and enrolled again the same agent?** Here they're a new one, so if
+  their handset repeats the week's sales, those count again. Replacing their token avoids that.
 
 ## What must always hold
 1. My handset is never sent more bytes than it said it can take.
@@ -40,7 +44,9 @@
   no longer offered to the agent (`current_paise` is null), and one that their district never
   published (`held_paise` is null).
 - Replacing an agent's token forgets what their handset acknowledged, and its report number. Their
-  sales are kept.
+  sales are kept, so a new handset's total for a day counts only once it passes the old one's.
+- An agent is posted anew when their district or language changes, and not by a new name or token.
+- A publication that's repeated under its idempotency key gets 409 if the manager's job has changed.
 - A day's sales may be up to 1,000,000 for each agent and plan, and a lower total never replaces a
   higher one. Days are India's. Sales are ignored, without refusing the report, if their day isn't
   one of the last seven, or the report doesn't make their plan sellable.

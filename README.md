@@ -89,27 +89,48 @@ plan was published or the agent was posted, whichever is later. A line is as urg
 urgent change that the handset missed. One that doesn't fit is passed over for smaller ones.
 
 ## What's proved, and what's tested
-These are proved for every input, given that the server library and its store work as they say:
-- The body of a batch is never over the limit that's saved from the handset's report. That the
-  route passes that report on is only tested.
-- A batch has an offer only if it also withdraws every held plan that's no longer on offer, and its
-  withdrawals come first. It never withdraws a plan that's on offer.
-- Given changes in order, a batch takes each one that still fits, unless it's an offer behind a
-  withdrawal that doesn't.
-- A plan counts as sellable exactly when it's on offer, and the handset holds terms, a price for
-  those terms and a translation of them into the agent's language. Recording what each version
-  stands for, and what a report holds, is only tested.
-- A plan's price, commission and translations are always for its current terms, and one offer has
-  the current version of every part that a handset lacks. The JSON that's written is only tested.
-- The ranking loses no change, puts critical ones first, and lets no other pass one that's more than
-  five days older. Working out a change's urgency, wait and sales is only tested.
-- Only the admin changes people, only a district's managers change its plans, and a report is
-  replaced only by the same agent's, whose number is no lower. Sign-in, and the function that says
-  who manages a district, are only tested.
+The proofs hold for every input on which the code returns, given that the server library and its
+store work as they say. They start from a caller who is signed in and a request that has been
+parsed. Signing in, finding the route and parsing are only tested.
 
-Each change to the data is checked at run time against the quotas, and so that a version keeps its
-meaning. A version is a 48-bit hash of its part, and two editions are assumed not to share one.
+**What a handset is sent**
 
-The rest is tested, including who may read what, outdated prices and the counting of sales. The
-tests compare the server with a plain model, and race reports against each other, crashes and disk
-faults. test/largest.py runs the largest catalog through the built program.
+| Proved | Only tested |
+|-|-|
+| The reply's body is the batch for the caller's own district, language and report, and is never over that report's `max_bytes`. | The headers `changes-left` and `next-bytes`. |
+| Withdrawals come first, and nothing is offered unless every held plan that's no longer on offer is withdrawn. Only such plans are withdrawn. | |
+| An offer has the current version and value of each part that the handset lacks, and no other part. A plan's price, commission and translations are always marked as for its current terms. | That a part which was written for replaced terms is refused. |
+| Each line is JSON that reads back as its withdrawal or offer. No plan comes twice. | That the JSON looks as it does above. |
+| Every withdrawal or offer that's due is sent, unless it's too large for the room that remains, or is an offer behind a withdrawal that is. | |
+| Lines go in the order above, with those weights, and no offer is crowded out by a less useful one. A critical offer never follows one that isn't, and no other passes one that has waited over five days longer. | What the order is worked out from: each plan's share of the week's sales, when a part was first published and how urgently, and when an agent was posted. Ties. |
+
+**What a supervisor is shown**
+
+| Proved | Only tested |
+|-|-|
+| A district's agents are shown to its supervisors, and anyone else gets a refusal that doesn't depend on what's stored. | That no other reply gives away what an agent holds, or another district's catalog. Who may read a catalog, or the list of people. |
+| Each agent shown is in that district and meets the filter, and is shown with all that they can sell and all their outdated prices, and nothing else. | That the pages leave no agent out. The order of the lists, and their JSON. |
+| A plan is sellable exactly when it's on offer, and the agent's saved report has terms, a price for those terms and a translation of them into the agent's language. | |
+| A held price is outdated exactly when it isn't known to be the amount on offer, and it's shown with the amounts that were recorded. | |
+| An agent who has acknowledged a plan's current parts can sell it, and its price isn't shown as outdated. This assumes that those parts' versions differ, and rests on the record of versions below. | |
+
+**What's saved**
+
+| Proved | Only tested |
+|-|-|
+| No route lets anyone but the admin change people, or anyone but a district's managers change its plans. | That their valid requests are accepted. |
+| Saving a plan records what each of its versions stands for, and when the old ones were replaced. The record of current parts is true in a new store, and no route makes it untrue. Data that an earlier build saved isn't checked again. | That the routes save the plan or part that was sent, and how a version is computed. |
+| Saving a report refuses it only if it's late or isn't an agent's, and otherwise keeps its number, limit and holdings as they were sent. No route replaces it, except with the same agent's whose number is no lower, and only the admin removes it. | That a new token forgets the report, and that an answered report outlasts a crash. |
+| A sale never counts twice. No route raises a district's count, except by the rise in the total of the agent who reports there. None lowers or forgets a total from the week while its agent is enrolled. | Which of a report's sales are counted, and which days make up the week. |
+
+The proof about sales stops at the week's edge. If the clock is set back into days that have been
+dropped, an agent who has moved could have those days' sales counted again.
+
+**Checked at run time,** on each change: the quotas, and that a version keeps its meaning, which is
+its kind, its terms, and a price's amount or a translation's language. A version is a 48-bit hash of
+its part. Other clashes are assumed not to happen: between two editions of a plan's terms, its
+commission or one of its translations, or between two parts that a plan has at once.
+
+The tests also compare the server with a plain model of two districts, in which agents move, change
+language and get new tokens. They race reports against each other, crashes and disk faults.
+test/largest.py runs the largest catalog through the built program.

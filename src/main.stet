@@ -5,9 +5,13 @@
 // - Someone changes the catalog of a district that they don't manage. `State.rules` refuses that.
 // - A batch is over its handset's limit. The claims in sync.stet and batch.stet rule that out.
 // - An offer is sent while a withdrawal waits. `planner.next_batch` has a claim against that.
-// - A handset gets half of a plan's changes. `offers.offer_for` has a claim against that.
-// - A critical change waits for a lesser one. `ranking.most_useful_first` has a claim against that.
+// - A handset gets half of a plan's changes. `planner.next_batch` has a claim against that.
+// - A change that fits isn't sent, or is sent twice. `planner.next_batch` has claims against that.
+// - An offer is crowded out by a less useful one. `planner.next_batch` has a claim against that.
 // - A plan is sellable without matching parts. `readiness.can_sell` has a claim against that.
+// - An agent's outdated price is hidden. `oversight.agents_page` has a claim against that.
+// - An outsider sees a district's agents. `oversight.agents_page` has a claim against that.
+// - A sale counts twice. `State.rules` refuses that.
 // - A version comes to mean another price or language. `State.rules` refuses that.
 // - A report is saved for someone else, or over a later one. `State.rules` refuses that.
 
