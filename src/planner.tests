@@ -1,6 +1,6 @@
 import server/scenarios { TestClient, wait }
 import ./phone { phone_of }
-import ./scene { agent_form, manager_of, plan_form, the_admin, with_server }
+import ./scene { agent_form, manager_of, plan_form, the_admin, translation_form, with_server }
 
 with scenarios
 
@@ -52,6 +52,19 @@ test "a routine change doesn't hide the critical one before it" {
     publish(meera, "a", 100, "high")
     publish(meera, "b", 300)
     expect asha.sync() == "b a" and bina.sync() == "a b"
+  })
+}
+
+test "new terms don't hide a critical translation before them" {
+  with_server(() => {
+    (meera, b) = (manager_of("sitapur"), "/districts/sitapur/plans/b")
+    var asha = phone_of("asha")
+    terms = meera.put(b, plan_form(100)).text_at("terms_version")
+    expect asha.sync() == "b"
+    publish(meera, "a", 100)
+    _ = meera.put("{b}/translations/hi", translation_form(terms, "सुधार", "critical"))
+    _ = meera.put(b, plan_form(100, validity_days: 24))
+    expect asha.sync() == "b a"
   })
 }
 
