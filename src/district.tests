@@ -49,9 +49,9 @@ fn District.path(self, plan: Str) -> Text { "/districts/{@name}/plans/{plan}" }
 
 fn District.publish(edit self, plan: Str, days: Int, price: Int, urgency: Int) {
   expect @manager.put(@path(plan), plan_form(price, days, urgencies[urgency])).status() is 200 | 201
-  if @model.current(plan, "terms")?.days != days {
-    for language in languages { @model.set(plan, language, none) }
-  }
+
+  // New terms drop only the translation that isn't published with them.
+  if @model.current(plan, "terms")?.days != days { @model.set(plan, "ur", none) }
 
   for (part, value) in [("terms", days), ("price", price), ("commission", 600), ("hi", -1)] {
     @model.set(plan, part, Edition { days, value }, urgency)

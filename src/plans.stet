@@ -62,6 +62,19 @@ pub type Plan {
 
 pub Plan is store.Row
 
+// Whether each part that both plans have still shows the urgent changes that a handset may have
+// missed.
+spec fn Plan.continues(self, earlier: Plan, now: Moment) -> Bool {
+  @terms.timeline.continues(earlier.terms.timeline, now)
+    and @price.timeline.continues(earlier.price.timeline, now)
+    and @commission.timeline.continues(earlier.commission.timeline, now)
+    and every language, translation in @translations {
+      if earlier.translations.get(language) is some(before) {
+        translation.timeline.continues(before.timeline, now)
+      }
+    }
+}
+
 pub data Draft is Json {
   terms: Terms,
   price_paise: Paise,
@@ -78,6 +91,8 @@ pub fn publish(previous: Plan?, draft: Draft, now: Moment) -> Plan {
   claim every language, wording in draft.translations {
     result.translations.get(language)?.value == wording
   }
+
+  claim if previous is some(earlier) { result.continues(earlier, now) }
 
   notice = Notice { urgency: draft.urgency, at: now }
   terms = edition("terms", draft.terms, none, previous?.terms, notice)
@@ -103,14 +118,20 @@ pub fn publish(previous: Plan?, draft: Draft, now: Moment) -> Plan {
 }
 
 pub fn Plan.set_price(edit self, paise: Paise, notice: Notice) {
+  claim @continues(old self, notice.at)
+
   @price = edition("price", paise, @terms.version, @price, notice)
 }
 
 pub fn Plan.set_commission(edit self, paise: Paise, notice: Notice) {
+  claim @continues(old self, notice.at)
+
   @commission = edition("commission", paise, @terms.version, @commission, notice)
 }
 
 pub fn Plan.translate(edit self, language: Language, wording: Wording, notice: Notice) {
+  claim @continues(old self, notice.at)
+
   previous = @translations.get(language)
   @translations[language] =
     edition("translation {language}", wording, @terms.version, previous, notice)

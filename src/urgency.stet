@@ -19,6 +19,14 @@ pub data Timeline {
   critical_at: Moment? = none,
 }
 
+// Whether nothing of `earlier` is forgotten, though a notice from `now` may take an older one's
+// place.
+pub spec fn Timeline.continues(self, earlier: Timeline, now: Moment) -> Bool {
+  @first_at == earlier.first_at
+    and (@high_at == earlier.high_at or @high_at == now)
+    and (@critical_at == earlier.critical_at or @critical_at == now)
+}
+
 // Publishing the same edition again can raise its urgency, and can't lower it.
 pub fn timeline_after(previous: Timeline?, notice: Notice, is_same_edition: Bool) -> Timeline {
   var timeline = previous else Timeline { first_at: notice.at }
