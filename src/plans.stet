@@ -50,6 +50,16 @@ fn edition<T: Json + Owned>(
   Edition { value, version, terms: terms else version, timeline }
 }
 
+fn translation_into(
+  language: Language,
+  wording: Wording,
+  terms: Version,
+  previous: Edition<Wording>?,
+  notice: Notice,
+) -> Edition<Wording> {
+  edition("translation {language}", wording, terms, previous, notice)
+}
+
 pub type Plan {
   pub readonly terms: Edition<Terms>,
   pub readonly price: Edition<Paise>,
@@ -96,7 +106,24 @@ pub fn publish(previous: Plan?, draft: Draft, now: Moment) -> Plan {
 
   notice = Notice { urgency: draft.urgency, at: now }
   terms = edition("terms", draft.terms, none, previous?.terms, notice)
-  var plan = Plan {
+  var translations = if previous is some(kept) and kept.terms.version == terms.version {
+    kept.translations
+  } else {
+    Map<Language, Edition<Wording>>()
+  }
+
+  for language, wording in draft.translations {
+    invariant every each, translation in translations {
+      if previous is some(earlier) and earlier.translations.get(each) is some(replaced) {
+        translation.timeline.continues(replaced.timeline, now)
+      }
+    }
+
+    before = if previous is some(plan) { plan.translations.get(language) } else { none }
+    translations[language] = translation_into(language, wording, terms.version, before, notice)
+  }
+
+  Plan {
     terms,
     price: edition("price", draft.price_paise, terms.version, previous?.price, notice),
     commission: edition(
@@ -106,15 +133,8 @@ pub fn publish(previous: Plan?, draft: Draft, now: Moment) -> Plan {
       previous?.commission,
       notice,
     ),
-    translations: if previous is some(kept) and kept.terms.version == terms.version {
-      kept.translations
-    } else {
-      Map()
-    },
+    translations,
   }
-
-  for language, wording in draft.translations { plan.translate(language, wording, notice) }
-  plan
 }
 
 pub fn Plan.set_price(edit self, paise: Paise, notice: Notice) {
@@ -133,8 +153,7 @@ pub fn Plan.translate(edit self, language: Language, wording: Wording, notice: N
   claim @continues(old self, notice.at)
 
   previous = @translations.get(language)
-  @translations[language] =
-    edition("translation {language}", wording, @terms.version, previous, notice)
+  @translations[language] = translation_into(language, wording, @terms.version, previous, notice)
 }
 
 pub type Kind = terms | price(Paise) | commission | translation(Language)

@@ -19,8 +19,7 @@ pub data Timeline {
   critical_at: Moment? = none,
 }
 
-// Whether nothing of `earlier` is forgotten, though a notice from `now` may take an older one's
-// place.
+// Whether nothing of `earlier` is forgotten, except for a newer notice of the same urgency.
 pub spec fn Timeline.continues(self, earlier: Timeline, now: Moment) -> Bool {
   @first_at == earlier.first_at
     and (@high_at == earlier.high_at or @high_at == now)
