@@ -1,6 +1,6 @@
-import server/scenarios { TestClient }
+import server/scenarios { TestClient, wait }
 import ./phone { phone_of }
-import ./scene { manager_of, plan_form, supervisor_of, the_admin, with_server }
+import ./scene { manager_of, plan_form, supervisor_of, the_admin, translation_form, with_server }
 
 with scenarios
 
@@ -27,6 +27,38 @@ test "a plan that was sent is sellable only once it's acknowledged, and until it
 
     _ = meera.delete(r199)
     expect names(sunil, "can_sell=r199") == "" and names(sunil, "outdated=true") == "asha"
+  })
+}
+
+test "a withdrawn plan that comes back changed isn't sellable until that's acknowledged" {
+  (price, days, sellers) = each((19_900, 14, ""), (20_900, 28, ""), (19_900, 28, "asha"))
+  with_server(() => {
+    (meera, sunil) = (manager_of("sitapur"), supervisor_of("sitapur"))
+    _ = meera.put(r199, plan_form(19_900, 28))
+    var asha = phone_of("asha")
+    expect asha.sync() == "r199" and asha.sync() == ""
+    _ = meera.delete(r199)
+    wait(1h)
+    _ = meera.put(r199, plan_form(price, days))
+    expect names(sunil, "can_sell=r199") == sellers
+
+    for _ in 0..2 { _ = asha.sync() }
+    expect names(sunil, "can_sell=r199") == "asha"
+  })
+}
+
+test "translating new terms doesn't make the ended ones sellable again" {
+  with_server(() => {
+    (meera, sunil) = (manager_of("sitapur"), supervisor_of("sitapur"))
+    var uzma = phone_of("uzma", language: "ur")
+    for days in [28, 14] {
+      terms = meera.put(r199, plan_form(19_900, days)).text_at("terms_version")
+      wait(1h)
+      _ = meera.put("{r199}/translations/ur", translation_form(terms, "ماہانہ"))
+      expect names(sunil, "can_sell=r199") == ""
+      expect uzma.sync() == "r199" and uzma.sync() == ""
+      expect names(sunil, "can_sell=r199") == "uzma"
+    }
   })
 }
 
