@@ -47,11 +47,25 @@ pub fn Model.known(self, held: Held, plan: Str, part: Str) -> Edition? {
   if @history(plan, part).any(event => event.edition == edition) { edition } else { none }
 }
 
+// Each edition of each part that a plan has had since it was last off offer in this language.
+fn Model.offered_editions(self, plan: Str, language: Str) -> List<(Text, Edition?)> {
+  var past = Model { events: @events.filter(event => event.plan == plan) }
+  var editions = List<(Text, Edition?)>()
+  while past.is_offered(plan, language) {
+    for part in parts_in(language) { editions.push((part, past.current(plan, part))) }
+    _ = past.events.pop()
+  }
+
+  editions
+}
+
 pub fn Model.can_sell(self, held: Held, plan: Str, language: Str) -> Bool {
-  terms = @known(held, plan, "terms") else return false
-  @is_offered(plan, language)
-    and @known(held, plan, "price")?.days == terms.days
-    and @known(held, plan, language)?.days == terms.days
+  terms = held.get((plan, "terms")) else return false
+  offered = @offered_editions(plan, language)
+  ["terms", "price", language].all(part => {
+    edition = held.get((plan, part))
+    edition?.days == terms.days and offered.has((part, edition))
+  })
 }
 
 pub fn Model.price_on_offer(self, plan: Str, language: Str) -> Int? {

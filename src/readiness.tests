@@ -15,6 +15,10 @@ fn publish(edit state: State, validity_days: Days, price_paise: Paise) -> Holdin
   }
 
   state.set_plan("sitapur", "r199", plan, noon)
+  all_of(plan)
+}
+
+fn all_of(plan: Plan) -> Holding {
   Holding {
     terms: plan.terms.version,
     price: plan.price.version,
@@ -69,4 +73,41 @@ test "a withdrawn plan's price is outdated, and so is one that was never publish
     == OutdatedPrice { plan: "r199", held_paise: 19_900, current_paise: none, replaced_at: noon }
   expect outdated_price(state, in_hindi, "r99", held)
     == OutdatedPrice { plan: "r99", held_paise: none, current_paise: none, replaced_at: none }
+}
+
+type Choice = Int where 1 <= it <= 2
+type Event = published(days: Choice, price: Choice, hindi: Choice?) | withdrawn
+type History = List<Event> where it.size <= 12
+
+fn after(event: Event, previous: Plan?, now: Moment) -> Plan? {
+  :published(validity_days, price_paise, hindi) = event else return none
+  var draft = Draft { terms: Terms { validity_days }, price_paise, commission_paise: 600 }
+  if hindi is some(name) {
+    draft.translations["hi"] = Wording { name: "{name}", description: "" }
+  }
+
+  plans.publish(previous, draft, now)
+}
+
+test "what a handset was once sent is sellable only if it's been offered since the last withdrawal" (
+  history: History,
+) {
+  var state = State(), ever_sent = List<Holding>(), since_withdrawal = List<Version?>()
+  for at, event in history {
+    now = noon + 1h * at
+    plan = after(event, state.plans.get(("sitapur", "r199")), now)
+    state.set_plan("sitapur", "r199", plan, now)
+    if plan is some(offered) and offered.translations.has("hi") {
+      sent = all_of(offered)
+      ever_sent.push(sent)
+      since_withdrawal.extend([sent.terms, sent.price, sent.translation])
+    } else {
+      since_withdrawal.clear()
+    }
+
+    for held in ever_sent {
+      expect can_sell(state, in_hindi, "r199", held)
+        == [held.terms, held.price, held.translation].all(part => since_withdrawal.has(part))
+    }
+  }
 }
