@@ -35,6 +35,8 @@
   2,000 plans. A name may have 100 characters, a description or conditions 1,000, and a body 1 MiB.
 - Each person has one job. The admin manages people, and can't read or change a catalog.
 - A withdrawn plan is gone. Publishing it again takes all of its parts, and its urgency starts afresh.
+- When a plan comes back on offer, after a withdrawal or a time without its translation, what an
+  agent acknowledged before counts only if the plan has had those same parts since.
 - Publishing a plan with the same terms keeps the translations that the request leaves out.
 - An urgency covers every part in the request, changed or not. Publishing the same content again can
   raise its urgency but not lower it, and it stays that urgent for every handset that lacks it.

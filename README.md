@@ -110,7 +110,7 @@ parsed. Signing in, finding the route and parsing are only tested.
 |-|-|
 | A district's agents are shown to its supervisors, and anyone else gets a refusal that doesn't depend on what's stored. | That no other reply gives away what an agent holds, or another district's catalog. Who may read a catalog, or the list of people. |
 | Each agent shown is in that district and meets the filter, and is shown with all that they can sell and all their outdated prices, and nothing else. | That the pages leave no agent out. The order of the lists, and their JSON. |
-| A plan is sellable exactly when it's on offer, and the agent's saved report has terms, a price for those terms and a translation of them into the agent's language. | |
+| A plan is sellable exactly when it's on offer, and the agent's saved report has terms, a price for those terms and a translation of them into the agent's language, none of which had ended before the plan last came on offer. | When the plan last came on offer. That goes by the clock, which mustn't be set back. |
 | A held price is outdated exactly when it isn't known to be the amount on offer, and it's shown with the amounts that were recorded. | |
 | An agent who has acknowledged a plan's current parts can sell it, and its price isn't shown as outdated. This assumes that those parts' versions differ, and rests on the record of versions below. | |
 

@@ -161,6 +161,11 @@ pub type Kind = terms | price(Paise) | commission | translation(Language)
 // What a version stands for. It's kept for good, since a handset may still report it months later.
 pub data Part { kind: Kind, terms: Version, replaced_at: Moment? = none }
 
+pub fn Part.outlasted(self, moment: Moment) -> Bool {
+  ended = @replaced_at else return true
+  ended > moment
+}
+
 pub spec fn Plan.uses(self, version: Version) -> Bool {
   version == @terms.version
     or version == @price.version

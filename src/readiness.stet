@@ -35,7 +35,23 @@ spec fn is_local_translation_of(
     and part.terms == terms
 }
 
-// The parts have to match each other, but needn't be the latest.
+// Whether the plan has had this part since it last came on offer in the agent's language.
+spec fn belongs_to_offer(state: State, posting: Posting, name: Str, version: Version) -> Bool {
+  state.plans.row((posting.district, name)) is some(plan)
+    and plan.translations.get(posting.language) is some(translation)
+    and state.parts.row((posting.district, name, version)) is some(part)
+    and not (part.replaced_at is some(at) and at <= translation.timeline.first_at)
+}
+
+// Returns none if the plan isn't on offer.
+fn on_offer_since(state: State, posting: Posting, name: Str) -> Moment? {
+  try state.plans.read((posting.district, name), plan => {
+    plan.translations.get(posting.language)?.timeline.first_at
+  })
+}
+
+// The parts have to match each other, but needn't be the latest. Those that went with a withdrawal
+// don't count when the plan comes back, unless they come back too.
 pub fn can_sell(state: State, posting: Posting, name: Str, held: Holding) -> Bool {
   claim result
     == (is_on_offer(state, posting, name)
@@ -44,7 +60,10 @@ pub fn can_sell(state: State, posting: Posting, name: Str, held: Holding) -> Boo
       and held.translation is some(translation)
       and is_terms(state, posting.district, name, terms)
       and is_price_for(state, posting.district, name, price, terms)
-      and is_local_translation_of(state, posting, name, translation, terms))
+      and is_local_translation_of(state, posting, name, translation, terms)
+      and belongs_to_offer(state, posting, name, terms)
+      and belongs_to_offer(state, posting, name, price)
+      and belongs_to_offer(state, posting, name, translation))
 
   // Nobody is shown as able to sell a plan that their district no longer has.
   claim if result { state.plans.row((posting.district, name)) is not none }
@@ -52,12 +71,15 @@ pub fn can_sell(state: State, posting: Posting, name: Str, held: Holding) -> Boo
   terms_part = state.part(posting.district, name, held.terms) else return false
   price_part = state.part(posting.district, name, held.price) else return false
   translation_part = state.part(posting.district, name, held.translation) else return false
+  since = on_offer_since(state, posting, name) else return false
   terms_part.kind is :terms
     and price_part.kind is :price(_)
     and translation_part.kind == :translation(posting.language)
     and price_part.terms == held.terms
     and translation_part.terms == held.terms
-    and is_on_offer(state, posting, name)
+    and terms_part.outlasted(since)
+    and price_part.outlasted(since)
+    and translation_part.outlasted(since)
 }
 
 // Two parts of a plan share a version only if their hashes collide.

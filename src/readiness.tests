@@ -6,9 +6,10 @@ const in_hindi = Posting { district: "sitapur", language: "hi" }
 const noon = Moment.from_seconds(43_200)
 
 // Publishes r199 in Hindi and Urdu, and returns what a Hindi handset holds once it has that.
+// The plan has been on offer since midnight, and any earlier edition is replaced at noon.
 fn publish(edit state: State, validity_days: Days, price_paise: Paise) -> Holding {
   draft = Draft { terms: Terms { validity_days }, price_paise, commission_paise: 600 }
-  var plan = plans.publish(none, draft, noon)
+  var plan = plans.publish(none, draft, routine.at)
 
   for language in ["hi", "ur"] {
     plan.translate(language, Wording { name: "Pack", description: "" }, routine)
@@ -89,9 +90,7 @@ fn after(event: Event, previous: Plan?, now: Moment) -> Plan? {
   plans.publish(previous, draft, now)
 }
 
-test "what a handset was once sent is sellable only if it's been offered since the last withdrawal" (
-  history: History,
-) {
+fn check_each_holding(history: [Event]) {
   var state = State(), ever_sent = List<Holding>(), since_withdrawal = List<Version?>()
   for at, event in history {
     now = noon + 1h * at
@@ -110,4 +109,12 @@ test "what a handset was once sent is sellable only if it's been offered since t
         == [held.terms, held.price, held.translation].all(part => since_withdrawal.has(part))
     }
   }
+}
+
+test "only what's been offered since the last withdrawal is sellable" (history: History) {
+  check_each_holding(history)
+}
+
+test "a price that's replaced just as its plan comes back was never on offer" {
+  check_each_holding([:published(2, 2, 1), :withdrawn, :published(2, 2, none), :published(2, 1, 1)])
 }
