@@ -84,6 +84,22 @@ test "the district's best sellers are offered first, and withdrawn first" {
   })
 }
 
+test "a plan that sells goes before one that doesn't, however far ahead the best seller is" {
+  with_server(() => {
+    meera = manager_of("sitapur")
+    for plan in ["a", "m", "z"] { publish(meera, plan, 100) }
+    var asha = phone_of("asha"), bina = phone_of("bina")
+    expect asha.sync() == "a m z"
+    asha.sell("m", 10_000)
+    asha.sell("z", 99)
+    _ = asha.report()
+    expect bina.sync() == "m z a"
+
+    for plan in ["a", "z"] { _ = meera.delete("/districts/sitapur/plans/{plan}") }
+    expect bina.sync(20) == "-z"
+  })
+}
+
 test "a sale doesn't count if the plan wasn't sellable, or the day hasn't come" {
   with_server(() => {
     meera = manager_of("sitapur")
