@@ -78,6 +78,7 @@ pub fn Model.is_outdated(self, held: Held, plan: Str, language: Str) -> Bool {
   @price_on_offer(plan, language) != price.value
 }
 
+// As a head start, in milliseconds.
 fn Model.popularity(self, plan: Str) -> Int {
   var totals = Map.of(plan_names, name => (name, 0))
   for (sold, day), count in @sales {
@@ -85,7 +86,7 @@ fn Model.popularity(self, plan: Str) -> Int {
   }
 
   best = totals.values().max() else panic("there are plans")
-  if best == 0 { 0 } else { totals[plan] * 100 / best }
+  if best == 0 { 0 } else { 48 * hour_ms * totals[plan] / best }
 }
 
 // When this district replaced what's held of a part, if it has.
@@ -135,7 +136,7 @@ pub fn Model.queue(self, held: Held, language: Str, posted_ms: Int) -> List<Text
     waited = @now_ms
       - since
       + (if urgency == 1 { 72 * hour_ms } else { 0 })
-      + 48 * hour_ms * @popularity(plan) / 100
+      + @popularity(plan)
     ranked.push((if urgency == 2 { 1 } else { 2 }, -waited, plan))
   }
 

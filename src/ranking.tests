@@ -1,3 +1,6 @@
+import time
+import ./sales { DailyCount, Sales }
+
 fn candidate(plan: Str, urgency: Urgency, waited: Duration, popularity: Percent = 0) -> Candidate {
   need = Need { urgency, waiting_since: Moment.epoch() + 10_000h - waited }
   Candidate { change: Change { plan, line: "" }, need, popularity }
@@ -31,4 +34,23 @@ test "critical changes pass everything, and queue among themselves" {
 test "ties keep their order" {
   expect order([candidate("b", :routine, 72h), candidate("a", :high, 0s)]) == "b a"
   expect order([]) == ""
+}
+
+type Agents = Int where 0 <= it <= 100
+
+test "one more sale puts a plan ahead, whatever else sells" (
+  sold: u16,
+  best: DailyCount,
+  agents: Agents,
+) {
+  (now, today) = (Moment.epoch(), time.date(Moment.epoch()))
+  var week = Sales()
+  week.record("asha", "sitapur", today, [("fewer", sold), ("more", Int(sold) + 1)], now)
+  for agent in 0..agents {
+    week.record("{agent}", "sitapur", today, [("best", best)], now)
+  }
+
+  popularity = week.popularity("sitapur", now)
+  expect order(["fewer", "more"].map(plan => candidate(plan, :routine, 0s, popularity.of(plan))))
+    == "more fewer"
 }
