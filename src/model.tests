@@ -133,10 +133,7 @@ pub fn Model.queue(self, held: Held, language: Str, posted_ms: Int) -> List<Text
     needs = lacking.map(part => @need(held, plan, part, posted_ms))
     since = needs.map(need => need.0).min() else continue
     urgency = needs.map(need => need.1).max() else continue
-    waited = @now_ms
-      - since
-      + (if urgency == 1 { 72 * hour_ms } else { 0 })
-      + @popularity(plan)
+    waited = @now_ms - since + (if urgency == 1 { 72 * hour_ms } else { 0 }) + @popularity(plan)
     ranked.push((if urgency == 2 { 1 } else { 2 }, -waited, plan))
   }
 

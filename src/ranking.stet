@@ -1,6 +1,6 @@
 // The order of usefulness. Changes queue by how long they've waited, and some get a head start.
 import ./batch { Change }
-import ./sales { Percent }
+import ./sales { Share, whole_share }
 import ./urgency { Urgency }
 
 const high_head_start = 72h
@@ -16,20 +16,21 @@ pub fn Need.joined(self, other: Need) -> Need {
   }
 }
 
-pub data Candidate { change: Change, need: Need, popularity: Percent }
+pub data Candidate { change: Change, need: Need, popularity: Share }
 
 fn Candidate.is_critical(self) -> Bool { @need.urgency is :critical }
 
 fn Candidate.place_in_queue(self) -> Int {
   for_urgency = if @need.urgency is :high { high_head_start.ms() } else { 0 }
-  for_sales = best_seller_head_start.ms() / 100 * @popularity
+  for_sales = best_seller_head_start.ms() * @popularity / whole_share
   @need.waiting_since.ms() - for_urgency - for_sales
 }
 
 // These are the weights in README.md. They're written out again so that a slip in the code's own
 // can't pass.
 pub spec fn rank(need: Need, popularity: Int) -> Int {
-  head_start = (if need.urgency is :high { 72 * 3_600_000 } else { 0 }) + 48 * 36_000 * popularity
+  head_start = (if need.urgency is :high { 72 * 3_600_000 } else { 0 })
+    + 48 * 3_600_000 * popularity / whole_share
   behind_critical = if need.urgency is :critical { 0 } else { 1 << 64 }
   behind_critical + need.waiting_since.ms() - head_start
 }

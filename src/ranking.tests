@@ -1,7 +1,7 @@
 import time
 import ./sales { DailyCount, Sales }
 
-fn candidate(plan: Str, urgency: Urgency, waited: Duration, popularity: Percent = 0) -> Candidate {
+fn candidate(plan: Str, urgency: Urgency, waited: Duration, popularity: Share = 0) -> Candidate {
   need = Need { urgency, waiting_since: Moment.epoch() + 10_000h - waited }
   Candidate { change: Change { plan, line: "" }, need, popularity }
 }
@@ -17,7 +17,7 @@ test "high urgency is worth three days of waiting" {
 }
 
 test "the best seller gets two days' head start, and other plans their share of that" {
-  (popularity, head_start) = each((100, 48h), (25, 12h))
+  (popularity, head_start) = each((whole_share, 48h), (whole_share / 4, 12h))
   seller = candidate("seller", :routine, 0s, popularity)
   expect order([candidate("old", :routine, head_start - 1ms), seller]) == "seller old"
   expect order([seller, candidate("old", :routine, head_start + 1ms)]) == "old seller"

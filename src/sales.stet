@@ -7,7 +7,10 @@ const days_counted = 7
 const india_utc_offset = 330m
 
 pub type DailyCount = Int where 0 <= it <= 1_000_000
-pub type Percent = Int where 0 <= it <= 100
+
+// A part of the best seller's sales. It's fine enough to tell plans apart by a single sale.
+pub const whole_share = 100_000_000
+pub type Share = Int where 0 <= it <= whole_share
 
 // The tables are by agent or district and day, and each row has a count for each plan.
 pub type Sales {
@@ -178,10 +181,10 @@ fn count_in(row: Map<Text, Int>?, plan: Str) -> Int { row?.get(plan) else 0 }
 // Their sales go on counting for the district.
 pub fn Sales.forget_agent(edit self, agent: Str) { _ = @of_agents.remove_range(:under(agent)) }
 
-// Each plan's sales as a percentage of the best seller's. A plan that hasn't sold is left out.
-pub type Popularity { percents: Map<Text, Percent> }
+// Each plan's sales as a share of the best seller's. A plan that hasn't sold is left out.
+pub type Popularity { shares: Map<Text, Share> }
 
-pub fn Popularity.of(self, plan: Str) -> Percent { @percents.get(plan) else 0 }
+pub fn Popularity.of(self, plan: Str) -> Share { @shares.get(plan) else 0 }
 
 pub fn Sales.popularity(self, district: Str, now: Moment) -> Popularity {
   week = week_until(now)
@@ -193,10 +196,10 @@ pub fn Sales.popularity(self, district: Str, now: Moment) -> Popularity {
     for plan, count in row.value() { totals.get_or_insert(plan, 0) += count }
   }
 
-  var percents = Map<Text, Percent>()
+  var shares = Map<Text, Share>()
   if totals.values().max() is some(best) {
-    for plan, total in totals { percents[plan] = total * 100 / best }
+    for plan, total in totals { shares[plan] = Int(i128(total) * whole_share / best) }
   }
 
-  Popularity { percents }
+  Popularity { shares }
 }
