@@ -141,6 +141,23 @@ test "a move doesn't restart the wait for a price that the new district has repl
   })
 }
 
+test "an agent who moves doesn't take earlier days' unreported sales along" {
+  with_server(() => {
+    (meera, gopal) = (manager_of("sitapur"), manager_of("gonda"))
+    for plan in ["a", "z"] {
+      publish(meera, plan, 100)
+      _ = gopal.put("/districts/gonda/plans/{plan}", plan_form(100))
+    }
+
+    var asha = phone_of("asha", district: "gonda"), bina = phone_of("bina")
+    expect asha.sync() == "a z"
+    asha.sell("z", 50)
+    wait(72h)
+    _ = the_admin().put("/people/{asha.id}", agent_form("Asha", "sitapur", "hi"))
+    expect asha.sync() == "" and bina.sync() == "a z"
+  })
+}
+
 type Upheaval = new_token | new_handset | moved_and_back | dismissed
 
 test "an agent's sales still count, and just once, whatever becomes of the agent" {
