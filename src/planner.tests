@@ -1,6 +1,8 @@
 import server/scenarios { TestClient, wait }
 import ./phone { phone_of }
-import ./scene { agent_form, manager_of, plan_form, the_admin, translation_form, with_server }
+import ./scene {
+  agent_form, manager_of, plan_form, staff_form, the_admin, translation_form, with_server,
+}
 
 with scenarios
 
@@ -155,6 +157,33 @@ test "an agent who moves doesn't take earlier days' unreported sales along" {
     wait(72h)
     _ = the_admin().put("/people/{asha.id}", agent_form("Asha", "sitapur", "hi"))
     expect asha.sync() == "" and bina.sync() == "a z"
+  })
+}
+
+// Her job is set each morning, and she ends as an agent in Sitapur.
+test "a sale counts for a district only if its agent has been there since that day" {
+  jobs = [
+    agent_form("Asha", "sitapur", "hi"),
+    agent_form("Asha", "sitapur", "ur"),
+    agent_form("Asha", "gonda", "hi"),
+    staff_form("Asha", "supervisor", "sitapur"),
+  ]
+
+  (career, sold_on) = ([each(0..3), each(0..4), 0], each(0..3))
+  with_server(() => {
+    meera = manager_of("sitapur")
+    for plan in ["a", "z"] { publish(meera, plan, 100) }
+    var asha = phone_of("asha"), bina = phone_of("bina")
+    expect asha.sync() == "a z"
+    for job in career {
+      expect the_admin().put("/people/{asha.id}", jobs[job]).status() == 200
+      wait(24h)
+    }
+
+    asha.sell("z", 1, day: "2027-03-0{sold_on + 1}")
+    _ = asha.report()
+    is_local = career[sold_on..].all(job => job < 2)
+    expect bina.sync() == (if is_local { "z a" } else { "a z" })
   })
 }
 
