@@ -51,5 +51,6 @@
 - A publication that's repeated under its idempotency key gets 409 if the manager's job has changed.
 - A day's sales may be up to 1,000,000 for each agent and plan, and a lower total never replaces a
   higher one. Days are India's. Sales are ignored, without refusing the report, if their day isn't
-  one of the last seven, or the report doesn't make their plan sellable.
+  one of the last seven, or the report doesn't make their plan sellable. So are those from before
+  the day that their agent moved to this district, and unreported ones from that day count here.
 - An error isn't a batch, so it may be larger than `max_bytes`.

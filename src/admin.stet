@@ -50,6 +50,7 @@ fn reassign(admin: Staff<Text>, request: Request, id: Str, form: PersonForm) -> 
     var person = error.found(state.people.get(id))
     person.name = form.name
     if person.job != form.job {
+      if person.job.sells_in() != form.job.sells_in() { person.moved_at = tx.now }
       person.job = form.job
       person.assigned_at = tx.now
       tx.withhold_stored_responses(id)

@@ -15,7 +15,17 @@ pub data Posting { district: District, language: Language }
 pub type Job = manager(Territory) | supervisor(Territory) | agent(Posting)
 pub Job is Json { tag = :member("role") }
 
-pub data Person { name: PersonName, job: Job, token_hash: Text, assigned_at: Moment }
+pub fn Job.sells_in(self) -> District? {
+  if self is :agent(posting) { posting.district } else { none }
+}
+
+pub data Person {
+  name: PersonName,
+  job: Job,
+  token_hash: Text,
+  assigned_at: Moment,
+  moved_at: Moment? = none,  // when `job.sells_in()` last changed
+}
 
 // A person whose job is to sell. `assigned_at` is when they got this posting.
 pub data Agent { posting: Posting, assigned_at: Moment }

@@ -22,13 +22,12 @@ pub Sales is store.Tables
 
 pub fn Sales.new() -> Sales { Sales {} }
 
+pub fn day_of(moment: Moment) -> Date { time.date(moment + india_utc_offset) }
+
 pub data Week { first: Date, last: Date }
 
 pub fn week_until(now: Moment) -> Week {
-  Week {
-    first: time.date(now + india_utc_offset - 24h * (days_counted - 1)),
-    last: time.date(now + india_utc_offset),
-  }
+  Week { first: day_of(now - 24h * (days_counted - 1)), last: day_of(now) }
 }
 
 type Days = store.Table<(Text, Date), Map<Text, Int>>

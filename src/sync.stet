@@ -72,7 +72,8 @@ fn save_report(edit state: State, tx: Tx, report: Report) -> Handset {
   handset
 }
 
-// Only the sales of plans that the agent can sell are counted.
+// Only the sales of plans that the agent can sell are counted, and not those from before the day
+// that they moved here.
 fn record_sales(edit state: State, tx: Tx, posting: Posting, report: Report, handset: Handset) {
   claim state.sales.adds_rises_to(
     old state.sales,
@@ -90,7 +91,9 @@ fn record_sales(edit state: State, tx: Tx, posting: Posting, report: Report, han
     name => handset.holds.get(name) is some(held) and readiness.can_sell(state, posting, name, held)
   )
 
+  moved_at = state.people.get(tx.user_id)?.moved_at
   for day, totals in report.sales {
+    if moved_at is some(at) and day < sales.day_of(at) { continue }
     counted =
       totals.filter_map((name, total) => if sellable.has(name) { (name, total) } else { none })
     state.sales.record(tx.user_id, posting.district, day, counted, tx.now)
