@@ -121,6 +121,32 @@ test "a price that has the same version as an earlier one is refused" {
   })
 }
 
+// The same search found each of these pairs.
+test "terms, a commission or a translation with the same version as an earlier one is refused" {
+  (usual, first, second) = each(
+    (":28", ":5564412", ":10510335"),
+    ("600", "5347711", "34519618"),
+    ("महीना पैक", "7875833", "10119390"),
+  )
+
+  with_server(() => {
+    (meera, form) = (manager_of("sitapur"), plan_form(19_900))
+    expect meera.put(r199, form.replace(usual, first)).status() == 201
+    if each(false, true) { expect meera.put(r199, form).status() == 200 }
+
+    before = meera.get(r199).body
+    expect meera.put(r199, form.replace(usual, second)).status() == 409
+    expect meera.get(r199).body == before
+  })
+}
+
+test "a plan whose price and commission have the same version is refused" {
+  with_server(() => {
+    form = plan_form(15_266_059).replace("600", "1885053")
+    expect manager_of("sitapur").put(r199, form).status() == 409
+  })
+}
+
 test "a manager who has left a district isn't shown its plan by repeating a request" {
   with_server(() => {
     meera = hire("meera", staff_form("Meera", "manager", "sitapur"))
