@@ -40,7 +40,7 @@
 - Publishing a plan with the same terms keeps the translations that the request leaves out.
 - An urgency covers every part in the request, changed or not. Publishing the same content again can
   raise its urgency but not lower it, and it stays that urgent for every handset that lacks it.
-- A price whose version happens to equal that of another price of the plan is refused with 409.
+- A part whose version happens to equal that of another that the plan has, or had, gets 409.
 - A plan can be sellable before its commission is acknowledged.
 - A price is outdated if its amount isn't the one on offer. That includes the price of a plan that's
   no longer offered to the agent (`current_paise` is null), and one that their district never

@@ -126,10 +126,9 @@ parsed. Signing in, finding the route and parsing are only tested.
 The proof about sales stops at the week's edge. If the clock is set back into days that have been
 dropped, an agent who has moved could have those days' sales counted again.
 
-**Checked at run time,** on each change: the quotas, and that a version keeps its meaning, which is
-its kind, its terms, and a price's amount or a translation's language. A version is a 48-bit hash of
-its part. Other clashes are assumed not to happen: between two editions of a plan's terms, its
-commission or one of its translations, or between two parts that a plan has at once.
+**Checked at run time,** on each change: the quotas, and that no two parts that a district's plan
+has ever had share a version, which is the first 48 bits of a hash. A clash is still assumed not to
+happen between two districts, or with a part that was saved before whole hashes were kept.
 
 The tests also compare the server with a plain model of two districts, in which agents move, change
 language and get new tokens. They race reports against each other, crashes and disk faults.

@@ -130,7 +130,7 @@ test "terms, a commission or a translation with the same version as an earlier o
   )
 
   with_server(() => {
-    (meera, form) = (manager_of("sitapur"), plan_form(19_900))
+    (meera, form) = (manager_of("sitapur"), plan_form(19_900).replace("28 दिन", ""))
     expect meera.put(r199, form.replace(usual, first)).status() == 201
     if each(false, true) { expect meera.put(r199, form).status() == 200 }
 

@@ -9,10 +9,12 @@
 // - A change that fits isn't sent, or is sent twice. `planner.next_batch` has claims against that.
 // - An offer is crowded out by a less useful one. `planner.next_batch` has a claim against that.
 // - A plan is sellable without matching parts. `readiness.can_sell` has a claim against that.
+// - A plan that comes back is sellable by parts that it no longer has. The same claim covers that.
+// - A publication hides an urgent change before it. The claims in plans.stet rule that out.
 // - An agent's outdated price is hidden. `oversight.agents_page` has a claim against that.
 // - An outsider sees a district's agents. `oversight.agents_page` has a claim against that.
 // - A sale counts twice. `State.rules` refuses that.
-// - A version comes to mean another price or language. `State.rules` refuses that.
+// - A version comes to mean two parts of a plan. `State.rules` refuses that.
 // - A report is saved for someone else, or over a later one. `State.rules` refuses that.
 
 import cores

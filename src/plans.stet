@@ -23,18 +23,24 @@ pub data Terms is Json {
 // What an agent reads to a customer.
 pub data Wording is Json { name: Title, description: Prose }
 
-// A hash of a part's content and of the terms that it's for. Unlike a counter, it can't come to
-// mean something else after a restore from a backup, and a part that's published again needn't be
-// sent again.
+// Of a part's content, and of the terms that it's for.
+pub type Hash = [u8; 32]
+
+// The start of a part's hash. Unlike a counter, it can't come to mean something else after a
+// restore from a backup, and a part that's published again needn't be sent again.
 pub type Version = [u8; 6]
 
-fn version_of(content: Str) -> Version {
-  hash = sha256.sha256(content)
-  [hash[0], hash[1], hash[2], hash[3], hash[4], hash[5]]
-}
+fn version_of(hash: Hash) -> Version { [hash[0], hash[1], hash[2], hash[3], hash[4], hash[5]] }
 
 // One published value of a part. `terms` is the version of the terms that it was published for.
-pub data Edition<T> { value: T, version: Version, terms: Version, timeline: Timeline }
+// `hash` tells apart two editions that share a version, and is none if an early build saved it.
+pub data Edition<T> {
+  value: T,
+  version: Version,
+  terms: Version,
+  timeline: Timeline,
+  hash: Hash? = none,
+}
 
 // `terms` is none for the terms themselves.
 fn edition<T: Json + Owned>(
@@ -44,10 +50,11 @@ fn edition<T: Json + Owned>(
   previous: Edition<T>?,
   notice: Notice,
 ) -> Edition<T> {
-  version = version_of("{label} {json.encode(terms)} {json.encode(value)}")
+  hash = sha256.sha256("{label} {json.encode(terms)} {json.encode(value)}")
+  version = version_of(hash)
   timeline =
     timeline_after(previous?.timeline, notice, is_same_edition: previous?.version == version)
-  Edition { value, version, terms: terms else version, timeline }
+  Edition { value, version, terms: terms else version, timeline, hash }
 }
 
 fn translation_into(
@@ -159,7 +166,15 @@ pub fn Plan.translate(edit self, language: Language, wording: Wording, notice: N
 pub type Kind = terms | price(Paise) | commission | translation(Language)
 
 // What a version stands for. It's kept for good, since a handset may still report it months later.
-pub data Part { kind: Kind, terms: Version, replaced_at: Moment? = none }
+pub data Part { kind: Kind, terms: Version, replaced_at: Moment? = none, hash: Hash? = none }
+
+fn Edition.as_part(self, take kind: Kind) -> Part { Part { kind, terms: @terms, hash: @hash } }
+
+pub fn Part.means_same_as(self, earlier: Part) -> Bool {
+  @kind == earlier.kind
+    and @terms == earlier.terms
+    and (earlier.hash is none or @hash == earlier.hash)
+}
 
 pub fn Part.outlasted(self, moment: Moment) -> Bool {
   ended = @replaced_at else return true
@@ -188,9 +203,9 @@ pub fn Plan.parts(self) -> Map<Version, Part> {
   claim every version, part in result { @has_part(version, part) and part.replaced_at is none }
 
   var parts = Map<Version, Part>()
-  parts[@terms.version] = Part { kind: :terms, terms: @terms.version }
-  parts[@price.version] = Part { kind: :price(@price.value), terms: @price.terms }
-  parts[@commission.version] = Part { kind: :commission, terms: @commission.terms }
+  parts[@terms.version] = Part { kind: :terms, terms: @terms.version, hash: @terms.hash }
+  parts[@price.version] = @price.as_part(:price(@price.value))
+  parts[@commission.version] = @commission.as_part(:commission)
   for language, translation in @translations {
     invariant every version, _ in parts { @uses(version) }
     invariant parts.has(@terms.version)
@@ -198,8 +213,10 @@ pub fn Plan.parts(self) -> Map<Version, Part> {
       and parts.has(@commission.version)
     invariant every each, done in @translations { _rest.has(each) or parts.has(done.version) }
 
-    parts[translation.version] = Part { kind: :translation(language), terms: translation.terms }
+    parts[translation.version] = translation.as_part(:translation(language))
   }
 
   parts
 }
+
+pub fn Plan.has_version_for_each_part(self) -> Bool { @parts().size == 3 + @translations.size }

@@ -136,13 +136,18 @@ pub State is saved_state.Stored {
     proved require kept_by_manager
 
     same_meaning = parts.all_changes(before.parts, (_, earlier, later) => {
-      earlier is none or (later?.kind == earlier?.kind and later?.terms == earlier?.terms)
+      recorded = earlier else return true
+      later is some(part) and part.means_same_as(recorded)
+    })
+
+    none_shared = plans.all_changes(before.plans, (_, _, plan) => {
+      plan?.has_version_for_each_part() else true
     })
 
     tx.guard_rule(
-      "a version never changes its meaning",
-      same_meaning,
-      message: "A part has the same version as an earlier one. Change it slightly.",
+      "a version only ever has one meaning",
+      same_meaning and none_shared,
+      message: "A part has the same version as another. Change it slightly.",
     )
 
     if not tx.skips_proof {
