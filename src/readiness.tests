@@ -90,10 +90,11 @@ fn after(event: Event, previous: Plan?, now: Moment) -> Plan? {
   plans.publish(previous, draft, now)
 }
 
-fn check_each_holding(history: [Event]) {
+// The clock moves by `tick` between events.
+fn check_each_holding(history: [Event], tick: Duration = 1h) {
   var state = State(), ever_sent = List<Holding>(), since_withdrawal = List<Version?>()
   for at, event in history {
-    now = noon + 1h * at
+    now = noon + tick * at
     plan = after(event, state.plans.get(("sitapur", "r199")), now)
     state.set_plan("sitapur", "r199", plan, now)
     if plan is some(offered) and offered.translations.has("hi") {
@@ -117,4 +118,8 @@ test "only what's been offered since the last withdrawal is sellable" (history: 
 
 test "a price that's replaced just as its plan comes back was never on offer" {
   check_each_holding([:published(2, 2, 1), :withdrawn, :published(2, 2, none), :published(2, 1, 1)])
+}
+
+test "a clock that's set back doesn't stop an agent from selling" {
+  check_each_holding([:published(1, 1, 1), :published(2, 1, 1)], tick: 1h * -1)
 }
