@@ -113,7 +113,7 @@ fn check_each_holding(history: [Event], tick: Duration = 1h) {
 }
 
 test "only what's been offered since the last withdrawal is sellable" (history: History) {
-  check_each_holding(history)
+  check_each_holding(history, tick: 1h * each(1, 0, -1))
 }
 
 test "a price that's replaced just as its plan comes back was never on offer" {
