@@ -110,7 +110,7 @@ parsed. Signing in, finding the route and parsing are only tested.
 |-|-|
 | A district's agents are shown to its supervisors, and anyone else gets a refusal that doesn't depend on what's stored. | That no other reply gives away what an agent holds, or another district's catalog. Who may read a catalog, or the list of people. |
 | Each agent shown is in that district and meets the filter, and is shown with all that they can sell and all their outdated prices, and nothing else. | That the pages leave no agent out. The order of the lists, and their JSON. |
-| A plan is sellable exactly when it's on offer, and the agent's saved report has terms, a price for those terms and a translation of them into the agent's language, none of which had ended before the plan last came on offer. | When the plan last came on offer. That goes by the clock, which mustn't be set back. |
+| A plan is sellable exactly when it's on offer, and the agent's saved report has terms, a price for those terms and a translation of them into the agent's language, none of which had ended before the plan last came on offer. | |
 | A held price is outdated exactly when it isn't known to be the amount on offer, and it's shown with the amounts that were recorded. | |
 | An agent who has acknowledged a plan's current parts can sell it, and its price isn't shown as outdated. This assumes that those parts' versions differ, and rests on the record of versions below. | |
 
@@ -119,7 +119,7 @@ parsed. Signing in, finding the route and parsing are only tested.
 | Proved | Only tested |
 |-|-|
 | No route lets anyone but the admin change people, or anyone but a district's managers change its plans. | That their valid requests are accepted. |
-| Saving a plan records what each of its versions stands for, and when the old ones were replaced. The record of current parts is true in a new store, and no route makes it untrue. Data that an earlier build saved isn't checked again. | That the routes save the plan or part that was sent, and how a version is computed. |
+| Saving a plan records what each of its versions stands for, when the old ones were replaced, and since which change it's been on offer in each language. The record of current parts is true in a new store, and no route makes it untrue. Data that an earlier build saved isn't checked again. | That the routes save the plan or part that was sent, and how a version is computed. |
 | Saving a report refuses it only if it's late or isn't an agent's, and otherwise keeps its number, limit and holdings as they were sent. No route replaces it, except with the same agent's whose number is no lower, and only the admin removes it. | That a new token forgets the report, and that an answered report outlasts a crash. |
 | A sale never counts twice. No route raises a district's count, except by the rise in the total of the agent who reports there. None lowers or forgets a total from the week while its agent is enrolled. | Which of a report's sales are counted, and which days make up the week. |
 

@@ -166,7 +166,13 @@ pub fn Plan.translate(edit self, language: Language, wording: Wording, notice: N
 pub type Kind = terms | price(Paise) | commission | translation(Language)
 
 // What a version stands for. It's kept for good, since a handset may still report it months later.
-pub data Part { kind: Kind, terms: Version, replaced_at: Moment? = none, hash: Hash? = none }
+pub data Part {
+  kind: Kind,
+  terms: Version,
+  replaced_at: Moment? = none,
+  hash: Hash? = none,
+  replaced_in: Int = 0,  // the revision of its plan's Listing, once it's replaced
+}
 
 fn Edition.as_part(self, take kind: Kind) -> Part { Part { kind, terms: @terms, hash: @hash } }
 
@@ -176,9 +182,8 @@ pub fn Part.means_same_as(self, earlier: Part) -> Bool {
     and (earlier.hash is none or @hash == earlier.hash)
 }
 
-pub fn Part.outlasted(self, moment: Moment) -> Bool {
-  ended = @replaced_at else return true
-  ended > moment
+pub fn Part.outlasted(self, revision: Int) -> Bool {
+  @replaced_at is none or @replaced_in > revision
 }
 
 pub spec fn Plan.uses(self, version: Version) -> Bool {

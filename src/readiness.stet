@@ -37,17 +37,9 @@ spec fn is_local_translation_of(
 
 // Whether the plan has had this part since it last came on offer in the agent's language.
 spec fn belongs_to_offer(state: State, posting: Posting, name: Str, version: Version) -> Bool {
-  state.plans.row((posting.district, name)) is some(plan)
-    and plan.translations.get(posting.language) is some(translation)
-    and state.parts.row((posting.district, name, version)) is some(part)
-    and not (part.replaced_at is some(at) and at <= translation.timeline.first_at)
-}
-
-// Returns none if the plan isn't on offer.
-fn on_offer_since(state: State, posting: Posting, name: Str) -> Moment? {
-  try state.plans.read((posting.district, name), plan => {
-    plan.translations.get(posting.language)?.timeline.first_at
-  })
+  state.parts.row((posting.district, name, version)) is some(part)
+    and (part.replaced_at is none
+      or part.replaced_in > state.offered_since(posting.district, name, posting.language))
 }
 
 // The parts have to match each other, but needn't be the latest. Those that went with a withdrawal
@@ -71,7 +63,7 @@ pub fn can_sell(state: State, posting: Posting, name: Str, held: Holding) -> Boo
   terms_part = state.part(posting.district, name, held.terms) else return false
   price_part = state.part(posting.district, name, held.price) else return false
   translation_part = state.part(posting.district, name, held.translation) else return false
-  since = on_offer_since(state, posting, name) else return false
+  since = state.offered_since(posting.district, name, posting.language)
   terms_part.kind is :terms
     and price_part.kind is :price(_)
     and translation_part.kind == :translation(posting.language)
@@ -80,6 +72,7 @@ pub fn can_sell(state: State, posting: Posting, name: Str, held: Holding) -> Boo
     and terms_part.outlasted(since)
     and price_part.outlasted(since)
     and translation_part.outlasted(since)
+    and is_on_offer(state, posting, name)
 }
 
 // Two parts of a plan share a version only if their hashes collide.

@@ -6,10 +6,9 @@ const in_hindi = Posting { district: "sitapur", language: "hi" }
 const noon = Moment.from_seconds(43_200)
 
 // Publishes r199 in Hindi and Urdu, and returns what a Hindi handset holds once it has that.
-// The plan has been on offer since midnight, and any earlier edition is replaced at noon.
 fn publish(edit state: State, validity_days: Days, price_paise: Paise) -> Holding {
   draft = Draft { terms: Terms { validity_days }, price_paise, commission_paise: 600 }
-  var plan = plans.publish(none, draft, routine.at)
+  var plan = plans.publish(none, draft, noon)
 
   for language in ["hi", "ur"] {
     plan.translate(language, Wording { name: "Pack", description: "" }, routine)

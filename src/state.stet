@@ -4,6 +4,7 @@ import server/saved_state { Tx }
 import server/store
 import ./access
 import ./handsets { Handset }
+import ./listings { Listing }
 import ./people { Person }
 import ./plans { Part, Plan, Version }
 import ./sales { Sales }
@@ -24,6 +25,7 @@ pub type State {
   pub people: store.Table<Text, Person, store.InMemory, PeopleIndexes> = store.Table(),
   pub readonly plans: store.Table<(Text, Text), Plan> = store.Table(),  // by district and name
   pub readonly parts: store.Table<(Text, Text, Version), Part> = store.Table(),  // of those plans
+  pub readonly listings: store.Table<(Text, Text), Listing> = store.Table(),
   pub handsets: store.Table<Text, Handset> = store.Table(),  // by agent
   pub sales: Sales = Sales(),
 }
@@ -38,6 +40,9 @@ pub const database = saved_state.Database<State>.new()
 pub fn State.set_plan(edit self, district: Str, name: Str, take plan: Plan?, now: Moment) {
   claim identical(@plans.row((district, name)), plan)
   claim @plans.differs_only_at(old @plans, (district, name))
+  claim @listings.differs_only_at(old @listings, (district, name))
+  claim @listing(district, name)
+    .follows((old self).listing(district, name), (old @plans).row((district, name)), plan)
 
   // Each of the plan's parts is recorded as current, and each that it no longer has as replaced
   // now. Nothing else is recorded.
@@ -46,7 +51,10 @@ pub fn State.set_plan(edit self, district: Str, name: Str, take plan: Plan?, now
     if plan is some(later) and later.uses(version) {
       row is some(part) and later.has_part(version, part) and part.replaced_at is none
     } else if (old @plans).row((district, name)) is some(earlier) and earlier.uses(version) {
-      row is some(part) and earlier.has_part(version, part) and part.replaced_at == now
+      row is some(part)
+        and earlier.has_part(version, part)
+        and part.replaced_at == now
+        and part.replaced_in == @listing(district, name).revision
     } else {
       row == (old @parts).row((district, name, version))
     }
@@ -58,20 +66,28 @@ pub fn State.set_plan(edit self, district: Str, name: Str, take plan: Plan?, now
 
   claim if (old self).knows_its_parts() { @knows_its_parts() }
 
-  earlier = @plans.get((district, name))?.parts() else Map()
+  previous = @plans.get((district, name))
+  listing = @listing(district, name).next(previous, plan)
+  @listings.put((district, name), listing)
+
+  earlier = previous?.parts() else Map()
   later = plan?.parts() else Map()
   for version, part in earlier {
     invariant every each: Version {
       @parts.row((district, name, each))
         == if earlier.get(each) is some(gone) and not _rest.has(each) and not later.has(each) {
-          some(Part { ..gone, replaced_at: now })
+          some(Part { ..gone, replaced_at: now, replaced_in: listing.revision })
         } else {
           (old @parts).row((district, name, each))
         }
     }
 
     if not later.has(version) {
-      @parts.put((district, name, version), Part { ..part, replaced_at: now })
+      @parts.put((district, name, version), Part {
+        ..part,
+        replaced_at: now,
+        replaced_in: listing.revision,
+      })
     }
   }
 
@@ -98,6 +114,18 @@ pub fn State.set_plan(edit self, district: Str, name: Str, take plan: Plan?, now
   }
 }
 
+pub fn State.listing(self, district: Str, name: Str) -> Listing {
+  @listings.get((district, name)) else Listing {}
+}
+
+pub fn State.offered_since(self, district: Str, name: Str, language: Str) -> Int {
+  claim result == @listing(district, name).offered_since(language)
+
+  // `get` would copy an entry for every language.
+  @listings.read((district, name), it => it.offered_since(language))
+    else Listing {}.offered_since(language)
+}
+
 pub fn State.part(self, district: Str, name: Str, version: Version?) -> Part? {
   @parts.get((district, name, try version))
 }
@@ -122,7 +150,7 @@ pub State is saved_state.Stored {
 
   fn rules(before: State, after: State, edit tx: Tx) {
     // A new table won't compile until it's listed here.
-    State { people, plans, parts, handsets, sales } = after
+    State { people, plans, parts, listings: _, handsets, sales } = after
 
     by_admin = people.all_changes(before.people, (_, _, _) => tx.role == access.admin_role)
     kept_by_admin = tx.keeps_rule("only the admin changes people", by_admin)
