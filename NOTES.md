@@ -1,8 +1,18 @@
 # Notes
 
 ## Open questions
+- **Should a reply say that withdrawals are waiting?** Here it doesn't. A handset that acknowledges
+  with `max_bytes` 0 gets 200, and may start selling a plan that was withdrawn since it was sent.
+  A header could tell it to hold off, at a cost of some 20 bytes.
+- **May an agent sell on replaced terms?** Here they may, if the plan has stayed on offer. If the
+  price is the same, supervisors see nothing outdated. They could be shown outdated terms too.
+- **Should withdrawals be sent when the server can't save?** Here a full disk gives a report 507
+  and no batch, since 200 means that it's acknowledged. Sending them would take another status.
+- **How long may a handset stay away?** Here every version is kept for good, so new terms with 50
+  translations take about 5 KB of memory that's never freed. A limit would let old ones go.
 - **Do HTTP's headers count toward the byte limit?** Here they don't. The limit is on the reply's
   body, since a proxy may add headers that the service never sees. A handset leaves room for them.
+  The service's own take about 170 bytes.
 - **May an agent sell at an outdated price?** Here they may, because a handset without a signal
   can't know better. The plan stays sellable, and supervisors see the price listed as outdated.
 - **What if new terms have no translation yet?** Here the plan is withdrawn from handsets in that

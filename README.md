@@ -102,7 +102,7 @@ parsed. Signing in, finding the route and parsing are only tested.
 | An offer has the current version and value of each part that the handset lacks, and no other part. A plan's price, commission and translations are always marked as for its current terms. | That a part which was written for replaced terms is refused. |
 | Each line is JSON that reads back as its withdrawal or offer. No plan comes twice. | That the JSON looks as it does above. |
 | Every withdrawal or offer that's due is sent, unless it's too large for the room that remains, or is an offer behind a withdrawal that is. | |
-| Lines go in the order above, with those weights, and no offer is crowded out by a less useful one. A critical offer never follows one that isn't, and no other passes one that has waited over five days longer. | What the order is worked out from: each plan's share of the week's sales, when a part was first published and how urgently, and when an agent was posted. Ties. |
+| Lines go in the order above, with those weights, and no offer is crowded out by a less useful one. Within a batch, a critical offer never follows one that isn't, and no other passes one that has waited over five days longer. One that never fits waits for ever. | What the order is worked out from: each plan's share of the week's sales, when a part was first published and how urgently, and when an agent was posted. Ties. |
 
 **What a supervisor is shown**
 
@@ -114,12 +114,16 @@ parsed. Signing in, finding the route and parsing are only tested.
 | A held price is outdated exactly when it isn't known to be the amount on offer, and it's shown with the amounts that were recorded. | |
 | An agent who has acknowledged a plan's current parts can sell it, and its price isn't shown as outdated. This assumes that those parts' versions differ, and rests on the record of versions below. | |
 
+A plan that came back on offer before the service began to count its changes is treated as if it had
+never been withdrawn.
+
 **What's saved**
 
 | Proved | Only tested |
 |-|-|
 | No route lets anyone but the admin change people, or anyone but a district's managers change its plans. | That their valid requests are accepted. |
 | Saving a plan records what each of its versions stands for, when the old ones were replaced, and since which change it's been on offer in each language. The record of current parts is true in a new store, and no route makes it untrue. Data that an earlier build saved isn't checked again. | That the routes save the plan or part that was sent, and how a version is computed. |
+| Publishing keeps, for each part that stays, when it was first published and when it was last urgent. | That a publication's own urgency is recorded. |
 | Saving a report refuses it only if it's late or isn't an agent's, and otherwise keeps its number, limit and holdings as they were sent. No route replaces it, except with the same agent's whose number is no lower, and only the admin removes it. | That a new token forgets the report, and that an answered report outlasts a crash. |
 | A sale never counts twice. No route raises a district's count, except by the rise in the total of the agent who reports there. None lowers or forgets a total from the week while its agent is enrolled. | Which of a report's sales are counted, and which days make up the week. |
 
