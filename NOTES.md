@@ -1,30 +1,7 @@
 # Notes
 
 ## Open questions
-- **Should a reply say that withdrawals are waiting?** Here it doesn't. A handset that acknowledges
-  with `max_bytes` 0 gets 200, and may start selling a plan that was withdrawn since it was sent.
-  A header could tell it to hold off, at a cost of some 20 bytes.
-- **May an agent sell on replaced terms?** Here they may, if the plan has stayed on offer. If the
-  price is the same, supervisors see nothing outdated. They could be shown outdated terms too.
-- **Should withdrawals be sent when the server can't save?** Here a full disk gives a report 507
-  and no batch, since 200 means that it's acknowledged. Sending them would take another status.
-- **How long may a handset stay away?** Here every version is kept for good, so new terms with 50
-  translations take about 5 KB of memory that's never freed. A limit would let old ones go.
-- **Do HTTP's headers count toward the byte limit?** Here they don't. The limit is on the reply's
-  body, since a proxy may add headers that the service never sees. A handset leaves room for them.
-  The service's own take about 170 bytes.
-- **May an agent sell at an outdated price?** Here they may, because a handset without a signal
-  can't know better. The plan stays sellable, and supervisors see the price listed as outdated.
-- **What if new terms have no translation yet?** Here the plan is withdrawn from handsets in that
-  language until it has one, so that nobody goes on explaining terms that have ended.
-- **What if one plan's changes are larger than any connection that a handset gets?** Here they're
-  never split, so they wait. The handset is told how many bytes it needs.
-- **How do urgency, sales and waiting weigh against each other?** The spec gives no weights. Those
-  in README.md are a first guess.
-- **Should a move restart every wait?** Here it doesn't if the handset holds a part that the new
-  district also had and has replaced. Then it has waited since that was replaced.
-- **Is someone who's dismissed and enrolled again the same agent?** Here they're a new one, so if
-  their handset repeats the week's sales, those count again. Replacing their token avoids that.
+None.
 
 ## What must always hold
 1. My handset is never sent more bytes than it said it can take.
@@ -37,6 +14,8 @@
 6. A lost reply, a repeated report or a late one never loses a change or counts a sale twice.
 7. Only a district's managers change its catalog, only its supervisors see its agents, and only my
    own handset reports for me.
+8. If a 200 reply has no `withdrawals-due`, nothing in my report is waiting to be withdrawn.
+9. Every agent who carries old terms is shown to their supervisor as such, and nobody else is.
 
 ## Other rules
 - A district, a plan or a language is named by 1 to 40 lower-case letters, digits or hyphens. A
@@ -64,3 +43,26 @@
   one of the last seven, or the report doesn't make their plan sellable. So are those from before
   the day that their agent moved to this district, and unreported ones from that day count here.
 - An error isn't a batch, so it may be larger than `max_bytes`.
+- `withdrawals-due` counts the withdrawals that a report is due, whether they're sent or left. With
+  none it's left out. The report is acknowledged either way.
+- Terms are outdated if they aren't those on offer to the agent. That includes the terms of a plan
+  that's no longer offered to them, and terms that their district never published, but not null.
+  `outdated=true` keeps agents with an outdated price or outdated terms, and `false` the others.
+- An agent may sell on replaced terms, or at an outdated price, if the plan has stayed on offer. A
+  handset without a signal can't know better, and supervisors see what's outdated.
+- When the server can't save, as with a full disk, a report gets 507 and no batch, not even its
+  withdrawals, since 200 means that it's acknowledged.
+- A handset may stay away for any time. Every version is kept for good, so new terms with 50
+  translations take about 5 KB of memory that's never freed.
+- The byte limit is on the reply's body, since a proxy may add headers that the service never sees.
+  A handset leaves room for them. The service's own take about 170 bytes, or 190 with
+  `withdrawals-due`.
+- New terms without a translation withdraw the plan from handsets in that language until it has one,
+  so that nobody goes on explaining terms that have ended.
+- One plan's changes are never split. If they're larger than any connection that a handset gets,
+  they wait, and it's told how many bytes it needs.
+- Urgency, sales and waiting weigh against each other as README.md says.
+- A move doesn't restart the wait of a handset that holds a part which the new district also had and
+  has replaced. It has waited since that was replaced.
+- Someone who's dismissed and enrolled again is a new agent, so if their handset repeats the week's
+  sales, those count again. Replacing their token avoids that.
