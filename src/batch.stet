@@ -64,12 +64,26 @@ fn fit(changes: [Change], room: Size) -> Selection {
   Selection { sent, left }
 }
 
-// `left` is what didn't fit, with the most useful first.
-pub data Batch { withdrawals: List<Change>, offers: List<Change>, left: List<Change> }
+// What's sent and what's left, each with the most useful first.
+pub data Batch {
+  withdrawals: List<Change>,
+  offers: List<Change>,
+  withdrawals_left: List<Change>,
+  offers_left: List<Change>,
+}
 
 pub spec fn Batch.size(self) -> Int { total_bytes(@withdrawals) + total_bytes(@offers) }
 
-pub spec fn Batch.all_changes(self) -> [Change] { @withdrawals + @offers + @left }
+pub spec fn Batch.all_withdrawals(self) -> [Change] { @withdrawals + @withdrawals_left }
+
+pub spec fn Batch.all_offers(self) -> [Change] { @offers + @offers_left }
+
+pub fn Batch.changes_left(self) -> Int { @withdrawals_left.size + @offers_left.size }
+
+// The size of the most useful line that's left.
+pub fn Batch.next_bytes(self) -> Int? {
+  (@withdrawals_left.first() else @offers_left.first())?.line.size
+}
 
 pub fn fill(withdrawals: [Change], offers: [Change], limit: Size) -> Batch {
   claim result.size() <= limit
@@ -77,7 +91,8 @@ pub fn fill(withdrawals: [Change], offers: [Change], limit: Size) -> Batch {
   claim every change in result.offers { offers.has(change) }
 
   // Each change is either sent or left, and just once.
-  claim is_permutation(result.all_changes(), withdrawals + offers)
+  claim is_permutation(result.all_withdrawals(), withdrawals)
+  claim is_permutation(result.all_offers(), offers)
 
   // Nothing is offered while a withdrawal waits, even if there's room for it.
   claim result.offers.is_empty() or every change in withdrawals { result.withdrawals.has(change) }
@@ -93,15 +108,15 @@ pub fn fill(withdrawals: [Change], offers: [Change], limit: Size) -> Batch {
     }
   }
 
-  claim every change in result.left {
-    result.size() + change.line.size > limit
-      or (offers.has(change) and any other in result.left { withdrawals.has(other) })
+  claim every change in result.withdrawals_left { result.size() + change.line.size > limit }
+  claim if result.withdrawals_left.is_empty() {
+    every change in result.offers_left { result.size() + change.line.size > limit }
   }
 
   claim if total_bytes(withdrawals) <= limit {
-    result.withdrawals == withdrawals and every change in result.left { offers.has(change) }
+    result.withdrawals == withdrawals and result.withdrawals_left.is_empty()
   } else {
-    result.offers.is_empty() and any change in result.left { withdrawals.has(change) }
+    result.offers.is_empty() and not result.withdrawals_left.is_empty()
   }
 
   claim result.withdrawals == best_that_fit(withdrawals, limit)
@@ -110,12 +125,18 @@ pub fn fill(withdrawals: [Change], offers: [Change], limit: Size) -> Batch {
   }
 
   first = fit(withdrawals, limit)
-  if not first.left.is_empty() {
-    return Batch { withdrawals: first.sent, offers: [], left: first.left + offers }
+  second = if first.left.is_empty() {
+    fit(offers, limit - first.sent.sum(change => change.line.size))
+  } else {
+    Selection { sent: [], left: offers }
   }
 
-  second = fit(offers, limit - first.sent.sum(change => change.line.size))
-  Batch { withdrawals: first.sent, offers: second.sent, left: second.left }
+  Batch {
+    withdrawals: first.sent,
+    offers: second.sent,
+    withdrawals_left: first.left,
+    offers_left: second.left,
+  }
 }
 
 pub fn Batch.body(self) -> List<u8> {

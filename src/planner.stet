@@ -158,29 +158,31 @@ pub fn next_batch(state: State, agent: Agent, handset: Handset) -> Batch {
   }
 
   // A plan that's on offer is never withdrawn.
-  claim every change in result.withdrawals { not is_on_offer(state, agent.posting, change.plan) }
+  claim every change in result.all_withdrawals() {
+    not is_on_offer(state, agent.posting, change.plan)
+  }
 
   // Each line among the withdrawals tells the handset to drop a plan that it holds.
-  claim every change in result.withdrawals {
+  claim every change in result.all_withdrawals() {
     handset.holds.has(change.plan) and offers.is_withdrawal(change)
   }
 
   // Each offer has just the parts that the handset lacks of a plan that's on offer.
-  claim every change in result.offers { is_due_offer(state, agent.posting, handset, change) }
+  claim every change in result.all_offers() { is_due_offer(state, agent.posting, handset, change) }
 
   // No plan comes twice, whether it's sent or left.
-  claim result.all_changes().all_distinct(change => change.plan)
+  claim (result.all_withdrawals() + result.all_offers()).all_distinct(change => change.plan)
 
   // No change is lost. It's either sent, or counted among those that are left.
   claim every name, _ in handset.holds {
-    is_on_offer(state, agent.posting, name) or any change in result.withdrawals + result.left {
+    is_on_offer(state, agent.posting, name) or any change in result.all_withdrawals() {
       change.plan == name and offers.is_withdrawal(change)
     }
   }
 
   claim every name: Text {
     if is_due(state, agent.posting, handset, name) {
-      any change in result.offers + result.left {
+      any change in result.all_offers() {
         change.plan == name and is_due_offer(state, agent.posting, handset, change)
       }
     }
@@ -188,18 +190,20 @@ pub fn next_batch(state: State, agent: Agent, handset: Handset) -> Batch {
 
   // A line is left only if it's too large for the room that remains, or is an offer behind a
   // withdrawal that's left.
-  claim every change in result.left {
+  claim every change in result.withdrawals_left {
     result.size() + change.line.size > handset.max_bytes
-      or (is_on_offer(state, agent.posting, change.plan)
-        and any other in result.left { not is_on_offer(state, agent.posting, other.plan) })
+  }
+
+  claim if result.withdrawals_left.is_empty() {
+    every change in result.offers_left { result.size() + change.line.size > handset.max_bytes }
   }
 
   // Lines go in order of usefulness, and no offer is crowded out by a less useful one.
   spec sold = state.sales.popularity(agent.posting.district, handset.reported_at)
   claim batch.is_in_order(result.withdrawals, it => -sold.of(it.plan))
   claim batch.is_in_order(result.offers, it => rank_of(state, agent, handset, sold, it.plan))
-  claim if every change in result.left { is_on_offer(state, agent.posting, change.plan) } {
-    every change in result.left {
+  claim if result.withdrawals_left.is_empty() {
+    every change in result.offers_left {
       batch.total_bytes(result.withdrawals)
           + batch.bytes_ahead_of(
             change,
@@ -225,7 +229,7 @@ pub fn next_batch(state: State, agent: Agent, handset: Handset) -> Batch {
     it => rank_of(state, agent, handset, popularity, it.plan),
   )
   filled = batch.fill(withdrawn, offered, handset.max_bytes)
-  prove filled.all_changes().all_distinct(change => change.plan)
-  prove every change in filled.left { not filled.offers.has(change) }
+  prove filled.all_offers().all_distinct(change => change.plan)
+  prove every change in filled.offers_left { not filled.offers.has(change) }
   filled
 }

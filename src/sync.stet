@@ -106,7 +106,7 @@ fn reply(state: State, agent: Agent, handset: Handset) -> Response {
 
   batch = planner.next_batch(state, agent, handset)
   var response = http.bytes(200, "application/x-ndjson", batch.body())
-  response.set_header("changes-left", "{batch.left.size}")
-  if batch.left.first() is some(next) { response.set_header("next-bytes", "{next.line.size}") }
+  response.set_header("changes-left", "{batch.changes_left()}")
+  if batch.next_bytes() is some(size) { response.set_header("next-bytes", "{size}") }
   response
 }
