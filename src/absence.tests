@@ -1,0 +1,117 @@
+// Asha acknowledges the 28-day r199, and then has no signal while it's withdrawn or changed.
+import json
+import server/scenarios { Reply, TestClient, wait }
+import ./phone { Phone, phone_of }
+import ./scene { manager_of, supervisor_of, with_server }
+
+with scenarios
+
+const catalog = "/districts/sitapur/plans"
+const withdrawal = `{"withdraw":"r199"}` + "\n"  // 20 bytes
+
+data Absence { manager: TestClient, supervisor: TestClient, asha: Phone }
+
+fn while_away(scene: fn(edit Absence)) {
+  with_server(() => {
+    var away = Absence {
+      manager: manager_of("sitapur"),
+      supervisor: supervisor_of("sitapur"),
+      asha: phone_of("asha"),
+    }
+
+    away.publish("r199")
+    expect away.asha.sync() == "r199" and away.asha.sync() == ""
+    scene(edit away)
+  })
+}
+
+// All of r99 takes 192 bytes, and all of r199 193.
+fn Absence.publish(self, plan: Str, days: Int = 28, price: Int = 19_900, commission: Int = 600) {
+  hindi = json.object().put("name", "Pack").put("description", "{days} din")
+  form = json
+    .object()
+    .object("terms", json.object().put("validity_days", days))
+    .put("price_paise", price)
+    .put("commission_paise", commission)
+    .object("translations", json.object().object("hi", hindi))
+    .finish()
+  expect @manager.put("{catalog}/{plan}", form).status() is 200 | 201
+  wait(1s)
+}
+
+fn Absence.withdraw(self, plan: Str) {
+  expect @manager.delete("{catalog}/{plan}").status() == 204
+  wait(1s)
+}
+
+// A field of what her supervisor sees, as JSON.
+fn Absence.shown(self, field: Str) -> Text {
+  @supervisor.get("/districts/sitapur/agents").json_at("items.0.{field}")
+}
+
+fn left(reply: Reply) -> (Text, Text) { (reply.header("changes-left"), reply.header("next-bytes")) }
+
+test "a withdrawal is heard of before any offer, even if the plan's name is in use again" {
+  while_away(away => {
+    away.withdraw("r199")
+    away.publish("r99")
+    away.publish("r199", days: 14)
+    for max_bytes in [100, 192] {
+      reply = away.asha.report(max_bytes)
+      expect reply.body == withdrawal and left(reply) == ("2", "192")
+    }
+
+    too_small = away.asha.report(19)
+    expect too_small.body == "" and left(too_small) == ("3", "20")
+    expect away.shown("can_sell") == "[]" and away.shown("outdated_prices") == "[]"
+  })
+}
+
+test "one batch withdraws a plan and then offers all of it" {
+  while_away(away => {
+    away.withdraw("r199")
+    away.publish("r99")
+    away.publish("r199", days: 14)
+    reply = away.asha.report(405)
+    expect reply.body.size == 405 and reply.header("changes-left") == "0"
+    expect away.asha.store(reply.body) == "-r199 r99 r199"
+
+    expect away.asha.report(405).body == ""
+    expect away.shown("can_sell") == `["r199","r99"]` and away.shown("outdated_prices") == "[]"
+  })
+}
+
+test "a plan that comes back as it was, or with another commission, isn't withdrawn" {
+  (commission, size) = each((600, 0), (700, 52))
+  while_away(away => {
+    away.withdraw("r199")
+    away.publish("r199", commission: commission)
+    reply = away.asha.report(999)
+    expect reply.body.size == size and (size == 0 or reply.body.contains("commission_paise"))
+    expect away.shown("can_sell") == `["r199"]`
+  })
+}
+
+test "a plan that comes back at another price is withdrawn, and then sent whole" {
+  while_away(away => {
+    away.withdraw("r199")
+    away.publish("r199", price: 20_900)
+    reply = away.asha.report(999)
+    expect reply.body.size == 213 and away.asha.store(reply.body) == "-r199 r199"
+    expect away.asha.holds["r199"].all(version => version is not none)
+    expect away.shown("outdated_prices.0.held_paise") == "19900"
+  })
+}
+
+test "a time without a translation is a withdrawal too" {
+  while_away(away => {
+    untranslated = `{"terms":{"validity_days":24},"price_paise":19900,"commission_paise":600}`
+    terms = away.manager.put("{catalog}/r199", untranslated).text_at("terms_version")
+    wait(1s)
+    hindi =
+      json.object().put("terms_version", terms).put("name", "Pack").put("description", "24 din")
+    expect away.manager.put("{catalog}/r199/translations/hi", hindi.finish()).status() == 200
+    reply = away.asha.report(100)
+    expect reply.body == withdrawal and left(reply) == ("1", "193")
+  })
+}
