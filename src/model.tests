@@ -12,6 +12,7 @@ pub type Held = Map<(Text, Text), Edition>
 
 pub const plan_names: [Str] = ["a", "b", "c"]
 pub const languages: [Str] = ["hi", "ur"]
+const sold_by: [Str] = ["terms", "price", "hi", "ur"]  // every part but the commission
 const hour_ms = 3_600_000
 
 pub data Model {
@@ -47,12 +48,12 @@ pub fn Model.known(self, held: Held, plan: Str, part: Str) -> Edition? {
   if @history(plan, part).any(event => event.edition == edition) { edition } else { none }
 }
 
-// Each edition of each part that a plan has had since it was last off offer in this language.
+// Each edition of `sold_by` that a plan has had since it was last off offer in this language.
 fn Model.offered_editions(self, plan: Str, language: Str) -> List<(Text, Edition?)> {
   var past = Model { events: @events.filter(event => event.plan == plan) }
   var editions = List<(Text, Edition?)>()
   while past.is_offered(plan, language) {
-    for part in parts_in(language) { editions.push((part, past.current(plan, part))) }
+    for part in sold_by { editions.push((part, past.current(plan, part))) }
     _ = past.events.pop()
   }
 
@@ -66,6 +67,14 @@ pub fn Model.can_sell(self, held: Held, plan: Str, language: Str) -> Bool {
     edition = held.get((plan, part))
     edition?.days == terms.days and offered.has((part, edition))
   })
+}
+
+fn Model.is_due_withdrawal(self, held: Held, plan: Str, language: Str) -> Bool {
+  if not @is_offered(plan, language) { return held.any(((name, _), _) => name == plan) }
+  offered = @offered_editions(plan, language)
+  sold_by.any(
+    part => @known(held, plan, part) is some(edition) and not offered.has((part, edition))
+  )
 }
 
 pub fn Model.price_on_offer(self, plan: Str, language: Str) -> Int? {
@@ -118,17 +127,15 @@ fn Model.need(self, held: Held, plan: Str, part: Str, posted_ms: Int) -> (Int, I
 }
 
 // All that a handset has yet to be sent, in order, with a minus before each withdrawal.
-pub fn Model.queue(self, held: Held, language: Str, posted_ms: Int) -> List<Text> {
+pub fn Model.queue(self, take held: Held, language: Str, posted_ms: Int) -> List<Text> {
   var ranked = List<(Int, Int, Text)>()
   for plan in plan_names {
-    if not @is_offered(plan, language) {
-      if held.any(((name, _), _) => name == plan) {
-        ranked.push((0, -@popularity(plan), "-{plan}"))
-      }
-
-      continue
+    if @is_due_withdrawal(held, plan, language) {
+      ranked.push((0, -@popularity(plan), "-{plan}"))
+      held.retain(((name, _), _) => name != plan)
     }
 
+    if not @is_offered(plan, language) { continue }
     lacking = parts_in(language).filter(part => held.get((plan, part)) != @current(plan, part))
     needs = lacking.map(part => @need(held, plan, part, posted_ms))
     since = needs.map(need => need.0).min() else continue

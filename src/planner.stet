@@ -3,7 +3,7 @@ import ./batch { Batch, Change }
 import ./handsets { Handset }
 import ./offers { Holding }
 import ./people { Agent, Posting }
-import ./plans { Edition, Paise, Plan, Version }
+import ./plans { Edition, Kind, Paise, Plan, Version }
 import ./ranking { Candidate, Need }
 import ./sales { Popularity }
 import ./state { State }
@@ -33,13 +33,14 @@ fn withdrawals(
   handset: Handset,
   popularity: Popularity,
 ) -> List<Change> {
-  claim every name, _ in handset.holds {
-    is_on_offer(state, posting, name) or any change in result { change.plan == name }
+  claim every name: Text {
+    if is_due_withdrawal(state, posting, handset, name) {
+      any change in result { change.plan == name }
+    }
   }
 
-  claim every change in result { not is_on_offer(state, posting, change.plan) }
   claim every change in result {
-    handset.holds.has(change.plan) and offers.is_withdrawal(change)
+    is_due_withdrawal(state, posting, handset, change.plan) and offers.is_withdrawal(change)
   }
 
   claim result.all_distinct(change => change.plan)
@@ -149,34 +150,32 @@ fn need_for(state: State, agent: Agent, name: Str, plan: Plan, held: Holding) ->
 pub fn next_batch(state: State, agent: Agent, handset: Handset) -> Batch {
   claim result.size() <= handset.max_bytes
 
-  // If anything is offered, each plan that's held is either still on offer or withdrawn.
+  // If anything is offered, every withdrawal that's due is sent before it.
   claim if not result.offers.is_empty() {
-    every name, _ in handset.holds {
-      is_on_offer(state, agent.posting, name)
-        or any change in result.withdrawals { change.plan == name }
+    every name: Text {
+      if is_due_withdrawal(state, agent.posting, handset, name) {
+        any change in result.withdrawals { change.plan == name }
+      }
     }
   }
 
-  // A plan that's on offer is never withdrawn.
+  // Each line among the withdrawals tells the handset to drop a plan that it holds, and that's no
+  // longer on offer or has ended since.
   claim every change in result.all_withdrawals() {
-    not is_on_offer(state, agent.posting, change.plan)
+    is_due_withdrawal(state, agent.posting, handset, change.plan) and offers.is_withdrawal(change)
   }
 
-  // Each line among the withdrawals tells the handset to drop a plan that it holds.
-  claim every change in result.all_withdrawals() {
-    handset.holds.has(change.plan) and offers.is_withdrawal(change)
-  }
-
-  // Each offer has just the parts that the handset lacks of a plan that's on offer.
+  // Each offer has just the parts that the handset then lacks of a plan that's on offer.
   claim every change in result.all_offers() { is_due_offer(state, agent.posting, handset, change) }
 
-  // No plan comes twice, whether it's sent or left.
-  claim (result.all_withdrawals() + result.all_offers()).all_distinct(change => change.plan)
+  // No plan is withdrawn twice or offered twice, whether it's sent or left.
+  claim result.all_withdrawals().all_distinct(change => change.plan)
+  claim result.all_offers().all_distinct(change => change.plan)
 
   // No change is lost. It's either sent, or counted among those that are left.
-  claim every name, _ in handset.holds {
-    is_on_offer(state, agent.posting, name) or any change in result.all_withdrawals() {
-      change.plan == name and offers.is_withdrawal(change)
+  claim every name: Text {
+    if is_due_withdrawal(state, agent.posting, handset, name) {
+      any change in result.all_withdrawals() { change.plan == name }
     }
   }
 

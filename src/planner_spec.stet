@@ -2,19 +2,44 @@
 // this, and none of it runs.
 part of planner
 
-spec fn held_of(handset: Handset, name: Str) -> Holding { handset.holds.get(name) else Holding {} }
+// What a version stands for, if this district published it, and it had ended before the plan last
+// came on offer in the agent's language.
+spec fn ended_part(state: State, posting: Posting, name: Str, version: Version?) -> Kind? {
+  part = try state.parts.row((posting.district, name, try version))
+  since = state.offered_since(posting.district, name, posting.language)
+  if part.replaced_at is not none and part.replaced_in <= since { part.kind } else { none }
+}
+
+pub spec fn is_due_withdrawal(state: State, posting: Posting, handset: Handset, name: Str) -> Bool {
+  handset.holds.get(name) is some(held)
+    and (not is_on_offer(state, posting, name)
+      or ended_part(state, posting, name, held.terms) is some(:terms)
+      or ended_part(state, posting, name, held.price) is some(:price(_))
+      or ended_part(state, posting, name, held.translation) is some(:translation(_)))
+}
+
+// What a handset has of a plan once it has stored its withdrawals.
+spec fn kept_of(state: State, posting: Posting, handset: Handset, name: Str) -> Holding {
+  if is_due_withdrawal(state, posting, handset, name) { return Holding {} }
+  handset.holds.get(name) else Holding {}
+}
 
 // Whether a plan is on offer, and the handset lacks a part of it.
 spec fn is_due(state: State, posting: Posting, handset: Handset, name: Str) -> Bool {
   state.plans.row((posting.district, name)) is some(plan)
     and plan.translations.has(posting.language)
-    and not offers.is_current(held_of(handset, name), plan, posting.language)
+    and not offers.is_current(kept_of(state, posting, handset, name), plan, posting.language)
 }
 
 spec fn is_due_offer(state: State, posting: Posting, handset: Handset, change: Change) -> Bool {
   is_due(state, posting, handset, change.plan)
     and state.plans.row((posting.district, change.plan)) is some(plan)
-    and offers.is_offer(change, plan, posting.language, held_of(handset, change.plan))
+    and offers.is_offer(
+      change,
+      plan,
+      posting.language,
+      kept_of(state, posting, handset, change.plan),
+    )
 }
 
 // How pressing one part of a plan is, or none if the handset holds it.
@@ -70,6 +95,7 @@ spec fn rank_of(
 ) -> Int {
   opaque
   plan = state.plans.row((agent.posting.district, name)) else return 0
-  need = need_of(state, agent, name, plan, held_of(handset, name)) else return 0
+  need =
+    need_of(state, agent, name, plan, kept_of(state, agent.posting, handset, name)) else return 0
   ranking.rank(need, popularity.of(name))
 }

@@ -1,7 +1,8 @@
 // What an agent can sell, going by what their handset has acknowledged.
 import json { Json }
+import ./handsets { Handset }
 import ./offers { Holding }
-import ./people { Posting }
+import ./people { Agent, Posting }
 import ./planner { is_on_offer, price_on_offer }
 import ./plans { Paise, Part, Plan, Version }
 import ./state { State }
@@ -73,6 +74,21 @@ pub fn can_sell(state: State, posting: Posting, name: Str, held: Holding) -> Boo
     and price_part.outlasted(since)
     and translation_part.outlasted(since)
     and is_on_offer(state, posting, name)
+}
+
+// A handset and a supervisor are never told different things. A plan that's held with matching
+// parts is either sellable or withdrawn from the handset, and never both.
+pub proof fn is_sellable_or_withdrawn(state: State, agent: Agent, handset: Handset, name: Str) {
+  claim if handset.holds.get(name) is some(held)
+      and held.terms is some(terms)
+      and held.price is some(price)
+      and held.translation is some(translation)
+      and is_terms(state, agent.posting.district, name, terms)
+      and is_price_for(state, agent.posting.district, name, price, terms)
+      and is_local_translation_of(state, agent.posting, name, translation, terms) {
+    can_sell(state, agent.posting, name, held)
+      != planner.next_batch(state, agent, handset).all_withdrawals().any(it => it.plan == name)
+  }
 }
 
 // Two parts of a plan share a version only if their hashes collide.

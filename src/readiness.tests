@@ -89,6 +89,13 @@ fn after(event: Event, previous: Plan?, now: Moment) -> Plan? {
   plans.publish(previous, draft, now)
 }
 
+fn is_withdrawn(state: State, held: Holding) -> Bool {
+  holds = Map<Text, Holding>.of_pairs([("r199", held)])
+  handset = Handset { report_number: 1, reported_at: noon, max_bytes: 20, holds }
+  batch = planner.next_batch(state, Agent { posting: in_hindi, assigned_at: noon }, handset)
+  not batch.withdrawals.is_empty()
+}
+
 // The clock moves by `tick` between events.
 fn check_each_holding(history: [Event], tick: Duration = 1h) {
   var state = State(), ever_sent = List<Holding>(), since_withdrawal = List<Version?>()
@@ -105,13 +112,17 @@ fn check_each_holding(history: [Event], tick: Duration = 1h) {
     }
 
     for held in ever_sent {
-      expect can_sell(state, in_hindi, "r199", held)
+      is_sellable = can_sell(state, in_hindi, "r199", held)
+      expect is_sellable
         == [held.terms, held.price, held.translation].all(part => since_withdrawal.has(part))
+      expect is_withdrawn(state, held) == not is_sellable
     }
   }
 }
 
-test "only what's been offered since the last withdrawal is sellable" (history: History) {
+test "what's been offered since the last withdrawal is sellable, and the rest is withdrawn" (
+  history: History,
+) {
   check_each_holding(history, tick: 1h * each(1, 0, -1))
 }
 
