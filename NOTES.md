@@ -5,7 +5,8 @@ None.
 
 ## What must always hold
 1. My handset is never sent more bytes than it said it can take.
-2. I hear of every withdrawn plan that I hold before I'm offered anything.
+2. I hear of every withdrawn plan that I hold before I'm offered anything, even if its name is in
+   use again.
 3. I can't sell a plan until my handset has acknowledged its terms, a price for those terms, and a
    translation of those terms into my language.
 4. A plan's changes reach me together, so a batch never leaves me with half of a plan.
@@ -26,6 +27,9 @@ None.
 - A withdrawn plan is gone. Publishing it again takes all of its parts, and its urgency starts afresh.
 - When a plan comes back on offer, after a withdrawal or a time without its translation, what an
   agent acknowledged before counts only if the plan has had those same parts since.
+- Terms, a price or a translation that ended before then cause a withdrawal, even if the translation
+  is in a language that the agent has left, or the parts came from their last district. A version
+  that's reported in another kind of part's place counts as never published.
 - Publishing a plan with the same terms keeps the translations that the request leaves out.
 - An urgency covers every part in the request, changed or not. Publishing the same content again can
   raise its urgency but not lower it, and it stays that urgent for every handset that lacks it.

@@ -67,7 +67,7 @@ It sends a report:
 | `holds` | Every plan that it has stored, as `"r199": [terms, price, commission, translation]`. Each is a version, or null |
 | `sales` | Optional. Each day's totals so far, as `{"2027-01-06": {"r199": 3}}`. They're safe to repeat |
 
-The reply has one line of JSON for each plan, so if the signal drops, the lines that arrived whole
+The reply has one line of JSON for each change, so if the signal drops, the lines that arrived whole
 can still be used. A line withdraws a plan, or has all the parts of it that the handset lacks, each
 as `[version, value]`. The parts are `terms`, `price_paise`, `commission_paise` and `translation`.
 ```text
@@ -77,6 +77,12 @@ as `[version, value]`. The parts are `terms`, `price_paise`, `commission_paise` 
 The header `changes-left` counts the lines that weren't sent, and `next-bytes` is the size of the
 most useful one. The handset stores each line whole, and may sell a plan once a report that has it
 is answered with 200. A change is sent again until a report shows it.
+
+A held plan is withdrawn if it isn't on offer in the agent's language. It's also withdrawn if the
+terms, price or translation that's held is one that this district published, and that had ended
+before the plan last came on offer in that language. A part that has come back hasn't ended, and an
+old commission doesn't count. The plan now on offer is then due too, as for a handset that holds
+none of it. So one batch may withdraw a plan and then offer it, and lines are stored in order.
 
 ## What goes first
 1. Withdrawals, best seller first. Nothing else is sent until they all fit.
@@ -98,9 +104,10 @@ parsed. Signing in, finding the route and parsing are only tested.
 | Proved | Only tested |
 |-|-|
 | The reply's body is the batch for the caller's own district, language and report, and is never over that report's `max_bytes`. | The headers `changes-left` and `next-bytes`. |
-| Withdrawals come first, and nothing is offered unless every held plan that's no longer on offer is withdrawn. Only such plans are withdrawn. | |
-| An offer has the current version and value of each part that the handset lacks, and no other part. A plan's price, commission and translations are always marked as for its current terms. | That a part which was written for replaced terms is refused. |
-| Each line is JSON that reads back as its withdrawal or offer. No plan comes twice. | That the JSON looks as it does above. |
+| Withdrawals come first, and nothing is offered unless every withdrawal that's due, as above, is sent. No other plan is withdrawn. | |
+| A plan that's held with matching terms, price and translation is due a withdrawal exactly when it isn't sellable. | |
+| An offer has the current version and value of each part that the handset lacks, and no other part. After a withdrawal, that's all four. A plan's price, commission and translations are always marked as for its current terms. | That a part which was written for replaced terms is refused. |
+| Each line is JSON that reads back as its withdrawal or offer. No plan is withdrawn twice or offered twice. | That the JSON looks as it does above. |
 | Every withdrawal or offer that's due is sent, unless it's too large for the room that remains, or is an offer behind a withdrawal that is. | |
 | Lines go in the order above, with those weights, and no offer is crowded out by a less useful one. Within a batch, a critical offer never follows one that isn't, and no other passes one that has waited over five days longer. One that never fits waits for ever. | What the order is worked out from: each plan's share of the week's sales, when a part was first published and how urgently, and when an agent was posted. Ties. |
 

@@ -56,7 +56,7 @@ test "translating new terms doesn't make the ended ones sellable again" {
       wait(1h)
       _ = meera.put("{r199}/translations/ur", translation_form(terms, "ماہانہ"))
       expect names(sunil, "can_sell=r199") == ""
-      expect uzma.sync() == "r199" and uzma.sync() == ""
+      expect uzma.sync() == (if days == 28 { "r199" } else { "-r199 r199" }) and uzma.sync() == ""
       expect names(sunil, "can_sell=r199") == "uzma"
     }
   })

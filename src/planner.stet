@@ -26,6 +26,24 @@ pub fn price_on_offer(state: State, posting: Posting, name: Str) -> Paise? {
   })
 }
 
+// A handset may have missed a withdrawal, and the plan's name be in use again. Its parts show that,
+// since they ended before the plan came back. A commission doesn't count, as no customer is told
+// it.
+fn must_withdraw(state: State, posting: Posting, handset: Handset, name: Str) -> Bool {
+  claim result == is_due_withdrawal(state, posting, handset, name)
+
+  held = handset.holds.get(name) else return false
+  if not is_on_offer(state, posting, name) { return true }
+
+  since = state.offered_since(posting.district, name, posting.language)
+  terms = state.part(posting.district, name, held.terms)
+  price = state.part(posting.district, name, held.price)
+  translation = state.part(posting.district, name, held.translation)
+  (terms is some(part) and part.kind is :terms and not part.outlasted(since))
+    or (price is some(part) and part.kind is :price(_) and not part.outlasted(since))
+    or (translation is some(part) and part.kind is :translation(_) and not part.outlasted(since))
+}
+
 // The plan that's likeliest to be sold by mistake goes first.
 fn withdrawals(
   state: State,
@@ -46,7 +64,7 @@ fn withdrawals(
   claim result.all_distinct(change => change.plan)
   claim batch.is_in_order(result, change => -popularity.of(change.plan))
 
-  names = handset.holds.keys().filter(name => not is_on_offer(state, posting, name))
+  names = handset.holds.keys().filter(name => must_withdraw(state, posting, handset, name))
   names.sorted_by(name => (-popularity.of(name), name[..])).map(name => offers.withdrawal(name))
 }
 
@@ -89,7 +107,12 @@ fn candidates(
         == rank_of(state, agent, handset, popularity, it.change.plan)
     }
 
-    held = handset.holds.get(name) else Holding {}
+    held = if must_withdraw(state, agent.posting, handset, name) {
+      Holding {}
+    } else {
+      handset.holds.get(name) else Holding {}
+    }
+
     _ = state.plans.read((district, name), plan => {
       change = offers.update(name, plan, agent.posting.language, held) else return
       need = need_for(state, agent, name, plan, held)

@@ -222,3 +222,22 @@ test "an agent's sales still count, and just once, whatever becomes of the agent
     expect newcomer.sync() == "d c b"
   })
 }
+
+test "a plan that came back is withdrawn by its sales, and offered as if none of it were held" {
+  with_server(() => {
+    meera = manager_of("sitapur")
+    var asha = phone_of("asha")
+    for plan in ["a", "b", "c"] { publish(meera, plan, 100) }
+    expect asha.sync() == "a b c"
+    for (plan, count) in [("a", 1), ("b", 2), ("c", 3)] { asha.sell(plan, count) }
+    _ = asha.report()
+    for plan in ["a", "b", "c"] { _ = meera.delete("/districts/sitapur/plans/{plan}") }
+    wait(1h)
+    publish(meera, "z", 100)
+
+    // Counted from its withdrawal, b would have waited longer than z.
+    wait(49h)
+    publish(meera, "b", 200)
+    expect asha.sync() == "-c -b -a z b"
+  })
+}

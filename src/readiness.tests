@@ -133,3 +133,19 @@ test "a price that's replaced just as its plan comes back was never on offer" {
 test "a clock that's set back doesn't stop an agent from selling" {
   check_each_holding([:published(1, 1, 1), :published(2, 1, 1)], tick: 1h * -1)
 }
+
+test "ended terms, a price or a translation withdraws a plan alone, and nothing else does" {
+  var state = State()
+  ended = publish(edit state, 28, 19_900)
+  state.set_plan("sitapur", "r199", none, noon)
+  _ = publish(edit state, 14, 19_900)
+  expect is_withdrawn(state, Holding { terms: ended.terms })
+  expect is_withdrawn(state, Holding { price: ended.price })
+  expect is_withdrawn(state, Holding { translation: ended.translation })
+  expect not is_withdrawn(state, Holding { commission: ended.commission })
+  expect not is_withdrawn(state, Holding {})
+
+  // Neither was ever published as terms, a price or a translation.
+  other: Version = each([0; 6], ended.commission else panic("it's held"))
+  expect not is_withdrawn(state, Holding { terms: other, price: other, translation: other })
+}
