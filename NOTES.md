@@ -47,8 +47,7 @@ None.
   one of the last seven, or the report doesn't make their plan sellable. So are those from before
   the day that their agent moved to this district, and unreported ones from that day count here.
 - An error isn't a batch, so it may be larger than `max_bytes`.
-- `withdrawals-due` counts the withdrawals that a report is due, whether they're sent or left. With
-  none it's left out. The report is acknowledged either way.
+- An error has no `withdrawals-due`, and says nothing about what's waiting to be withdrawn.
 - Terms are outdated if they aren't those on offer to the agent. That includes the terms of a plan
   that's no longer offered to them, and terms that their district never published, but not null.
   `outdated=true` keeps agents with an outdated price or outdated terms, and `false` the others.

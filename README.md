@@ -75,8 +75,13 @@ as `[version, value]`. The parts are `terms`, `price_paise`, `commission_paise` 
 {"plan":"r199","price_paise":["uMd5153l",20900]}
 ```
 The header `changes-left` counts the lines that weren't sent, and `next-bytes` is the size of the
-most useful one. The handset stores each line whole, and may sell a plan once a report that has it
-is answered with 200. A change is sent again until a report shows it.
+most useful one. The handset stores each line whole. A change is sent again until a report shows it.
+
+The header `withdrawals-due` counts the withdrawals that the report is due, whether they're in this
+batch or left, since the signal may drop before the body arrives. With none, it's left out. The
+report is acknowledged either way. **The handset starts selling a newly acknowledged plan only after
+a 200 reply from which it has stored that many withdrawals, none of them for that plan.** What it
+was already selling, it sells until told otherwise.
 
 A held plan is withdrawn if it isn't on offer in the agent's language. It's also withdrawn if the
 terms, price or translation that's held is one that this district published, and that had ended

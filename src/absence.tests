@@ -1,7 +1,7 @@
 // Asha acknowledges the 28-day r199, and then has no signal while it's withdrawn or changed.
 import json
 import server/scenarios { Reply, TestClient, wait }
-import ./phone { Phone, phone_of }
+import ./phone { Phone, phone_of, withdrawals_due }
 import ./scene { manager_of, supervisor_of, with_server }
 
 with scenarios
@@ -58,11 +58,15 @@ test "a withdrawal is heard of before any offer, even if the plan's name is in u
     away.publish("r199", days: 14)
     for max_bytes in [100, 192] {
       reply = away.asha.report(max_bytes)
-      expect reply.body == withdrawal and left(reply) == ("2", "192")
+      expect reply.body == withdrawal
+        and left(reply) == ("2", "192")
+        and withdrawals_due(reply) == 1
     }
 
     too_small = away.asha.report(19)
-    expect too_small.body == "" and left(too_small) == ("3", "20")
+    expect too_small.body == ""
+      and left(too_small) == ("3", "20")
+      and withdrawals_due(too_small) == 1
     expect away.shown("can_sell") == "[]" and away.shown("outdated_prices") == "[]"
   })
 }
@@ -74,9 +78,10 @@ test "one batch withdraws a plan and then offers all of it" {
     away.publish("r199", days: 14)
     reply = away.asha.report(405)
     expect reply.body.size == 405 and reply.header("changes-left") == "0"
-    expect away.asha.store(reply.body) == "-r199 r99 r199"
+    expect away.asha.store(reply.body) == "-r199 r99 r199" and withdrawals_due(reply) == 1
 
-    expect away.asha.report(405).body == ""
+    next = away.asha.report(405)
+    expect next.body == "" and withdrawals_due(next) == 0
     expect away.shown("can_sell") == `["r199","r99"]` and away.shown("outdated_prices") == "[]"
   })
 }
@@ -88,7 +93,7 @@ test "a plan that comes back as it was, or with another commission, isn't withdr
     away.publish("r199", commission: commission)
     reply = away.asha.report(999)
     expect reply.body.size == size and (size == 0 or reply.body.contains("commission_paise"))
-    expect away.shown("can_sell") == `["r199"]`
+    expect withdrawals_due(reply) == 0 and away.shown("can_sell") == `["r199"]`
   })
 }
 
@@ -99,6 +104,7 @@ test "a plan that comes back at another price is withdrawn, and then sent whole"
     reply = away.asha.report(999)
     expect reply.body.size == 213 and away.asha.store(reply.body) == "-r199 r199"
     expect away.asha.holds["r199"].all(version => version is not none)
+      and withdrawals_due(reply) == 1
     expect away.shown("outdated_prices.0.held_paise") == "19900"
   })
 }
@@ -112,6 +118,16 @@ test "a time without a translation is a withdrawal too" {
       json.object().put("terms_version", terms).put("name", "Pack").put("description", "24 din")
     expect away.manager.put("{catalog}/r199/translations/hi", hindi.finish()).status() == 200
     reply = away.asha.report(100)
-    expect reply.body == withdrawal and left(reply) == ("1", "193")
+    expect reply.body == withdrawal and left(reply) == ("1", "193") and withdrawals_due(reply) == 1
+  })
+}
+
+test "a reply says that a withdrawal is due, whether or not it fits" {
+  (max_bytes, body, changes_left) = each((0, "", "1"), (20, withdrawal, "0"))
+  while_away(away => {
+    away.withdraw("r199")
+    reply = away.asha.report(max_bytes)
+    expect reply.body == body and reply.header("changes-left") == changes_left
+    expect withdrawals_due(reply) == 1
   })
 }

@@ -78,6 +78,8 @@ pub spec fn Batch.all_withdrawals(self) -> [Change] { @withdrawals + @withdrawal
 
 pub spec fn Batch.all_offers(self) -> [Change] { @offers + @offers_left }
 
+pub fn Batch.withdrawals_due(self) -> Int { @withdrawals.size + @withdrawals_left.size }
+
 pub fn Batch.changes_left(self) -> Int { @withdrawals_left.size + @offers_left.size }
 
 // The size of the most useful line that's left.

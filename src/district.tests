@@ -4,7 +4,7 @@ import json
 import time
 import server/scenarios { TestClient, wait }
 import ./model { Edition, Held, Model, languages, parts_in, plan_names }
-import ./phone { Phone, phone_of, plenty }
+import ./phone { Phone, phone_of, plenty, withdrawals_due }
 import ./scene {
   agent_form, amount_form, manager_of, plan_form, supervisor_of, the_admin, translation_form,
   with_server,
@@ -101,6 +101,7 @@ fn Agent.sync(edit self, model: Model, limit: Limit, is_reply_lost: Bool) {
   reply = @phone.report(limit)
   expect reply.body == fitting and reply.header("changes-left") == "{queue.size - sent.size}"
   if next_bytes is some(size) { expect reply.header("next-bytes") == "{size}" }
+  expect withdrawals_due(reply) == queue.count(change => change.starts_with("-"))
   @acknowledged = @held
   if is_reply_lost { return }
 

@@ -50,6 +50,13 @@ pub fn Phone.report(edit self, max_bytes: Int = 0) -> Reply {
   reply
 }
 
+pub fn withdrawals_due(reply: Reply) -> Int {
+  if not reply.header_text.contains("withdrawals-due") { return 0 }
+  due = reply.header("withdrawals-due").to_int() else panic("it's a number")
+  expect due > 0  // With none, the header is left out.
+  due
+}
+
 // Returns the plans in the order that they came, with a minus before each that's withdrawn.
 pub fn Phone.store(edit self, batch: Str) -> Text {
   var plans = List<Text>()

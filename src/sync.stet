@@ -108,5 +108,9 @@ fn reply(state: State, agent: Agent, handset: Handset) -> Response {
   var response = http.bytes(200, "application/x-ndjson", batch.body())
   response.set_header("changes-left", "{batch.changes_left()}")
   if batch.next_bytes() is some(size) { response.set_header("next-bytes", "{size}") }
+
+  // Those in the body count too, since the signal may drop before it arrives.
+  due = batch.withdrawals_due()
+  if due > 0 { response.set_header("withdrawals-due", "{due}") }
   response
 }

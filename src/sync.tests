@@ -1,6 +1,6 @@
 import tasks
 import server/scenarios
-import ./phone { phone_of, plenty }
+import ./phone { phone_of, plenty, withdrawals_due }
 import ./scene {
   agent_form, manager_of, plan_form, supervisor_of, the_admin, translation_form, with_server,
   with_token,
@@ -64,6 +64,56 @@ test "withdrawals come first, and only of plans that are held" {
     _ = meera.put("{catalog}/a", plan_form(19_900))
     expect asha.sync(20) == "-y" and asha.sync() == "-z a"
     expect bina.sync() == "a"
+  })
+}
+
+test "a report that's due withdrawals is acknowledged, and told of those sent and those left" {
+  with_server(() => {
+    meera = manager_of("sitapur")
+    var asha = phone_of("asha")
+    for plan in ["a", "y", "z"] { _ = meera.put("{catalog}/{plan}", plan_form(19_900)) }
+    expect asha.sync() == "a y z"
+    for plan in ["y", "z"] { _ = meera.delete("{catalog}/{plan}") }
+    _ = meera.put("{catalog}/b", plan_form(19_900))
+    reply = asha.report(20)
+    expect asha.store(reply.body) == "-y" and withdrawals_due(reply) == 2
+    expect supervisor_of("sitapur").get("/districts/sitapur/agents").json_at("items.0.can_sell")
+      == `["a"]`
+    expect withdrawals_due(asha.report(0)) == 1
+  })
+}
+
+test "a repeated report hears of a new withdrawal, even under an idempotency key" {
+  with_server(() => {
+    meera = manager_of("sitapur")
+    var asha = phone_of("asha")
+    _ = meera.put("{catalog}/a", plan_form(19_900))
+    expect asha.sync() == "a"
+    (client, report) = (asha.client.with_header("idempotency-key", "one"), asha.next_report(0))
+    expect withdrawals_due(client.post("/sync", report)) == 0
+    _ = meera.delete("{catalog}/a")
+    expect withdrawals_due(client.post("/sync", report)) == 1
+  })
+}
+
+test "a reply that races with a plan's return counts just the withdrawals in its body" {
+  with_server(() => {
+    meera = manager_of("sitapur")
+    var asha = phone_of("asha")
+    _ = meera.put("{catalog}/a", plan_form(19_900, 28))
+    expect asha.sync() == "a"
+    report = asha.next_report(plenty)
+    replies = simulate(only: [], () => tasks.map_index(2, i => if i == 0 {
+      _ = meera.delete("{catalog}/a")
+      meera.put("{catalog}/a", plan_form(19_900, 14))
+    } else {
+      asha.client.post("/sync", report)
+    }))
+
+    expect replies.map(reply => reply.status()) == [201, 200]
+    expect (asha.store(replies[1].body), withdrawals_due(replies[1])) is ("", 0)
+      | ("-a", 1)
+      | ("-a a", 1)
   })
 }
 
