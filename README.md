@@ -3,7 +3,7 @@
 An HTTP service that chooses which catalog changes fit into a sales agent's brief connection.
 Managers publish recharge plans by district. A handset reports what it holds and how many bytes it
 can take, and gets the most useful changes that fit. Supervisors see who can sell what, and who
-carries an outdated price.
+carries an outdated price or old terms.
 
 ## Running it
 ```sh
@@ -49,7 +49,7 @@ returns `items` and `next`, which is the following page's `from`. An error has `
 | | `PUT …/:plan/price`, `…/:plan/commission` | Takes `terms_version` and `paise` |
 | | `PUT …/:plan/translations/:language` | Takes `terms_version`, `name` and `description` |
 | Manager or supervisor | `GET /districts/:district/plans`, `…/:plan` | Shows the catalog |
-| Supervisor | `GET /districts/:district/agents` | Shows each agent's `can_sell` and `outdated_prices`. Filter with `can_sell=PLAN` or `outdated=true` |
+| Supervisor | `GET /districts/:district/agents` | Shows each agent's `can_sell`, `outdated_prices` and `outdated_terms`. Filter with `can_sell=PLAN`, `outdated=true` (either is outdated) or `outdated=false` (neither) |
 | Agent | `POST /sync` | Takes a report, and returns a batch |
 
 Terms have `validity_days`, and may have `data_mb`, `talk_minutes`, `sms` and `conditions`. New terms
@@ -121,10 +121,11 @@ parsed. Signing in, finding the route and parsing are only tested.
 | Proved | Only tested |
 |-|-|
 | A district's agents are shown to its supervisors, and anyone else gets a refusal that doesn't depend on what's stored. | That no other reply gives away what an agent holds, or another district's catalog. Who may read a catalog, or the list of people. |
-| Each agent shown is in that district and meets the filter, and is shown with all that they can sell and all their outdated prices, and nothing else. | That the pages leave no agent out. The order of the lists, and their JSON. |
+| Each agent shown is in that district and meets the filter, and is shown with all that they can sell and all their outdated prices and terms, and nothing else. | That the pages leave no agent out. The order of the lists, and their JSON. |
 | A plan is sellable exactly when it's on offer, and the agent's saved report has terms, a price for those terms and a translation of them into the agent's language, none of which had ended before the plan last came on offer. | |
 | A held price is outdated exactly when it isn't known to be the amount on offer, and it's shown with the amounts that were recorded. | |
-| An agent who has acknowledged a plan's current parts can sell it, and its price isn't shown as outdated. This assumes that those parts' versions differ, and rests on the record of versions below. | |
+| Held terms are outdated exactly when their version isn't the one on offer to that agent. | |
+| An agent who has acknowledged a plan's current parts can sell it, and neither its price nor its terms are shown as outdated. This assumes that those parts' versions differ, and rests on the record of versions below. | |
 
 A plan that came back on offer before the service began to count its changes is treated as if it had
 never been withdrawn.

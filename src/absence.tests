@@ -49,6 +49,13 @@ fn Absence.shown(self, field: Str) -> Text {
   @supervisor.get("/districts/sitapur/agents").json_at("items.0.{field}")
 }
 
+// Whether her supervisor's list has her under `outdated=true`, and under `outdated=false`.
+fn Absence.filtered(self) -> List<Bool> {
+  [true, false].map(wanted => {
+    @supervisor.get("/districts/sitapur/agents?outdated={wanted}").int_at("items.size") == 1
+  })
+}
+
 fn left(reply: Reply) -> (Text, Text) { (reply.header("changes-left"), reply.header("next-bytes")) }
 
 test "a withdrawal is heard of before any offer, even if the plan's name is in use again" {
@@ -68,6 +75,7 @@ test "a withdrawal is heard of before any offer, even if the plan's name is in u
       and left(too_small) == ("3", "20")
       and withdrawals_due(too_small) == 1
     expect away.shown("can_sell") == "[]" and away.shown("outdated_prices") == "[]"
+    expect away.shown("outdated_terms") == `["r199"]`
   })
 }
 
@@ -83,6 +91,7 @@ test "one batch withdraws a plan and then offers all of it" {
     next = away.asha.report(405)
     expect next.body == "" and withdrawals_due(next) == 0
     expect away.shown("can_sell") == `["r199","r99"]` and away.shown("outdated_prices") == "[]"
+    expect away.shown("outdated_terms") == "[]"
   })
 }
 
@@ -106,6 +115,7 @@ test "a plan that comes back at another price is withdrawn, and then sent whole"
     expect away.asha.holds["r199"].all(version => version is not none)
       and withdrawals_due(reply) == 1
     expect away.shown("outdated_prices.0.held_paise") == "19900"
+    expect away.shown("outdated_terms") == "[]" and away.filtered() == [true, false]
   })
 }
 
@@ -128,6 +138,20 @@ test "a reply says that a withdrawal is due, whether or not it fits" {
     away.withdraw("r199")
     reply = away.asha.report(max_bytes)
     expect reply.body == body and reply.header("changes-left") == changes_left
-    expect withdrawals_due(reply) == 1
+    expect withdrawals_due(reply) == 1 and away.shown("outdated_terms") == `["r199"]`
+  })
+}
+
+test "terms that are replaced at the same price stay sellable, and are shown as outdated" {
+  while_away(away => {
+    away.publish("r199", days: 24)
+    reply = away.asha.report(100)
+    expect reply.body == "" and withdrawals_due(reply) == 0
+    expect away.shown("can_sell") == `["r199"]` and away.shown("outdated_prices") == "[]"
+    expect away.shown("outdated_terms") == `["r199"]` and away.filtered() == [true, false]
+
+    expect away.asha.sync() == "r199" and away.filtered() == [true, false]
+    _ = away.asha.report()
+    expect away.shown("outdated_terms") == "[]" and away.filtered() == [false, true]
   })
 }

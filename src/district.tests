@@ -168,6 +168,8 @@ fn World.check_supervisors_view(self, district: Of2) {
     expect view.at("language").text() == language
     expect view.at("can_sell").json()
       == json.encode(plan_names.filter(plan => model.can_sell(held, plan, language)))
+    expect view.at("outdated_terms").json()
+      == json.encode(plan_names.filter(plan => model.has_outdated_terms(held, plan, language)))
     shown = view.at("outdated_prices").items().map(it => {
       (it.at("plan").text(), it.at("held_paise").opt_int(), it.at("current_paise").opt_int())
     })
@@ -175,6 +177,18 @@ fn World.check_supervisors_view(self, district: Of2) {
     expect shown == plan_names.filter(plan => model.is_outdated(held, plan, language)).map(plan => {
       (Text(plan), model.known(held, plan, "price")?.value, model.price_on_offer(plan, language))
     })
+  }
+
+  for wanted in [true, false] {
+    kept = agents.filter(
+      agent => wanted == plan_names.any(plan => {
+        model.is_outdated(agent.acknowledged, plan, agent.language)
+          or model.has_outdated_terms(agent.acknowledged, plan, agent.language)
+      })
+    )
+
+    page = json.parse(supervisor.get("/districts/{name}/agents?outdated={wanted}").body)
+    expect page.at("items").items().map(view => view.at("id").text()) == kept.map(it => it.phone.id)
   }
 }
 

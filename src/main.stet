@@ -13,7 +13,8 @@
 // - A plan is sellable without matching parts. `readiness.can_sell` has a claim against that.
 // - A plan that comes back is sellable by parts that it no longer has. The same claim covers that.
 // - A publication hides an urgent change before it. The claims in plans.stet rule that out.
-// - An agent's outdated price is hidden. `oversight.agents_page` has a claim against that.
+// - An agent's outdated price or terms are hidden. `oversight.agents_page` has a claim against
+//   that.
 // - An outsider sees a district's agents. `oversight.agents_page` has a claim against that.
 // - A sale counts twice. `State.rules` refuses that.
 // - A version comes to mean two parts of a plan. `State.rules` refuses that.

@@ -87,6 +87,11 @@ pub fn Model.is_outdated(self, held: Held, plan: Str, language: Str) -> Bool {
   @price_on_offer(plan, language) != price.value
 }
 
+pub fn Model.has_outdated_terms(self, held: Held, plan: Str, language: Str) -> Bool {
+  terms = held.get((plan, "terms")) else return false
+  not @is_offered(plan, language) or @current(plan, "terms") != terms
+}
+
 // As a head start, in milliseconds.
 fn Model.popularity(self, plan: Str) -> Int {
   var totals = Map.of(plan_names, name => (name, 0))

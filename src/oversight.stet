@@ -1,4 +1,4 @@
-// The route by which supervisors see what a district's agents can sell, and at what prices.
+// The route by which supervisors see what a district's agents can sell, and what's outdated.
 import json { Json }
 import server/http { Request, SignedIn }
 import server/verbs { Verbs }
@@ -27,6 +27,7 @@ data AgentView {
   reported_at: Moment?,
   can_sell: List<Text>,
   outdated_prices: List<OutdatedPrice>,
+  outdated_terms: List<Text>,
 }
 
 AgentView is Json { writes_null = true }
@@ -95,12 +96,21 @@ spec fn carries_outdated(state: State, agent: Str, posting: Posting, name: Str) 
     and readiness.is_outdated(state, posting, name, held)
 }
 
-// Whether it lists all that the agent can sell and all their outdated prices, and nothing else.
+spec fn carries_old_terms(state: State, agent: Str, posting: Posting, name: Str) -> Bool {
+  acknowledged(state, agent, name) is some(held)
+    and readiness.has_outdated_terms(state, posting, name, held)
+}
+
+// Whether it lists all that the agent can sell and all their outdated prices and terms, and nothing
+// else.
 spec fn AgentView.is_true(self, state: State, posting: Posting) -> Bool {
   opaque
   @language == posting.language
     and @reported_at == state.handsets.row(@id)?.reported_at
     and every name: Text { @can_sell.has(name) == sells(state, @id, posting, name) }
+    and every name: Text {
+      @outdated_terms.has(name) == carries_old_terms(state, @id, posting, name)
+    }
     and every name: Text {
       if carries_outdated(state, @id, posting, name) {
         any price in @outdated_prices { price.plan == name }
@@ -114,7 +124,10 @@ spec fn AgentView.is_true(self, state: State, posting: Posting) -> Bool {
 spec fn Filter.admits(self, state: State, agent: Str, posting: Posting) -> Bool {
   (if @can_sell is some(name) { sells(state, agent, posting, name) } else { true })
     and (@outdated is none
-      or @outdated == any name: Text { carries_outdated(state, agent, posting, name) })
+      or @outdated == any name: Text {
+        carries_outdated(state, agent, posting, name)
+          or carries_old_terms(state, agent, posting, name)
+      })
 }
 
 // Returns none if the filter leaves this agent out.
@@ -134,9 +147,9 @@ fn view(state: State, id: Str, person: Person, filter: Filter) -> AgentView? {
 
   outdated_prices =
     holds.filter_map((name, held) => readiness.outdated_price(state, posting, name, held))
-  if filter.outdated is some(wants_outdated) and wants_outdated == outdated_prices.is_empty() {
-    return none
-  }
+  outdated_terms = plans_with_old_terms(state, posting, holds)
+  is_up_to_date = outdated_prices.is_empty() and outdated_terms.is_empty()
+  if filter.outdated is some(wants_outdated) and wants_outdated == is_up_to_date { return none }
 
   AgentView {
     id,
@@ -145,6 +158,7 @@ fn view(state: State, id: Str, person: Person, filter: Filter) -> AgentView? {
     reported_at: handset?.reported_at,
     can_sell: sellable_plans(state, posting, holds),
     outdated_prices: outdated_prices.sorted_by(price => price.plan[..]),
+    outdated_terms,
   }
 }
 
@@ -158,6 +172,22 @@ fn sellable_plans(state: State, posting: Posting, holds: Map<Text, Holding>) -> 
   }
 
   holds.keys().filter(name => readiness.can_sell(state, posting, name, holds[name])).sorted()
+}
+
+fn plans_with_old_terms(state: State, posting: Posting, holds: Map<Text, Holding>) -> List<Text> {
+  claim every name in result {
+    holds.get(name) is some(held) and readiness.has_outdated_terms(state, posting, name, held)
+  }
+
+  claim every name, held in holds {
+    result.has(name) or not readiness.has_outdated_terms(state, posting, name, held)
+  }
+
+  holds
+    .filter_map((name, held) => {
+      if readiness.has_outdated_terms(state, posting, name, held) { copy name } else { none }
+    })
+    .sorted()
 }
 
 // Nothing calls this. It proves that whoever doesn't supervise a district gets the same answer

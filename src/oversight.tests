@@ -81,6 +81,19 @@ test "a supervisor sees who still carries the old price" {
   })
 }
 
+test "outdated terms are in name order, with those never published, and without null ones" {
+  with_server(() => {
+    (meera, sunil) = (manager_of("sitapur"), supervisor_of("sitapur"))
+    _ = meera.put(r199, plan_form(19_900))
+    var asha = phone_of("asha")
+    expect sunil.get(agents).json_at("items.0.outdated_terms") == "[]"
+    for plan in ["z", "r199", "a"] { asha.holds[plan] = ["AAAAAAAA", none, none, none] }
+    asha.holds["m"] = [none, none, "AAAAAAAA", "AAAAAAAA"]
+    _ = asha.report()
+    expect sunil.get(agents).json_at("items.0.outdated_terms") == `["a","r199","z"]`
+  })
+}
+
 test "the pages show each agent once, however many a filter passes over" {
   (filter, expected) = each(("", "asha bina chitra divya esha"), ("&can_sell=r199", "asha divya"))
   limit = each(1, 2, 5)

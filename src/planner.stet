@@ -26,6 +26,12 @@ pub fn price_on_offer(state: State, posting: Posting, name: Str) -> Paise? {
   })
 }
 
+pub fn terms_on_offer(state: State, posting: Posting, name: Str) -> Version? {
+  try state.plans.read((posting.district, name), plan => {
+    if plan.translations.has(posting.language) { some(plan.terms.version) } else { none }
+  })
+}
+
 // A handset may have missed a withdrawal, and the plan's name be in use again. Its parts show that,
 // since they ended before the plan came back. A commission doesn't count, as no customer is told
 // it.

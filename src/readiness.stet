@@ -3,7 +3,7 @@ import json { Json }
 import ./handsets { Handset }
 import ./offers { Holding }
 import ./people { Agent, Posting }
-import ./planner { is_on_offer, price_on_offer }
+import ./planner { is_on_offer, price_on_offer, terms_on_offer }
 import ./plans { Paise, Part, Plan, Version }
 import ./state { State }
 
@@ -105,7 +105,7 @@ spec fn has_distinct_versions(plan: Plan, language: Str) -> Bool {
 }
 
 // An agent who has acknowledged all that they were offered is never kept from selling, nor shown as
-// carrying an outdated price.
+// carrying an outdated price or outdated terms.
 pub proof fn whoever_is_current_can_sell(
   state: State,
   posting: Posting,
@@ -118,6 +118,7 @@ pub proof fn whoever_is_current_can_sell(
     has_distinct_versions(plan, posting.language)
   claim can_sell(state, posting, name, held)
   claim outdated_price(state, posting, name, held) is none
+  claim not has_outdated_terms(state, posting, name, held)
 }
 
 // `held_paise` is none if this district never published that price, and `current_paise` is none if
@@ -170,4 +171,15 @@ pub fn outdated_price(state: State, posting: Posting, name: Str, held: Holding) 
   current_paise = price_on_offer(state, posting, name)
   if held_paise is not none and held_paise == current_paise { return none }
   OutdatedPrice { plan: name, held_paise, current_paise, replaced_at: part?.replaced_at }
+}
+
+// Terms are in order only if they're the ones that the agent should promise today.
+pub fn has_outdated_terms(state: State, posting: Posting, name: Str, held: Holding) -> Bool {
+  claim result
+    == (held.terms is some(terms)
+      and not (state.plans.row((posting.district, name)) is some(plan)
+        and plan.translations.has(posting.language)
+        and plan.terms.version == terms))
+
+  held.terms is not none and held.terms != terms_on_offer(state, posting, name)
 }
