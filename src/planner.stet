@@ -50,36 +50,35 @@ fn must_withdraw(state: State, posting: Posting, handset: Handset, name: Str) ->
     or (translation is some(part) and part.kind is :translation(_) and not part.outlasted(since))
 }
 
+fn plans_to_withdraw(state: State, posting: Posting, handset: Handset) -> Set<Text> {
+  claim are_due_withdrawals(state, posting, handset, result)
+
+  Set.of(handset.holds.keys().filter(name => must_withdraw(state, posting, handset, name)))
+}
+
 // The plan that's likeliest to be sold by mistake goes first.
-fn withdrawals(
-  state: State,
-  posting: Posting,
-  handset: Handset,
-  popularity: Popularity,
-) -> List<Change> {
-  claim every name: Text {
-    if is_due_withdrawal(state, posting, handset, name) {
-      any change in result { change.plan == name }
-    }
+fn withdrawals(names: Set<Text>, popularity: Popularity) -> List<Change> {
+  claim every name in names {
+    any change in result { change.plan == name }
   }
 
-  claim every change in result {
-    is_due_withdrawal(state, posting, handset, change.plan) and offers.is_withdrawal(change)
-  }
-
+  claim every change in result { names.has(change.plan) and offers.is_withdrawal(change) }
   claim result.all_distinct(change => change.plan)
   claim batch.is_in_order(result, change => -popularity.of(change.plan))
 
-  names = handset.holds.keys().filter(name => must_withdraw(state, posting, handset, name))
-  names.sorted_by(name => (-popularity.of(name), name[..])).map(name => offers.withdrawal(name))
+  names.keys()
+    .sorted_by(name => (-popularity.of(name), name[..]))
+    .map(name => offers.withdrawal(name))
 }
 
 fn candidates(
   state: State,
   agent: Agent,
   handset: Handset,
+  ended: Set<Text>,
   popularity: Popularity,
 ) -> List<Candidate> {
+  proved require are_due_withdrawals(state, agent.posting, handset, ended)
   claim every it in result { is_due_offer(state, agent.posting, handset, it.change) }
   claim every name: Text {
     if is_due(state, agent.posting, handset, name) {
@@ -113,12 +112,7 @@ fn candidates(
         == rank_of(state, agent, handset, popularity, it.change.plan)
     }
 
-    held = if must_withdraw(state, agent.posting, handset, name) {
-      Holding {}
-    } else {
-      handset.holds.get(name) else Holding {}
-    }
-
+    held = if ended.has(name) { Holding {} } else { handset.holds.get(name) else Holding {} }
     _ = state.plans.read((district, name), plan => {
       change = offers.update(name, plan, agent.posting.language, held) else return
       need = need_for(state, agent, name, plan, held)
@@ -133,8 +127,10 @@ fn offers_for(
   state: State,
   agent: Agent,
   handset: Handset,
+  ended: Set<Text>,
   popularity: Popularity,
 ) -> List<Change> {
+  proved require are_due_withdrawals(state, agent.posting, handset, ended)
   claim every change in result { is_due_offer(state, agent.posting, handset, change) }
   claim every name: Text {
     if is_due(state, agent.posting, handset, name) {
@@ -145,7 +141,8 @@ fn offers_for(
   claim result.all_distinct(change => change.plan)
   claim batch.is_in_order(result, change => rank_of(state, agent, handset, popularity, change.plan))
 
-  ranking.most_useful_first(candidates(state, agent, handset, popularity)).map(it => it.change)
+  ranking.most_useful_first(candidates(state, agent, handset, ended, popularity))
+    .map(it => it.change)
 }
 
 // A handset has waited for a part since the edition that it holds was replaced, however often that
@@ -244,8 +241,9 @@ pub fn next_batch(state: State, agent: Agent, handset: Handset) -> Batch {
   }
 
   popularity = state.sales.popularity(agent.posting.district, handset.reported_at)
-  withdrawn = withdrawals(state, agent.posting, handset, popularity)
-  offered = offers_for(state, agent, handset, popularity)
+  ended = plans_to_withdraw(state, agent.posting, handset)
+  withdrawn = withdrawals(ended, popularity)
+  offered = offers_for(state, agent, handset, ended, popularity)
   proof batch.less_useful_never_crowds_out(
     withdrawn,
     handset.max_bytes,

@@ -10,12 +10,23 @@ spec fn ended_part(state: State, posting: Posting, name: Str, version: Version?)
   if part.replaced_at is not none and part.replaced_in <= since { part.kind } else { none }
 }
 
-pub spec fn is_due_withdrawal(state: State, posting: Posting, handset: Handset, name: Str) -> Bool {
+spec fn is_due_withdrawal(state: State, posting: Posting, handset: Handset, name: Str) -> Bool {
   handset.holds.get(name) is some(held)
     and (not is_on_offer(state, posting, name)
       or ended_part(state, posting, name, held.terms) is some(:terms)
       or ended_part(state, posting, name, held.price) is some(:price(_))
       or ended_part(state, posting, name, held.translation) is some(:translation(_)))
+}
+
+spec fn are_due_withdrawals(
+  state: State,
+  posting: Posting,
+  handset: Handset,
+  names: Set<Text>,
+) -> Bool {
+  every name: Text {
+    names.has(name) == is_due_withdrawal(state, posting, handset, name)
+  }
 }
 
 // What a handset has of a plan once it has stored its withdrawals.
