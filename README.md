@@ -109,6 +109,7 @@ parsed. Signing in, finding the route and parsing are only tested.
 | Proved | Only tested |
 |-|-|
 | The reply's body is the batch for the caller's own district, language and report, and is never over that report's `max_bytes`. | The headers `changes-left` and `next-bytes`. |
+| The route sets `withdrawals-due` exactly when the report is due any, and to their number, sent or left. | That the header reaches the handset as it was set. |
 | Withdrawals come first, and nothing is offered unless every withdrawal that's due, as above, is sent. No other plan is withdrawn. | |
 | A plan that's held with matching terms, price and translation is due a withdrawal exactly when it isn't sellable. | |
 | An offer has the current version and value of each part that the handset lacks, and no other part. After a withdrawal, that's all four. A plan's price, commission and translations are always marked as for its current terms. | That a part which was written for replaced terms is refused. |

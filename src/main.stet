@@ -7,6 +7,7 @@
 // - An offer is sent while a withdrawal waits. `planner.next_batch` has a claim against that.
 // - A withdrawal goes unheard because its plan came back. `readiness.is_sellable_or_withdrawn` and
 //   the claims of `planner.next_batch` rule that out.
+// - A reply hides that withdrawals are due. `sync.reply` has claims against that.
 // - A handset gets half of a plan's changes. `planner.next_batch` has a claim against that.
 // - A change that fits isn't sent, or is sent twice. `planner.next_batch` has claims against that.
 // - An offer is crowded out by a less useful one. `planner.next_batch` has a claim against that.

@@ -145,9 +145,13 @@ fn view(state: State, id: Str, person: Person, filter: Filter) -> AgentView? {
     return none
   }
 
-  outdated_prices =
-    holds.filter_map((name, held) => readiness.outdated_price(state, posting, name, held))
+  outdated_prices = old_prices(state, posting, holds)
   outdated_terms = plans_with_old_terms(state, posting, holds)
+  prove if outdated_prices.first() is some(price) {
+    carries_outdated(state, id, posting, price.plan)
+  }
+
+  prove if outdated_terms.first() is some(name) { carries_old_terms(state, id, posting, name) }
   is_up_to_date = outdated_prices.is_empty() and outdated_terms.is_empty()
   if filter.outdated is some(wants_outdated) and wants_outdated == is_up_to_date { return none }
 
@@ -157,7 +161,7 @@ fn view(state: State, id: Str, person: Person, filter: Filter) -> AgentView? {
     language: posting.language,
     reported_at: handset?.reported_at,
     can_sell: sellable_plans(state, posting, holds),
-    outdated_prices: outdated_prices.sorted_by(price => price.plan[..]),
+    outdated_prices,
     outdated_terms,
   }
 }
@@ -172,6 +176,22 @@ fn sellable_plans(state: State, posting: Posting, holds: Map<Text, Holding>) -> 
   }
 
   holds.keys().filter(name => readiness.can_sell(state, posting, name, holds[name])).sorted()
+}
+
+fn old_prices(state: State, posting: Posting, holds: Map<Text, Holding>) -> List<OutdatedPrice> {
+  claim every price in result {
+    holds.get(price.plan) is some(held) and price.is_true_of(state, posting, held)
+  }
+
+  claim every name, held in holds {
+    if readiness.is_outdated(state, posting, name, held) {
+      any price in result { price.plan == name }
+    }
+  }
+
+  holds
+    .filter_map((name, held) => readiness.outdated_price(state, posting, name, held))
+    .sorted_by(price => price.plan[..])
 }
 
 fn plans_with_old_terms(state: State, posting: Posting, holds: Map<Text, Holding>) -> List<Text> {

@@ -79,15 +79,17 @@ pub fn can_sell(state: State, posting: Posting, name: Str, held: Holding) -> Boo
 // A handset and a supervisor are never told different things. A plan that's held with matching
 // parts is either sellable or withdrawn from the handset, and never both.
 pub proof fn is_sellable_or_withdrawn(state: State, agent: Agent, handset: Handset, name: Str) {
-  claim if handset.holds.get(name) is some(held)
-      and held.terms is some(terms)
-      and held.price is some(price)
-      and held.translation is some(translation)
-      and is_terms(state, agent.posting.district, name, terms)
-      and is_price_for(state, agent.posting.district, name, price, terms)
-      and is_local_translation_of(state, agent.posting, name, translation, terms) {
-    can_sell(state, agent.posting, name, held)
-      != planner.next_batch(state, agent, handset).all_withdrawals().any(it => it.plan == name)
+  claim if planner.next_batch(state, agent, handset) returns batch {
+    if handset.holds.get(name) is some(held)
+        and held.terms is some(terms)
+        and held.price is some(price)
+        and held.translation is some(translation)
+        and is_terms(state, agent.posting.district, name, terms)
+        and is_price_for(state, agent.posting.district, name, price, terms)
+        and is_local_translation_of(state, agent.posting, name, translation, terms) {
+      can_sell(state, agent.posting, name, held)
+        != batch.all_withdrawals().any(it => it.plan == name)
+    }
   }
 }
 

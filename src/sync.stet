@@ -104,6 +104,17 @@ fn reply(state: State, agent: Agent, handset: Handset) -> Response {
   claim result.bytes() is some(body) and body.size <= handset.max_bytes
   claim result.status == 200 and result.bytes() == planner.next_batch(state, agent, handset).body()
 
+  // `withdrawals-due` is set if there are any, and only ever to their number.
+  spec due_count = planner.next_batch(state, agent, handset).all_withdrawals().size
+  spec header = http.HeaderToSet.of("withdrawals-due")
+  claim if due_count > 0 {
+    any Response.set_header(_, name, _) returned _ { identical(name, header) }
+  }
+
+  claim before Response.set_header(_, name, value) {
+    if identical(name, header) { due_count > 0 and value == "{due_count}" }
+  }
+
   batch = planner.next_batch(state, agent, handset)
   var response = http.bytes(200, "application/x-ndjson", batch.body())
   response.set_header("changes-left", "{batch.changes_left()}")
