@@ -29,7 +29,7 @@ def start():
     return server
 
 
-def call(label, token, method, path, body=None, status=200):
+def call(label, token, method, path, body=None, status=200, due=None):
     data = None if body is None else json.dumps(body, ensure_ascii=False).encode()
     headers = {"authorization": f"Bearer {token}", "content-type": "application/json"}
     connection = http.client.HTTPConnection("127.0.0.1", int(os.environ["PORT"]), timeout=60)
@@ -40,6 +40,7 @@ def call(label, token, method, path, body=None, status=200):
     slowest[label] = max(slowest.get(label, 0), time.monotonic() - began)
     connection.close()
     assert response.status == status, (label, response.status, reply[:200])
+    assert response.getheader("withdrawals-due") == (due and str(due))
     return reply
 
 
@@ -47,9 +48,9 @@ def enroll(**job):
     return json.loads(call("enroll", ADMIN, "POST", "/people", {"name": "A", "job": job}, 201))["token"]
 
 
-def sync(agent, max_bytes, holds, sales={}):
+def sync(agent, max_bytes, holds, sales={}, due=None):
     report = {"number": 1, "max_bytes": max_bytes, "holds": holds, "sales": sales}
-    batch = call("sync", agent, "POST", "/sync", report)
+    batch = call("sync", agent, "POST", "/sync", report, due=due)
     assert len(batch) <= max_bytes
     return [json.loads(line) for line in batch.splitlines()]
 
@@ -63,14 +64,18 @@ def all_pages(label, token, path):
     return items
 
 
-def publish_catalog(manager):
+def largest_draft(days, languages):
     wording = {"name": "प" * 100, "description": "द" * 1000}
-    draft = {
-        "terms": {"validity_days": 28, "conditions": "श" * 1000},
+    return {
+        "terms": {"validity_days": days, "conditions": "श" * 1000},
         "price_paise": 2**63 - 1,
         "commission_paise": 0,
-        "translations": {language: wording for language in LANGUAGES},
+        "translations": {language: wording for language in languages},
     }
+
+
+def publish_catalog(manager):
+    draft = largest_draft(28, LANGUAGES)
     for plan in PLANS:
         call("publish", manager, "PUT", f"{CATALOG}/{plan}", draft, 201)
     call("publish", manager, "PUT", f"{CATALOG}/one-too-many", draft, 409)
@@ -95,7 +100,8 @@ def main():
         week = [str(today - datetime.timedelta(days=i)) for i in range(7)]
         sales = {day: {plan: 1_000_000 for plan in PLANS} for day in week}
         too_much = {**holds, **{plan: holds[PLANS[0]] for plan in GONE}}
-        assert sync(agents[0], LARGEST_LIMIT, too_much, sales) == [{"withdraw": plan} for plan in GONE]
+        lines = sync(agents[0], LARGEST_LIMIT, too_much, sales, due=1000)
+        assert lines == [{"withdraw": plan} for plan in GONE]
         for agent in agents[1:]:
             assert sync(agent, 0, holds) == []
         assert len(all_pages("find outdated", supervisor, f"{AGENTS}?outdated=true")) == 1
@@ -109,6 +115,19 @@ def main():
         assert [offer["price_paise"][1] for offer in sync(agents[1], 200, holds)] == [100]
         views = all_pages("list agents", supervisor, f"{AGENTS}?outdated=true")
         assert len(views) == 200 and all(view["can_sell"] == PLANS for view in views)
+
+        # Every plan is withdrawn and comes back with other terms.
+        for plan in PLANS:
+            call("withdraw", manager, "DELETE", f"{CATALOG}/{plan}", status=204)
+            call("publish", manager, "PUT", f"{CATALOG}/{plan}", largest_draft(14, ["l0"]), 201)
+        lines = sync(agents[0], LARGEST_LIMIT, too_much, due=2000)
+        assert lines[:2000] == [{"withdraw": plan} for plan in PLANS + GONE]
+        assert [offer["plan"] for offer in lines[2000:]] == PLANS
+        assert all(part in offer for offer in lines[2000:] for part in PARTS)
+        for agent in agents[1:]:
+            assert sync(agent, 0, too_much, due=2000) == []
+        views = all_pages("list old terms", supervisor, f"{AGENTS}?outdated=true")
+        assert [view["outdated_terms"] for view in views] == [sorted(PLANS + GONE)] * 200
         server.terminate()
         assert server.wait(20) == 0
     finally:
