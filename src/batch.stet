@@ -51,7 +51,6 @@ fn fit(changes: [Change], room: Size) -> Selection {
   var sent = List<Change>(), left = List<Change>(), free = room
   for change in changes {
     invariant 0 <= free and free == room - total_bytes(sent)
-    invariant every each in sent { changes.has(each) }
 
     if change.line.size <= free {
       sent.push(change)

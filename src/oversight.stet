@@ -151,7 +151,6 @@ fn view(state: State, id: Str, person: Person, filter: Filter) -> AgentView? {
     carries_outdated(state, id, posting, price.plan)
   }
 
-  prove if outdated_terms.first() is some(name) { carries_old_terms(state, id, posting, name) }
   is_up_to_date = outdated_prices.is_empty() and outdated_terms.is_empty()
   if filter.outdated is some(wants_outdated) and wants_outdated == is_up_to_date { return none }
 

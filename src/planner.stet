@@ -32,9 +32,8 @@ pub fn terms_on_offer(state: State, posting: Posting, name: Str) -> Version? {
   })
 }
 
-// A handset may have missed a withdrawal, and the plan's name be in use again. Its parts show that,
-// since they ended before the plan came back. A commission doesn't count, as no customer is told
-// it.
+// A plan may have been withdrawn and come back while its handset had no signal. The held parts show
+// that, since they ended before it came back. An old commission misleads no customer.
 fn must_withdraw(state: State, posting: Posting, handset: Handset, name: Str) -> Bool {
   claim result == is_due_withdrawal(state, posting, handset, name)
 
@@ -256,6 +255,6 @@ pub fn next_batch(state: State, agent: Agent, handset: Handset) -> Batch {
   )
   filled = batch.fill(withdrawn, offered, handset.max_bytes)
   prove filled.all_offers().all_distinct(change => change.plan)
-  prove every change in filled.offers_left { not filled.offers.has(change) }
+  prove every change in filled.offers_left { offered.has(change) and not filled.offers.has(change) }
   filled
 }
