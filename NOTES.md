@@ -1,7 +1,10 @@
 # Notes
 
 ## Open questions
-None.
+- **Should a plan that the new district never published in that form be withdrawn after a move?**
+  Here it isn't, if that district offers a plan of the same name, since a version that it never
+  published causes no withdrawal. The supervisor sees it as outdated and not sellable, but the
+  handset gets no `withdrawals-due`, and sells its old district's plan until the new one fits.
 
 ## What must always hold
 1. My handset is never sent more bytes than it said it can take.

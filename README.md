@@ -111,7 +111,7 @@ parsed. Signing in, finding the route and parsing are only tested.
 | The reply's body is the batch for the caller's own district, language and report, and is never over that report's `max_bytes`. | The headers `changes-left` and `next-bytes`. |
 | The route sets `withdrawals-due` exactly when the report is due any, and to their number, sent or left. | That the header reaches the handset as it was set. |
 | Withdrawals come first, and nothing is offered unless every withdrawal that's due, as above, is sent. No other plan is withdrawn. | |
-| A plan that's held with matching terms, price and translation is due a withdrawal exactly when it isn't sellable. | |
+| A plan that's held with terms that this district published, and its price and local translation for them, is due a withdrawal exactly when it isn't sellable. | |
 | An offer has the current version and value of each part that the handset lacks, and no other part. After a withdrawal, that's all four. A plan's price, commission and translations are always marked as for its current terms. | That a part which was written for replaced terms is refused. |
 | Each line is JSON that reads back as its withdrawal or offer. No plan is withdrawn twice or offered twice. | That the JSON looks as it does above. |
 | Every withdrawal or offer that's due is sent, unless it's too large for the room that remains, or is an offer behind a withdrawal that is. | |
@@ -129,7 +129,7 @@ parsed. Signing in, finding the route and parsing are only tested.
 | An agent who has acknowledged a plan's current parts can sell it, and neither its price nor its terms are shown as outdated. This assumes that those parts' versions differ, and rests on the record of versions below. | |
 
 A plan that came back on offer before the service began to count its changes is treated as if it had
-never been withdrawn.
+never been withdrawn, for handsets as well as supervisors.
 
 **What's saved**
 
