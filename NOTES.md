@@ -1,10 +1,9 @@
 # Notes
 
 ## Open questions
-- **Should a plan that the new district never published in that form be withdrawn after a move?**
-  Here it isn't, if that district offers a plan of the same name, since a version that it never
-  published causes no withdrawal. The supervisor sees it as outdated and not sellable, but the
-  handset gets no `withdrawals-due`, and sells its old district's plan until the new one fits.
+- **Can a report that was saved before short reports existed be named once it's been repeated?**
+  Here it can't, even with the same holdings, since the earlier build didn't record whether differing
+  ones were accepted under its number. A full report with a higher number can be named.
 
 ## What must always hold
 1. My handset is never sent more bytes than it said it can take.
@@ -20,12 +19,25 @@
    own handset reports for me.
 8. If a 200 reply has no `withdrawals-due`, nothing in my report is waiting to be withdrawn.
 9. Every agent who carries old terms is shown to their supervisor as such, and nobody else is.
+10. My short report gets exactly the answer, and has exactly the effect, of the full report that it
+    stands for. Otherwise it's refused and changes nothing.
+11. If I keep the handset's rule, no lost, repeated or delayed short report, and no lost reply to
+    one, makes me send my full list again.
+12. A piece gets me no offer, and changes nothing that my supervisor sees.
 
 ## Other rules
 - A district, a plan or a language is named by 1 to 40 lower-case letters, digits or hyphens. A
   district needs no setting up, beyond being in someone's job.
 - A district may have 1,000 plans, a plan 50 translations, a person 1,000 districts and a report
   2,000 plans. A name may have 100 characters, a description or conditions 1,000, and a body 1 MiB.
+- The plans that a short report drops count among the 2,000 that it may list. What it stands for is
+  counted after all of its changes, and only if it isn't late and its `since` can be named.
+- A repeat becomes the last accepted report. So if it has no `since`, the report that an earlier one
+  of that number named can no longer be named. A number that has had differing holdings never can.
+- Holdings differ if a plan or a version does, and not by their order, `more`, `max_bytes` or sales.
+  A plan that's listed with four nulls is held.
+- A piece needs `max_bytes` like any report. A total of 0 is a sales total, and an empty day isn't.
+- `since`, `more` and `holds` may be left out where README.md says, but are never null.
 - Each person has one job. The admin manages people, and can't read or change a catalog.
 - A withdrawn plan is gone. Publishing it again takes all of its parts, and its urgency starts afresh.
 - When a plan comes back on offer, after a withdrawal or a time without its translation, what an
@@ -33,6 +45,10 @@
 - Terms, a price or a translation that ended before then cause a withdrawal, even if the translation
   is in a language that the agent has left, or the parts came from their last district. A version
   that's reported in another kind of part's place counts as never published.
+- After a move, a held plan isn't withdrawn for parts that the new district never published, if it
+  offers a plan of that name. The supervisor sees it as outdated and not sellable, and the handset
+  sells the old one until the new one fits. A withdrawal would cost the agent the whole plan again,
+  where often only the price differs.
 - Publishing a plan with the same terms keeps the translations that the request leaves out.
 - An urgency covers every part in the request, changed or not. Publishing the same content again can
   raise its urgency but not lower it, and it stays that urgent for every handset that lacks it.
@@ -41,8 +57,9 @@
 - A price is outdated if its amount isn't the one on offer. That includes the price of a plan that's
   no longer offered to the agent (`current_paise` is null), and one that their district never
   published (`held_paise` is null).
-- Replacing an agent's token forgets what their handset acknowledged, and its report number. Their
-  sales are kept, so a new handset's total for a day counts only once it passes the old one's.
+- Replacing an agent's token forgets what their handset acknowledged, its report number, and the
+  reports that it could name. Their sales are kept, so a new handset's total for a day counts only
+  once it passes the old one's.
 - An agent is posted anew when their district or language changes, and not by a new name or token.
 - A publication that's repeated under its idempotency key gets 409 if the manager's job has changed.
 - A day's sales may be up to 1,000,000 for each agent and plan, and a lower total never replaces a
