@@ -1,4 +1,5 @@
 // What a handset reports, and what's kept of that.
+import error
 import json { Json }
 import time { Date }
 import ./names { PlanName }
@@ -13,43 +14,75 @@ pub type ReportNumber = Int where it >= 0
 pub type HeldVersions = (Version?, Version?, Version?, Version?)
 
 // Twice a district's quota, so that an agent who moves has room for both catalogs.
-pub type HeldPlans = Map<PlanName, HeldVersions> where it.size <= 2_000, "has too many plans"
+pub const max_plans_held = 2_000
 
-// `holds` is everything that the handset has stored, so it's also the acknowledgment.
-pub data Report is Json {
+// A plan that's none is no longer held.
+pub type ListedPlans = Map<PlanName, HeldVersions?>
+  where it.size <= max_plans_held, "has too many plans"
+
+// Everything that a handset has stored, by plan.
+pub type Holdings = Map<Text, Holding>
+
+// A full report's `holds` is everything that the handset has stored, so it's also the
+// acknowledgment. A short report's is only what differs from report `since`.
+pub data Report {
   number: ReportNumber,
+  since: ReportNumber?,
   max_bytes: Size,
-  holds: HeldPlans,
+  holds: ListedPlans?,
   sales: Map<Date, Map<PlanName, DailyCount>> = Map(),
 }
 
-// An agent's latest report.
+pub Report is Json { null_is_none = false }
+
+// Fails with 400 unless the fields agree with each other.
+pub fn Report.check(self) {
+  if @since is some(since) {
+    if since >= @number { fail bad_field("since", "must be below number") }
+  } else {
+    listed = @holds else fail bad_field("holds", "is needed")
+    for name, versions in listed {
+      if versions is none { fail bad_field("holds.{name}", "is null") }
+    }
+  }
+}
+
+fn bad_field(field: Str, reason: error.Sentence) -> error.Error {
+  error.with_field(error.bad_request(reason), field)
+}
+
+// Whether `holds` is `base` with this report's changes. A full report's base is empty.
+pub spec fn Report.stands_for(self, holds: Holdings, base: Holdings) -> Bool {
+  every name: Text {
+    match @holds?.get(name) {
+      none => holds.get(name) == base.get(name)
+      some(none) => not holds.has(name)
+      some(some(versions)) => holds.get(name) is some(held)
+        and (held.terms, held.price, held.commission, held.translation) == versions
+    }
+  }
+}
+
+pub fn Report.applied_to(self, base: Holdings) -> Holdings {
+  claim @stands_for(result, base)
+
+  listed = @holds else return base
+  var holds = copy base
+  for name, versions in listed {
+    if versions is some((terms, price, commission, translation)) {
+      holds[name] = Holding { terms, price, commission, translation }
+    } else {
+      holds.swap_remove(name)
+    }
+  }
+
+  holds
+}
+
+// What an agent's latest report acknowledged.
 pub data Handset {
   report_number: ReportNumber,
   reported_at: Moment,
   max_bytes: Size,
-  holds: Map<Text, Holding>,
-}
-
-pub spec fn Handset.matches(self, report: Report) -> Bool {
-  @report_number == report.number
-    and @max_bytes == report.max_bytes
-    and every name, _ in @holds {
-      any reported, _ in report.holds { reported == name }
-    }
-    and every name, versions in report.holds {
-      @holds.get(name) is some(held)
-        and (held.terms, held.price, held.commission, held.translation) == versions
-    }
-}
-
-pub fn Handset.of(report: Report, now: Moment) -> Handset {
-  claim result.matches(report) and result.reported_at == now
-
-  var holds = Map<Text, Holding>()
-  for name, (terms, price, commission, translation) in report.holds {
-    holds[name] = Holding { terms, price, commission, translation }
-  }
-
-  Handset { report_number: report.number, reported_at: now, max_bytes: report.max_bytes, holds }
+  holds: Holdings,
 }

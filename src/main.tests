@@ -30,6 +30,7 @@ fn set_up_district(name: Str) -> Customer {
   expect agent.sync() == "{name}-plan {name}-plan-2"
   agent.sell("{name}-plan", 2)
   expect agent.sync() == ""
+  expect agent.client.post("/sync", `{"number":3,"since":2,"max_bytes":0}`).status() == 200
 
   Customer {
     people: [manager.client, spare.client, supervisor.client, agent.client],

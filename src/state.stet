@@ -3,11 +3,12 @@ import error
 import server/saved_state { Tx }
 import server/store
 import ./access
-import ./handsets { Handset }
+import ./handsets { Handset, Holdings }
 import ./listings { Listing }
 import ./people { Person }
 import ./plans { Part, Plan, Version }
 import ./sales { Sales }
+import ./trails { Trail }
 
 const max_plans_in_district = 1_000
 const max_languages_of_plan = 50
@@ -27,6 +28,7 @@ pub type State {
   pub readonly parts: store.Table<(Text, Text, Version), Part> = store.Table(),  // of those plans
   pub readonly listings: store.Table<(Text, Text), Listing> = store.Table(),
   pub handsets: store.Table<Text, Handset> = store.Table(),  // by agent
+  pub trails: store.Table<Text, Trail> = store.Table(),      // by agent
   pub sales: Sales = Sales(),
 }
 
@@ -130,6 +132,23 @@ pub fn State.part(self, district: Str, name: Str, version: Version?) -> Part? {
   @parts.get((district, name, try version))
 }
 
+// The number of an agent's last accepted report. One that an earlier build saved left no trail.
+pub fn State.last_report(self, agent: Str) -> Int? {
+  acknowledged = @handsets.read(agent, it => it.report_number)
+  accepted = @trails.read(agent, it => it.last_number) else return acknowledged
+  max(accepted, acknowledged else 0)
+}
+
+// What one of an agent's reports stood for, if their next may name it.
+pub fn State.holdings_of(self, agent: Str, number: Int) -> Holdings? {
+  try @trails.read(agent, trail => trail.holdings_of(number, @handsets.get(agent)))
+}
+
+pub fn State.forget_reports(edit self, agent: Str) {
+  @handsets.remove(agent)
+  @trails.remove(agent)
+}
+
 // Whether every part of every plan is recorded as what it is, and as current.
 pub spec fn State.knows_its_parts(self) -> Bool {
   every key: (Text, Text, Version) {
@@ -150,7 +169,7 @@ pub State is saved_state.Stored {
 
   fn rules(before: State, after: State, edit tx: Tx) {
     // A new table won't compile until it's listed here.
-    State { people, plans, parts, listings: _, handsets, sales } = after
+    State { people, plans, parts, listings: _, handsets, trails, sales } = after
 
     by_admin = people.all_changes(before.people, (_, _, _) => tx.role == access.admin_role)
     kept_by_admin = tx.keeps_rule("only the admin changes people", by_admin)
@@ -188,9 +207,23 @@ pub State is saved_state.Stored {
       none => tx.role == access.admin_role
     })
 
-    kept_own_report =
-      tx.keeps_rule("a report is replaced only by the same agent's later one", own_report)
+    own_trail = trails.all_changes(before.trails, (agent, _, later) => match later {
+      some(trail) => agent == tx.user_id and trail.last_number >= (before.last_report(agent) else 0)
+      none => tx.role == access.admin_role
+    })
+
+    kept_own_report = tx.keeps_rule(
+      "a report is replaced only by the same agent's later one",
+      own_report and own_trail,
+    )
     proved require kept_own_report
+
+    forgotten = people.all_changes(before.people, (id, earlier, later) => {
+      earlier is none or later?.token_hash == earlier?.token_hash or not trails.has(id)
+    })
+
+    kept_forgotten = tx.keeps_rule("a report can't be named once its token is gone", forgotten)
+    proved require kept_forgotten
 
     posted_in: Text? = if people.get(tx.user_id)?.job is some(:agent(posting)) {
       posting.district

@@ -17,6 +17,8 @@ fn staffed() -> State {
   state.people.put("meera", person("meera", :manager(Territory { districts: ["sitapur"] })))
   state.people.put("sunil", person("sunil", :supervisor(Territory { districts: ["sitapur"] })))
   add_report(edit state, "asha", 5)
+  state.people.put("gita", person("gita", :agent(Posting { district: "gonda", language: "hi" })))
+  add_trail(edit state, "gita", 5)
   add_plan(edit state, "gonda", "r99")
   add_sales(edit state, "asha", "sitapur", 3)
   state
@@ -34,6 +36,10 @@ fn add_report(edit state: State, agent: Str, report_number: Size) {
     max_bytes: 0,
     holds: Map(),
   })
+}
+
+fn add_trail(edit state: State, agent: Str, last_number: Size) {
+  state.trails.put(agent, Trail { last_number, last: :unclear, named: none })
 }
 
 fn add_plan(edit state: State, district: Str, name: Str, languages: Int = 0) {
@@ -85,6 +91,25 @@ test "a report is replaced only by the same agent's later one" {
   expect not is_allowed(each("sunil", "admin"), state => add_report(edit state, "asha", 6))
   expect is_allowed("admin", state => state.handsets.remove("asha"))
   expect not is_allowed("asha", state => state.handsets.remove("asha"))
+}
+
+test "what an agent may name is replaced only by their own later report" {
+  agent = each("asha", "gita")  // Asha's report is from an earlier build, and left no trail.
+  expect is_allowed(agent, state => add_trail(edit state, agent, 6))
+  expect not is_allowed(agent, state => add_trail(edit state, agent, 4))
+  expect not is_allowed(each("sunil", "admin"), state => add_trail(edit state, agent, 6))
+  expect is_allowed("admin", state => state.trails.remove("gita"))
+  expect not is_allowed("gita", state => state.trails.remove("gita"))
+}
+
+test "a report can't be named once its token is gone" {
+  forgets = each(true, false)
+  expect forgets == is_allowed("admin", state => {
+    _ = state.people.update("gita", gita => { gita.token_hash = "another" })
+    if forgets { state.forget_reports("gita") }
+  })
+
+  expect not is_allowed("admin", state => state.people.remove("gita"))
 }
 
 test "a version never changes its meaning" {

@@ -4,12 +4,13 @@ import server/http { Request, Response, SignedIn }
 import server/saved_state { Tx }
 import server/verbs { Verbs }
 import ./access
-import ./handsets { Handset, Report }
+import ./handsets { Handset, Holdings, Report, ReportNumber }
 import ./people { Agent, Posting }
 import ./planner
 import ./readiness
 import ./sales
 import ./state { database, State }
+import ./trails { Base, Trail }
 
 pub fn add_routes(edit router: http.Router<Text>) { router.write("POST /sync", sync) }
 
@@ -21,7 +22,8 @@ fn sync(caller: SignedIn<Text>, request: Request, report: Report) -> Response {
   }
 
   claim before reply(stored, agent, handset) {
-    handset.matches(report)
+    handset.report_number == report.number
+      and handset.max_bytes == report.max_bytes
       and stored.people.row(caller.id) is some(person)
       and person.job == :agent(agent.posting)
       and person.assigned_at == agent.assigned_at
@@ -31,6 +33,7 @@ fn sync(caller: SignedIn<Text>, request: Request, report: Report) -> Response {
     any reply(_, _, _) returned made { identical(made, result) }
   }
 
+  report.check()
   handset = database.change(caller, (state, tx) => save_report(edit state, tx, report))
 
   // Other writers needn't wait while the batch is chosen.
@@ -40,12 +43,8 @@ fn sync(caller: SignedIn<Text>, request: Request, report: Report) -> Response {
 fn save_report(edit state: State, tx: Tx, report: Report) -> Handset {
   claim if succeeds { result.max_bytes == report.max_bytes }
 
-  // An agent's report is refused only if it's late, and otherwise it's saved as it was sent.
-  claim succeeds
-    == ((old state).people.row(tx.user_id)?.job is some(:agent(_))
-      and report.number >= ((old state).handsets.row(tx.user_id)?.report_number else 0))
   claim if succeeds {
-    result.matches(report)
+    result.report_number == report.number
       and result.reported_at == tx.now
       and identical(state.handsets.row(tx.user_id), some(result))
   }
@@ -61,15 +60,46 @@ fn save_report(edit state: State, tx: Tx, report: Report) -> Handset {
   }
 
   posting = access.agent(state, tx.user_id).posting
-  latest = state.handsets.get(tx.user_id)?.report_number else 0
-  if report.number < latest {
-    fail error.conflict("Report {latest} has already arrived.", code: "late_report")
+  holds = accept(edit state, tx.user_id, report)
+  handset = Handset {
+    report_number: report.number,
+    reported_at: tx.now,
+    max_bytes: report.max_bytes,
+    holds,
   }
 
-  handset = Handset.of(report, tx.now)
   state.handsets.put(tx.user_id, handset)
   record_sales(edit state, tx, posting, report, handset)
   handset
+}
+
+// Makes this the agent's last accepted report, and returns all the holdings that it stands for.
+fn accept(edit state: State, agent: Str, report: Report) -> Holdings {
+  latest = state.last_report(agent)
+  if latest is some(number) and report.number < number {
+    fail error.conflict("Report {number} has already arrived.", code: "late_report")
+  }
+
+  named: Base? = if report.since is some(number) { base_for(state, agent, number) } else { none }
+  holds = report.applied_to(named?.holds else Map())
+  if holds.size > handsets.max_plans_held {
+    fail error.bad_request("A handset can hold 2,000 plans.")
+  }
+
+  is_unclear = latest == report.number and state.holdings_of(agent, report.number) != holds
+  state.trails.put(agent, Trail {
+    last_number: report.number,
+    last: if is_unclear { :unclear } else { :acknowledged },
+    named,
+  })
+
+  holds
+}
+
+fn base_for(state: State, agent: Str, number: ReportNumber) -> Base {
+  holds = state.holdings_of(agent, number)
+    else fail error.conflict("Report {number} can't be named.", code: "full_report_needed")
+  Base { number, holds }
 }
 
 // Only the sales of plans that the agent can sell are counted, and not those from before the day

@@ -1,0 +1,215 @@
+// Asha's full report 1 holds all of r99 and r199, and her next ones say only what has changed.
+import json
+import server/scenarios { Reply, TestClient, kill, start, wait }
+import ./phone { Phone, phone_of, plenty, withdrawals_due }
+import ./scene { agent_form, manager_of, supervisor_of, the_admin, with_server }
+
+with scenarios
+
+const catalog = "/districts/sitapur/plans"
+const both = `["r199","r99"]`
+const without_r99 = `"holds":{"r99":null}`
+
+data Scene { manager: TestClient, supervisor: TestClient, asha: Phone, bina: Phone }
+
+fn after_report_1(steps: fn(edit Scene)) {
+  with_server(() => {
+    var scene = Scene {
+      manager: manager_of("sitapur"),
+      supervisor: supervisor_of("sitapur"),
+      asha: phone_of("asha"),
+      bina: phone_of("bina"),
+    }
+
+    for plan in ["r99", "r199"] { scene.publish(plan) }
+
+    // She stores what Bina was offered, so that her first report holds both plans.
+    offers = scene.bina.report(plenty).body
+    expect scene.asha.store(offers) == "r99 r199" and scene.asha.sync() == ""
+    wait(1s)
+    steps(edit scene)
+  })
+}
+
+fn Scene.publish(self, plan: Str, price: Int = 19_900) {
+  hindi = json.object().put("name", "Pack").put("description", "28 din")
+  form = json
+    .object()
+    .object("terms", json.object().put("validity_days", 28))
+    .put("price_paise", price)
+    .put("commission_paise", 600)
+    .object("translations", json.object().object("hi", hindi))
+    .finish()
+  expect @manager.put("{catalog}/{plan}", form).status() is 200 | 201
+  wait(1s)
+}
+
+fn Scene.withdraw(self, plan: Str) { expect @manager.delete("{catalog}/{plan}").status() == 204 }
+
+// `fields` is any more of the report's JSON.
+fn Scene.send(self, number: Int, since: Int?, fields: Str = "", max_bytes: Int = 999) -> Reply {
+  var report = `{"number":` + "{number}" + `,"max_bytes":` + "{max_bytes}"
+  if since is some(earlier) { report.add(`,"since":` + "{earlier}") }
+  if not fields.is_empty() { report.add(",{fields}") }
+  @asha.client.post("/sync", report + "}")
+}
+
+// The field `holds`, with what she has stored of these plans.
+fn Scene.listing(self, plans: [Str]) -> Text {
+  `"holds":` + json.encode(@asha.holds.filter((plan, _) => plans.has(plan)))
+}
+
+// The field `holds`, with this many plans that were never published.
+fn Scene.others(self, count: Int) -> Text {
+  plans = List.filled_by(count, i => "other-{i}")
+  `"holds":` + json.encode(Map.of(plans, plan => (copy plan, @asha.holds["r99"])))
+}
+
+// A field of what her supervisor sees, as JSON.
+fn Scene.shown(self, field: Str) -> Text {
+  @supervisor.get("/districts/sitapur/agents").json_at("items.0.{field}")
+}
+
+fn Scene.is_up_to_date(self) -> Bool {
+  @shown("outdated_prices") == "[]" and @shown("outdated_terms") == "[]"
+}
+
+fn sold(plan: Str, total: Int) -> Text {
+  `"sales":` + json.object().object("2027-03-01", json.object().put(plan, total)).finish()
+}
+
+fn is_empty_batch(reply: Reply) -> Bool { reply.status() == 200 and reply.body == "" }
+
+fn conflict(reply: Reply) -> Text {
+  expect reply.status() == 409
+  reply.text_at("error")
+}
+
+test "a short report fetches and acknowledges one price" {
+  after_report_1(scene => {
+    quiet = scene.asha.client.post("/sync", `{"number":2,"since":1,"max_bytes":500}`)
+    expect is_empty_batch(quiet) and quiet.header("changes-left") == "0"
+    expect scene.shown("can_sell") == both
+
+    scene.publish("r199", 20_900)
+    price = scene.send(3, 2).body
+    expect price.size == 49 and scene.asha.store(price) == "r199"
+    expect scene.shown("outdated_prices.0.plan") == `"r199"`
+    expect is_empty_batch(scene.send(4, 3, scene.listing(["r199"]))) and scene.is_up_to_date()
+  })
+}
+
+test "a short report hears of a withdrawal, and may drop a plan that it never held" {
+  after_report_1(scene => {
+    scene.withdraw("r99")
+    small = scene.send(2, 1, max_bytes: 18)
+    expect is_empty_batch(small) and withdrawals_due(small) == 1
+    expect small.header("next-bytes") == "19"
+    expect scene.asha.store(scene.send(3, 2).body) == "-r99"
+
+    dropped = scene.send(4, 3, `"holds":{"r99":null,"r5":null}`)
+    expect is_empty_batch(dropped) and withdrawals_due(dropped) == 0 and scene.is_up_to_date()
+  })
+}
+
+test "only the last report and the one that it named can be named, even after a restart" {
+  after_report_1(scene => {
+    offer = scene.send(2, 1, without_r99).body
+    expect offer.size == 192 and scene.asha.store(offer) == "r99"
+    expect scene.shown("can_sell") == `["r199"]`
+    expect is_empty_batch(scene.send(3, 1)) and scene.shown("can_sell") == both
+
+    kill()
+    start([])
+    expect is_empty_batch(scene.send(4, 1))
+    expect conflict(scene.send(5, 3)) == "full_report_needed"
+    expect is_empty_batch(scene.send(5, 4))
+    expect conflict(scene.send(6, 1)) == "full_report_needed"
+    expect conflict(scene.send(4, 1)) == "late_report"
+  })
+}
+
+test "a number that has had differing holdings is accepted, but can't be named" {
+  after_report_1(scene => {
+    for (number, since) in [(2, 1), (2, 1), (3, 2)] {
+      expect is_empty_batch(scene.send(number, since))
+    }
+
+    expect scene.send(3, 2, without_r99).status() == 200 and scene.shown("can_sell") == `["r199"]`
+    expect conflict(scene.send(4, 3)) == "full_report_needed"
+
+    // Repeating either of its holdings doesn't settle which is meant.
+    expect scene.send(3, 2, each("", without_r99)).status() == 200
+    expect conflict(scene.send(4, 3)) == "full_report_needed"
+    expect is_empty_batch(scene.send(4, 2)) and scene.shown("can_sell") == both
+  })
+}
+
+test "a repeat is compared by its holdings, however they're listed" {
+  after_report_1(scene => {
+    expect is_empty_batch(scene.send(2, 1))
+    reversed = Map.of(["r199", "r99"], plan => (Text(plan), scene.asha.holds[plan]))
+    expect is_empty_batch(scene.send(2, none, `"holds":` + json.encode(reversed), max_bytes: 0))
+    expect conflict(scene.send(3, 1)) == "full_report_needed"
+    expect is_empty_batch(scene.send(3, 2))
+  })
+}
+
+test "a report can be named after a move, but not after a new token" {
+  after_report_1(scene => {
+    scene.asha.replace_token()
+    expect conflict(scene.send(2, 1)) == "full_report_needed" and scene.shown("can_sell") == "[]"
+    expect is_empty_batch(scene.send(1, none, scene.listing(["r99", "r199"])))
+
+    moved = agent_form("Asha", "gonda", each("hi", "ur"))
+    expect the_admin().put("/people/{scene.asha.id}", moved).status() == 200
+    reply = scene.send(2, 1)
+    expect reply.body.size == 39 and scene.asha.store(reply.body) == "-r199 -r99"
+    expect withdrawals_due(reply) == 2
+  })
+}
+
+test "a short report's sales count for a plan that it doesn't list" {
+  after_report_1(scene => {
+    expect is_empty_batch(scene.send(2, 1, sold("r99", 3)))
+    for plan in ["r199", "r99"] { scene.publish(plan, 20_900) }
+    reply = scene.send(3, 2, max_bytes: 49)
+    expect reply.body.size == 48 and scene.asha.store(reply.body) == "r99"
+    expect reply.header("changes-left") == "1" and reply.header("next-bytes") == "49"
+  })
+}
+
+test "a refused report doesn't use up its number, and its sales don't count" {
+  after_report_1(scene => {
+    (sale, reported_at) = (sold("r199", 3), scene.shown("reported_at"))
+    for since in [9, 10, -1] { expect scene.send(9, since, sale).status() == 400 }
+    expect scene.send(9, none, without_r99).text_at("field") == "holds.r99"
+    expect scene.send(9, none, sale).text_at("field") == "holds"
+    expect scene.send(9, 1, `"holds":null`).status() == 400
+    expect scene.send(9, 1, "{scene.others(1_999)},{sale}").status() == 400
+    expect conflict(scene.send(9, 8, sale)) == "full_report_needed"
+    expect scene.shown("reported_at") == reported_at
+
+    largest = scene.send(2, 1, scene.others(1_998), max_bytes: 0)
+    expect is_empty_batch(largest) and withdrawals_due(largest) == 1_998
+    expect scene.bina.sync() == "r99 r199"  // A sale of r199 would have put it first.
+  })
+}
+
+test "the plans that a report drops make room for others, but count among those that it lists" {
+  after_report_1(scene => {
+    then_drops_r99 = `,"r99":null}`
+    expect scene.send(2, 1, scene.others(1_999).trim_suffix("}") + then_drops_r99).status() == 200
+    drops = scene.others(2_001).replace(json.encode(scene.asha.holds["r99"]), "null")
+    expect scene.send(3, 2, drops).status() == 400
+  })
+}
+
+test "a late report is late whatever it names, unless it's malformed" {
+  after_report_1(scene => {
+    expect is_empty_batch(scene.send(5, 1))
+    expect conflict(scene.send(4, each(0..4))) == "late_report"
+    expect conflict(scene.send(4, 1, scene.others(1_999))) == "late_report"
+    expect scene.send(4, 4).status() == 400
+  })
+}
