@@ -24,10 +24,12 @@ pub type ListedPlans = Map<PlanName, HeldVersions?>
 pub type Holdings = Map<Text, Holding>
 
 // A full report's `holds` is everything that the handset has stored, so it's also the
-// acknowledgment. A short report's is only what differs from report `since`.
+// acknowledgment. A short report's is only what differs from report `since`. One with `more` is a
+// piece, which the next report can name, but which acknowledges nothing.
 pub data Report {
   number: ReportNumber,
   since: ReportNumber?,
+  more: Bool = false,
   max_bytes: Size,
   holds: ListedPlans?,
   sales: Map<Date, Map<PlanName, DailyCount>> = Map(),
@@ -37,6 +39,10 @@ pub Report is Json { null_is_none = false }
 
 // Fails with 400 unless the fields agree with each other.
 pub fn Report.check(self) {
+  if @more and @sales.any((_, totals) => not totals.is_empty()) {
+    fail bad_field("sales", "can't be sent with a piece")
+  }
+
   if @since is some(since) {
     if since >= @number { fail bad_field("since", "must be below number") }
   } else {
@@ -79,7 +85,7 @@ pub fn Report.applied_to(self, base: Holdings) -> Holdings {
   holds
 }
 
-// What an agent's latest report acknowledged.
+// An agent's latest report that wasn't a piece.
 pub data Handset {
   report_number: ReportNumber,
   reported_at: Moment,

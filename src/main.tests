@@ -28,9 +28,14 @@ fn set_up_district(name: Str) -> Customer {
   for path in ["/districts/{name}/plans", plan] { expect spare.client.get(path).status() == 200 }
   expect manager.client.put("{plan}-2", plan_form(9_900)).status() == 201
   expect agent.sync() == "{name}-plan {name}-plan-2"
-  agent.sell("{name}-plan", 2)
+  for plan_name in ["{name}-plan", "{name}-plan-2"] {
+    for day in ["2027-02-28", "2027-03-01"] { agent.sell(plan_name, 2, day) }
+  }
+
   expect agent.sync() == ""
-  expect agent.client.post("/sync", `{"number":3,"since":2,"max_bytes":0}`).status() == 200
+  piece = `{"number":3,"since":2,"more":true,"max_bytes":0}`
+  expect agent.client.post("/sync", piece).status() == 202
+  expect agent.client.post("/sync", `{"number":4,"since":3,"max_bytes":0}`).status() == 200
 
   Customer {
     people: [manager.client, spare.client, supervisor.client, agent.client],

@@ -9,6 +9,7 @@ with scenarios
 const catalog = "/districts/sitapur/plans"
 const both = `["r199","r99"]`
 const without_r99 = `"holds":{"r99":null}`
+const more = `"more":true`
 
 data Scene { manager: TestClient, supervisor: TestClient, asha: Phone, bina: Phone }
 
@@ -79,6 +80,12 @@ fn sold(plan: Str, total: Int) -> Text {
 }
 
 fn is_empty_batch(reply: Reply) -> Bool { reply.status() == 200 and reply.body == "" }
+
+fn is_piece_accepted(reply: Reply) -> Bool {
+  reply.status() == 202
+    and reply.body == ""
+    and not ["changes-left", "next-bytes", "withdrawals-due"].any(name => reply.contains(name))
+}
 
 fn conflict(reply: Reply) -> Text {
   expect reply.status() == 409
@@ -187,6 +194,11 @@ test "a refused report doesn't use up its number, and its sales don't count" {
     expect scene.send(9, none, sale).text_at("field") == "holds"
     expect scene.send(9, 1, `"holds":null`).status() == 400
     expect scene.send(9, 1, "{scene.others(1_999)},{sale}").status() == 400
+    for total in [3, 0] {
+      expect scene.send(9, 1, "{more},{sold("r199", total)}").status() == 400
+    }
+
+    expect scene.send(9, 1, "{more},{scene.others(1_999)}").status() == 400
     expect conflict(scene.send(9, 8, sale)) == "full_report_needed"
     expect scene.shown("reported_at") == reported_at
 
@@ -211,5 +223,57 @@ test "a late report is late whatever it names, unless it's malformed" {
     expect conflict(scene.send(4, each(0..4))) == "late_report"
     expect conflict(scene.send(4, 1, scene.others(1_999))) == "late_report"
     expect scene.send(4, 4).status() == 400
+  })
+}
+
+test "a piece is accepted and can be named, but acknowledges nothing" {
+  after_report_1(scene => {
+    scene.withdraw("r99")
+    scene.publish("r299")
+    before = scene.shown("reported_at")
+    expect is_piece_accepted(scene.send(2, none, "{more},{scene.listing(["r199"])}"))
+    expect scene.shown("outdated_terms") == `["r99"]` and scene.shown("reported_at") == before
+    expect conflict(scene.send(1, none, scene.listing(["r99", "r199"]))) == "late_report"
+
+    reply = scene.send(3, 2, scene.listing(["r99"]))
+    expect reply.body.size == 212 and scene.asha.store(reply.body) == "-r99 r299"
+    expect withdrawals_due(reply) == 1 and scene.shown("reported_at") != before
+  })
+}
+
+test "a new handset's pieces outlast a restart, and count once the last has no `more`" {
+  after_report_1(scene => {
+    scene.asha.replace_token()
+    expect is_piece_accepted(scene.send(0, none, "{more},{scene.listing(["r199"])}"))
+    no_totals = `"sales":{"2027-03-01":{}}`
+    expect is_piece_accepted(scene.send(1, 0, "{more},{scene.listing(["r99"])},{no_totals}"))
+    kill()
+    start([])
+    expect scene.shown("can_sell") == "[]" and scene.shown("reported_at") == "null"
+
+    (since, can_sell) = each((0, `["r199"]`), (1, both))
+    expect scene.send(2, since, `"more":false`).status() == 200
+    expect scene.shown("can_sell") == can_sell
+  })
+}
+
+test "a piece may share its number with another report, and is compared like any repeat" {
+  (first, second) = each((true, true), (true, false), (false, true))
+  differs = each(true, false)
+  after_report_1(scene => {
+    for (is_piece, holds) in [
+      (first, without_r99),
+      (second, if differs { `"holds":{}` } else { without_r99 }),
+    ] {
+      reply = scene.send(2, 1, `"more":` + "{is_piece},{holds}")
+      expect reply.status() == if is_piece { 202 } else { 200 }
+    }
+
+    next = scene.send(3, 2)
+    if differs {
+      expect conflict(next) == "full_report_needed"
+    } else {
+      expect scene.asha.store(next.body) == "r99"
+    }
   })
 }

@@ -10,7 +10,7 @@ import ./planner
 import ./readiness
 import ./sales
 import ./state { database, State }
-import ./trails { Base, Trail }
+import ./trails { Base, LastHoldings, Trail }
 
 pub fn add_routes(edit router: http.Router<Text>) { router.write("POST /sync", sync) }
 
@@ -29,24 +29,25 @@ fn sync(caller: SignedIn<Text>, request: Request, report: Report) -> Response {
       and person.assigned_at == agent.assigned_at
   }
 
-  claim if succeeds {
+  claim if succeeds and not report.more {
     any reply(_, _, _) returned made { identical(made, result) }
   }
 
   report.check()
   handset = database.change(caller, (state, tx) => save_report(edit state, tx, report))
+    else return http.empty(202)
 
   // Other writers needn't wait while the batch is chosen.
   database.read(request, state => reply(state, access.agent(state, caller.id), handset))
 }
 
-fn save_report(edit state: State, tx: Tx, report: Report) -> Handset {
-  claim if succeeds { result.max_bytes == report.max_bytes }
-
-  claim if succeeds {
-    result.report_number == report.number
-      and result.reported_at == tx.now
-      and identical(state.handsets.row(tx.user_id), some(result))
+// Returns none for a piece.
+fn save_report(edit state: State, tx: Tx, report: Report) -> Handset? {
+  claim if succeeds and result is some(handset) {
+    handset.report_number == report.number
+      and handset.max_bytes == report.max_bytes
+      and handset.reported_at == tx.now
+      and identical(state.handsets.row(tx.user_id), result)
   }
 
   claim if succeeds {
@@ -61,6 +62,8 @@ fn save_report(edit state: State, tx: Tx, report: Report) -> Handset {
 
   posting = access.agent(state, tx.user_id).posting
   holds = accept(edit state, tx.user_id, report)
+  if report.more { return none }
+
   handset = Handset {
     report_number: report.number,
     reported_at: tx.now,
@@ -87,12 +90,15 @@ fn accept(edit state: State, agent: Str, report: Report) -> Holdings {
   }
 
   is_unclear = latest == report.number and state.holdings_of(agent, report.number) != holds
-  state.trails.put(agent, Trail {
-    last_number: report.number,
-    last: if is_unclear { :unclear } else { :acknowledged },
-    named,
-  })
+  last: LastHoldings = if is_unclear {
+    :unclear
+  } else if report.more {
+    :piece(holds)
+  } else {
+    :acknowledged
+  }
 
+  state.trails.put(agent, Trail { last_number: report.number, last, named })
   holds
 }
 

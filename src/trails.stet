@@ -6,7 +6,8 @@ pub data Base { number: ReportNumber, holds: Holdings }
 // What an agent's last accepted report stood for.
 pub type LastHoldings =
   | acknowledged  // It's in their Handset, so it isn't saved twice.
-  | unclear       // Differing holdings were accepted under its number, or may have been.
+  | piece(Holdings)
+  | unclear  // Differing holdings were accepted under its number, or may have been.
 
 // `named` is the report that the last one named.
 pub data Trail { last_number: ReportNumber, last: LastHoldings, named: Base? }
@@ -19,6 +20,7 @@ pub fn Trail.holdings_of(self, number: Int, handset: Handset?) -> Holdings? {
 
   match @last {
     :acknowledged => handset?.holds
+    :piece(holds) => holds
     :unclear => none
   }
 }
