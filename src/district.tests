@@ -22,9 +22,9 @@ type Step =
   | publish(near: Of2, plan: Of3, terms: Of2, price: Of2, urgency: Of3)
   | amend(near: Of2, plan: Of3, part: Of4, value: Of2, urgency: Of3)
   | withdraw(near: Of2, plan: Of3)
-  | sync(agent: Of2, limit: Limit, is_reply_lost: Bool)
+  | sync(agent: Of2, limit: Limit, is_reply_lost: Bool, is_short: Bool)
   | lose_part(agent: Of2, plan: Of3, part: Of4)
-  | sell(agent: Of2, plan: Of3, count: Of4)
+  | sell(agent: Of2, plan: Of3, count: Of4, is_short: Bool)
   | wait(days: Of4)
   | reassign(agent: Of2, district: Of2, language: Of2)
   | replace_token(agent: Of2, is_new_handset: Bool)
@@ -79,9 +79,9 @@ fn District.withdraw(edit self, plan: Str) {
   for part in parts_in("hi") + ["ur"] { @model.set(plan, part, none) }
 }
 
-fn Agent.sync(edit self, model: Model, limit: Limit, is_reply_lost: Bool) {
+fn Agent.sync(edit self, model: Model, limit: Limit, is_reply_lost: Bool, is_short: Bool) {
   queue = model.queue(@held, @language, @posted_ms)
-  everything = @phone.report(plenty).body
+  everything = @phone.report(plenty, is_short).body
   var scratch = copy @phone
   expect scratch.store(everything) == queue.join(" ")
 
@@ -98,7 +98,7 @@ fn Agent.sync(edit self, model: Model, limit: Limit, is_reply_lost: Bool) {
     }
   }
 
-  reply = @phone.report(limit)
+  reply = @phone.report(limit, is_short)
   expect reply.body == fitting and reply.header("changes-left") == "{queue.size - sent.size}"
   if next_bytes is some(size) { expect reply.header("next-bytes") == "{size}" }
   expect withdrawals_due(reply) == queue.count(change => change.starts_with("-"))
@@ -124,11 +124,11 @@ fn Agent.lose_part(edit self, plan: Str, part: Of4) {
 }
 
 // The sale is reported at once, and again in each later report.
-fn Agent.sell(edit self, edit model: Model, plan: Str, count: Int) {
+fn Agent.sell(edit self, edit model: Model, plan: Str, count: Int, is_short: Bool) {
   if not model.can_sell(@held, plan, @language) { return }
   day = time.Date.of(2027, 3, 1)?.plus_days(model.day()) else panic("that's a date")
   @phone.sell(plan, count, "{day}")
-  _ = @phone.report()
+  _ = @phone.report(is_short: is_short)
   @acknowledged = @held
 
   edit counted = @counted.get_or_insert((plan, model.day()), 0)
@@ -201,14 +201,14 @@ fn World.run(edit self, step: Step) {
     :amend(near, plan, part, value, urgency) => @district_of(near)
       .amend(plan_names[plan], ["price", "commission", "hi", "ur"][part], 100 + value, urgency)
     :withdraw(near, plan) => @district_of(near).withdraw(plan_names[plan])
-    :sync(at, limit, is_reply_lost) => {
+    :sync(at, limit, is_reply_lost, is_short) => {
       edit agent = @agents[at]
-      agent.sync(@districts[agent.district].model, limit, is_reply_lost)
+      agent.sync(@districts[agent.district].model, limit, is_reply_lost, is_short)
     }
     :lose_part(at, plan, part) => @agents[at].lose_part(plan_names[plan], part)
-    :sell(at, plan, count) => {
+    :sell(at, plan, count, is_short) => {
       edit agent = @agents[at]
-      agent.sell(edit @districts[agent.district].model, plan_names[plan], count)
+      agent.sell(edit @districts[agent.district].model, plan_names[plan], count, is_short)
     }
     :wait(days) => @wait(25h * days)
     :reassign(at, district, language) => @reassign(at, district, languages[language])
@@ -248,7 +248,7 @@ fn new_world() -> World {
     world.run(:amend(0, plan, 3, 0, 0))
   }
 
-  for agent in 0..2 { world.run(:sync(agent, 600, false)) }
+  for agent in 0..2 { world.run(:sync(agent, 600, false, false)) }
   world
 }
 
@@ -258,7 +258,7 @@ test "handsets and supervisors are told what the model says" (steps: Steps) {
   set_time_limit(120s)
   with_server(() => {
     var world = new_world()
-    for step in steps[..] + [:sync(0, 600, false), :sync(1, 600, false)] {
+    for step in steps[..] + [:sync(0, 600, false, false), :sync(1, 600, false, true)] {
       world.run(step)
       for district in 0..2 { world.check_supervisors_view(district) }
     }

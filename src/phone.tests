@@ -6,19 +6,41 @@ import ./scene { agent_form, hire, the_admin, with_token }
 pub const plenty = 1_000_000
 const parts: [Str] = ["terms", "price_paise", "commission_paise", "translation"]
 
-data Report is Json {
+pub type Stored = Map<Text, List<Text?>>
+
+pub data Report is Json {
   number: Int,
+  since: Int? = none,
+  more: Bool? = none,
   max_bytes: Int,
-  holds: Map<Text, List<Text?>>,
-  sales: Map<Text, Map<Text, Int>>,
+  holds: Map<Text, List<Text?>?>,
+  sales: Map<Text, Map<Text, Int>> = Map(),
 }
+
+// The last report that a handset saw answered, and all that it held then.
+pub data Answered { number: Int, holds: Stored }
 
 pub data Phone {
   id: Text,
   client: TestClient,
   number: Int = 0,
-  holds: Map<Text, List<Text?>> = Map(),
+  holds: Stored = Map(),
   sales: Map<Text, Map<Text, Int>> = Map(),
+  answered: Answered? = none,
+}
+
+// What a report lists, to get from one list of holdings to another.
+pub fn differences(earlier: Stored, later: Stored) -> Map<Text, List<Text?>?> {
+  var listed = Map<Text, List<Text?>?>()
+  for plan, _ in earlier {
+    if not later.has(plan) { listed[plan] = none }
+  }
+
+  for plan, versions in later {
+    if earlier.get(plan) != versions { listed[plan] = versions }
+  }
+
+  listed
 }
 
 pub fn phone_of(name: Str, district: Str = "sitapur", language: Str = "hi") -> Phone {
@@ -30,6 +52,7 @@ pub fn phone_of(name: Str, district: Str = "sitapur", language: Str = "hi") -> P
 pub fn Phone.replace_token(edit self) {
   @client = with_token("new-token", the_admin().post("/people/{@id}/token", "").text_at("token"))
   @number = 0
+  @answered = none
 }
 
 // A scene begins on 2027-03-01.
@@ -37,16 +60,20 @@ pub fn Phone.sell(edit self, plan: Str, count: Int, day: Str = "2027-03-01") {
   @sales.get_or_insert(day, Map()).get_or_insert(plan, 0) += count
 }
 
-pub fn Phone.next_report(edit self, max_bytes: Int) -> Text {
+// A report is full unless it's asked to be short, and has an earlier one to name.
+pub fn Phone.next_report(edit self, max_bytes: Int, is_short: Bool = false) -> Text {
   @number += 1
-  json.encode(Report { number: @number, max_bytes, holds: @holds, sales: @sales })
+  base = if is_short { @answered } else { none }
+  holds = differences(base?.holds else Map(), @holds)
+  json.encode(Report { number: @number, since: base?.number, max_bytes, holds, sales: @sales })
 }
 
-// Sends a report, and stores nothing of the reply.
-pub fn Phone.report(edit self, max_bytes: Int = 0) -> Reply {
-  report = @next_report(max_bytes)
+// Sends a report, and stores nothing of the reply's body.
+pub fn Phone.report(edit self, max_bytes: Int = 0, is_short: Bool = false) -> Reply {
+  report = @next_report(max_bytes, is_short)
   reply = @client.post("/sync", report)
   expect reply.status() == 200 and reply.body.size <= max_bytes
+  @answered = Answered { number: @number, holds: @holds }
   reply
 }
 
