@@ -1,5 +1,8 @@
+import json
 import tasks
+import server/saved_state
 import server/scenarios
+import ./people { Person }
 import ./phone { phone_of, plenty, withdrawals_due }
 import ./scene {
   agent_form, manager_of, plan_form, supervisor_of, the_admin, translation_form, with_server,
@@ -259,4 +262,37 @@ test "whatever fails as terms change, a handset gets one whole edition, and can 
       expect meera.get("{catalog}/a").int_at("price_paise") == 17_900
     }
   })
+}
+
+// Returns the status of a report, in a state that no route of this build could make.
+fn status_of(edit state: State, report: Str) -> Int {
+  tx = saved_state.fake_tx("asha", Moment.epoch(), 0)
+  _ = save_report(edit state, tx, json.decode<Report>(report)) catch error.Error(e) {
+    return e.status
+  }
+
+  200
+}
+
+test "a report that an earlier build saved makes others late, but can't be named" {
+  var state = State()
+  (job, at) = (people.Job.agent(Posting { district: "sitapur", language: "hi" }), Moment.epoch())
+  state.people.put("asha", Person { name: "Asha", job, token_hash: "", assigned_at: at })
+  state.handsets.put("asha", Handset {
+    report_number: 5,
+    reported_at: at,
+    max_bytes: 0,
+    holds: Map(),
+  })
+
+  for (report, status) in [
+    (`{"number":4,"max_bytes":0,"holds":{}}`, 409),
+    (`{"number":6,"since":5,"max_bytes":0}`, 409),
+    (`{"number":5,"max_bytes":0,"holds":{}}`, 200),
+    (`{"number":6,"since":5,"max_bytes":0}`, 409),
+    (`{"number":6,"max_bytes":0,"holds":{}}`, 200),
+    (`{"number":7,"since":6,"max_bytes":0}`, 200),
+  ] {
+    expect status_of(edit state, report) == status
+  }
 }
