@@ -48,11 +48,17 @@ def enroll(**job):
     return json.loads(call("enroll", ADMIN, "POST", "/people", {"name": "A", "job": job}, 201))["token"]
 
 
-def sync(agent, max_bytes, holds, sales={}, due=None):
-    report = {"number": 1, "max_bytes": max_bytes, "holds": holds, "sales": sales}
+def sync(agent, max_bytes, holds, sales={}, due=None, number=1, **since):
+    report = {"number": number, "max_bytes": max_bytes, "holds": holds, "sales": sales, **since}
     batch = call("sync", agent, "POST", "/sync", report, due=due)
     assert len(batch) <= max_bytes
     return [json.loads(line) for line in batch.splitlines()]
+
+
+def send_piece(agent, number, holds, status=202, **since):
+    report = {"number": number, "more": True, "max_bytes": LARGEST_LIMIT, "holds": holds, **since}
+    reply = call("piece", agent, "POST", "/sync", report, status)
+    assert status != 202 or reply == b""
 
 
 def all_pages(label, token, path):
@@ -128,6 +134,25 @@ def main():
             assert sync(agent, 0, too_much, due=2000) == []
         views = all_pages("list old terms", supervisor, f"{AGENTS}?outdated=true")
         assert [view["outdated_terms"] for view in views] == [sorted(PLANS + GONE)] * 200
+
+        # The longest list goes in pieces, and then every agent keeps two such lists over a restart.
+        names = list(too_much)
+        send_piece(agents[0], 2, {})
+        for i in range(100):
+            piece = {plan: too_much[plan] for plan in names[20 * i : 20 * i + 20]}
+            send_piece(agents[0], 3 + i, piece, since=2 + i)
+        send_piece(agents[0], 103, {"one-too-many": holds[PLANS[0]]}, 400, since=102)
+        assert sync(agents[0], LARGEST_LIMIT, {}, sales, due=2000, number=103, since=102) == lines
+        for agent in agents:
+            assert sync(agent, 0, too_much, due=2000, number=104) == []
+            assert sync(agent, 0, too_much, due=2000, number=105, since=104) == []
+        server.kill()
+        server.wait()
+        server = start()
+
+        assert sync(agents[1], LARGEST_LIMIT, {}, due=2000, number=106, since=105) == lines
+        drops = dict.fromkeys(too_much)
+        assert sync(agents[2], LARGEST_LIMIT, drops, number=106, since=104) == lines[2000:]
         server.terminate()
         assert server.wait(20) == 0
     finally:
