@@ -37,8 +37,19 @@ pub data Report {
 
 pub Report is Json { null_is_none = false }
 
+pub spec fn Report.is_well_formed(self) -> Bool {
+  (not @more or every _, totals in @sales { totals.size == 0 })
+    and if @since is some(since) {
+      since < @number
+    } else {
+      @holds is some(listed) and every _, versions in listed { versions is not none }
+    }
+}
+
 // Fails with 400 unless the fields agree with each other.
 pub fn Report.check(self) {
+  claim succeeds == @is_well_formed()
+
   if @more and @sales.any((_, totals) => not totals.is_empty()) {
     fail bad_field("sales", "can't be sent with a piece")
   }
@@ -71,6 +82,7 @@ pub spec fn Report.stands_for(self, holds: Holdings, base: Holdings) -> Bool {
 
 pub fn Report.applied_to(self, base: Holdings) -> Holdings {
   claim @stands_for(result, base)
+  claim result.size <= base.size + (@holds?.size else 0)
 
   listed = @holds else return base
   var holds = copy base

@@ -20,6 +20,11 @@
 // - A sale counts twice. `State.rules` refuses that.
 // - A version comes to mean two parts of a plan. `State.rules` refuses that.
 // - A report is saved for someone else, or over a later one. `State.rules` refuses that.
+// - A short report is applied to the wrong holdings. `sync.save_report` has claims against that.
+// - A report is named after its token was replaced. `State.rules` refuses that.
+// - A lost reply leaves a handset with no report to name. `sync.save_report` has a claim against
+//   that, and signal.tests tries the handset's rule.
+// - A piece gets an offer, or changes what a supervisor sees. The claims in sync.stet rule that out.
 
 import cores
 import settings

@@ -201,9 +201,9 @@ pub State is saved_state.Stored {
       proved require if before.knows_its_parts() { after.knows_its_parts() }
     }
 
-    own_report = handsets.all_changes(before.handsets, (agent, earlier, later) => match later {
+    own_report = handsets.all_changes(before.handsets, (agent, _, later) => match later {
       some(handset) =>
-        agent == tx.user_id and handset.report_number >= (earlier?.report_number else 0)
+        agent == tx.user_id and handset.report_number >= (before.last_report(agent) else 0)
       none => tx.role == access.admin_role
     })
 

@@ -88,6 +88,9 @@ test "a catalog stays within its quotas" {
 test "a report is replaced only by the same agent's later one" {
   expect is_allowed("asha", state => add_report(edit state, "asha", 6))
   expect not is_allowed("asha", state => add_report(edit state, "asha", 4))
+
+  // She has only a trail.
+  expect not is_allowed("gita", state => add_report(edit state, "gita", 4))
   expect not is_allowed(each("sunil", "admin"), state => add_report(edit state, "asha", 6))
   expect is_allowed("admin", state => state.handsets.remove("asha"))
   expect not is_allowed("asha", state => state.handsets.remove("asha"))

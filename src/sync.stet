@@ -21,9 +21,9 @@ fn sync(caller: SignedIn<Text>, request: Request, report: Report) -> Response {
     result.bytes() is some(body) and body.size <= report.max_bytes
   }
 
+  claim before save_report(_, _, given) { identical(given, report) }
   claim before reply(stored, agent, handset) {
-    handset.report_number == report.number
-      and handset.max_bytes == report.max_bytes
+    (any save_report(_, _, _) returned saved { identical(saved, some(handset)) })
       and stored.people.row(caller.id) is some(person)
       and person.job == :agent(agent.posting)
       and person.assigned_at == agent.assigned_at
@@ -31,6 +31,10 @@ fn sync(caller: SignedIn<Text>, request: Request, report: Report) -> Response {
 
   claim if succeeds and not report.more {
     any reply(_, _, _) returned made { identical(made, result) }
+  }
+
+  claim if succeeds and report.more {
+    result.status == 202 and result.bytes() is some(body) and body.size == 0
   }
 
   report.check()
@@ -41,13 +45,71 @@ fn sync(caller: SignedIn<Text>, request: Request, report: Report) -> Response {
   database.read(request, state => reply(state, access.agent(state, caller.id), handset))
 }
 
+// The holdings that a report's list is applied to, unless it names a report that it may not.
+spec fn base_of(state: State, agent: Str, report: Report) -> Holdings? {
+  if report.since is some(since) { state.holdings_of(agent, since) } else { some(Map()) }
+}
+
 // Returns none for a piece.
 fn save_report(edit state: State, tx: Tx, report: Report) -> Handset? {
+  proved require report.is_well_formed()
+  spec agent = tx.user_id
+  spec base = base_of(old state, agent, report)
+  spec latest = (old state).last_report(agent)
+
+  // An agent's report is refused only if it's late, names what it may not, or stands for too much.
+  claim succeeds
+    == ((old state).people.row(agent)?.job is some(:agent(_))
+      and report.number >= (latest else 0)
+      and base is some(earlier)
+      and (report.since is none or report.applied_to(earlier).size <= 2_000))
+  claim if fails { identical(state, old state) }
+  claim if succeeds { state.last_report(agent) == report.number }
+
+  // It acknowledges all that it stands for, unless it's a piece.
+  claim if succeeds { (result is none) == report.more }
+  claim if succeeds and result is some(handset) { handset.max_bytes == report.max_bytes }
   claim if succeeds and result is some(handset) {
-    handset.report_number == report.number
-      and handset.max_bytes == report.max_bytes
+    base is some(earlier)
+      and report.stands_for(handset.holds, earlier)
+      and handset.report_number == report.number
       and handset.reported_at == tx.now
-      and identical(state.handsets.row(tx.user_id), result)
+      and identical(state.handsets.row(agent), result)
+  }
+
+  claim if report.more {
+    identical(state.handsets, old state.handsets)
+      and identical(state.people, old state.people)
+      and identical(state.plans, old state.plans)
+      and identical(state.parts, old state.parts)
+      and identical(state.listings, old state.listings)
+      and identical(state.sales, old state.sales)
+  }
+
+  // The next report may name this one, unless its number has had other holdings, or the one that
+  // this one named, in case the reply is lost. It may name no other.
+  claim if succeeds and base is some(earlier) {
+    holds = report.applied_to(earlier)
+    state.holdings_of(agent, report.number)
+      == if latest != report.number or (old state).holdings_of(agent, report.number) == holds {
+        some(holds)
+      } else {
+        none
+      }
+  }
+
+  claim if succeeds {
+    every number: Int {
+      number == report.number
+        or state.holdings_of(agent, number) == if report.since == number { base } else { none }
+    }
+  }
+
+  // A number that's been used never comes to stand for other holdings.
+  claim every number: Int {
+    if latest is some(used) and number <= used and state.holdings_of(agent, number) is some(holds) {
+      (old state).holdings_of(agent, number) == holds
+    }
   }
 
   claim if succeeds {
