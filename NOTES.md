@@ -77,6 +77,8 @@
   withdrawals, since 200 means that it's acknowledged.
 - A handset may stay away for any time. Every version is kept for good, so new terms with 50
   translations take about 5 KB of memory that's never freed.
+- An agent whose last report was short has two lists of holdings saved, or three after a piece, where
+  a full report leaves one. Each takes about 100 KB of memory for 1,000 plans.
 - The byte limit is on the reply's body, since a proxy may add headers that the service never sees.
   A handset leaves room for them. The service's own take about 170 bytes, or 190 with
   `withdrawals-due`.

@@ -34,6 +34,12 @@ api "$MANAGER" PUT /districts/sitapur/plans/r199/price \
   '{"terms_version":"ezCRX9f9","paise":20900,"urgency":"critical"}'
 api "$SUPERVISOR" GET '/districts/sitapur/agents?outdated=true'
 api "$AGENT" POST /sync '{"number":3,"max_bytes":60,"holds":'"$HOLDS"'}'
+
+# A short report lists only the plans that differ from an earlier one, or none if nothing does.
+api "$AGENT" POST /sync '{"number":4,"since":3,"max_bytes":60,
+  "holds":{"r199":["ezCRX9f9","uMd5153l","sjncEnvE","IqGpm7+5"]}}'
+api "$AGENT" POST /sync '{"number":5,"since":4,"max_bytes":60}'
+api "$SUPERVISOR" GET '/districts/sitapur/agents?outdated=false'
 ```
 
 ## Routes
@@ -50,7 +56,7 @@ returns `items` and `next`, which is the following page's `from`. An error has `
 | | `PUT …/:plan/translations/:language` | Takes `terms_version`, `name` and `description` |
 | Manager or supervisor | `GET /districts/:district/plans`, `…/:plan` | Shows the catalog |
 | Supervisor | `GET /districts/:district/agents` | Shows each agent's `can_sell`, `outdated_prices` and `outdated_terms`. Filter with `can_sell=PLAN`, `outdated=true` (either is outdated) or `outdated=false` (neither) |
-| Agent | `POST /sync` | Takes a report, and returns a batch |
+| Agent | `POST /sync` | Takes a report, and returns a batch, or 202 for a piece |
 
 Terms have `validity_days`, and may have `data_mb`, `talk_minutes`, `sms` and `conditions`. New terms
 drop the translations that aren't published with them. A part that's published alone gets 409
@@ -66,6 +72,8 @@ It sends a report:
 | `max_bytes` | The most that the reply's body may have. With 0, the report only acknowledges |
 | `holds` | Every plan that it has stored, as `"r199": [terms, price, commission, translation]`. Each is a version, or null |
 | `sales` | Optional. Each day's totals so far, as `{"2027-01-06": {"r199": 3}}`. They're safe to repeat |
+| `since` | Optional. The number of an earlier report, which makes this a short report |
+| `more` | Optional. With `true`, this is a piece |
 
 The reply has one line of JSON for each change, so if the signal drops, the lines that arrived whole
 can still be used. A line withdraws a plan, or has all the parts of it that the handset lacks, each
@@ -89,6 +97,35 @@ before the plan last came on offer in that language. A part that has come back h
 old commission doesn't count. The plan now on offer is then due too, as for a handset that holds
 none of it. So one batch may withdraw a plan and then offer it, and lines are stored in order.
 
+### Short reports and pieces
+With `since`, `holds` lists only the plans that differ from that report, each with all four versions,
+or as `null` if it's no longer held. With no changes, it may be left out. The report stands for the
+holdings of report `since` with those changes, whatever arrived in between, and is treated as a full
+report of them. Sales and `max_bytes` aren't carried over.
+
+`since` may name the agent's last accepted report, or the one that it named, even after a restart, a
+move or a change of language. Any other gets 409 `full_report_needed`. So does a report from before
+the agent's token was replaced, one that was saved before the service took short reports, and a
+number under which differing holdings were accepted.
+
+A list that's too long for one connection goes in pieces. A report with `"more":true`, full or short,
+gets 202, an empty body and none of the three headers. Lower numbers are then late, and the next
+report can name it, but it acknowledges nothing, and supervisors see the agent as before. The first
+report without `more` is answered for all that it stands for.
+```text
+{"number":7,"more":true,"max_bytes":0,"holds":{"r99":[…]}}
+{"number":8,"since":7,"more":true,"max_bytes":0,"holds":{"r199":[…]}}
+{"number":9,"since":8,"max_bytes":500,"holds":{"r299":[…]}}
+```
+**The handset names the last report that it saw answered with 200 or 202, ignoring a reply once it
+has sent a later report. It takes a new number whenever what it reports has changed. After
+`full_report_needed`, it starts again without `since`, in pieces if need be.**
+
+A report gets 400 if its `since` is negative or isn't below `number`, if it has a `null` plan or no
+`holds` without `since`, if it's a piece with a sales total, or if it lists or would stand for more
+than 2,000 plans. A well-formed one that's late gets `late_report`, whatever it names. A refused
+report changes nothing: its number isn't used up, and its sales don't count.
+
 ## What goes first
 1. Withdrawals, best seller first. Nothing else is sent until they all fit.
 2. Critical changes, and then the others. Within each group, whichever has waited longest goes
@@ -108,7 +145,7 @@ parsed. Signing in, finding the route and parsing are only tested.
 
 | Proved | Only tested |
 |-|-|
-| The reply's body is the batch for the caller's own district, language and report, and is never over that report's `max_bytes`. | The headers `changes-left` and `next-bytes`. |
+| A piece that's accepted gets 202 and an empty body. Any other reply's body is the batch for the caller's own district, language and report, and is never over that report's `max_bytes`. | The headers `changes-left` and `next-bytes`, and that a piece gets none of the three. |
 | The route sets `withdrawals-due` exactly when the report is due any, and to their number, sent or left. | That the header reaches the handset as it was set. |
 | Withdrawals come first, and nothing is offered unless every withdrawal that's due, as above, is sent. No other plan is withdrawn. | |
 | A plan that's held with terms that this district published, and its price and local translation for them, is due a withdrawal exactly when it isn't sellable. | |
@@ -138,7 +175,11 @@ never been withdrawn, for handsets as well as supervisors.
 | No route lets anyone but the admin change people, or anyone but a district's managers change its plans. | That their valid requests are accepted. |
 | Saving a plan records what each of its versions stands for, when the old ones were replaced, and since which change it's been on offer in each language. The record of current parts is true in a new store, and no route makes it untrue. Data that an earlier build saved isn't checked again. | That the routes save the plan or part that was sent, and how a version is computed. |
 | Publishing keeps, for each part that stays, when it was first published and when it was last urgent. | That a publication's own urgency is recorded. |
-| Saving a report refuses it only if it's late or isn't an agent's, and otherwise keeps its number, limit and holdings as they were sent. No route replaces it, except with the same agent's whose number is no lower, and only the admin removes it. | That a new token forgets the report, and that an answered report outlasts a crash. |
+| Saving a well-formed report refuses it exactly when it isn't an agent's, is late, names a report that can't be named, or is short and would stand for over 2,000 plans. It then changes nothing. | Which error it gets. |
+| Unless it's a piece, a report is saved with its number and limit, and with the holdings that it lists, applied to those of the report that it names. The batch is chosen for what was saved. No route replaces it, except with the same agent's whose number is no lower than their last report or piece, and only the admin removes it. | That a short report gets the same bytes as its full report, which may list the plans in another order, and that the same sales count. That an answered report outlasts a crash. |
+| After a report is saved, the one that it named can still be named, and so can it, unless its number has had other holdings or is from an earlier build. No other can. Saving a report never makes a used number stand for other holdings. | That a handset which keeps its rule therefore never needs its full list again. That a move or a change of language leaves both nameable, and that an earlier build's report isn't. |
+| A piece changes none of the people, catalogs, acknowledged holdings or sales, which are all that a supervisor's page is made from. | |
+| No route replaces an agent's token and leaves a report of theirs that can be named. | That a new token forgets what they acknowledged. |
 | A sale never counts twice. No route raises a district's count, except by the rise in the total of the agent who reports there. None lowers or forgets a total from the week while its agent is enrolled. | Which of a report's sales are counted, and which days make up the week. |
 
 The proof about sales stops at the week's edge. If the clock is set back into days that have been
@@ -149,5 +190,7 @@ has ever had share a version, which is the first 48 bits of a hash. A clash is s
 happen between two districts, or with a part that was saved before whole hashes were kept.
 
 The tests also compare the server with a plain model of two districts, in which agents move, change
-language and get new tokens. They race reports against each other, crashes and disk faults.
-test/largest.py runs the largest catalog through the built program.
+language and get new tokens. Another model checks short reports and pieces against a twin agent's full
+reports, and a handset keeps its rule over a signal that loses, repeats and delays. They race reports
+against each other, crashes and disk faults. test/largest.py runs the largest catalog and reports
+through the built program.
