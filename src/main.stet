@@ -24,7 +24,8 @@
 // - A report is named after its token was replaced. `State.rules` refuses that.
 // - A lost reply leaves a handset with no report to name. `sync.save_report` has a claim against
 //   that, and signal.tests tries the handset's rule.
-// - A piece gets an offer, or changes what a supervisor sees. The claims in sync.stet rule that out.
+// - A piece gets an offer, or changes what a supervisor sees. The claims in sync.stet rule that
+//   out.
 
 import cores
 import settings
