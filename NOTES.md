@@ -1,9 +1,12 @@
 # Notes
 
 ## Open questions
-- **Can a report that was saved before short reports existed be named once it's been repeated?**
-  Here it can't, even with the same holdings, since the earlier build didn't record whether differing
-  ones were accepted under its number. A full report with a higher number can be named.
+- **Should a handset be told of the warnings that didn't fit?** Here it isn't. Rules 1 and 14 leave
+  warnings only the room after the withdrawals and offers. A handset shows those of its latest 200
+  reply, so a full batch, or a report with `max_bytes` 0, clears a warning of a price that's still
+  outdated.
+- **May a warning be sent while a withdrawal is left for lack of room?** Here it is, if it fits. It
+  isn't an offer, so rule 2 doesn't hold it back, and the withdrawal couldn't have used that room.
 
 ## What must always hold
 1. My handset is never sent more bytes than it said it can take.
@@ -24,6 +27,10 @@
 11. If I keep the handset's rule, no lost, repeated or delayed short report, and no lost reply to
     one, makes me send my full list again.
 12. A piece gets me no offer, and changes nothing that my supervisor sees.
+13. I'm warned only of a price that's outdated, and never of a plan that the same reply offers or
+    withdraws.
+14. Asking for warnings changes none of my withdrawals, my offers, `changes-left`, `next-bytes` or
+    `withdrawals-due`, and nothing that my supervisor sees.
 
 ## Other rules
 - A district, a plan or a language is named by 1 to 40 lower-case letters, digits or hyphens. A
@@ -34,10 +41,13 @@
   counted after all of its changes, and only if it isn't late and its `since` can be named.
 - A repeat becomes the last accepted report. So if it has no `since`, the report that an earlier one
   of that number named can no longer be named. A number that has had differing holdings never can.
-- Holdings differ if a plan or a version does, and not by their order, `more`, `max_bytes` or sales.
-  A plan that's listed with four nulls is held.
+- A report that was saved before short reports existed can't be named even once it's been repeated
+  with the same holdings, since that build didn't record whether differing ones were accepted under
+  its number. A full report with a higher number can be named.
+- Holdings differ if a plan or a version does, and not by their order, `more`, `warnings`,
+  `max_bytes` or sales. A plan that's listed with four nulls is held.
 - A piece needs `max_bytes` like any report. A total of 0 is a sales total, and an empty day isn't.
-- `since`, `more` and `holds` may be left out where README.md says, but are never null.
+- `since`, `more`, `warnings` and `holds` may be left out where README.md says, but are never null.
 - Each person has one job. The admin manages people, and can't read or change a catalog.
 - A withdrawn plan is gone. Publishing it again takes all of its parts, and its urgency starts afresh.
 - When a plan comes back on offer, after a withdrawal or a time without its translation, what an
@@ -86,6 +96,9 @@
   so that nobody goes on explaining terms that have ended.
 - One plan's changes are never split. If they're larger than any connection that a handset gets,
   they wait, and it's told how many bytes it needs.
+- Warnings count toward `max_bytes`. One that doesn't fit is passed over for those with shorter names.
+- After a move, an agent can be warned of a price that the new district never published, since their
+  supervisor sees it as outdated.
 - Urgency, sales and waiting weigh against each other as README.md says.
 - A move doesn't restart the wait of a handset that holds a part which the new district also had and
   has replaced. It has waited since that was replaced.
