@@ -1,6 +1,7 @@
 // Fills a handset's byte limit with changes that are already in order of usefulness.
 
-// One line of a batch, as it's sent. It has all that a handset needs to know about one plan.
+// One line of a reply, as it's sent. It has all that a handset needs to know about one plan, or
+// else warns of its price.
 pub data Change { plan: Text, line: Text }
 
 pub data Selection { sent: List<Change>, left: List<Change> }
@@ -40,7 +41,7 @@ pub proof fn less_useful_never_crowds_out(changes: [Change], room: Int, rank: fn
   }
 }
 
-fn fit(changes: [Change], room: Size) -> Selection {
+pub fn fit(changes: [Change], room: Size) -> Selection {
   claim result.sent == best_that_fit(changes, room)
   claim total_bytes(result.sent) <= room
   claim every change in result.sent { changes.has(change) }
@@ -71,7 +72,11 @@ pub data Batch {
   offers_left: List<Change>,
 }
 
-pub spec fn Batch.size(self) -> Int { total_bytes(@withdrawals) + total_bytes(@offers) }
+pub fn Batch.size(self) -> Int {
+  claim result == total_bytes(@withdrawals) + total_bytes(@offers)
+
+  @withdrawals.sum(change => change.line.size) + @offers.sum(change => change.line.size)
+}
 
 pub spec fn Batch.all_withdrawals(self) -> [Change] { @withdrawals + @withdrawals_left }
 
@@ -140,11 +145,11 @@ pub fn fill(withdrawals: [Change], offers: [Change], limit: Size) -> Batch {
   }
 }
 
-pub fn Batch.body(self) -> List<u8> {
-  claim result.size == @size()
-  claim result == bytes_of(@withdrawals) + bytes_of(@offers)
+pub fn Batch.body(self, warnings: [Change]) -> List<u8> {
+  claim result.size == @size() + total_bytes(warnings)
+  claim result == bytes_of(@withdrawals) + bytes_of(@offers) + bytes_of(warnings)
 
-  joined(@withdrawals) + joined(@offers)
+  joined(@withdrawals) + joined(@offers) + joined(warnings)
 }
 
 spec fn bytes_of(changes: [Change]) -> [u8] { changes.flat_map(change => change.line.bytes) }

@@ -1,7 +1,7 @@
 fn changes(lines: [Str]) -> List<Change> { lines.map(line => Change { plan: line, line }) }
 
 fn sent(withdrawals: [Str], offers: [Str], limit: Size) -> Text {
-  fill(changes(withdrawals), changes(offers), limit).body().utf8_lossy()
+  fill(changes(withdrawals), changes(offers), limit).body([]).utf8_lossy()
 }
 
 test "a batch may be exactly as large as the limit, which counts bytes and not characters" {

@@ -30,6 +30,7 @@ pub data Report {
   number: ReportNumber,
   since: ReportNumber?,
   more: Bool = false,
+  warnings: Bool = false,  // Older handsets don't know that line, so each report has to ask.
   max_bytes: Size,
   holds: ListedPlans?,
   sales: Map<Date, Map<PlanName, DailyCount>> = Map(),

@@ -12,6 +12,7 @@ pub data Report is Json {
   number: Int,
   since: Int? = none,
   more: Bool? = none,
+  warnings: Bool? = none,
   max_bytes: Int,
   holds: Map<Text, List<Text?>?>,
   sales: Map<Text, Map<Text, Int>> = Map(),
@@ -61,16 +62,33 @@ pub fn Phone.sell(edit self, plan: Str, count: Int, day: Str = "2027-03-01") {
 }
 
 // A report is full unless it's asked to be short, and has an earlier one to name.
-pub fn Phone.next_report(edit self, max_bytes: Int, is_short: Bool = false) -> Text {
+pub fn Phone.next_report(
+  edit self,
+  max_bytes: Int,
+  is_short: Bool = false,
+  warnings: Bool? = none,
+) -> Text {
   @number += 1
   base = if is_short { @answered } else { none }
   holds = differences(base?.holds else Map(), @holds)
-  json.encode(Report { number: @number, since: base?.number, max_bytes, holds, sales: @sales })
+  json.encode(Report {
+    number: @number,
+    since: base?.number,
+    warnings,
+    max_bytes,
+    holds,
+    sales: @sales,
+  })
 }
 
 // Sends a report, and stores nothing of the reply's body.
-pub fn Phone.report(edit self, max_bytes: Int = 0, is_short: Bool = false) -> Reply {
-  report = @next_report(max_bytes, is_short)
+pub fn Phone.report(
+  edit self,
+  max_bytes: Int = 0,
+  is_short: Bool = false,
+  warnings: Bool? = none,
+) -> Reply {
+  report = @next_report(max_bytes, is_short, warnings)
   reply = @client.post("/sync", report)
   expect reply.status() == 200 and reply.body.size <= max_bytes
   @answered = Answered { number: @number, holds: @holds }
@@ -83,6 +101,15 @@ pub fn withdrawals_due(reply: Reply) -> Int {
   expect due > 0  // With none, the header is left out.
   due
 }
+
+// The three headers that describe a batch, each of which may be missing.
+pub fn counts(reply: Reply) -> List<Text?> {
+  ["changes-left", "next-bytes", "withdrawals-due"].map(
+    name => if reply.header_text.contains(name) { some(reply.header(name)) } else { none }
+  )
+}
+
+pub fn warning_of(plan: Str) -> Text { `{"check_price":"` + plan + `"}` + "\n" }
 
 // Returns the plans in the order that they came, with a minus before each that's withdrawn.
 pub fn Phone.store(edit self, batch: Str) -> Text {

@@ -34,7 +34,7 @@ pub fn terms_on_offer(state: State, posting: Posting, name: Str) -> Version? {
 
 // A plan may have been withdrawn and come back while its handset had no signal. The held parts show
 // that, since they ended before it came back. An old commission misleads no customer.
-fn must_withdraw(state: State, posting: Posting, handset: Handset, name: Str) -> Bool {
+pub fn must_withdraw(state: State, posting: Posting, handset: Handset, name: Str) -> Bool {
   claim result == is_due_withdrawal(state, posting, handset, name)
 
   held = handset.holds.get(name) else return false

@@ -10,7 +10,7 @@ spec fn ended_part(state: State, posting: Posting, name: Str, version: Version?)
   if part.replaced_at is not none and part.replaced_in <= since { part.kind } else { none }
 }
 
-spec fn is_due_withdrawal(state: State, posting: Posting, handset: Handset, name: Str) -> Bool {
+pub spec fn is_due_withdrawal(state: State, posting: Posting, handset: Handset, name: Str) -> Bool {
   handset.holds.get(name) is some(held)
     and (not is_on_offer(state, posting, name)
       or ended_part(state, posting, name, held.terms) is some(:terms)

@@ -11,6 +11,7 @@ import ./readiness
 import ./sales
 import ./state { database, State }
 import ./trails { Base, LastHoldings, Trail }
+import ./warnings
 
 pub fn add_routes(edit router: http.Router<Text>) { router.write("POST /sync", sync) }
 
@@ -22,15 +23,16 @@ fn sync(caller: SignedIn<Text>, request: Request, report: Report) -> Response {
   }
 
   claim before save_report(_, _, given) { identical(given, report) }
-  claim before reply(stored, agent, handset) {
+  claim before reply(stored, agent, handset, wants_warnings) {
     (any save_report(_, _, _) returned saved { identical(saved, some(handset)) })
       and stored.people.row(caller.id) is some(person)
       and person.job == :agent(agent.posting)
       and person.assigned_at == agent.assigned_at
+      and wants_warnings == report.warnings
   }
 
   claim if succeeds and not report.more {
-    any reply(_, _, _) returned made { identical(made, result) }
+    any reply(_, _, _, _) returned made { identical(made, result) }
   }
 
   claim if succeeds and report.more {
@@ -42,7 +44,10 @@ fn sync(caller: SignedIn<Text>, request: Request, report: Report) -> Response {
     else return http.empty(202)
 
   // Other writers needn't wait while the batch is chosen.
-  database.read(request, state => reply(state, access.agent(state, caller.id), handset))
+  database.read(
+    request,
+    state => reply(state, access.agent(state, caller.id), handset, report.warnings),
+  )
 }
 
 // The holdings that a report's list is applied to, unless it names a report that it may not.
@@ -198,12 +203,21 @@ fn record_sales(edit state: State, tx: Tx, posting: Posting, report: Report, han
   }
 }
 
-fn reply(state: State, agent: Agent, handset: Handset) -> Response {
+fn reply(state: State, agent: Agent, handset: Handset, wants_warnings: Bool) -> Response {
   claim result.bytes() is some(body) and body.size <= handset.max_bytes
-  claim result.status == 200 and result.bytes() == planner.next_batch(state, agent, handset).body()
+  claim result.status == 200
+
+  // The batch is the same whether or not warnings follow it.
+  spec chosen = planner.next_batch(state, agent, handset)
+  claim result.bytes()
+    == if wants_warnings {
+      chosen.body(warnings.after(state, agent.posting, handset, chosen))
+    } else {
+      chosen.body([])
+    }
 
   // `withdrawals-due` is set if there are any, and only ever to their number.
-  spec due_count = planner.next_batch(state, agent, handset).all_withdrawals().size
+  spec due_count = chosen.all_withdrawals().size
   spec header = http.HeaderToSet.of("withdrawals-due")
   claim if due_count > 0 {
     any Response.set_header(_, name, _) returned _ { identical(name, header) }
@@ -214,7 +228,8 @@ fn reply(state: State, agent: Agent, handset: Handset) -> Response {
   }
 
   batch = planner.next_batch(state, agent, handset)
-  var response = http.bytes(200, "application/x-ndjson", batch.body())
+  warned = if wants_warnings { warnings.after(state, agent.posting, handset, batch) } else { [] }
+  var response = http.bytes(200, "application/x-ndjson", batch.body(warned))
   response.set_header("changes-left", "{batch.changes_left()}")
   if batch.next_bytes() is some(size) { response.set_header("next-bytes", "{size}") }
 

@@ -2,7 +2,7 @@
 // keeps every accepted report. A twin agent sends the full report that each one stands for.
 import json
 import server/scenarios { Reply, TestClient, kill, start, wait }
-import ./phone { Phone, Report, Stored, differences, phone_of, plenty }
+import ./phone { Phone, Report, Stored, counts, differences, phone_of, plenty }
 import ./scene { manager_of, plan_form, supervisor_of, with_server }
 
 with scenarios
@@ -93,12 +93,7 @@ fn World.written(self, draft: Draft) -> Report {
   }
 }
 
-fn batch_of(reply: Reply) -> List<Text?> {
-  headers = ["changes-left", "next-bytes", "withdrawals-due"].map(
-    name => if reply.header_text.contains(name) { some(reply.header(name)) } else { none }
-  )
-  [some(copy reply.body)] + headers
-}
+fn batch_of(reply: Reply) -> List<Text?> { [some(copy reply.body)] + counts(reply) }
 
 // The twin is `items.2`, after the reader and Asha.
 fn World.shown(self, at: Int, fields: [Str]) -> List<Text> {

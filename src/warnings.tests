@@ -1,0 +1,200 @@
+// Asha's full report 1 holds all of r99 and r199, and then their offers grow too large for her.
+import json
+import server/scenarios { Reply, TestClient, wait }
+import ./phone { Phone, counts, phone_of, plenty, warning_of, withdrawals_due }
+import ./scene { amount_form, manager_of, supervisor_of, with_server }
+
+with scenarios
+
+const catalog = "/districts/sitapur/plans"
+const raised = 20_900
+
+data Scene { manager: TestClient, supervisor: TestClient, asha: Phone }
+
+fn after_report_1(steps: fn(edit Scene)) {
+  with_server(() => {
+    var scene = Scene {
+      manager: manager_of("sitapur"),
+      supervisor: supervisor_of("sitapur"),
+      asha: phone_of("asha"),
+    }
+
+    var bina = phone_of("bina")
+    for plan in ["r99", "r199"] { scene.publish(plan) }
+
+    // She stores what Bina was offered, so that her first report holds both plans.
+    expect scene.asha.store(bina.report(plenty).body) == "r99 r199" and scene.asha.sync() == ""
+    wait(1s)
+    steps(edit scene)
+  })
+}
+
+fn Scene.publish(self, plan: Str, is_reworded: Bool = false, price: Int = 19_900, days: Int = 28) {
+  description = if is_reworded { "x".repeat(600) } else { "28 din" }
+  hindi = json.object().put("name", "Pack").put("description", description)
+  form = json
+    .object()
+    .object("terms", json.object().put("validity_days", days))
+    .put("price_paise", price)
+    .put("commission_paise", 600)
+    .object("translations", json.object().object("hi", hindi))
+    .finish()
+  expect @manager.put("{catalog}/{plan}", form).status() is 200 | 201
+  wait(1s)
+}
+
+fn Scene.reword(self, plan: Str) { @publish(plan, is_reworded: true) }
+
+// `part` is "price" or "commission".
+fn Scene.set(self, plan: Str, part: Str, paise: Int, urgency: Str = "routine") {
+  terms = @manager.get("{catalog}/{plan}").text_at("terms_version")
+  form = amount_form(terms, paise, urgency)
+  expect @manager.put("{catalog}/{plan}/{part}", form).status() == 200
+  wait(1s)
+}
+
+fn Scene.raise(self, plan: Str, urgency: Str = "routine") { @set(plan, "price", raised, urgency) }
+
+fn Scene.reword_and_raise(self, plan: Str, urgency: Str = "routine") {
+  @reword(plan)
+  @raise(plan, urgency)
+}
+
+fn Scene.withdraw(self, plan: Str) { expect @manager.delete("{catalog}/{plan}").status() == 204 }
+
+fn Scene.ask(edit self, max_bytes: Int = 500) -> Reply { @asha.report(max_bytes, warnings: true) }
+
+// A short report without `holds`, which names the one before it. `fields` is any more of its JSON.
+fn Scene.send_short(self, number: Int, fields: Str) -> Reply {
+  start = `{"max_bytes":500,"number":` + "{number}" + `,"since":` + "{number - 1}"
+  @asha.client.post("/sync", start + fields + "}")
+}
+
+// A field of what her supervisor sees, as JSON.
+fn Scene.shown(self, field: Str) -> Text {
+  @supervisor.get("/districts/sitapur/agents").json_at("items.0.{field}")
+}
+
+test "a handset that asks is warned of a price whose offer doesn't fit" {
+  after_report_1(scene => {
+    scene.reword_and_raise("r199", "critical")
+    warned = scene.ask()
+    expect warned.body == `{"check_price":"r199"}` + "\n" and warned.body.size == 23
+    expect counts(warned) == [some("1"), some("709"), none]
+
+    for warnings in [none, some(false)] {
+      plain = scene.asha.report(500, warnings: warnings)
+      expect plain.body == "" and counts(plain) == counts(warned)
+    }
+
+    offer = scene.ask(999).body
+    expect offer.size == 709 and scene.asha.store(offer) == "r199"
+  })
+}
+
+test "a warning is only of a price, and only while its amount differs" {
+  after_report_1(scene => {
+    scene.reword("r199")
+    scene.set("r199", "commission", 700)
+    expect scene.ask().body == ""
+    scene.raise("r199")
+    expect scene.ask().body == warning_of("r199")
+    scene.set("r199", "price", 19_900)
+    expect scene.ask().body == ""
+  })
+}
+
+test "warnings follow the offers" {
+  after_report_1(scene => {
+    scene.reword_and_raise("r199")
+    scene.raise("r99")
+    reply = scene.ask()
+    expect reply.body.size == 71 and reply.header("changes-left") == "1"
+    expect reply.body[48..] == warning_of("r199") and scene.asha.store(reply.body[..48]) == "r99"
+  })
+}
+
+test "warnings go in the order of their offers" {
+  after_report_1(scene => {
+    scene.reword_and_raise("r199")
+    scene.reword_and_raise("r99", "critical")
+    reply = scene.ask()
+    expect reply.body == warning_of("r99") + warning_of("r199") and reply.body.size == 45
+    expect counts(reply) == [some("2"), some("708"), none]
+  })
+}
+
+test "a plan that's due a withdrawal, or isn't held, gets no warning" {
+  after_report_1(scene => {
+    scene.withdraw("r199")
+    for plan in ["r199", "r299"] { scene.publish(plan, is_reworded: true, price: raised) }
+    reply = scene.ask()
+    expect reply.body == `{"withdraw":"r199"}` + "\n"
+    expect withdrawals_due(reply) == 1 and reply.header("changes-left") == "2"
+  })
+}
+
+test "new terms at the same price get no warning, and a warned plan stays sellable" {
+  after_report_1(scene => {
+    scene.publish("r199", is_reworded: true, days: 24)
+    expect scene.ask().body == ""
+    scene.raise("r199")
+    expect scene.ask().body == warning_of("r199")
+    expect scene.shown("can_sell") == `["r199","r99"]`
+    expect scene.shown("outdated_prices.size") == "1"
+    expect scene.shown("outdated_prices.0.plan") == `"r199"`
+  })
+}
+
+test "each short report asks for itself, and a piece gets no warning" {
+  after_report_1(scene => {
+    scene.reword_and_raise("r199")
+    expect scene.send_short(2, `,"warnings":true`).body == warning_of("r199")
+    plain = scene.send_short(3, "")
+    expect plain.status() == 200 and plain.body == ""
+    piece = scene.send_short(4, `,"warnings":true,"more":true`)
+    expect piece.status() == 202 and piece.body == "" and counts(piece) == [none, none, none]
+    for value in [`"yes"`, `"true"`, "null", "1", "0", "[]"] {
+      expect scene.send_short(5, `,"warnings":` + value).status() == 400
+    }
+
+    // Nor is it carried over from a piece.
+    expect scene.send_short(5, "").body == ""
+  })
+}
+
+test "warnings stay within the limit, where a shorter one may pass a more useful one" {
+  after_report_1(scene => {
+    for plan in ["r199", "r99"] { scene.reword_and_raise(plan) }
+    expect scene.ask(45).body == warning_of("r199") + warning_of("r99")
+    expect scene.ask(each(23, 44)).body == warning_of("r199")
+    expect scene.ask(22).body == warning_of("r99")
+    expect scene.ask(each(0, 21)).body == ""
+  })
+}
+
+test "a warning never takes the room of a less useful offer" {
+  after_report_1(scene => {
+    scene.reword_and_raise("r199", "critical")
+    scene.raise("r99")
+    offer = scene.asha.report(48).body
+    expect offer.size == 48 and scene.ask(70).body == offer
+    expect scene.ask(71).body == offer + warning_of("r199")
+    expect scene.ask(47).body == warning_of("r199") + warning_of("r99")
+  })
+}
+
+test "a warning may use the room that's too small for a withdrawal" {
+  after_report_1(scene => {
+    long_name = "p".repeat(40)
+    scene.publish(long_name)
+    expect scene.asha.sync() == long_name
+    scene.withdraw(long_name)
+    scene.raise("r99")
+
+    // The withdrawal takes 56 bytes, and r99's price would fit but has to wait for it.
+    reply = scene.ask(55)
+    expect reply.body == warning_of("r99") and counts(reply) == [some("2"), some("56"), some("1")]
+    expect scene.asha.store(scene.ask(56).body) == "-{long_name}"
+  })
+}
