@@ -4,7 +4,7 @@ import json
 import time
 import server/scenarios { TestClient, wait }
 import ./model { Edition, Held, Model, languages, parts_in, plan_names }
-import ./phone { Phone, phone_of, plenty, withdrawals_due }
+import ./phone { Phone, counts, phone_of, plenty, warning_of, withdrawals_due }
 import ./scene {
   agent_form, amount_form, manager_of, plan_form, supervisor_of, the_admin, translation_form,
   with_server,
@@ -24,7 +24,7 @@ type Step =
   | withdraw(near: Of2, plan: Of3)
   | sync(agent: Of2, limit: Limit, is_reply_lost: Bool, is_short: Bool)
   | lose_part(agent: Of2, plan: Of3, part: Of4)
-  | sell(agent: Of2, plan: Of3, count: Of4, is_short: Bool)
+  | sell(agent: Of2, plan: Of3, count: Of4, is_short: Bool, warnings: Bool)
   | wait(days: Of4)
   | reassign(agent: Of2, district: Of2, language: Of2)
   | replace_token(agent: Of2, is_new_handset: Bool)
@@ -102,6 +102,9 @@ fn Agent.sync(edit self, model: Model, limit: Limit, is_reply_lost: Bool, is_sho
   expect reply.body == fitting and reply.header("changes-left") == "{queue.size - sent.size}"
   if next_bytes is some(size) { expect reply.header("next-bytes") == "{size}" }
   expect withdrawals_due(reply) == queue.count(change => change.starts_with("-"))
+
+  // A warning takes 20 bytes and a price 44, so it's the smallest limits that get most warnings.
+  for room in [limit, limit % 90] { @check_warnings(model, queue, room, is_short) }
   @acknowledged = @held
   if is_reply_lost { return }
 
@@ -116,6 +119,23 @@ fn Agent.sync(edit self, model: Model, limit: Limit, is_reply_lost: Bool, is_sho
   }
 }
 
+// A report that asks for warnings gets the reply of one that doesn't, and then those that fit.
+fn Agent.check_warnings(edit self, model: Model, queue: [Text], limit: Int, is_short: Bool) {
+  plain = @phone.report(limit, is_short)
+  var scratch = copy @phone, expected = copy plain.body
+  sent = scratch.store(plain.body)
+  for plan in queue {
+    if plan.starts_with("-") or sent.words().has(plan) { continue }
+    line = warning_of(plan)
+    if model.is_due_warning(@held, plan, @language) and expected.size + line.size <= limit {
+      expected.add(line)
+    }
+  }
+
+  warned = @phone.report(limit, is_short, warnings: true)
+  expect warned.body == expected and counts(warned) == counts(plain)
+}
+
 fn Agent.lose_part(edit self, plan: Str, part: Of4) {
   edit versions = @phone.holds.get(plan) else return
   versions[part] = none
@@ -124,11 +144,11 @@ fn Agent.lose_part(edit self, plan: Str, part: Of4) {
 }
 
 // The sale is reported at once, and again in each later report.
-fn Agent.sell(edit self, edit model: Model, plan: Str, count: Int, is_short: Bool) {
+fn Agent.sell(edit self, edit model: Model, plan: Str, count: Int, is_short: Bool, warnings: Bool) {
   if not model.can_sell(@held, plan, @language) { return }
   day = time.Date.of(2027, 3, 1)?.plus_days(model.day()) else panic("that's a date")
   @phone.sell(plan, count, "{day}")
-  _ = @phone.report(is_short: is_short)
+  _ = @phone.report(0, is_short, warnings)
   @acknowledged = @held
 
   edit counted = @counted.get_or_insert((plan, model.day()), 0)
@@ -206,9 +226,9 @@ fn World.run(edit self, step: Step) {
       agent.sync(@districts[agent.district].model, limit, is_reply_lost, is_short)
     }
     :lose_part(at, plan, part) => @agents[at].lose_part(plan_names[plan], part)
-    :sell(at, plan, count, is_short) => {
+    :sell(at, plan, count, is_short, warnings) => {
       edit agent = @agents[at]
-      agent.sell(edit @districts[agent.district].model, plan_names[plan], count, is_short)
+      agent.sell(edit @districts[agent.district].model, plan_names[plan], count, is_short, warnings)
     }
     :wait(days) => @wait(25h * days)
     :reassign(at, district, language) => @reassign(at, district, languages[language])

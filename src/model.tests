@@ -87,6 +87,11 @@ pub fn Model.is_outdated(self, held: Held, plan: Str, language: Str) -> Bool {
   @price_on_offer(plan, language) != price.value
 }
 
+// For a plan whose offer is left out of the batch.
+pub fn Model.is_due_warning(self, held: Held, plan: Str, language: Str) -> Bool {
+  @is_outdated(held, plan, language) and not @is_due_withdrawal(held, plan, language)
+}
+
 pub fn Model.has_outdated_terms(self, held: Held, plan: Str, language: Str) -> Bool {
   terms = held.get((plan, "terms")) else return false
   not @is_offered(plan, language) or @current(plan, "terms") != terms

@@ -13,7 +13,15 @@ type Listing = unlisted | dropped | whole | without_price
 
 // A report's number is `ahead` of the one below the last, and it names the one that's `back` + 1
 // below its own.
-data Draft { ahead: Of4, back: Of4?, is_piece: Bool, a: Listing, b: Listing, has_room: Bool }
+data Draft {
+  ahead: Of4,
+  back: Of4?,
+  is_piece: Bool,
+  a: Listing,
+  b: Listing,
+  has_room: Bool,
+  warnings: Bool?,
+}
 
 type Step = report(Draft) | reports(Draft, Draft) | replace_token | restart
 
@@ -88,6 +96,7 @@ fn World.written(self, draft: Draft) -> Report {
     number: max(number, 0),
     since: draft.back.map(back => number - 1 - back),
     more: draft.is_piece,
+    warnings: draft.warnings,
     max_bytes: if draft.has_room { plenty } else { 0 },
     holds,
   }
@@ -115,7 +124,8 @@ fn World.send(edit self, draft: Draft) {
       expect reply.status() == 202 and batch_of(reply) == [some(""), none, none, none]
     } else {
       @twin.holds = holds
-      expect reply.status() == 200 and batch_of(reply) == batch_of(@twin.report(report.max_bytes))
+      expect reply.status() == 200
+        and batch_of(reply) == batch_of(@twin.report(report.max_bytes, warnings: draft.warnings))
     }
   }
 

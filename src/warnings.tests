@@ -1,5 +1,6 @@
 // Asha's full report 1 holds all of r99 and r199, and then their offers grow too large for her.
 import json
+import tasks
 import server/scenarios { Reply, TestClient, wait }
 import ./phone { Phone, counts, phone_of, plenty, warning_of, withdrawals_due }
 import ./scene { amount_form, manager_of, supervisor_of, with_server }
@@ -196,5 +197,21 @@ test "a warning may use the room that's too small for a withdrawal" {
     reply = scene.ask(55)
     expect reply.body == warning_of("r99") and counts(reply) == [some("2"), some("56"), some("1")]
     expect scene.asha.store(scene.ask(56).body) == "-{long_name}"
+  })
+}
+
+test "a reply that races with a plan's return either warns of it or withdraws it" {
+  after_report_1(scene => {
+    scene.reword_and_raise("r199")
+    report = scene.asha.next_report(500, warnings: true)
+    bodies = simulate(only: [], () => tasks.map_index(2, i => if i == 0 {
+      scene.withdraw("r199")
+      scene.publish("r199", is_reworded: true, price: raised)
+      ""
+    } else {
+      scene.asha.client.post("/sync", report).body
+    }))
+
+    expect [warning_of("r199"), `{"withdraw":"r199"}` + "\n"].has(bodies[1])
   })
 }
