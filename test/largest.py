@@ -48,9 +48,10 @@ def enroll(**job):
     return json.loads(call("enroll", ADMIN, "POST", "/people", {"name": "A", "job": job}, 201))["token"]
 
 
-def sync(agent, max_bytes, holds, sales={}, due=None, number=1, **since):
-    report = {"number": number, "max_bytes": max_bytes, "holds": holds, "sales": sales, **since}
-    batch = call("sync", agent, "POST", "/sync", report, due=due)
+def sync(agent, max_bytes, holds, sales={}, due=None, number=1, **fields):
+    report = {"number": number, "max_bytes": max_bytes, "holds": holds, "sales": sales, **fields}
+    label = "sync with warnings" if fields.get("warnings") else "sync"
+    batch = call(label, agent, "POST", "/sync", report, due=due)
     assert len(batch) <= max_bytes
     return [json.loads(line) for line in batch.splitlines()]
 
@@ -153,6 +154,19 @@ def main():
         assert sync(agents[1], LARGEST_LIMIT, {}, due=2000, number=106, since=105) == lines
         drops = dict.fromkeys(too_much)
         assert sync(agents[2], LARGEST_LIMIT, drops, number=106, since=104) == lines[2000:]
+
+        # Every price is outdated, and its offer is as large as any can be.
+        holds = {offer["plan"]: [offer[part][0] for part in PARTS] for offer in lines[2000:]}
+        cheaper = {**largest_draft(7, ["l0"]), "price_paise": 100}
+        for plan in PLANS:
+            call("publish", manager, "PUT", f"{CATALOG}/{plan}", cheaper)
+        warnings = [{"check_price": plan} for plan in PLANS]  # of 59 bytes each
+        assert sync(agents[3], 5_900, holds, number=106, warnings=True) == warnings[:100]
+        too_much.update(holds)
+        for max_bytes, warned in [(56_000 + 5_900, 100), (LARGEST_LIMIT, 0)]:
+            plain = sync(agents[3], max_bytes, too_much, sales, due=1000, number=107)
+            lines = sync(agents[3], max_bytes, too_much, sales, due=1000, number=107, warnings=True)
+            assert lines == plain + warnings[:warned]
         server.terminate()
         assert server.wait(20) == 0
     finally:
