@@ -72,10 +72,13 @@ pub data Batch {
   offers_left: List<Change>,
 }
 
-pub fn Batch.size(self) -> Int {
-  claim result == total_bytes(@withdrawals) + total_bytes(@offers)
+pub spec fn Batch.size(self) -> Int { total_bytes(@withdrawals) + total_bytes(@offers) }
 
-  @withdrawals.sum(change => change.line.size) + @offers.sum(change => change.line.size)
+pub fn Batch.room_left(self, limit: Size) -> Size {
+  proved require @size() <= limit
+  claim result == limit - @size()
+
+  limit - @withdrawals.sum(change => change.line.size) - @offers.sum(change => change.line.size)
 }
 
 pub spec fn Batch.all_withdrawals(self) -> [Change] { @withdrawals + @withdrawals_left }

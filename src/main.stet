@@ -26,6 +26,11 @@
 //   that, and signal.tests tries the handset's rule.
 // - A piece gets an offer, or changes what a supervisor sees. The claims in sync.stet rule that
 //   out.
+// - An agent is warned of a price that isn't outdated, or of a plan that the same reply offers or
+//   withdraws. `warnings.never_mislead` rules that out.
+// - A warning displaces a change, or reaches a handset that didn't ask. `sync.reply` has claims
+//   against that.
+// - Asking for warnings changes a header, or what a supervisor sees. district.tests checks that.
 
 import cores
 import settings

@@ -209,12 +209,10 @@ fn reply(state: State, agent: Agent, handset: Handset, wants_warnings: Bool) -> 
 
   // The batch is the same whether or not warnings follow it.
   spec chosen = planner.next_batch(state, agent, handset)
-  claim result.bytes()
-    == if wants_warnings {
-      chosen.body(warnings.after(state, agent.posting, handset, chosen))
-    } else {
-      chosen.body([])
-    }
+  claim if not wants_warnings { result.bytes() == chosen.body([]) }
+  claim if wants_warnings {
+    result.bytes() == chosen.body(warnings.after(state, agent.posting, handset, chosen))
+  }
 
   // `withdrawals-due` is set if there are any, and only ever to their number.
   spec due_count = chosen.all_withdrawals().size
@@ -229,7 +227,9 @@ fn reply(state: State, agent: Agent, handset: Handset, wants_warnings: Bool) -> 
 
   batch = planner.next_batch(state, agent, handset)
   warned = if wants_warnings { warnings.after(state, agent.posting, handset, batch) } else { [] }
-  var response = http.bytes(200, "application/x-ndjson", batch.body(warned))
+  lines = batch.body(warned)
+  prove lines.size <= handset.max_bytes
+  var response = http.bytes(200, "application/x-ndjson", lines)
   response.set_header("changes-left", "{batch.changes_left()}")
   if batch.next_bytes() is some(size) { response.set_header("next-bytes", "{size}") }
 
