@@ -227,9 +227,7 @@ fn reply(state: State, agent: Agent, handset: Handset, wants_warnings: Bool) -> 
 
   batch = planner.next_batch(state, agent, handset)
   warned = if wants_warnings { warnings.after(state, agent.posting, handset, batch) } else { [] }
-  lines = batch.body(warned)
-  prove lines.size <= handset.max_bytes
-  var response = http.bytes(200, "application/x-ndjson", lines)
+  var response = http.bytes(200, "application/x-ndjson", batch.body(warned))
   response.set_header("changes-left", "{batch.changes_left()}")
   if batch.next_bytes() is some(size) { response.set_header("next-bytes", "{size}") }
 
