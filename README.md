@@ -35,10 +35,13 @@ api "$MANAGER" PUT /districts/sitapur/plans/r199/price \
 api "$SUPERVISOR" GET '/districts/sitapur/agents?outdated=true'
 api "$AGENT" POST /sync '{"number":3,"max_bytes":60,"holds":'"$HOLDS"'}'
 
+# With too little room for the price, she can still be warned of it.
+api "$AGENT" POST /sync '{"number":4,"max_bytes":30,"warnings":true,"holds":'"$HOLDS"'}'
+
 # A short report lists only the plans that differ from an earlier one, or none if nothing does.
-api "$AGENT" POST /sync '{"number":4,"since":3,"max_bytes":60,
+api "$AGENT" POST /sync '{"number":5,"since":4,"max_bytes":60,
   "holds":{"r199":["ezCRX9f9","uMd5153l","sjncEnvE","IqGpm7+5"]}}'
-api "$AGENT" POST /sync '{"number":5,"since":4,"max_bytes":60}'
+api "$AGENT" POST /sync '{"number":6,"since":5,"max_bytes":60}'
 api "$SUPERVISOR" GET '/districts/sitapur/agents?outdated=false'
 ```
 
@@ -74,6 +77,7 @@ It sends a report:
 | `sales` | Optional. Each day's totals so far, as `{"2027-01-06": {"r199": 3}}`. They're safe to repeat |
 | `since` | Optional. The number of an earlier report, which makes this a short report |
 | `more` | Optional. With `true`, this is a piece |
+| `warnings` | Optional. With `true`, the reply may end with warnings. Any value but `true` or `false` gets 400 |
 
 The reply has one line of JSON for each change, so if the signal drops, the lines that arrived whole
 can still be used. A line withdraws a plan, or has all the parts of it that the handset lacks, each
@@ -82,7 +86,7 @@ as `[version, value]`. The parts are `terms`, `price_paise`, `commission_paise` 
 {"withdraw":"r99"}
 {"plan":"r199","price_paise":["uMd5153l",20900]}
 ```
-The header `changes-left` counts the lines that weren't sent, and `next-bytes` is the size of the
+The header `changes-left` counts the changes that weren't sent, and `next-bytes` is the size of the
 most useful one. The handset stores each line whole. A change is sent again until a report shows it.
 
 The header `withdrawals-due` counts the withdrawals that the report is due, whether they're in this
@@ -97,11 +101,27 @@ before the plan last came on offer in that language. A part that has come back h
 old commission doesn't count. The plan now on offer is then due too, as for a handset that holds
 none of it. So one batch may withdraw a plan and then offer it, and lines are stored in order.
 
+### Warnings
+If a report has `"warnings":true`, its reply's withdrawals and offers are followed by lines like this:
+```text
+{"check_price":"r199"}
+```
+A plan is due one, whatever its urgency, if its offer is left out of this batch, the handset holds a
+price for it that a supervisor would see as outdated, and it isn't due a withdrawal. **The handset
+shows its agent the warnings of its latest 200 reply.**
+
+Warnings go in the order of their plans' offers, in whatever room the batch leaves of `max_bytes`.
+One that doesn't fit is left out, so a reply without a warning doesn't mean that a price is right.
+
+A warning isn't a change. It isn't acknowledged, the three headers take no account of it, and the
+plan stays as sellable as it was. A report without `warnings`, or with `false`, gets none, and nor
+does a piece.
+
 ### Short reports and pieces
 With `since`, `holds` lists only the plans that differ from that report, each with all four versions,
 or as `null` if it's no longer held. With no changes, it may be left out. The report stands for the
 holdings of report `since` with those changes, whatever arrived in between, and is treated as a full
-report of them. Sales and `max_bytes` aren't carried over.
+report of them. Sales, `max_bytes` and `warnings` aren't carried over.
 
 `since` may name the agent's last accepted report, or the one that it named, even after a restart, a
 move or a change of language. Any other gets 409 `full_report_needed`. So does a report from before
@@ -127,7 +147,7 @@ than 2,000 plans. A well-formed one that's late gets `late_report`, whatever it 
 report changes nothing: its number isn't used up, and its sales don't count.
 
 ## What goes first
-1. Withdrawals, best seller first. Nothing else is sent until they all fit.
+1. Withdrawals, best seller first. Nothing is offered until they all fit.
 2. Critical changes, and then the others. Within each group, whichever has waited longest goes
    first. High urgency gives a head start of 72 hours. The district's best seller over the last
    seven days gets 48 hours, and other plans their share of that. Ties go by name.
@@ -145,14 +165,16 @@ parsed. Signing in, finding the route and parsing are only tested.
 
 | Proved | Only tested |
 |-|-|
-| A piece that's accepted gets 202 and an empty body. Any other reply's body is the batch for the caller's own district, language and report, and is never over that report's `max_bytes`. | The headers `changes-left` and `next-bytes`, and that a piece gets none of the three. |
+| A piece that's accepted gets 202 and an empty body. Any other reply's body is the batch for the caller's own district, language and report, followed by warnings only if it asked, and is never over that report's `max_bytes`. | The headers `changes-left` and `next-bytes`, and that a piece gets none of the three. |
 | The route sets `withdrawals-due` exactly when the report is due any, and to their number, sent or left. | That the header reaches the handset as it was set. |
 | Withdrawals come first, and nothing is offered unless every withdrawal that's due, as above, is sent. No other plan is withdrawn. | |
 | A plan that's held with terms that this district published, and its price and local translation for them, is due a withdrawal exactly when it isn't sellable. | |
 | An offer has the current version and value of each part that the handset lacks, and no other part. After a withdrawal, that's all four. A plan's price, commission and translations are always marked as for its current terms. | That a part which was written for replaced terms is refused. |
-| Each line is JSON that reads back as its withdrawal or offer. No plan is withdrawn twice or offered twice. | That the JSON looks as it does above. |
+| Each line is JSON that reads back as its withdrawal, offer or warning. No plan is withdrawn twice, offered twice or warned of twice. | That the JSON looks as it does above. |
 | Every withdrawal or offer that's due is sent, unless it's too large for the room that remains, or is an offer behind a withdrawal that is. | |
-| Lines go in the order above, with those weights, and no offer is crowded out by a less useful one. Within a batch, a critical offer never follows one that isn't, and no other passes one that has waited over five days longer. One that never fits waits for ever. | What the order is worked out from: each plan's share of the week's sales, when a part was first published and how urgently, and when an agent was posted. Ties. |
+| Withdrawals and offers go in the order above, with those weights, and no offer is crowded out by a less useful one. Within a batch, a critical offer never follows one that isn't, and no other passes one that has waited over five days longer. One that never fits waits for ever. | What the order is worked out from: each plan's share of the week's sales, when a part was first published and how urgently, and when an agent was posted. Ties. |
+| A warning is only of a held price that's outdated, whose offer is left, and never of a plan that the reply offers or that's due a withdrawal. Each one that's due is sent if the report asks, unless it's too large for the room that remains. | The order of the warnings, and so which of them get the room. |
+| For a saved report, the withdrawals, the offers and `withdrawals-due` are the same with warnings or without. | That asking changes neither of the other two headers, the sales that count, nor what a supervisor sees. |
 
 **What a supervisor is shown**
 
@@ -190,7 +212,7 @@ has ever had share a version, which is the first 48 bits of a hash. A clash is s
 happen between two districts, or with a part that was saved before whole hashes were kept.
 
 The tests also compare the server with a plain model of two districts, in which agents move, change
-language and get new tokens. Another model checks short reports and pieces against a twin agent's full
-reports, and a handset keeps its rule over a signal that loses, repeats and delays. They race reports
-against each other, crashes and disk faults. test/largest.py runs the largest catalog and reports
-through the built program.
+language, get new tokens and ask for warnings. Another model checks short reports and pieces against
+a twin agent's full reports, and a handset keeps its rule over a signal that loses, repeats and
+delays. They race reports against each other, crashes and disk faults. test/largest.py runs the
+largest catalog and reports through the built program.
