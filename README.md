@@ -157,24 +157,26 @@ plan was published or the agent was posted, whichever is later. A line is as urg
 urgent change that the handset missed. One that doesn't fit is passed over for smaller ones.
 
 ## What's proved, and what's tested
-The proofs hold for every input on which the code returns, given that the server library and its
-store work as they say. They start from a caller who is signed in and a request that has been
-parsed. Signing in, finding the route and parsing are only tested.
+The proofs start from a caller who is signed in and a request that has been parsed, and assume that
+the server library and its store work as they say. Signing in, finding the route and parsing are only
+tested. So is that a valid request gets its answer, and not an error or a timeout.
 
 **What a handset is sent**
 
 | Proved | Only tested |
 |-|-|
-| A piece that's accepted gets 202 and an empty body. Any other reply's body is the batch for the caller's own district, language and report, followed by warnings only if it asked, and is never over that report's `max_bytes`. | The headers `changes-left` and `next-bytes`, and that a piece gets none of the three. |
+| A piece that's accepted gets 202 and an empty body. A 200 reply's body is the batch for the caller's own district, language and report, followed by warnings only if it asked. It's never over that report's `max_bytes`, though an error may be. | The headers `changes-left` and `next-bytes`, and that a piece gets none of the three. |
 | The route sets `withdrawals-due` exactly when the report is due any, and to their number, sent or left. | That the header reaches the handset as it was set. |
 | Withdrawals come first, and nothing is offered unless every withdrawal that's due, as above, is sent. No other plan is withdrawn. | |
-| A plan that's held with terms that this district published, and its price and local translation for them, is due a withdrawal exactly when it isn't sellable. | |
+| If a handset holds a plan's terms with a matching price and local translation, all published by this district, the plan is either sellable or due a withdrawal, and never both. | |
 | An offer has the current version and value of each part that the handset lacks, and no other part. After a withdrawal, that's all four. A plan's price, commission and translations are always marked as for its current terms. | That a part which was written for replaced terms is refused. |
 | Each line is JSON that reads back as its withdrawal, offer or warning. No plan is withdrawn twice, offered twice or warned of twice. | That the JSON looks as it does above. |
 | Every withdrawal or offer that's due is sent, unless it's too large for the room that remains, or is an offer behind a withdrawal that is. | |
-| Withdrawals and offers go in the order above, with those weights, and no offer is crowded out by a less useful one. Within a batch, a critical offer never follows one that isn't, and no other passes one that has waited over five days longer. One that never fits waits for ever. | What the order is worked out from: each plan's share of the week's sales, when a part was first published and how urgently, and when an agent was posted. Ties. |
+| Withdrawals and offers go in the order above, with those weights, and no offer is crowded out by a less useful one. Within a batch, critical offers go first, and only a critical one can pass an offer that has waited over five days longer. | What the order is worked out from: each plan's share of the week's sales, when a part was first published and how urgently, and when an agent was posted. Ties. |
 | A warning is only of a held price that's outdated, whose offer is left, and never of a plan that the reply offers or that's due a withdrawal. Each one that's due is sent if the report asks, unless it's too large for the room that remains. | The order of the warnings, and so which of them get the room. |
 | For a saved report, the withdrawals, the offers and `withdrawals-due` are the same with warnings or without. | That asking changes neither of the other two headers, the sales that count, nor what a supervisor sees. |
+
+Nothing promises that a change arrives. One that never fits waits for ever.
 
 **What a supervisor is shown**
 
@@ -182,10 +184,13 @@ parsed. Signing in, finding the route and parsing are only tested.
 |-|-|
 | A district's agents are shown to its supervisors, and anyone else gets a refusal that doesn't depend on what's stored. | That no other reply gives away what an agent holds, or another district's catalog. Who may read a catalog, or the list of people. |
 | Each agent shown is in that district and meets the filter, and is shown with all that they can sell and all their outdated prices and terms, and nothing else. | That the pages leave no agent out. The order of the lists, and their JSON. |
-| A plan is sellable exactly when it's on offer, and the agent's saved report has terms, a price for those terms and a translation of them into the agent's language, none of which had ended before the plan last came on offer. | |
+| A plan is shown as sellable exactly when it's on offer, and the agent has acknowledged terms, a price for them and a translation of them into the agent's language. This district must have published all three, and none may have ended before the plan last came on offer. | |
 | A held price is outdated exactly when it isn't known to be the amount on offer, and it's shown with the amounts that were recorded. | |
 | Held terms are outdated exactly when their version isn't the one on offer to that agent. | |
-| An agent who has acknowledged a plan's current parts can sell it, and neither its price nor its terms are shown as outdated. This assumes that those parts' versions differ, and rests on the record of versions below. | |
+| An agent who has acknowledged a plan's current parts can sell it, and neither its price nor its terms are shown as outdated. This relies on the record of versions, and the check that they differ, both below. | |
+
+"Sellable" is what the supervisor sees, and the proofs don't cover what a handset sells. After a move
+or a change of language, a held plan may be neither sellable nor withdrawn, so its handset may sell it.
 
 A plan that came back on offer before the service began to count its changes is treated as if it had
 never been withdrawn, for handsets as well as supervisors.
@@ -194,18 +199,19 @@ never been withdrawn, for handsets as well as supervisors.
 
 | Proved | Only tested |
 |-|-|
-| No route lets anyone but the admin change people, or anyone but a district's managers change its plans. | That their valid requests are accepted. |
+| No route lets anyone but the admin change people, or anyone but a district's managers change its plans. | |
 | Saving a plan records what each of its versions stands for, when the old ones were replaced, and since which change it's been on offer in each language. The record of current parts is true in a new store, and no route makes it untrue. Data that an earlier build saved isn't checked again. | That the routes save the plan or part that was sent, and how a version is computed. |
-| Publishing keeps, for each part that stays, when it was first published and when it was last urgent. | That a publication's own urgency is recorded. |
-| Saving a well-formed report refuses it exactly when it isn't an agent's, is late, names a report that can't be named, or is short and would stand for over 2,000 plans. It then changes nothing. | Which error it gets. |
-| Unless it's a piece, a report is saved with its number and limit, and with the holdings that it lists, applied to those of the report that it names. The batch is chosen for what was saved. No route replaces it, except with the same agent's whose number is no lower than their last report or piece, and only the admin removes it. | That a short report gets the same bytes as its full report, which may list the plans in another order, and that the same sales count. That an answered report outlasts a crash. |
-| After a report is saved, the one that it named can still be named, and so can it, unless its number has had other holdings or is from an earlier build. No other can. Saving a report never makes a used number stand for other holdings. | That a handset which keeps its rule therefore never needs its full list again. That a move or a change of language leaves both nameable, and that an earlier build's report isn't. |
+| A plan that's published over an earlier one doesn't forget when each part that they both have was first published, or that it has been urgent. | That the routes publish over the saved plan. That a part is marked as urgent as its publication said, and no more. |
+| If the store can save, a well-formed report is refused only when it isn't an agent's, is late, names a report that can't be named, or would stand for over 2,000 plans. Those are always refused, and change nothing. | Which error it gets. |
+| Unless it's a piece, a report is saved with its number and limit, and with the holdings that it lists, applied to those of the report that it names. The batch is chosen for what was saved. Only the same agent can replace it, and never with a late report. Only the admin can remove it. | That a short report gets the same bytes as its full report, which may list the plans in another order, and that the same sales count. That an answered report outlasts a crash. |
+| After a report is saved, the next may name the one that it named. It may also name the report itself, unless that number has had other holdings or is from an earlier build. It may name no other. Saving a report never makes a used number stand for other holdings. | That a handset which keeps its rule therefore never needs its full list again. That a move or a change of language leaves both nameable, and that an earlier build's report isn't. |
 | A piece changes none of the people, catalogs, acknowledged holdings or sales, which are all that a supervisor's page is made from. | |
 | No route replaces an agent's token and leaves a report of theirs that can be named. | That a new token forgets what they acknowledged. |
-| A sale never counts twice. No route raises a district's count, except by the rise in the total of the agent who reports there. None lowers or forgets a total from the week while its agent is enrolled. | Which of a report's sales are counted, and which days make up the week. |
+| An agent who repeats a day's total adds nothing, since a district's count rises only as the total of an agent who reports there does. An agent's totals for the week are never lowered or forgotten while they're enrolled. | Which of a report's sales are counted, and which days make up the week. |
 
-The proof about sales stops at the week's edge. If the clock is set back into days that have been
-dropped, an agent who has moved could have those days' sales counted again.
+A sale can still count twice in two ways. Someone who's dismissed and enrolled again is a new agent,
+whose repeated totals count again. And if the server's clock is set back into days that have left the
+week, an agent who has moved could have those days' sales counted again.
 
 **Checked at run time,** on each change: the quotas, and that no two parts that a district's plan
 has ever had share a version, which is the first 48 bits of a hash. A clash is still assumed not to
