@@ -43,8 +43,8 @@ Each of these was seen, and could hurt a user. The plans are as in TICKET.md's c
    ignore the first reply.
 5. **Sales can count twice, in two ways that are already noted.** An agent reports 3 of r99, is
    dismissed and enrolled again, and repeats that total. r99 then outranks a plan that sold 5. A total
-   also counts again if its agent has moved, sold there over a week later and come back, and the
-   server's clock is then set back to that total's day (seen in a test of the sales tables alone).
+   also counts again if its agent moves and sells there over a week later, the server's clock is set
+   back to that total's day, and the agent then moves back (seen in a test of the sales tables alone).
 6. **A withdrawal from before the service counted changes is never heard,** as README.md says. Under
    the build at 4f678fc, withdraw a plan that she holds, and publish it with other terms and another
    price. After the upgrade, she gets no withdrawal, and is shown as able to sell it, and outdated.
