@@ -48,3 +48,60 @@ Each of these was seen, and could hurt a user. The plans are as in TICKET.md's c
 6. **A withdrawal from before the service counted changes is never heard,** as README.md says. Under
    the build at 4f678fc, withdraw a plan that she holds, and publish it with other terms and another
    price. After the upgrade, she gets no withdrawal, and is shown as able to sell it, and outdated.
+
+## 2027-01-07, a second review, at 0679c6a
+
+**No bug found.** This one looked where the review above didn't.
+
+### What was tried
+- Waits of seconds to months. A new model, which keeps each plan's whole history, agreed with the
+  server on a simulated clock about the body and `changes-left` of 3,794 reports, of which 2,815 had
+  several offers to rank. They came among urgencies, sales over India's midnights and the week's
+  end, moves, changes of language and power cuts. It noticed when 48 hours was made 44 in a copy.
+- A thin signal's HTTP: a trickled, chunked, cut or half-closed request, HTTP/1.0, pipelining, and
+  requests for gzip or a range. No body was over its limit, and a cut report changed nothing.
+- Keys that appear twice, odd dates, numbers, versions, paths and filters, reports with 40,000 days
+  or 80,000 plans of sales, and the admin's repeats under an idempotency key.
+- 6,400 reports, each sent as soon as a publication or withdrawal was answered. None was stale.
+- Data put back from an older copy, a journal that can't grow, and ten kills among 1,500 agents with
+  1,000 plans, some while the journal was rewritten. Every answered report could still be named.
+- Bursts of up to 2,000 reports, and reports beside 48 slow lists of agents.
+
+### For the owner to decide
+Each of these was seen, and could hurt a user. The plans are as in TICKET.md's cases, and the numbers
+go on from the review above.
+
+7. **The headers take more room than NOTES.md says.** It has a handset leave about 170 bytes, or 190
+   with `withdrawals-due`. With `next-bytes`, as whenever a change is left, 205 and 224 bytes come
+   before the body, counting the status line. A handset that leaves just what NOTES.md says can lose
+   the last line of a full batch, and will get the same batch when it tries again.
+8. **A new token hides an outdated agent.** Raise r199 as critical and withdraw r99, and she's listed
+   under `outdated=true`. Replace her token, and she's under `outdated=false` until she reports,
+   with a null `reported_at` and nothing sellable. Her old handset still has both plans, and can no
+   longer hear of either change. NOTES.md says that a new token forgets what she acknowledged.
+9. **Critical new terms get no warning.** Reword r199 and cut it to 14 days, as critical, at the same
+   price. With `max_bytes` 500 and `"warnings":true`, she gets an empty body each time, and goes on
+   promising 28 days. Only her supervisor is told. TICKET.md's case 6 asks for this.
+10. **One bad sales figure keeps a handset from its withdrawals.** Withdraw r99. A report with a total
+    of -1 for r199 gets 400, and so does one with a total over 1,000,000, or a day such as `2027-02-30`
+    or `२०२७-०१-०७`. A handset that repeats its totals hears nothing until it stops sending that one.
+    A day outside the week is ignored instead.
+11. **In a burst, a report is saved but gets no batch.** With 1,000 plans, 600 new handsets that
+    report at once get 69 replies of 504 within 0.2 s, and 2,000 get 1,140. Each of those reports was
+    accepted, and its connection brought nothing back. It's the server library's way of shedding
+    long reads. There were none with 200 handsets, or with 2,000 handsets and 300 plans.
+12. **A wrong sales total can't be taken back.** An agent reports 1,000,000 of r99, corrects it to 1,
+    and is dismissed. r99 still goes before r199, which sold 500, and nobody can see or mend the count.
+13. **Sales that are first reported after a withdrawal don't rank it.** She sells 50 of r99 with no
+    signal, and both plans are withdrawn. Her report has those sales and `max_bytes` 20, and gets only
+    the withdrawal of r199, which nobody sold. NOTES.md ignores sales of a plan that isn't sellable.
+14. **A wrong server clock changes the order** (seen on a simulated clock). Raise r99 as high, and
+    r199 as routine. Set the clock back an hour, and change r199's price as critical and then as
+    routine. r99 now goes first, where r199 otherwise does. And a sale that's reported while the clock
+    is ten days ahead erases the district's week, which other agents' repeated totals don't restore.
+15. **A plan's return isn't heard after a restore.** She acknowledges a new price for r199, and the
+    data is put back from before it. r199 is withdrawn, and published at a third price. She gets only
+    that price and no withdrawal, since the district no longer knows that it published hers.
+16. **Two districts' prices can share a version,** which README.md assumes away. Publish r199 at
+    2443829 in one and 12090703 in another, and move her from the first to the second. She gets no
+    price and no warning, and is shown as up to date. It takes a search to find such a pair.
