@@ -1,67 +1,17 @@
 // Asha's full report 1 holds all of r99 and r199, and then their offers grow too large for her.
-import json
 import tasks
-import server/scenarios { Reply, TestClient, wait }
-import ./phone { Phone, counts, phone_of, plenty, warning_of, withdrawals_due }
-import ./scene { amount_form, manager_of, supervisor_of, with_server }
+import server/scenarios { Reply }
+import ./phone { counts, warning_of, withdrawals_due }
+import ./two_plans { Scene, after_report_1, raised }
 
 with scenarios
 
-const catalog = "/districts/sitapur/plans"
-const raised = 20_900
-
-data Scene { manager: TestClient, supervisor: TestClient, asha: Phone }
-
-fn after_report_1(steps: fn(edit Scene)) {
-  with_server(() => {
-    var scene = Scene {
-      manager: manager_of("sitapur"),
-      supervisor: supervisor_of("sitapur"),
-      asha: phone_of("asha"),
-    }
-
-    var bina = phone_of("bina")
-    for plan in ["r99", "r199"] { scene.publish(plan) }
-
-    // She stores what Bina was offered, so that her first report holds both plans.
-    expect scene.asha.store(bina.report(plenty).body) == "r99 r199" and scene.asha.sync() == ""
-    wait(1s)
-    steps(edit scene)
-  })
-}
-
-fn Scene.publish(self, plan: Str, is_reworded: Bool = false, price: Int = 19_900, days: Int = 28) {
-  description = if is_reworded { "x".repeat(600) } else { "28 din" }
-  hindi = json.object().put("name", "Pack").put("description", description)
-  form = json
-    .object()
-    .object("terms", json.object().put("validity_days", days))
-    .put("price_paise", price)
-    .put("commission_paise", 600)
-    .object("translations", json.object().object("hi", hindi))
-    .finish()
-  expect @manager.put("{catalog}/{plan}", form).status() is 200 | 201
-  wait(1s)
-}
-
 fn Scene.reword(self, plan: Str) { @publish(plan, is_reworded: true) }
-
-// `part` is "price" or "commission".
-fn Scene.set(self, plan: Str, part: Str, paise: Int, urgency: Str = "routine") {
-  terms = @manager.get("{catalog}/{plan}").text_at("terms_version")
-  form = amount_form(terms, paise, urgency)
-  expect @manager.put("{catalog}/{plan}/{part}", form).status() == 200
-  wait(1s)
-}
-
-fn Scene.raise(self, plan: Str, urgency: Str = "routine") { @set(plan, "price", raised, urgency) }
 
 fn Scene.reword_and_raise(self, plan: Str, urgency: Str = "routine") {
   @reword(plan)
   @raise(plan, urgency)
 }
-
-fn Scene.withdraw(self, plan: Str) { expect @manager.delete("{catalog}/{plan}").status() == 204 }
 
 fn Scene.ask(edit self, max_bytes: Int = 500) -> Reply { @asha.report(max_bytes, warnings: true) }
 
@@ -69,11 +19,6 @@ fn Scene.ask(edit self, max_bytes: Int = 500) -> Reply { @asha.report(max_bytes,
 fn Scene.send_short(self, number: Int, fields: Str) -> Reply {
   start = `{"max_bytes":500,"number":` + "{number}" + `,"since":` + "{number - 1}"
   @asha.client.post("/sync", start + fields + "}")
-}
-
-// A field of what her supervisor sees, as JSON.
-fn Scene.shown(self, field: Str) -> Text {
-  @supervisor.get("/districts/sitapur/agents").json_at("items.0.{field}")
 }
 
 test "a handset that asks is warned of a price whose offer doesn't fit" {
