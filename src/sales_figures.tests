@@ -1,24 +1,25 @@
-// Asha's full report 1 holds all of r99 and r199, and her next ones have malformed sales.
+// Reports whose sales are malformed, in part or as a whole.
 import json
 import server/scenarios { Reply }
-import ./phone { withdrawals_due }
+import ./phone { Phone, counts, phone_of, plenty, withdrawals_due }
+import ./scene { manager_of, plan_form, with_server }
 import ./two_plans { Scene, after_report_1 }
 
 with scenarios
 
 const r99_withdrawn = `{"withdraw":"r99"}` + "\n"
 
-// Her next full report. `sales` is that field's JSON, with TODAY for the scene's date.
-fn Scene.report_sales(edit self, sales: Str, max_bytes: Int = 500, more: Bool = false) -> Reply {
-  @asha.number += 1
+// Its next full report. `sales` is that field's JSON, with TODAY for the scene's date.
+fn Phone.report_sales(edit self, sales: Str, max_bytes: Int = 500, more: Bool = false) -> Reply {
+  @number += 1
   others = json.object()
-    .put("number", @asha.number)
+    .put("number", @number)
     .put("more", more)
     .put("max_bytes", max_bytes)
-    .put("holds", @asha.holds)
+    .put("holds", @holds)
     .finish()
   field = `"sales":` + sales.replace("TODAY", "2027-03-01")
-  @asha.client.post("/sync", others.trim_suffix("}") + ",{field}}")
+  @client.post("/sync", others.trim_suffix("}") + ",{field}}")
 }
 
 fn total_of_r199(total: Str) -> Text { `{"TODAY":{"r199":` + total + "}}" }
@@ -34,7 +35,7 @@ test "a malformed sales figure doesn't keep a handset from its withdrawals" {
       "null",
       "[]",
     ] {
-      reply = scene.report_sales(sales)
+      reply = scene.asha.report_sales(sales)
       expect reply.status() == 200 and reply.body == r99_withdrawn and withdrawals_due(reply) == 1
     }
   })
@@ -43,7 +44,7 @@ test "a malformed sales figure doesn't keep a handset from its withdrawals" {
 test "the totals beside a malformed sales figure count" {
   after_report_1(scene => {
     sales = `{"TODAY":{"r99":2,"r199":1000001},"2027-02-30":{"r199":9}}`
-    expect scene.report_sales(sales).status() == 200
+    expect scene.asha.report_sales(sales).status() == 200
     for plan in ["r99", "r199"] { scene.withdraw(plan) }
     expect scene.asha.report(20).body == r99_withdrawn
   })
@@ -51,8 +52,8 @@ test "the totals beside a malformed sales figure count" {
 
 test "a piece may have a malformed sales figure, but no total" {
   after_report_1(scene => {
-    expect scene.report_sales(total_of_r199("-1"), more: true).status() == 202
-    expect scene.report_sales(total_of_r199("0"), more: true).status() == 400
+    expect scene.asha.report_sales(total_of_r199("-1"), more: true).status() == 202
+    expect scene.asha.report_sales(total_of_r199("0"), more: true).status() == 400
   })
 }
 
@@ -69,9 +70,117 @@ test "sales figures that aren't JSON, repeat a key or are too large still refuse
       `{"never":{},"never":{}}`,
       `null,"sales":null`,
     ] {
-      expect scene.report_sales(sales).status() == 400
+      expect scene.asha.report_sales(sales).status() == 400
     }
 
-    expect scene.report_sales(json.quote("x".repeat(1 << 20))).status() == 413
+    expect scene.asha.report_sales(json.quote("x".repeat(1 << 20))).status() == 413
+  })
+}
+
+type Of3 = Int where 0 <= it < 3
+type Of8 = Int where 0 <= it < 8
+type Count = Int where 0 <= it <= 1_000_000
+
+// A malformed name nearly passes for a good one, or is any text with a mark that no good one has.
+type Name = good(Of3) | near_miss(Of8) | marked(Text)
+
+type Total =
+  | good(Count)
+  | good_with_point(Count)
+  | below_zero(Count)
+  | too_large(Count)
+  | fraction(Count)
+  | quoted(Count)
+  | no_number(json.Sample)
+
+type Day = totals(Map<Name, Total>) | no_object(json.Sample)
+type Figures = days(Map<Name, Day>) | no_object(json.Sample)
+
+const days: [Str] = ["2027-02-27", "2027-02-28", "2027-03-01"]
+const plans: [Str] = ["a", "b", "c"]
+
+const near_days: [Str] = [
+  "", "2027-02-29", "2027-3-1", "20270301", "2027-03-01T09:00:00Z", " 2027-03-01", "२०२७-०३-०१",
+  "a",
+]
+
+const near_plans: [Str] = [
+  "", "A", "B", "c ", "a_", "b\n", "ब", "ccccccccccccccccccccccccccccccccccccccccc",
+]
+
+// Each `written` returns JSON, or with `is_cleaned`, none for what's malformed.
+fn Name.written(self, good: [Str], near: [Str], is_cleaned: Bool) -> Text? {
+  match self {
+    :good(at) => json.quote(good[at])
+    _ if is_cleaned => none
+    :near_miss(at) => json.quote(near[at])
+    :marked(text) => json.quote("{text}!")
+  }
+}
+
+fn Total.written(self, is_cleaned: Bool) -> Text? {
+  match self {
+    :good(count) => "{count}"
+    :good_with_point(count) => if is_cleaned { "{count}" } else { "{count}.0" }
+    _ if is_cleaned => none
+    :below_zero(count) => "{-1 - count}"
+    :too_large(count) => "{1_000_001 + count}" + "0".repeat(count % 30)
+    :fraction(count) => "{count}.{"0".repeat(count % 30)}1"
+    :quoted(count) => json.quote("{count}.{"0".repeat(count % 30)}".trim_suffix("."))
+    :no_number(sample) => if sample.tree() is :number(_) { "null" } else { sample.tree().json() }
+  }
+}
+
+fn no_object(sample: json.Sample) -> Text {
+  tree = sample.tree()
+  if tree is :object(_) { "[{tree.json()}]" } else { tree.json() }
+}
+
+fn object_of(members: [Text]) -> Text { "\{{members.join(",")}\}" }
+
+fn Day.written(self, is_cleaned: Bool) -> Text? {
+  match self {
+    :totals(totals) => object_of(totals.filter_map((plan, total) => {
+      some("{try plan.written(plans, near_plans, is_cleaned)}:{try total.written(is_cleaned)}")
+    }))
+    :no_object(sample) => if is_cleaned { none } else { no_object(sample) }
+  }
+}
+
+fn Figures.written(self, is_cleaned: Bool) -> Text {
+  match self {
+    :days(drawn) => object_of(drawn.filter_map((day, totals) => {
+      some("{try day.written(days, near_days, is_cleaned)}:{try totals.written(is_cleaned)}")
+    }))
+    :no_object(sample) => if is_cleaned { "\{\}" } else { no_object(sample) }
+  }
+}
+
+// All that's sent to an agent who reports these sales, and to a colleague who reports after her.
+// Plan z has been withdrawn, and the colleague's offers go in the order of what has sold.
+fn replies_in(district: Str, reports: [(Text, Bool)]) -> List<(Int, Text, List<Text?>)> {
+  (manager, catalog) = (manager_of(district), "/districts/{district}/plans")
+  for plan in plans + ["z"] { _ = manager.put("{catalog}/{plan}", plan_form(19_900)) }
+  var seller = phone_of("seller", district), colleague = phone_of("colleague", district)
+  expect seller.sync() == "a b c z"
+  _ = manager.delete("{catalog}/z")
+
+  var replies = List<Reply>()
+  for (sales, is_piece) in reports {
+    replies.push(seller.report_sales(sales, more: is_piece))
+    replies.push(colleague.report(plenty))
+  }
+
+  replies.map(reply => (reply.status(), copy reply.body, counts(reply)))
+}
+
+type Reports = List<(Figures, Bool)> where it.size <= 8
+
+test "a malformed sales figure changes nobody's reply" (reports: Reports) {
+  set_time_limit(120s)
+  with_server(() => {
+    as_drawn = reports.map(((figures, is_piece)) => (figures.written(false), is_piece))
+    cleaned = reports.map(((figures, is_piece)) => (figures.written(true), is_piece))
+    expect replies_in("sitapur", as_drawn) == replies_in("gonda", cleaned)
   })
 }
