@@ -31,6 +31,8 @@
     withdraws.
 14. Asking for warnings changes none of my withdrawals, my offers, `changes-left`, `next-bytes` or
     `withdrawals-due`, and nothing that my supervisor sees.
+15. A malformed sales figure never changes my reply, or anyone's, from what it would be without that
+    figure.
 
 ## Other rules
 - A district, a plan or a language is named by 1 to 40 lower-case letters, digits or hyphens. A
@@ -46,7 +48,11 @@
   its number. A full report with a higher number can be named.
 - Holdings differ if a plan or a version does, and not by their order, `more`, `warnings`,
   `max_bytes` or sales. A plan that's listed with four nulls is held.
-- A piece needs `max_bytes` like any report. A total of 0 is a sales total, and an empty day isn't.
+- A piece needs `max_bytes` like any report. A total of 0 is a sales total, and an empty day or a
+  malformed figure isn't.
+- A total is whole by its value, so `3.0` and `3e0` are 3.
+- These count as invalid JSON, and get 400 even in `sales`: over 10,000 levels of nesting, and half
+  of a surrogate pair in a key, or in a string where an object belongs.
 - `since`, `more`, `warnings` and `holds` may be left out where README.md says, but are never null.
 - Each person has one job. The admin manages people, and can't read or change a catalog.
 - A withdrawn plan is gone. Publishing it again takes all of its parts, and its urgency starts afresh.

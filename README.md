@@ -79,6 +79,10 @@ It sends a report:
 | `more` | Optional. With `true`, this is a piece |
 | `warnings` | Optional. With `true`, the reply may end with warnings. Any value but `true` or `false` gets 400 |
 
+A malformed sales figure is treated as left out, and the report's other totals count. That's a total
+that isn't a whole number from 0 to 1,000,000, a malformed day or plan name, and a day's totals or
+`sales` itself if it isn't an object. Invalid JSON or a repeated key still gets 400.
+
 The reply has one line of JSON for each change, so if the signal drops, the lines that arrived whole
 can still be used. A line withdraws a plan, or has all the parts of it that the handset lacks, each
 as `[version, value]`. The parts are `terms`, `price_paise`, `commission_paise` and `translation`.
@@ -207,7 +211,7 @@ never been withdrawn, for handsets as well as supervisors.
 | After a report is saved, the next may name the one that it named. It may also name the report itself, unless that number has had other holdings or is from an earlier build. It may name no other. Saving a report never makes a used number stand for other holdings. | That a handset which keeps its rule therefore never needs its full list again. That a move or a change of language leaves both nameable, and that an earlier build's report isn't. |
 | A piece changes none of the people, catalogs, acknowledged holdings or sales, which are all that a supervisor's page is made from. | |
 | No route replaces an agent's token and leaves a report of theirs that can be named. | That a new token forgets what they acknowledged. |
-| An agent who repeats a day's total adds nothing, since a district's count rises only as the total of an agent who reports there does. An agent's totals for the week are never lowered or forgotten while they're enrolled. | Which of a report's sales are counted, and which days make up the week. |
+| An agent who repeats a day's total adds nothing, since a district's count rises only as the total of an agent who reports there does. An agent's totals for the week are never lowered or forgotten while they're enrolled. | Which of a report's sales are counted, and which days make up the week. That a malformed figure changes nobody's reply. |
 
 A sale can still count twice in two ways. Someone who's dismissed and enrolled again is a new agent,
 whose repeated totals count again. And if the server's clock is set back into days that have left the

@@ -1,11 +1,10 @@
 // What a handset reports, and what's kept of that.
 import error
 import json { Json }
-import time { Date }
 import ./names { PlanName }
 import ./offers { Holding }
 import ./plans { Version }
-import ./sales { DailyCount }
+import ./sales_figures { SalesFigures }
 
 pub type ReportNumber = Int where it >= 0
 
@@ -33,13 +32,13 @@ pub data Report {
   warnings: Bool = false,  // Older handsets don't know that line, so each report has to ask.
   max_bytes: Size,
   holds: ListedPlans?,
-  sales: Map<Date, Map<PlanName, DailyCount>> = Map(),
+  sales: SalesFigures = SalesFigures(),
 }
 
 pub Report is Json { null_is_none = false }
 
 pub spec fn Report.is_well_formed(self) -> Bool {
-  (not @more or every _, totals in @sales { totals.size == 0 })
+  (not @more or every _, totals in @sales.by_day { totals.size == 0 })
     and if @since is some(since) {
       since < @number
     } else {
@@ -51,7 +50,7 @@ pub spec fn Report.is_well_formed(self) -> Bool {
 pub fn Report.check(self) {
   claim succeeds == @is_well_formed()
 
-  if @more and @sales.any((_, totals) => not totals.is_empty()) {
+  if @more and @sales.by_day.any((_, totals) => not totals.is_empty()) {
     fail bad_field("sales", "can't be sent with a piece")
   }
 

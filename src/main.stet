@@ -18,6 +18,8 @@
 //   that.
 // - An outsider sees a district's agents. `oversight.agents_page` has a claim against that.
 // - A sale counts twice. `State.rules` refuses that.
+// - A malformed sales figure changes a reply. A `SalesFigures` has none, and sales_figures.tests
+//   compares the replies with and without them.
 // - A version comes to mean two parts of a plan. `State.rules` refuses that.
 // - A report is saved for someone else, or over a later one. `State.rules` refuses that.
 // - A short report is applied to the wrong holdings. `sync.save_report` has claims against that.

@@ -50,6 +50,21 @@ test "the totals beside a malformed sales figure count" {
   })
 }
 
+test "a sales figure is whole by its value, however it's written" {
+  for (written, total) in [
+    (" 3 ", some(3)),
+    ("3.0", some(3)),
+    ("1e6", some(1_000_000)),
+    ("30e-1", some(3)),
+    ("-0", some(0)),
+    ("1e-1", none),
+    ("1e400", none),
+    (`"1.0000000000000000"`, none),
+  ] {
+    expect total_in(json.decode<RawJson>(written)) == total
+  }
+}
+
 test "a piece may have a malformed sales figure, but no total" {
   after_report_1(scene => {
     expect scene.asha.report_sales(total_of_r199("-1"), more: true).status() == 202
@@ -73,6 +88,8 @@ test "sales figures that aren't JSON, repeat a key or are too large still refuse
       expect scene.asha.report_sales(sales).status() == 400
     }
 
+    twice = scene.asha.report_sales(`{"TODAY":{"r199":1,"r199":1}}`)
+    expect twice.text_at("field") == "sales.2027-03-01.r199"
     expect scene.asha.report_sales(json.quote("x".repeat(1 << 20))).status() == 413
   })
 }

@@ -186,7 +186,7 @@ fn record_sales(edit state: State, tx: Tx, posting: Posting, report: Report, han
   )
 
   var sellable = Set<Text>()
-  for _, totals in report.sales {
+  for _, totals in report.sales.by_day {
     for name, _ in totals { sellable.add(name) }
   }
 
@@ -195,7 +195,7 @@ fn record_sales(edit state: State, tx: Tx, posting: Posting, report: Report, han
   )
 
   moved_at = state.people.get(tx.user_id)?.moved_at
-  for day, totals in report.sales {
+  for day, totals in report.sales.by_day {
     if moved_at is some(at) and day < sales.day_of(at) { continue }
     counted =
       totals.filter_map((name, total) => if sellable.has(name) { (name, total) } else { none })

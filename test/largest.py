@@ -109,6 +109,8 @@ def main():
         too_much = {**holds, **{plan: holds[PLANS[0]] for plan in GONE}}
         lines = sync(agents[0], LARGEST_LIMIT, too_much, sales, due=1000)
         assert lines == [{"withdraw": plan} for plan in GONE]
+        malformed = {week[0]: {f"p{i}": 1.5 for i in range(55_000)}}
+        assert sync(agents[0], LARGEST_LIMIT, too_much, malformed, due=1000) == lines
         for agent in agents[1:]:
             assert sync(agent, 0, holds) == []
         assert len(all_pages("find outdated", supervisor, f"{AGENTS}?outdated=true")) == 1
