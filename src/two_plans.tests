@@ -4,12 +4,17 @@ import server/scenarios { TestClient, wait }
 import ./phone { Phone, phone_of, plenty }
 import ./scene { amount_form, manager_of, supervisor_of, with_server }
 
-pub const catalog = "/districts/sitapur/plans"
 pub const raised = 20_900
 
-pub data Scene { manager: TestClient, supervisor: TestClient, asha: Phone }
+pub data Scene {
+  manager: TestClient,
+  supervisor: TestClient,
+  asha: Phone,
+  district: Text = "sitapur",
+}
 
-pub fn after_report_1(steps: fn(edit Scene)) {
+// She has stored both plans, and has yet to report.
+pub fn before_report_1(steps: fn(edit Scene)) {
   with_server(() => {
     var scene = Scene {
       manager: manager_of("sitapur"),
@@ -20,12 +25,21 @@ pub fn after_report_1(steps: fn(edit Scene)) {
     var bina = phone_of("bina")
     for plan in ["r99", "r199"] { scene.publish(plan) }
 
-    // She stores what Bina was offered, so that her first report holds both plans.
-    expect scene.asha.store(bina.report(plenty).body) == "r99 r199" and scene.asha.sync() == ""
+    // She stores what Bina was offered, so that her first report can hold both plans.
+    expect scene.asha.store(bina.report(plenty).body) == "r99 r199"
+    steps(edit scene)
+  })
+}
+
+pub fn after_report_1(steps: fn(edit Scene)) {
+  before_report_1(scene => {
+    expect scene.asha.sync() == ""
     wait(1s)
     steps(edit scene)
   })
 }
+
+fn Scene.path(self, plan: Str) -> Text { "/districts/{@district}/plans/{plan}" }
 
 pub fn Scene.publish(
   self,
@@ -43,15 +57,15 @@ pub fn Scene.publish(
     .put("commission_paise", 600)
     .object("translations", json.object().object("hi", hindi))
     .finish()
-  expect @manager.put("{catalog}/{plan}", form).status() is 200 | 201
+  expect @manager.put(@path(plan), form).status() is 200 | 201
   wait(1s)
 }
 
 // `part` is "price" or "commission".
 pub fn Scene.set(self, plan: Str, part: Str, paise: Int, urgency: Str = "routine") {
-  terms = @manager.get("{catalog}/{plan}").text_at("terms_version")
+  terms = @manager.get(@path(plan)).text_at("terms_version")
   form = amount_form(terms, paise, urgency)
-  expect @manager.put("{catalog}/{plan}/{part}", form).status() == 200
+  expect @manager.put("{@path(plan)}/{part}", form).status() == 200
   wait(1s)
 }
 
@@ -59,9 +73,7 @@ pub fn Scene.raise(self, plan: Str, urgency: Str = "routine") {
   @set(plan, "price", raised, urgency)
 }
 
-pub fn Scene.withdraw(self, plan: Str) {
-  expect @manager.delete("{catalog}/{plan}").status() == 204
-}
+pub fn Scene.withdraw(self, plan: Str) { expect @manager.delete(@path(plan)).status() == 204 }
 
 // A field of what her supervisor sees, as JSON.
 pub fn Scene.shown(self, field: Str) -> Text {
