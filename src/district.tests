@@ -2,7 +2,7 @@
 // what handsets and supervisors are told.
 import json
 import time
-import server/scenarios { TestClient, wait }
+import server/scenarios { Reply, TestClient, wait }
 import ./model { Edition, Held, Model, languages, parts_in, plan_names }
 import ./phone { Phone, counts, phone_of, plenty, warning_of, withdrawals_due }
 import ./scene {
@@ -41,6 +41,8 @@ data Agent {
   held: Held = Map(),
   acknowledged: Held = Map(),
   counted: Map<(Text, Int), Int> = Map(),  // the highest total reported, by plan and day
+  selling: Set<Text> = Set(),              // by the handset's rule in README.md
+  made_sellable: Set<Text> = Set(),        // by any report since the handset got the plan
 }
 
 data World { districts: List<District>, agents: List<Agent> }
@@ -105,18 +107,48 @@ fn Agent.sync(edit self, model: Model, limit: Limit, is_reply_lost: Bool, is_sho
 
   // A warning takes 20 bytes and a price 44, so it's the smallest limits that get most warnings.
   for room in [limit, limit % 90] { @check_warnings(model, queue, room, is_short) }
-  @acknowledged = @held
+  @acknowledge(model)
   if is_reply_lost { return }
 
+  @start_selling(reply)
   _ = @phone.store(reply.body)
   for change in sent {
     plan = change.trim_prefix("-")
     @held.retain(((name, _), _) => name != plan)
-    if change != plan { continue }
+    if change != plan {
+      @stop_selling(plan)
+      continue
+    }
+
     for part in parts_in(@language) {
       @held[(plan, part)] = model.current(plan, part) else panic("it's on offer")
     }
   }
+}
+
+fn Agent.acknowledge(edit self, model: Model) {
+  @acknowledged = @held
+  for plan in plan_names {
+    if model.can_sell(@held, plan, @language) { @made_sellable.add(plan) }
+  }
+}
+
+// The handset goes by nothing but its report and the reply.
+fn Agent.start_selling(edit self, reply: Reply) {
+  withdrawn = reply.body.lines().filter_map(line => json.parse(line).at("withdraw").opt_text())
+  if withdrawn.size < withdrawals_due(reply) { return }
+  for plan, versions in @phone.holds {
+    is_whole = [0, 1, 3].all(part => versions[part] is not none)
+    if is_whole and not withdrawn.has(plan) { @selling.add(plan) }
+  }
+
+  // It never starts selling a plan that no report has made sellable.
+  expect @selling.difference(@made_sellable).is_empty()
+}
+
+fn Agent.stop_selling(edit self, plan: Str) {
+  _ = @selling.swap_remove(plan)
+  _ = @made_sellable.swap_remove(plan)
 }
 
 // A report that asks for warnings gets the reply of one that doesn't, and then those that fit.
@@ -141,6 +173,7 @@ fn Agent.lose_part(edit self, plan: Str, part: Of4) {
   versions[part] = none
   if versions.all(version => version is none) { _ = @phone.holds.swap_remove(plan) }
   for language in languages { _ = @held.swap_remove((plan, parts_in(language)[part])) }
+  if parts_in(@language)[part] != "commission" { @stop_selling(plan) }
 }
 
 // The sale is reported at once, and again in each later report.
@@ -149,7 +182,7 @@ fn Agent.sell(edit self, edit model: Model, plan: Str, count: Int, is_short: Boo
   day = time.Date.of(2027, 3, 1)?.plus_days(model.day()) else panic("that's a date")
   @phone.sell(plan, count, "{day}")
   _ = @phone.report(0, is_short, warnings)
-  @acknowledged = @held
+  @acknowledge(model)
 
   edit counted = @counted.get_or_insert((plan, model.day()), 0)
   rise = max(@phone.sales["{day}"][plan] - counted, 0)
@@ -175,6 +208,7 @@ fn Agent.replace_token(edit self, is_new_handset: Bool) {
     @held.clear()
     @phone.holds.clear()
     @phone.sales.clear()
+    for plan in plan_names { @stop_selling(plan) }
   }
 }
 
