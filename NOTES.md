@@ -33,6 +33,7 @@
     `withdrawals-due`, and nothing that my supervisor sees.
 15. A malformed sales figure never changes my reply, or anyone's, from what it would be without that
     figure.
+16. My handset never starts selling a plan that no report of mine has made sellable.
 
 ## Other rules
 - A district, a plan or a language is named by 1 to 40 lower-case letters, digits or hyphens. A
@@ -61,10 +62,12 @@
 - Terms, a price or a translation that ended before then cause a withdrawal, even if the translation
   is in a language that the agent has left, or the parts came from their last district. A version
   that's reported in another kind of part's place counts as never published.
-- After a move, a held plan isn't withdrawn for parts that the new district never published, if it
-  offers a plan of that name. The supervisor sees it as outdated and not sellable, and the handset
-  sells the old one until the new one fits. A withdrawal would cost the agent the whole plan again,
-  where often only the price differs.
+- After a move or a change of language, a plan that the agent was already selling isn't withdrawn
+  for parts from the old district or language, if a plan of that name is on offer. The supervisor
+  sees it as not sellable, and the handset sells the old one until the new one fits. A withdrawal
+  would cost the agent the whole plan again, where often only the price differs.
+- A repeat's previous report is the last try that was acknowledged. Whether a report was due a
+  withdrawal goes by the catalog as it was saved, and not by whether its reply arrived.
 - Publishing a plan with the same terms keeps the translations that the request leaves out.
 - An urgency covers every part in the request, changed or not. Publishing the same content again can
   raise its urgency but not lower it, and it stays that urgent for every handset that lacks it.

@@ -95,15 +95,22 @@ most useful one. The handset stores each line whole. A change is sent again unti
 
 The header `withdrawals-due` counts the withdrawals that the report is due, whether they're in this
 batch or left, since the signal may drop before the body arrives. With none, it's left out. The
-report is acknowledged either way. **The handset starts selling a newly acknowledged plan only after
-a 200 reply from which it has stored that many withdrawals, none of them for that plan.** What it
-was already selling, it sells until told otherwise.
+report is acknowledged either way. **The handset starts selling a plan only after it has reported its
+terms, a price and a translation, and has stored that many withdrawals from the 200 reply, none of
+them for that plan.** What it was already selling, it sells until told otherwise.
 
 A held plan is withdrawn if it isn't on offer in the agent's language. It's also withdrawn if the
 terms, price or translation that's held is one that this district published, and that had ended
 before the plan last came on offer in that language. A part that has come back hasn't ended, and an
-old commission doesn't count. The plan now on offer is then due too, as for a handset that holds
-none of it. So one batch may withdraw a plan and then offer it, and lines are stored in order.
+old commission doesn't count.
+
+A plan that's held with terms, a price and a translation, but isn't sellable, is withdrawn too, unless
+the agent was already selling it. That means that their previous acknowledged report held those three
+parts, in any versions, and wasn't due its withdrawal. A piece acknowledges nothing, a new token has
+no previous report, and a report from before the service kept track counts as having been due none.
+
+After any withdrawal, the plan now on offer is due too, as for a handset that holds none of it. So
+one batch may withdraw a plan and then offer it, and lines are stored in order.
 
 ### Warnings
 If a report has `"warnings":true`, its reply's withdrawals and offers are followed by lines like this:
@@ -169,10 +176,11 @@ tested. So is that a valid request gets its answer, and not an error or a timeou
 
 | Proved | Only tested |
 |-|-|
-| A piece that's accepted gets 202 and an empty body. A 200 reply's body is the batch for the caller's own district, language and report, followed by warnings only if it asked. It's never over that report's `max_bytes`, though an error may be. | The headers `changes-left` and `next-bytes`, and that a piece gets none of the three. |
+| A piece that's accepted gets 202 and an empty body. A 200 reply's body is the batch for the caller's own report, and the district and language that they had as it was saved, followed by warnings only if it asked. It's never over that report's `max_bytes`, though an error may be. | The headers `changes-left` and `next-bytes`, and that a piece gets none of the three. |
 | The route sets `withdrawals-due` exactly when the report is due any, and to their number, sent or left. | That the header reaches the handset as it was set. |
 | Withdrawals come first, and nothing is offered unless every withdrawal that's due, as above, is sent. No other plan is withdrawn. | |
 | If a handset holds a plan's terms with a matching price and local translation, all published by this district, the plan is either sellable or due a withdrawal, and never both. | |
+| So is a plan that's held with any terms, price and translation, if the agent wasn't already selling it. A plan comes to count as being sold only by a report that makes it sellable. | That a handset which keeps its rule therefore never starts selling a plan that no report made sellable. |
 | An offer has the current version and value of each part that the handset lacks, and no other part. After a withdrawal, that's all four. A plan's price, commission and translations are always marked as for its current terms. | That a part which was written for replaced terms is refused. |
 | Each line is JSON that reads back as its withdrawal, offer or warning. No plan is withdrawn twice, offered twice or warned of twice. | That the JSON looks as it does above. |
 | Every withdrawal or offer that's due is sent, unless it's too large for the room that remains, or is an offer behind a withdrawal that is. | |
@@ -194,7 +202,8 @@ Nothing promises that a change arrives. One that never fits waits for ever.
 | An agent who has acknowledged a plan's current parts can sell it, and neither its price nor its terms are shown as outdated. This relies on the record of versions, and the check that they differ, both below. | |
 
 "Sellable" is what the supervisor sees, and the proofs don't cover what a handset sells. After a move
-or a change of language, a held plan may be neither sellable nor withdrawn, so its handset may sell it.
+or a change of language, a plan that was already being sold may be neither sellable nor withdrawn, so
+its handset goes on selling it.
 
 A plan that came back on offer before the service began to count its changes is treated as if it had
 never been withdrawn, for handsets as well as supervisors.
@@ -208,6 +217,7 @@ never been withdrawn, for handsets as well as supervisors.
 | A plan that's published over an earlier one doesn't forget when each part that they both have was first published, or that it has been urgent. | That the routes publish over the saved plan. That a part is marked as urgent as its publication said, and no more. |
 | If the store can save, a well-formed report is refused only when it isn't an agent's, is late, names a report that can't be named, or would stand for over 2,000 plans. Those are always refused, and change nothing. | Which error it gets. |
 | Unless it's a piece, a report is saved with its number and limit, and with the holdings that it lists, applied to those of the report that it names. The batch is chosen for what was saved. Only the same agent can replace it, and never with a late report. Only the admin can remove it. | That a short report gets the same bytes as its full report, which may list the plans in another order, and that the same sales count. That an answered report outlasts a crash. |
+| A report is saved with the plans that weren't already being sold, and with the withdrawals that it's due. For plans that were being sold, this relies on the record of current parts. | That an earlier build's report counts as due none. |
 | After a report is saved, the next may name the one that it named. It may also name the report itself, unless that number has had other holdings or is from an earlier build. It may name no other. Saving a report never makes a used number stand for other holdings. | That a handset which keeps its rule therefore never needs its full list again. That a move or a change of language leaves both nameable, and that an earlier build's report isn't. |
 | A piece changes none of the people, catalogs, acknowledged holdings or sales, which are all that a supervisor's page is made from. | |
 | No route replaces an agent's token and leaves a report of theirs that can be named. | That a new token forgets what they acknowledged. |

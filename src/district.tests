@@ -40,6 +40,7 @@ data Agent {
   posted_ms: Int = 0,
   held: Held = Map(),
   acknowledged: Held = Map(),
+  already_sold: List<Text> = [],
   counted: Map<(Text, Int), Int> = Map(),  // the highest total reported, by plan and day
   selling: Set<Text> = Set(),              // by the handset's rule in README.md
   made_sellable: Set<Text> = Set(),        // by any report since the handset got the plan
@@ -82,7 +83,7 @@ fn District.withdraw(edit self, plan: Str) {
 }
 
 fn Agent.sync(edit self, model: Model, limit: Limit, is_reply_lost: Bool, is_short: Bool) {
-  queue = model.queue(@held, @language, @posted_ms)
+  queue = model.queue(@held, @already_sold, @language, @posted_ms)
   everything = @phone.report(plenty, is_short).body
   var scratch = copy @phone
   expect scratch.store(everything) == queue.join(" ")
@@ -128,6 +129,7 @@ fn Agent.sync(edit self, model: Model, limit: Limit, is_reply_lost: Bool, is_sho
 
 fn Agent.acknowledge(edit self, model: Model) {
   @acknowledged = @held
+  @already_sold = model.left_selling(@held, @already_sold, @language)
   for plan in plan_names {
     if model.can_sell(@held, plan, @language) { @made_sellable.add(plan) }
   }
@@ -159,7 +161,8 @@ fn Agent.check_warnings(edit self, model: Model, queue: [Text], limit: Int, is_s
   for plan in queue {
     if plan.starts_with("-") or sent.words().has(plan) { continue }
     line = warning_of(plan)
-    if model.is_due_warning(@held, plan, @language) and expected.size + line.size <= limit {
+    if model.is_due_warning(@held, @already_sold, plan, @language)
+        and expected.size + line.size <= limit {
       expected.add(line)
     }
   }
@@ -204,6 +207,7 @@ fn World.reassign(edit self, at: Of2, district: Of2, language: Str) {
 fn Agent.replace_token(edit self, is_new_handset: Bool) {
   @phone.replace_token()
   @acknowledged.clear()
+  @already_sold.clear()
   if is_new_handset {
     @held.clear()
     @phone.holds.clear()

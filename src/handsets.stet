@@ -97,10 +97,20 @@ pub fn Report.applied_to(self, base: Holdings) -> Holdings {
   holds
 }
 
-// An agent's latest report that wasn't a piece.
+// An agent's latest report that wasn't a piece. One that an earlier build saved has both sets
+// empty.
 pub data Handset {
   report_number: ReportNumber,
   reported_at: Moment,
   max_bytes: Size,
   holds: Holdings,
+  newly_held: Set<Text> = Set(),      // the plans in `holds` that weren't already being sold
+  due_withdrawal: Set<Text> = Set(),  // as the report was saved
+}
+
+// The plans in the next report that this one didn't leave its handset selling.
+pub fn Handset.not_selling(self, next: Holdings) -> List<Text> {
+  next.keys().filter(name => {
+    not (@holds.get(name) is some(held) and held.is_complete()) or @due_withdrawal.has(name)
+  })
 }

@@ -12,6 +12,8 @@
 // - A change that fits isn't sent, or is sent twice. `planner.next_batch` has claims against that.
 // - An offer is crowded out by a less useful one. `planner.next_batch` has a claim against that.
 // - A plan is sellable without matching parts. `readiness.can_sell` has a claim against that.
+// - A handset starts selling a plan that no report made sellable. The claims of `sync.save_report`
+//   and `readiness.starts_only_what_is_sellable` rule that out, and district.tests tries its rule.
 // - A plan that comes back is sellable by parts that it no longer has. The same claim covers that.
 // - A publication hides an urgent change before it. The claims in plans.stet rule that out.
 // - An agent's outdated price or terms are hidden. `oversight.agents_page` has a claim against

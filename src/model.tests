@@ -69,12 +69,35 @@ pub fn Model.can_sell(self, held: Held, plan: Str, language: Str) -> Bool {
   })
 }
 
-fn Model.is_due_withdrawal(self, held: Held, plan: Str, language: Str) -> Bool {
+fn has_three_parts(held: Held, plan: Str) -> Bool {
+  sold_by.count(part => held.has((plan, part))) == 3
+}
+
+// `already_sold` is what `left_selling` returned for the agent's previous report.
+fn Model.is_due_withdrawal(
+  self,
+  held: Held,
+  already_sold: [Text],
+  plan: Str,
+  language: Str,
+) -> Bool {
   if not @is_offered(plan, language) { return held.any(((name, _), _) => name == plan) }
+  if has_three_parts(held, plan)
+      and not @can_sell(held, plan, language)
+      and not already_sold.has(plan) {
+    return true
+  }
+
   offered = @offered_editions(plan, language)
   sold_by.any(
     part => @known(held, plan, part) is some(edition) and not offered.has((part, edition))
   )
+}
+
+pub fn Model.left_selling(self, held: Held, already_sold: [Text], language: Str) -> List<Text> {
+  plan_names.map(plan => Text(plan)).filter(plan => {
+    has_three_parts(held, plan) and not @is_due_withdrawal(held, already_sold, plan, language)
+  })
 }
 
 pub fn Model.price_on_offer(self, plan: Str, language: Str) -> Int? {
@@ -88,8 +111,14 @@ pub fn Model.is_outdated(self, held: Held, plan: Str, language: Str) -> Bool {
 }
 
 // For a plan whose offer is left out of the batch.
-pub fn Model.is_due_warning(self, held: Held, plan: Str, language: Str) -> Bool {
-  @is_outdated(held, plan, language) and not @is_due_withdrawal(held, plan, language)
+pub fn Model.is_due_warning(
+  self,
+  held: Held,
+  already_sold: [Text],
+  plan: Str,
+  language: Str,
+) -> Bool {
+  @is_outdated(held, plan, language) and not @is_due_withdrawal(held, already_sold, plan, language)
 }
 
 pub fn Model.has_outdated_terms(self, held: Held, plan: Str, language: Str) -> Bool {
@@ -137,10 +166,16 @@ fn Model.need(self, held: Held, plan: Str, part: Str, posted_ms: Int) -> (Int, I
 }
 
 // All that a handset has yet to be sent, in order, with a minus before each withdrawal.
-pub fn Model.queue(self, take held: Held, language: Str, posted_ms: Int) -> List<Text> {
+pub fn Model.queue(
+  self,
+  take held: Held,
+  already_sold: [Text],
+  language: Str,
+  posted_ms: Int,
+) -> List<Text> {
   var ranked = List<(Int, Int, Text)>()
   for plan in plan_names {
-    if @is_due_withdrawal(held, plan, language) {
+    if @is_due_withdrawal(held, already_sold, plan, language) {
       ranked.push((0, -@popularity(plan), "-{plan}"))
       held.retain(((name, _), _) => name != plan)
     }

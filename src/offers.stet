@@ -11,6 +11,11 @@ pub data Holding {
   translation: Version? = none,
 }
 
+// Whether it has all that a sale takes, in any versions.
+pub fn Holding.is_complete(self) -> Bool {
+  @terms is not none and @price is not none and @translation is not none
+}
+
 // The parts of a plan that a handset lacks, each with its version.
 pub data Offer is Json {
   plan: Text,

@@ -5,6 +5,7 @@ import ./offers { Holding }
 import ./people { Agent, Posting }
 import ./plans { Edition, Kind, Paise, Plan, Version }
 import ./ranking { Candidate, Need }
+import ./readiness
 import ./sales { Popularity }
 import ./state { State }
 
@@ -40,6 +41,13 @@ pub fn must_withdraw(state: State, posting: Posting, handset: Handset, name: Str
   held = handset.holds.get(name) else return false
   if not is_on_offer(state, posting, name) { return true }
 
+  // Without a withdrawal, the handset would start selling it.
+  if handset.newly_held.has(name)
+      and held.is_complete()
+      and not readiness.can_sell(state, posting, name, held) {
+    return true
+  }
+
   since = state.offered_since(posting.district, name, posting.language)
   terms = state.part(posting.district, name, held.terms)
   price = state.part(posting.district, name, held.price)
@@ -53,6 +61,31 @@ fn plans_to_withdraw(state: State, posting: Posting, handset: Handset) -> Set<Te
   claim are_due_withdrawals(state, posting, handset, result)
 
   Set.of(handset.holds.keys().filter(name => must_withdraw(state, posting, handset, name)))
+}
+
+// The same plans, to be saved with their report. Other writers wait for this, so it looks no
+// further into a plan that's already being sold with its current parts, none of which can have
+// ended.
+pub fn withdrawals_to_save(state: State, posting: Posting, handset: Handset) -> Set<Text> {
+  claim if state.knows_its_parts() { are_due_withdrawals(state, posting, handset, result) }
+  claim every name in handset.newly_held {
+    result.has(name) == is_due_withdrawal(state, posting, handset, name)
+  }
+
+  Set.of(handset.holds.keys().filter(name => {
+    (handset.newly_held.has(name)
+        or not has_current_parts(state, posting, name, handset.holds[name]))
+      and must_withdraw(state, posting, handset, name)
+  }))
+}
+
+fn has_current_parts(state: State, posting: Posting, name: Str, held: Holding) -> Bool {
+  state.plans.read((posting.district, name), plan => {
+    held.terms == plan.terms.version
+      and held.price == plan.price.version
+      and plan.translations.get(posting.language) is some(translation)
+      and held.translation == translation.version
+  }) else false
 }
 
 // The plan that's likeliest to be sold by mistake goes first.
@@ -185,7 +218,7 @@ pub fn next_batch(state: State, agent: Agent, handset: Handset) -> Batch {
   }
 
   // Each line among the withdrawals tells the handset to drop a plan that it holds, and that's no
-  // longer on offer or has ended since.
+  // longer on offer, has ended since, or is newly held and not sellable.
   claim every change in result.all_withdrawals() {
     is_due_withdrawal(state, agent.posting, handset, change.plan) and offers.is_withdrawal(change)
   }

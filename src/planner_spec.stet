@@ -15,10 +15,15 @@ pub spec fn is_due_withdrawal(state: State, posting: Posting, handset: Handset, 
     and (not is_on_offer(state, posting, name)
       or ended_part(state, posting, name, held.terms) is some(:terms)
       or ended_part(state, posting, name, held.price) is some(:price(_))
-      or ended_part(state, posting, name, held.translation) is some(:translation(_)))
+      or ended_part(state, posting, name, held.translation) is some(:translation(_))
+      or (handset.newly_held.has(name)
+        and held.terms is not none
+        and held.price is not none
+        and held.translation is not none
+        and not readiness.can_sell(state, posting, name, held)))
 }
 
-spec fn are_due_withdrawals(
+pub spec fn are_due_withdrawals(
   state: State,
   posting: Posting,
   handset: Handset,

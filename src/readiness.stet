@@ -93,6 +93,18 @@ pub proof fn is_sellable_or_withdrawn(state: State, agent: Agent, handset: Hands
   }
 }
 
+// Whatever parts it's held with, a plan that the handset would start selling is sellable.
+pub proof fn starts_only_what_is_sellable(state: State, agent: Agent, handset: Handset, name: Str) {
+  claim if planner.next_batch(state, agent, handset) returns batch {
+    if handset.newly_held.has(name)
+        and handset.holds.get(name) is some(held)
+        and held.is_complete() {
+      can_sell(state, agent.posting, name, held)
+        != batch.all_withdrawals().any(it => it.plan == name)
+    }
+  }
+}
+
 // Two parts of a plan share a version only if their hashes collide.
 spec fn has_distinct_versions(plan: Plan, language: Str) -> Bool {
   every other, translation in plan.translations {

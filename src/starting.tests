@@ -1,5 +1,6 @@
 // Asha is sent r199, and her posting changes before she has acknowledged it.
 import json
+import tasks
 import server/scenarios { kill, start, wait }
 import ./phone { counts, withdrawals_due }
 import ./scene { agent_form, manager_of, the_admin, translation_form }
@@ -91,5 +92,38 @@ test "plans that were already being sold only get their prices after a move" {
       expect outline(reply.body) == ["r199: plan price_paise", "r99: plan price_paise"]
       expect withdrawals_due(reply) == 0
     }
+  })
+}
+
+test "a plan isn't being sold under a new token, or once it has been due a withdrawal" {
+  is_new_token = each(true, false)
+  after_report_1(scene => {
+    if is_new_token {
+      scene.asha.replace_token()
+    } else {
+      for plan in ["r99", "r199"] { scene.withdraw(plan) }
+      expect withdrawals_due(scene.asha.report()) == 2
+    }
+
+    scene.open_gonda()
+    scene.post_to("gonda", "hi")
+    expect scene.asha.sync() == "-r199 -r99 r199 r99"
+  })
+}
+
+test "a report that races with a move is answered as if one came first, and so is its repeat" {
+  before_report_1(scene => {
+    scene.report_only_r99()
+    scene.open_gonda()
+    report = scene.asha.next_report(0)
+    replies = simulate(only: [], () => tasks.map_index(2, i => if i == 0 {
+      the_admin().put("/people/{scene.asha.id}", agent_form("Asha", "gonda", "hi"))
+    } else {
+      scene.asha.client.post("/sync", report)
+    }))
+
+    (raced, repeat) = (replies[1], scene.asha.client.post("/sync", report))
+    expect (raced.header("changes-left"), withdrawals_due(raced)) is ("0", 0) | ("3", 1)
+    expect withdrawals_due(repeat) == withdrawals_due(raced)
   })
 }

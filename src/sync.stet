@@ -23,11 +23,8 @@ fn sync(caller: SignedIn<Text>, request: Request, report: Report) -> Response {
   }
 
   claim before save_report(_, _, given) { identical(given, report) }
-  claim before reply(stored, agent, handset, wants_warnings) {
-    (any save_report(_, _, _) returned saved { identical(saved, some(handset)) })
-      and stored.people.row(caller.id) is some(person)
-      and person.job == :agent(agent.posting)
-      and person.assigned_at == agent.assigned_at
+  claim before reply(_, agent, handset, wants_warnings) {
+    (any save_report(_, _, _) returned saved { identical(saved, some((agent, handset))) })
       and wants_warnings == report.warnings
   }
 
@@ -40,14 +37,12 @@ fn sync(caller: SignedIn<Text>, request: Request, report: Report) -> Response {
   }
 
   report.check()
-  handset = database.change(caller, (state, tx) => save_report(edit state, tx, report))
+  (agent, handset) = database.change(caller, (state, tx) => save_report(edit state, tx, report))
     else return http.empty(202)
 
-  // Other writers needn't wait while the batch is chosen.
-  database.read(
-    request,
-    state => reply(state, access.agent(state, caller.id), handset, report.warnings),
-  )
+  // Other writers needn't wait while the batch is chosen. It's for the posting that the report was
+  // saved under, so that a move in between can't bring a withdrawal that the next report forgets.
+  database.read(request, state => reply(state, agent, handset, report.warnings))
 }
 
 // The holdings that a report's list is applied to, unless it names a report that it may not.
@@ -55,8 +50,19 @@ spec fn base_of(state: State, agent: Str, report: Report) -> Holdings? {
   if report.since is some(since) { state.holdings_of(agent, since) } else { some(Map()) }
 }
 
+// Whether an agent's last acknowledged report held a plan's terms, a price and a translation, and
+// wasn't due its withdrawal.
+spec fn is_selling(state: State, agent: Str, name: Str) -> Bool {
+  state.handsets.row(agent) is some(last)
+    and last.holds.get(name) is some(held)
+    and held.terms is not none
+    and held.price is not none
+    and held.translation is not none
+    and not last.due_withdrawal.has(name)
+}
+
 // Returns none for a piece.
-fn save_report(edit state: State, tx: Tx, report: Report) -> Handset? {
+fn save_report(edit state: State, tx: Tx, report: Report) -> (Agent, Handset)? {
   proved require report.is_well_formed()
   spec agent = tx.user_id
   spec base = base_of(old state, agent, report)
@@ -73,13 +79,35 @@ fn save_report(edit state: State, tx: Tx, report: Report) -> Handset? {
 
   // It acknowledges all that it stands for, unless it's a piece.
   claim if succeeds { (result is none) == report.more }
-  claim if succeeds and result is some(handset) { handset.max_bytes == report.max_bytes }
-  claim if succeeds and result is some(handset) {
+  claim if succeeds and result is some((_, handset)) { handset.max_bytes == report.max_bytes }
+  claim if succeeds and result is some((_, handset)) {
     base is some(earlier)
       and report.stands_for(handset.holds, earlier)
       and handset.report_number == report.number
       and handset.reported_at == tx.now
-      and identical(state.handsets.row(agent), result)
+      and identical(state.handsets.row(agent), some(handset))
+  }
+
+  // It's saved with the withdrawals that it's due, under its agent's own posting.
+  claim if succeeds and result is some((seller, handset)) {
+    state.people.row(agent) is some(person)
+      and person.job == :agent(seller.posting)
+      and person.assigned_at == seller.assigned_at
+      and (not state.knows_its_parts()
+        or planner.are_due_withdrawals(state, seller.posting, handset, handset.due_withdrawal))
+      and every name: Text {
+        handset.newly_held.has(name)
+          == (handset.holds.has(name) and not is_selling(old state, agent, name))
+      }
+  }
+
+  // No plan comes to be sold unless this report makes it sellable.
+  claim if succeeds and result is some((seller, handset)) {
+    every name, held in handset.holds {
+      if is_selling(state, agent, name) and not is_selling(old state, agent, name) {
+        readiness.can_sell(state, seller.posting, name, held)
+      }
+    }
   }
 
   claim if report.more {
@@ -127,20 +155,23 @@ fn save_report(edit state: State, tx: Tx, report: Report) -> Handset? {
       )
   }
 
-  posting = access.agent(state, tx.user_id).posting
+  seller = access.agent(state, tx.user_id)
   holds = accept(edit state, tx.user_id, report)
   if report.more { return none }
 
-  handset = Handset {
+  newly_held = state.handsets.read(tx.user_id, last => last.not_selling(holds)) else holds.keys()
+  var handset = Handset {
     report_number: report.number,
     reported_at: tx.now,
     max_bytes: report.max_bytes,
     holds,
+    newly_held: Set.of(newly_held),
   }
 
+  handset.due_withdrawal = planner.withdrawals_to_save(state, seller.posting, handset)
   state.handsets.put(tx.user_id, handset)
-  record_sales(edit state, tx, posting, report, handset)
-  handset
+  record_sales(edit state, tx, seller.posting, report, handset)
+  (seller, handset)
 }
 
 // Makes this the agent's last accepted report, and returns all the holdings that it stands for.

@@ -4,6 +4,7 @@ import server/saved_state
 import server/scenarios
 import ./people { Person }
 import ./phone { phone_of, plenty, withdrawals_due }
+import ./plans
 import ./scene {
   agent_form, manager_of, plan_form, supervisor_of, the_admin, translation_form, with_server,
   with_token,
@@ -141,7 +142,7 @@ test "an agent who moves gets the new district's plans and prices" {
 
     _ = manager_of("gonda").put("/districts/gonda/plans/a", plan_form(17_900))
     var asha = phone_of("asha")
-    expect asha.sync() == "a z"
+    expect asha.sync() == "a z" and asha.sync() == ""
     _ = the_admin().put("/people/{asha.id}", agent_form("Asha", "gonda", "hi"))
     batch = asha.report(plenty).body
     expect asha.store(batch) == "-z a" and batch.contains("17900")
@@ -295,4 +296,24 @@ test "a report that an earlier build saved makes others late, but can't be named
   ] {
     expect status_of(edit state, report) == status
   }
+}
+
+test "a report that an earlier build saved counts as having been due no withdrawal" {
+  var state = State()
+  (job, at) = (people.Job.agent(Posting { district: "sitapur", language: "hi" }), Moment.epoch())
+  state.people.put("asha", Person { name: "Asha", job, token_hash: "", assigned_at: at })
+  form = json.decode<plans.Draft>(plan_form(19_900))
+  for name in ["a", "b"] {
+    state.set_plan("sitapur", name, plans.publish(none, form, at), at)
+  }
+
+  // Both plans are from another district, and the old report held only one.
+  foreign = `["AAAAAAAA","AAAAAAAA",null,"AAAAAAAA"]`
+  earlier = json.decode<Report>(`{"number":5,"max_bytes":0,"holds":{"a":` + foreign + "}}")
+  holds = earlier.applied_to(Map())
+  state.handsets.put("asha", Handset { report_number: 5, reported_at: at, max_bytes: 0, holds })
+
+  both = `{"number":6,"max_bytes":0,"holds":{"a":` + foreign + `,"b":` + foreign + "}}"
+  expect status_of(edit state, both) == 200
+  expect state.handsets.get("asha")?.due_withdrawal.keys() == ["b"]
 }
