@@ -218,6 +218,16 @@ pub State is saved_state.Stored {
     )
     proved require kept_own_report
 
+    still_shown = handsets.all_changes(before.handsets, (agent, earlier, later) => {
+      last = earlier else return true
+      kept = later else return not people.has(agent)
+      agent == tx.user_id or (kept.holds == last.holds and kept.reported_at == last.reported_at)
+    })
+
+    kept_still_shown =
+      tx.keeps_rule("what an agent acknowledged lasts until they report or leave", still_shown)
+    proved require kept_still_shown
+
     forgotten = people.all_changes(before.people, (id, earlier, later) => {
       earlier is none or later?.token_hash == earlier?.token_hash or not trails.has(id)
     })

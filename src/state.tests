@@ -92,8 +92,15 @@ test "a report is replaced only by the same agent's later one" {
   // She has only a trail.
   expect not is_allowed("gita", state => add_report(edit state, "gita", 4))
   expect not is_allowed(each("sunil", "admin"), state => add_report(edit state, "asha", 6))
-  expect is_allowed("admin", state => state.handsets.remove("asha"))
   expect not is_allowed("asha", state => state.handsets.remove("asha"))
+}
+
+test "what an agent acknowledged lasts until they report or leave" {
+  leaves = each(true, false)
+  expect leaves == is_allowed("admin", state => {
+    if leaves { state.people.remove("asha") }
+    state.handsets.remove("asha")
+  })
 }
 
 test "what an agent may name is replaced only by their own later report" {
