@@ -34,6 +34,7 @@
 15. A malformed sales figure never changes my reply, or anyone's, from what it would be without that
     figure.
 16. My handset never starts selling a plan that no report of mine has made sellable.
+17. Replacing my token never hides an outdated price or old terms from my supervisor.
 
 ## Other rules
 - A district, a plan or a language is named by 1 to 40 lower-case letters, digits or hyphens. A
@@ -76,9 +77,8 @@
 - A price is outdated if its amount isn't the one on offer. That includes the price of a plan that's
   no longer offered to the agent (`current_paise` is null), and one that their district never
   published (`held_paise` is null).
-- Replacing an agent's token forgets what their handset acknowledged, its report number, and the
-  reports that it could name. Their sales are kept, so a new handset's total for a day counts only
-  once it passes the old one's.
+- Replacing an agent's token keeps their sales, so a new handset's total for a day counts only once
+  it passes the old one's.
 - An agent is posted anew when their district or language changes, and not by a new name or token.
 - A publication that's repeated under its idempotency key gets 409 if the manager's job has changed.
 - A day's sales may be up to 1,000,000 for each agent and plan, and a lower total never replaces a

@@ -66,6 +66,10 @@ drop the translations that aren't published with them. A part that's published a
 `terms_changed` if the terms that it names have been replaced. Each publication may have an
 `urgency`, which is `routine` (the default), `high` or `critical`.
 
+A new token's report numbers start afresh. Until a report under it is acknowledged, the agent's
+`can_sell` is empty, and supervisors go on seeing the last acknowledged report's `reported_at`, with
+its outdated prices and terms by today's catalog. The `outdated` filter follows those.
+
 ## What a handset does
 It sends a report:
 
@@ -196,10 +200,10 @@ Nothing promises that a change arrives. One that never fits waits for ever.
 |-|-|
 | A district's agents are shown to its supervisors, and anyone else gets a refusal that doesn't depend on what's stored. | That no other reply gives away what an agent holds, or another district's catalog. Who may read a catalog, or the list of people. |
 | Each agent shown is in that district and meets the filter, and is shown with all that they can sell and all their outdated prices and terms, and nothing else. | That the pages leave no agent out. The order of the lists, and their JSON. |
-| A plan is shown as sellable exactly when it's on offer, and the agent has acknowledged terms, a price for them and a translation of them into the agent's language. This district must have published all three, and none may have ended before the plan last came on offer. | |
+| A plan is shown as sellable exactly when it's on offer, and the agent has acknowledged, under their present token, terms, a price for them and a translation of them into the agent's language. This district must have published all three, and none may have ended before the plan last came on offer. | |
 | A held price is outdated exactly when it isn't known to be the amount on offer, and it's shown with the amounts that were recorded. | |
 | Held terms are outdated exactly when their version isn't the one on offer to that agent. | |
-| An agent who has acknowledged a plan's current parts can sell it, and neither its price nor its terms are shown as outdated. This relies on the record of versions, and the check that they differ, both below. | |
+| An agent who has acknowledged a plan's current parts under their present token can sell it, and neither its price nor its terms are shown as outdated. This relies on the record of versions, and the check that they differ, both below. | |
 
 "Sellable" is what the supervisor sees, and the proofs don't cover what a handset sells. After a move
 or a change of language, a plan that was already being sold may be neither sellable nor withdrawn, so
@@ -216,11 +220,11 @@ never been withdrawn, for handsets as well as supervisors.
 | Saving a plan records what each of its versions stands for, when the old ones were replaced, and since which change it's been on offer in each language. The record of current parts is true in a new store, and no route makes it untrue. Data that an earlier build saved isn't checked again. | That the routes save the plan or part that was sent, and how a version is computed. |
 | A plan that's published over an earlier one doesn't forget when each part that they both have was first published, or that it has been urgent. | That the routes publish over the saved plan. That a part is marked as urgent as its publication said, and no more. |
 | If the store can save, a well-formed report is refused only when it isn't an agent's, is late, names a report that can't be named, or would stand for over 2,000 plans. Those are always refused, and change nothing. | Which error it gets. |
-| Unless it's a piece, a report is saved with its number and limit, and with the holdings that it lists, applied to those of the report that it names. The batch is chosen for what was saved. Only the same agent can replace it, and never with a late report. Only the admin can remove it. | That a short report gets the same bytes as its full report, which may list the plans in another order, and that the same sales count. That an answered report outlasts a crash. |
+| Unless it's a piece, a report is saved with its number and limit, and with the holdings that it lists, applied to those of the report that it names. The batch is chosen for what was saved. Only the same agent can replace it, and never with a late report. Only the admin can remove it, along with its agent. | That a short report gets the same bytes as its full report, which may list the plans in another order, and that the same sales count. That an answered report outlasts a crash. |
 | A report is saved with the plans that weren't already being sold, and with the withdrawals that it's due. For plans that were being sold, this relies on the record of current parts. | That an earlier build's report counts as due none. |
 | After a report is saved, the next may name the one that it named. It may also name the report itself, unless that number has had other holdings or is from an earlier build. It may name no other. Saving a report never makes a used number stand for other holdings. | That a handset which keeps its rule therefore never needs its full list again. That a move or a change of language leaves both nameable, and that an earlier build's report isn't. |
 | A piece changes none of the people, catalogs, acknowledged holdings or sales, which are all that a supervisor's page is made from. | |
-| No route replaces an agent's token and leaves a report of theirs that can be named. | That a new token forgets what they acknowledged. |
+| No route replaces an agent's token and leaves a report of theirs that can be named, makes another late, or makes a plan sellable. What they last acknowledged, and when, stays for their supervisor until they report or are dismissed. | |
 | An agent who repeats a day's total adds nothing, since a district's count rises only as the total of an agent who reports there does. An agent's totals for the week are never lowered or forgotten while they're enrolled. | Which of a report's sales are counted, and which days make up the week. That a malformed figure changes nobody's reply. |
 
 A sale can still count twice in two ways. Someone who's dismissed and enrolled again is a new agent,

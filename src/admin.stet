@@ -61,8 +61,8 @@ fn reassign(admin: Staff<Text>, request: Request, id: Str, form: PersonForm) -> 
   })
 }
 
-// For a token that's lost or stolen, or a new handset. The old token stops working, and what
-// its handset acknowledged is forgotten.
+// For a token that's lost or stolen, or a new handset. The old token stops working, and
+// nothing is sellable until the new one reports.
 fn replace_token(admin: Staff<Text>, request: Request, id: Str) -> Response {
   token = auth.new_token()
   database.write(request, admin, (state, tx) => {
@@ -70,7 +70,7 @@ fn replace_token(admin: Staff<Text>, request: Request, id: Str) -> Response {
     var person = error.found(state.people.get(id))
     person.token_hash = codec.hex(token.hash)
     state.people.put(id, person)
-    state.forget_reports(id)
+    state.forget_numbers(id)
     http.json_of(200, view(id, person)).with_token("token", token)
   })
 }

@@ -40,6 +40,7 @@ data Agent {
   posted_ms: Int = 0,
   held: Held = Map(),
   acknowledged: Held = Map(),
+  has_new_token: Bool = false,  // and no report under it has been acknowledged
   already_sold: List<Text> = [],
   counted: Map<(Text, Int), Int> = Map(),  // the highest total reported, by plan and day
   selling: Set<Text> = Set(),              // by the handset's rule in README.md
@@ -129,6 +130,7 @@ fn Agent.sync(edit self, model: Model, limit: Limit, is_reply_lost: Bool, is_sho
 
 fn Agent.acknowledge(edit self, model: Model) {
   @acknowledged = @held
+  @has_new_token = false
   @already_sold = model.left_selling(@held, @already_sold, @language)
   for plan in plan_names {
     if model.can_sell(@held, plan, @language) { @made_sellable.add(plan) }
@@ -206,7 +208,7 @@ fn World.reassign(edit self, at: Of2, district: Of2, language: Str) {
 
 fn Agent.replace_token(edit self, is_new_handset: Bool) {
   @phone.replace_token()
-  @acknowledged.clear()
+  @has_new_token = true
   @already_sold.clear()
   if is_new_handset {
     @held.clear()
@@ -224,8 +226,9 @@ fn World.check_supervisors_view(self, district: Of2) {
   for at, agent in agents {
     (view, held, language) = (views.root().item(at), agent.acknowledged, agent.language)
     expect view.at("language").text() == language
-    expect view.at("can_sell").json()
-      == json.encode(plan_names.filter(plan => model.can_sell(held, plan, language)))
+    expect view.at("can_sell").json() == json.encode(
+      plan_names.filter(plan => not agent.has_new_token and model.can_sell(held, plan, language))
+    )
     expect view.at("outdated_terms").json()
       == json.encode(plan_names.filter(plan => model.has_outdated_terms(held, plan, language)))
     shown = view.at("outdated_prices").items().map(it => {

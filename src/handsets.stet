@@ -98,7 +98,7 @@ pub fn Report.applied_to(self, base: Holdings) -> Holdings {
 }
 
 // An agent's latest report that wasn't a piece. One that an earlier build saved has both sets
-// empty.
+// empty. Once its token is replaced, it only shows a supervisor what's outdated.
 pub data Handset {
   report_number: ReportNumber,
   reported_at: Moment,
@@ -106,10 +106,12 @@ pub data Handset {
   holds: Holdings,
   newly_held: Set<Text> = Set(),      // the plans in `holds` that weren't already being sold
   due_withdrawal: Set<Text> = Set(),  // as the report was saved
+  has_old_token: Bool = false,
 }
 
 // The plans in the next report that this one didn't leave its handset selling.
 pub fn Handset.not_selling(self, next: Holdings) -> List<Text> {
+  if @has_old_token { return next.keys() }
   next.keys().filter(name => {
     not (@holds.get(name) is some(held) and held.is_complete()) or @due_withdrawal.has(name)
   })

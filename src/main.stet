@@ -18,6 +18,7 @@
 // - A publication hides an urgent change before it. The claims in plans.stet rule that out.
 // - An agent's outdated price or terms are hidden. `oversight.agents_page` has a claim against
 //   that.
+// - A new token hides what an agent carries. `State.rules` refuses that.
 // - An outsider sees a district's agents. `oversight.agents_page` has a claim against that.
 // - A sale counts twice. `State.rules` refuses that.
 // - A malformed sales figure changes a reply. A `SalesFigures` has none, and sales_figures.tests
@@ -25,7 +26,8 @@
 // - A version comes to mean two parts of a plan. `State.rules` refuses that.
 // - A report is saved for someone else, or over a later one. `State.rules` refuses that.
 // - A short report is applied to the wrong holdings. `sync.save_report` has claims against that.
-// - A report is named after its token was replaced. `State.rules` refuses that.
+// - A report is named, or makes a plan sellable, after its token was replaced. `State.rules` and
+//   the claim of `oversight.agents_page` rule that out.
 // - A lost reply leaves a handset with no report to name. `sync.save_report` has a claim against
 //   that, and signal.tests tries the handset's rule.
 // - A piece gets an offer, or changes what a supervisor sees. The claims in sync.stet rule that

@@ -88,7 +88,9 @@ spec fn acknowledged(state: State, agent: Str, name: Str) -> Holding? {
 }
 
 spec fn sells(state: State, agent: Str, posting: Posting, name: Str) -> Bool {
-  acknowledged(state, agent, name) is some(held) and readiness.can_sell(state, posting, name, held)
+  state.handsets.row(agent)?.has_old_token == false
+    and acknowledged(state, agent, name) is some(held)
+    and readiness.can_sell(state, posting, name, held)
 }
 
 spec fn carries_outdated(state: State, agent: Str, posting: Posting, name: Str) -> Bool {
@@ -140,8 +142,9 @@ fn view(state: State, id: Str, person: Person, filter: Filter) -> AgentView? {
   :agent(posting) = person.job else panic("only agents are in that index")
   handset = state.handsets.get(id)
   holds = handset?.holds else Map<Text, Holding>()
+  has_old_token = handset?.has_old_token else false
   if filter.can_sell is some(name)
-      and not readiness.can_sell(state, posting, name, try holds.get(name)) {
+      and (has_old_token or not readiness.can_sell(state, posting, name, try holds.get(name))) {
     return none
   }
 
@@ -159,7 +162,7 @@ fn view(state: State, id: Str, person: Person, filter: Filter) -> AgentView? {
     name: person.name,
     language: posting.language,
     reported_at: handset?.reported_at,
-    can_sell: sellable_plans(state, posting, holds),
+    can_sell: if has_old_token { [] } else { sellable_plans(state, posting, holds) },
     outdated_prices,
     outdated_terms,
   }

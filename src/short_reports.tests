@@ -243,13 +243,14 @@ test "a piece is accepted and can be named, but acknowledges nothing" {
 
 test "a new handset's pieces outlast a restart, and count once the last has no `more`" {
   after_report_1(scene => {
+    reported_at = scene.shown("reported_at")
     scene.asha.replace_token()
     expect is_piece_accepted(scene.send(0, none, "{more},{scene.listing(["r199"])}"))
     no_totals = `"sales":{"2027-03-01":{}}`
     expect is_piece_accepted(scene.send(1, 0, "{more},{scene.listing(["r99"])},{no_totals}"))
     kill()
     start([])
-    expect scene.shown("can_sell") == "[]" and scene.shown("reported_at") == "null"
+    expect scene.shown("can_sell") == "[]" and scene.shown("reported_at") == reported_at
 
     (since, can_sell) = each((0, `["r199"]`), (1, both))
     expect scene.send(2, since, `"more":false`).status() == 200

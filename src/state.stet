@@ -132,9 +132,15 @@ pub fn State.part(self, district: Str, name: Str, version: Version?) -> Part? {
   @parts.get((district, name, try version))
 }
 
-// The number of an agent's last accepted report. One that an earlier build saved left no trail.
+// The number of the last report that was accepted under an agent's token. One that an earlier build
+// saved left no trail.
 pub fn State.last_report(self, agent: Str) -> Int? {
-  acknowledged = @handsets.read(agent, it => it.report_number)
+  acknowledged = @handsets.read(agent, it => if it.has_old_token {
+    none
+  } else {
+    some(it.report_number)
+  }) else none
+
   accepted = @trails.read(agent, it => it.last_number) else return acknowledged
   max(accepted, acknowledged else 0)
 }
@@ -142,6 +148,12 @@ pub fn State.last_report(self, agent: Str) -> Int? {
 // What one of an agent's reports stood for, if their next may name it.
 pub fn State.holdings_of(self, agent: Str, number: Int) -> Holdings? {
   try @trails.read(agent, trail => trail.holdings_of(number, @handsets.get(agent)))
+}
+
+// For a new token. Their last acknowledged report stays, since its handset still has those plans.
+pub fn State.forget_numbers(edit self, agent: Str) {
+  _ = @handsets.update(agent, handset => { handset.has_old_token = true })
+  @trails.remove(agent)
 }
 
 pub fn State.forget_reports(edit self, agent: Str) {
@@ -201,7 +213,10 @@ pub State is saved_state.Stored {
       proved require if before.knows_its_parts() { after.knows_its_parts() }
     }
 
-    own_report = handsets.all_changes(before.handsets, (agent, _, later) => match later {
+    own_report = handsets.all_changes(before.handsets, (agent, earlier, later) => match later {
+      some(handset) if handset.has_old_token => tx.role == access.admin_role
+        and earlier is some(last)
+        and handset == Handset { ..last, has_old_token: true }
       some(handset) =>
         agent == tx.user_id and handset.report_number >= (before.last_report(agent) else 0)
       none => tx.role == access.admin_role
@@ -229,10 +244,13 @@ pub State is saved_state.Stored {
     proved require kept_still_shown
 
     forgotten = people.all_changes(before.people, (id, earlier, later) => {
-      earlier is none or later?.token_hash == earlier?.token_hash or not trails.has(id)
+      earlier is none
+        or later?.token_hash == earlier?.token_hash
+        or (not trails.has(id) and (handsets.read(id, it => it.has_old_token) else true))
     })
 
-    kept_forgotten = tx.keeps_rule("a report can't be named once its token is gone", forgotten)
+    kept_forgotten =
+      tx.keeps_rule("a report can't be named or sold by once its token is gone", forgotten)
     proved require kept_forgotten
 
     posted_in: Text? = if people.get(tx.user_id)?.job is some(:agent(posting)) {

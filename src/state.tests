@@ -62,8 +62,8 @@ fn is_allowed(user_id: Str, make_edit: fn(edit State)) -> Bool {
 }
 
 test "only the admin changes people" {
-  expect is_allowed("admin", state => state.people.remove("asha"))
-  expect not is_allowed("asha", state => state.people.remove("asha"))
+  expect is_allowed("admin", state => state.people.remove("sunil"))
+  expect not is_allowed(each("asha", "sunil"), state => state.people.remove("sunil"))
 }
 
 test "only a district's managers change its plans" {
@@ -93,6 +93,11 @@ test "a report is replaced only by the same agent's later one" {
   expect not is_allowed("gita", state => add_report(edit state, "gita", 4))
   expect not is_allowed(each("sunil", "admin"), state => add_report(edit state, "asha", 6))
   expect not is_allowed("asha", state => state.handsets.remove("asha"))
+  expect not is_allowed(each("asha", "sunil"), state => state.forget_numbers("asha"))
+  expect not is_allowed("admin", state => {
+    state.forget_numbers("asha")
+    _ = state.handsets.update("asha", it => { it.report_number = 6 })
+  })
 }
 
 test "what an agent acknowledged lasts until they report or leave" {
@@ -112,11 +117,11 @@ test "what an agent may name is replaced only by their own later report" {
   expect not is_allowed("gita", state => state.trails.remove("gita"))
 }
 
-test "a report can't be named once its token is gone" {
-  forgets = each(true, false)
+test "a report can't be named or sold by once its token is gone" {
+  (agent, forgets) = (each("asha", "gita"), each(true, false))
   expect forgets == is_allowed("admin", state => {
-    _ = state.people.update("gita", gita => { gita.token_hash = "another" })
-    if forgets { state.forget_reports("gita") }
+    _ = state.people.update(agent, it => { it.token_hash = "another" })
+    if forgets { state.forget_numbers(agent) }
   })
 
   expect not is_allowed("admin", state => state.people.remove("gita"))
@@ -150,6 +155,7 @@ test "an agent's totals are forgotten only with the agent, so that a repeat can'
 
   expect is_allowed("admin", state => {
     state.people.remove("asha")
+    state.forget_reports("asha")
     state.sales.forget_agent("asha")
   })
 }

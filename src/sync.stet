@@ -50,10 +50,11 @@ spec fn base_of(state: State, agent: Str, report: Report) -> Holdings? {
   if report.since is some(since) { state.holdings_of(agent, since) } else { some(Map()) }
 }
 
-// Whether an agent's last acknowledged report held a plan's terms, a price and a translation, and
-// wasn't due its withdrawal.
+// Whether the last report that was acknowledged under an agent's token held a plan's terms, a price
+// and a translation, and wasn't due its withdrawal.
 spec fn is_selling(state: State, agent: Str, name: Str) -> Bool {
   state.handsets.row(agent) is some(last)
+    and not last.has_old_token
     and last.holds.get(name) is some(held)
     and held.terms is not none
     and held.price is not none
@@ -85,6 +86,7 @@ fn save_report(edit state: State, tx: Tx, report: Report) -> (Agent, Handset)? {
       and report.stands_for(handset.holds, earlier)
       and handset.report_number == report.number
       and handset.reported_at == tx.now
+      and not handset.has_old_token
       and identical(state.handsets.row(agent), some(handset))
   }
 

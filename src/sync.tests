@@ -196,21 +196,26 @@ test "of two reports that race, the later one stands" {
   })
 }
 
-test "a report that races with its token's replacement leaves nothing behind" {
+test "a report that races with its token's replacement leaves no number and nothing sellable" {
   with_server(() => {
     _ = manager_of("sitapur").put("{catalog}/a", plan_form(19_900))
     var asha = phone_of("asha")
     expect asha.sync() == "a"
+    asha.holds["z"] = asha.holds["a"]
     report = asha.next_report(0)
-    statuses = simulate(only: [], () => tasks.map_index(2, i => if i == 0 {
-      the_admin().post("/people/{asha.id}/token", "").status()
+    replies = simulate(only: [], () => tasks.map_index(2, i => if i == 0 {
+      the_admin().post("/people/{asha.id}/token", "")
     } else {
-      asha.client.post("/sync", report).status()
+      asha.client.post("/sync", report)
     }))
 
+    statuses = replies.map(reply => reply.status())
     expect statuses == [200, 200] or statuses == [200, 401]
     agents = supervisor_of("sitapur").get("/districts/sitapur/agents")
-    expect agents.json_at("items.0.reported_at") == "null"
+    expect agents.json_at("items.0.can_sell") == "[]"
+    expect (agents.json_at("items.0.outdated_terms") == `["z"]`) == (statuses[1] == 200)
+    renewed = with_token("asha", replies[0].text_at("token"))
+    expect renewed.post("/sync", `{"number":0,"max_bytes":0,"holds":{}}`).status() == 200
   })
 }
 
