@@ -28,6 +28,7 @@ pub data Phone {
   holds: Stored = Map(),
   sales: Map<Text, Map<Text, Int>> = Map(),
   answered: Answered? = none,
+  warned_of: Set<Text> = Set(),
 }
 
 // What a report lists, to get from one list of holdings to another.
@@ -132,6 +133,27 @@ pub fn Phone.store(edit self, batch: Str) -> Text {
   }
 
   plans.join(" ")
+}
+
+// Sends a report, and stores what arrives before the signal drops, which is at most `lines_heard`.
+// Returns its withdrawals and offers as `store` does, and updates the warnings that the agent sees.
+pub fn Phone.listen(
+  edit self,
+  max_bytes: Int,
+  asks: Bool = true,
+  lines_heard: Int = plenty,
+) -> Text {
+  reply = @report(max_bytes, warnings: asks)
+  var changes = "", warnings = Set<Text>()
+  for line in reply.body.lines().first_items(lines_heard) {
+    match json.parse(line).at("check_price").opt_text() {
+      some(plan) => warnings.add(plan)
+      none => changes.add("{line}\n")
+    }
+  }
+
+  @warned_of = warnings
+  @store(changes)
 }
 
 pub fn Phone.sync(edit self, max_bytes: Int = plenty) -> Text {

@@ -160,3 +160,18 @@ test "a reply that races with a plan's return either warns of it or withdraws it
     expect [warning_of("r199"), `{"withdraw":"r199"}` + "\n"].has(bodies[1])
   })
 }
+
+test "a handset goes on showing a warning until a reply has room to say that it's over" {
+  after_report_1(scene => {
+    scene.reword_and_raise("r199", "critical")
+    scene.raise("r99")
+    first_published = copy scene.asha.holds
+    for (max_bytes, changes) in [(500, "r99"), (70, "r99"), (0, "")] {
+      expect scene.asha.listen(max_bytes) == changes and scene.asha.warned_of.keys() == ["r199"]
+      scene.asha.holds = first_published
+    }
+
+    scene.set("r199", "price", 19_900)
+    expect scene.asha.listen(500) == "r99" and scene.asha.warned_of.is_empty()
+  })
+}
