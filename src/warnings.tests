@@ -1,7 +1,8 @@
 // Asha's full report 1 holds all of r99 and r199, and then their offers grow too large for her.
+import json
 import tasks
 import server/scenarios { Reply }
-import ./phone { counts, warning_of, withdrawals_due }
+import ./phone { counts, plenty, warning_of, withdrawals_due }
 import ./two_plans { Scene, after_report_1, raised }
 
 with scenarios
@@ -173,5 +174,54 @@ test "a handset goes on showing a warning until a reply has room to say that it'
 
     scene.set("r199", "price", 19_900)
     expect scene.asha.listen(500) == "r99" and scene.asha.warned_of.is_empty()
+  })
+}
+
+type Of3 = Int where 0 <= it < 3
+type Room = Int where 0 <= it <= 250
+
+type Step =
+  | publish(plan: Of3, is_reworded: Bool, is_raised: Bool)
+  | withdraw(plan: Of3)
+  | listen(max_bytes: Room, asks: Bool, lines_heard: Of3?)
+
+type Steps = List<Step> where it.size <= 30
+
+// The plans whose prices her supervisor sees as outdated.
+fn Scene.outdated(self) -> Set<Text> {
+  Set.of(json.parse(@shown("outdated_prices")).root().items().map(it => it.at("plan").text()))
+}
+
+// A warning lasts for just as long as the handset can't know that its price is right.
+fn Scene.check_listening(edit self, max_bytes: Int, asks: Bool, lines_heard: Int?) {
+  before = copy @asha.warned_of
+  unused = max_bytes - @asha.report(max_bytes, warnings: asks).body.size
+  changes = @asha.listen(max_bytes, asks, lines_heard else plenty)
+  stored = Set.of(changes.words().map(change => Text(change.trim_prefix("-"))))
+  wrong = @outdated().difference(stored)
+
+  expect @asha.warned_of.has_all(before.intersection(wrong))
+  expect before.difference(stored).union(wrong).has_all(@asha.warned_of)
+  if asks and lines_heard is none and unused >= 59 { expect @asha.warned_of == wrong }
+}
+
+test "a handset that keeps its duty never loses a warning while its price is wrong" (steps: Steps) {
+  set_time_limit(120s)
+  after_report_1(scene => {
+    // The longest name has the longest warning. She starts with a warning of every plan.
+    plans: List<Text> = ["r99", "r199", "p".repeat(40)]
+    scene.publish(plans[2])
+    expect scene.asha.sync() == plans[2]
+    for plan in plans { scene.reword_and_raise(plan) }
+    scene.check_listening(500, true, none)
+
+    for step in steps {
+      match step {
+        :publish(at, is_reworded, is_raised) =>
+          scene.publish(plans[at], is_reworded, if is_raised { raised } else { 19_900 })
+        :withdraw(at) => _ = scene.manager.delete("/districts/sitapur/plans/{plans[at]}")
+        :listen(max_bytes, asks, lines_heard) => scene.check_listening(max_bytes, asks, lines_heard)
+      }
+    }
   })
 }
