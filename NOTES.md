@@ -1,10 +1,6 @@
 # Notes
 
 ## Open questions
-- **Should a handset be told of the warnings that didn't fit?** Here it isn't. Rules 1 and 14 leave
-  warnings only the room after the withdrawals and offers. A handset shows those of its latest 200
-  reply, so a full batch, or a report with `max_bytes` 0, clears a warning of a price that's still
-  outdated.
 - **May a warning be sent while a withdrawal is left for lack of room?** Here it is, if it fits. It
   isn't an offer, so rule 2 doesn't hold it back, and the withdrawal couldn't have used that room.
 
@@ -106,6 +102,8 @@
 - One plan's changes are never split. If they're larger than any connection that a handset gets,
   they wait, and it's told how many bytes it needs.
 - Warnings count toward `max_bytes`. One that doesn't fit is passed over for those with shorter names.
+- A handset that never leaves 59 bytes unused may go on showing a warning of a price that's been put
+  back.
 - After a move, an agent can be warned of a price that the new district never published, since their
   supervisor sees it as outdated.
 - Urgency, sales and waiting weigh against each other as README.md says.

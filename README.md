@@ -122,11 +122,15 @@ If a report has `"warnings":true`, its reply's withdrawals and offers are follow
 {"check_price":"r199"}
 ```
 A plan is due one, whatever its urgency, if its offer is left out of this batch, the handset holds a
-price for it that a supervisor would see as outdated, and it isn't due a withdrawal. **The handset
-shows its agent the warnings of its latest 200 reply.**
+price for it that a supervisor would see as outdated, and it isn't due a withdrawal.
 
 Warnings go in the order of their plans' offers, in whatever room the batch leaves of `max_bytes`.
 One that doesn't fit is left out, so a reply without a warning doesn't mean that a price is right.
+
+The handset keeps a list of warnings, which it shows its agent. **A whole 200 reply to a report that
+asked, with at least 59 of its `max_bytes` unused, has every warning that's due, and replaces that
+list. After any other reply, the handset adds the new warnings and keeps its earlier ones, except for
+plans whose offers or withdrawals it has just stored.**
 
 A warning isn't a change. It isn't acknowledged, the three headers take no account of it, and the
 plan stays as sellable as it was. A report without `warnings`, or with `false`, gets none, and nor
@@ -189,7 +193,7 @@ tested. So is that a valid request gets its answer, and not an error or a timeou
 | Each line is JSON that reads back as its withdrawal, offer or warning. No plan is withdrawn twice, offered twice or warned of twice. | That the JSON looks as it does above. |
 | Every withdrawal or offer that's due is sent, unless it's too large for the room that remains, or is an offer behind a withdrawal that is. | |
 | Withdrawals and offers go in the order above, with those weights, and no offer is crowded out by a less useful one. Within a batch, critical offers go first, and only a critical one can pass an offer that has waited over five days longer. | What the order is worked out from: each plan's share of the week's sales, when a part was first published and how urgently, and when an agent was posted. Ties. |
-| A warning is only of a held price that's outdated, whose offer is left, and never of a plan that the reply offers or that's due a withdrawal. Each one that's due is sent if the report asks, unless it's too large for the room that remains. | The order of the warnings, and so which of them get the room. |
+| A warning is only of a held price that's outdated, whose offer is left, and never of a plan that the reply offers or that's due a withdrawal. Each one that's due is sent if the report asks, unless it's too large for the room that remains, and one for a well-formed plan name takes at most 59 bytes. | The order of the warnings, and so which of them get the room. That a handset which keeps its duty never loses one while its price is wrong. |
 | For a saved report, the withdrawals, the offers and `withdrawals-due` are the same with warnings or without. | That asking changes neither of the other two headers, the sales that count, nor what a supervisor sees. |
 
 Nothing promises that a change arrives. One that never fits waits for ever.

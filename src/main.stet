@@ -36,6 +36,8 @@
 //   withdraws. `warnings.never_mislead` rules that out.
 // - A warning displaces a change, or reaches a handset that didn't ask. `sync.reply` has claims
 //   against that.
+// - A warning disappears while its price is wrong. `warnings.warning` has a claim for the handset's
+//   duty, and warnings.tests tries that duty.
 // - Asking for warnings changes a header, or what a supervisor sees. district.tests checks that.
 
 import cores

@@ -152,8 +152,12 @@ pub fn Phone.listen(
     }
   }
 
-  @warned_of = warnings
-  @store(changes)
+  stored = @store(changes)
+  is_whole = lines_heard >= reply.body.lines().size
+  if asks and is_whole and max_bytes - reply.body.size >= 59 { @warned_of.clear() }
+  for change in stored.words() { _ = @warned_of.swap_remove(change.trim_prefix("-")) }
+  @warned_of.add_all(warnings)
+  stored
 }
 
 pub fn Phone.sync(edit self, max_bytes: Int = plenty) -> Text {

@@ -2,6 +2,7 @@
 import json { Json }
 import ./batch { Batch, Change }
 import ./handsets { Handset }
+import ./names { PlanName }
 import ./offers
 import ./people { Agent, Posting }
 import ./planner
@@ -16,6 +17,9 @@ spec fn is_warning(line: Change) -> Bool {
 
 fn warning(name: Str) -> Change {
   claim result.plan == name and is_warning(result)
+
+  // README.md tells handsets that a reply with this much room to spare has left out no warning.
+  claim if PlanName.of(name) is not none { result.line.size <= 59 }
 
   Change { plan: name, line: "{json.encode(Warning { check_price: name })}\n" }
 }
