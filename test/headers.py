@@ -1,0 +1,73 @@
+#!/usr/bin/env python3
+"""Checks that what comes before a reply's body fits in the room that handsets are told to leave."""
+import json
+import os
+import socket
+import subprocess
+
+ROOM = 190  # NOTES.md's figure for a reply with withdrawals
+ADMIN = "the-admin-token-of-this-script"
+
+
+def start():
+    server = subprocess.Popen(
+        [os.environ["PROGRAM"]],
+        env={**os.environ, "ADMIN_TOKEN": ADMIN},
+        stdout=subprocess.PIPE,
+        stderr=open("server.log", "ab"),
+    )
+    assert server.stdout.readline(), "the server didn't start"
+    return server
+
+
+def call(token, method, path, body):
+    """Returns all the bytes before the reply's body, and the body."""
+    data = json.dumps(body, ensure_ascii=False).encode()
+    request = (
+        f"{method} {path} HTTP/1.1\r\nHost: 127.0.0.1\r\nAuthorization: Bearer {token}\r\n"
+        f"Content-Type: application/json\r\nContent-Length: {len(data)}\r\nConnection: close\r\n\r\n"
+    )
+    with socket.create_connection(("127.0.0.1", int(os.environ["PORT"])), timeout=60) as connection:
+        connection.sendall(request.encode() + data)
+        head, end, reply = connection.makefile("rb").read().partition(b"\r\n\r\n")
+    assert head.startswith(b"HTTP/1.1 20"), (head, reply[:200])
+    return head + end, reply
+
+
+def enroll(**job):
+    return json.loads(call(ADMIN, "POST", "/people", {"name": "A", "job": job})[1])["token"]
+
+
+def publish_catalog(district, letter):
+    manager = enroll(role="manager", districts=[district])
+    draft = {
+        "terms": {"validity_days": 28, "conditions": letter * 1000},
+        "price_paise": 19900,
+        "commission_paise": 600,
+        "translations": {"hi": {"name": letter * 100, "description": letter * 1000}},
+    }
+    for i in range(1000):
+        call(manager, "PUT", f"/districts/{district}/plans/p{i}", draft)
+    return enroll(role="agent", district=district, language="hi")
+
+
+def check_head(agent, max_bytes):
+    holds = {f"g{i:04}": [None] * 4 for i in range(2000)}
+    head, reply = call(agent, "POST", "/sync", {"number": 1, "max_bytes": max_bytes, "holds": holds})
+    assert b"withdrawals-due: 2000" in head and b"next-bytes" in head and reply
+    assert len(head) <= ROOM, (len(head), head)
+    return len(head)
+
+
+def main():
+    server = start()
+    try:
+        # Each offer takes about 8 KB.
+        print(f"before a full batch: {check_head(publish_catalog('sitapur', '😀'), 50_000)} bytes")
+        server.terminate()
+        assert server.wait(20) == 0
+    finally:
+        server.kill()
+
+
+main()
