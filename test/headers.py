@@ -2,17 +2,22 @@
 """Checks that what comes before a reply's body fits in the room that handsets are told to leave."""
 import json
 import os
+import re
 import socket
 import subprocess
 
 ROOM = 190  # NOTES.md's figure for a reply with withdrawals
 ADMIN = "the-admin-token-of-this-script"
 
+# The digits of the most that each number can be: 2,000 withdrawals and 1,000 offers, an offer whose
+# 2,100 characters each take a 6-byte escape, and a body of 1,000 such offers.
+DIGITS = {b"changes-left": 4, b"withdrawals-due": 4, b"next-bytes": 5, b"content-length": 8}
 
-def start():
+
+def start(**settings):
     server = subprocess.Popen(
         [os.environ["PROGRAM"]],
-        env={**os.environ, "ADMIN_TOKEN": ADMIN},
+        env={**os.environ, "ADMIN_TOKEN": ADMIN, **settings},
         stdout=subprocess.PIPE,
         stderr=open("server.log", "ab"),
     )
@@ -54,16 +59,36 @@ def publish_catalog(district, letter):
 def check_head(agent, max_bytes):
     holds = {f"g{i:04}": [None] * 4 for i in range(2000)}
     head, reply = call(agent, "POST", "/sync", {"number": 1, "max_bytes": max_bytes, "holds": holds})
-    assert b"withdrawals-due: 2000" in head and b"next-bytes" in head and reply
+    assert b"withdrawals-due: 2000" in head
     assert len(head) <= ROOM, (len(head), head)
-    return len(head)
+    return head
+
+
+def widened(head):
+    """The same headers, with every number as long as it can be."""
+    for name, digits in DIGITS.items():
+        number = re.search(name + rb": (\d+)", head)
+        if number:
+            assert len(number[1]) <= digits, head
+            head = head.replace(number[0], name + b": " + b"9" * digits)
+    return head
 
 
 def main():
     server = start()
     try:
         # Each offer takes about 8 KB.
-        print(f"before a full batch: {check_head(publish_catalog('sitapur', '😀'), 50_000)} bytes")
+        print(f"before a full batch: {len(check_head(publish_catalog('sitapur', '😀'), 50_000))}")
+
+        # These offers are as large as any can be, and behind TLS the service adds another header.
+        agent = publish_catalog("gonda", "\x01")
+        server.terminate()
+        assert server.wait(20) == 0
+        server = start(STET_BEHIND_PROXY="https")
+        heads = [check_head(agent, 10**power) for power in range(9)]
+        most = max(len(widened(head)) for head in heads)
+        print(f"before any batch: at most {most}")
+        assert most <= ROOM
         server.terminate()
         assert server.wait(20) == 0
     finally:
