@@ -94,9 +94,6 @@
   translations take about 5 KB of memory that's never freed.
 - An agent whose last report was short has two lists of holdings saved, or three after a piece, where
   a full report leaves one. Each takes about 100 KB of memory for 1,000 plans.
-- The byte limit is on the reply's body, since a proxy may add headers that the service never sees.
-  A handset leaves room for them. The service's own take about 170 bytes, or 190 with
-  `withdrawals-due`.
 - New terms without a translation withdraw the plan from handsets in that language until it has one,
   so that nobody goes on explaining terms that have ended.
 - One plan's changes are never split. If they're larger than any connection that a handset gets,

@@ -94,6 +94,10 @@ as `[version, value]`. The parts are `terms`, `price_paise`, `commission_paise` 
 {"withdraw":"r99"}
 {"plan":"r199","price_paise":["uMd5153l",20900]}
 ```
+`max_bytes` covers only the body, so the handset leaves room for what comes before it. **A 200 reply's
+status line and the service's own headers never exceed 320 bytes,** counting the blank line after
+them. A proxy may add more.
+
 The header `changes-left` counts the changes that weren't sent, and `next-bytes` is the size of the
 most useful one. The handset stores each line whole. A change is sent again until a report shows it.
 
@@ -184,7 +188,7 @@ tested. So is that a valid request gets its answer, and not an error or a timeou
 
 | Proved | Only tested |
 |-|-|
-| A piece that's accepted gets 202 and an empty body. A 200 reply's body is the batch for the caller's own report, and the district and language that they had as it was saved, followed by warnings only if it asked. It's never over that report's `max_bytes`, though an error may be. | The headers `changes-left` and `next-bytes`, and that a piece gets none of the three. |
+| A piece that's accepted gets 202 and an empty body. A 200 reply's body is the batch for the caller's own report, and the district and language that they had as it was saved, followed by warnings only if it asked. It's never over that report's `max_bytes`, though an error may be. | The headers `changes-left` and `next-bytes`, and that a piece gets none of the three. That the status line and headers fit in 320 bytes. |
 | The route sets `withdrawals-due` exactly when the report is due any, and to their number, sent or left. | That the header reaches the handset as it was set. |
 | Withdrawals come first, and nothing is offered unless every withdrawal that's due, as above, is sent. No other plan is withdrawn. | |
 | If a handset holds a plan's terms with a matching price and local translation, all published by this district, the plan is either sellable or due a withdrawal, and never both. | |
@@ -243,4 +247,5 @@ The tests also compare the server with a plain model of two districts, in which 
 language, get new tokens and ask for warnings. Another model checks short reports and pieces against
 a twin agent's full reports, and a handset keeps its rule over a signal that loses, repeats and
 delays. They race reports against each other, crashes and disk faults. test/largest.py runs the
-largest catalog and reports through the built program.
+largest catalog and reports through the built program, and test/headers.py measures its longest
+headers.

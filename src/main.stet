@@ -4,6 +4,7 @@
 // - Someone other than the admin gives out a job or a token. `State.rules` refuses that.
 // - Someone changes the catalog of a district that they don't manage. `State.rules` refuses that.
 // - A batch is over its handset's limit. The claims in sync.stet and batch.stet rule that out.
+// - Headers crowd out a full batch's last line. test/headers.py checks README.md's figure for them.
 // - An offer is sent while a withdrawal waits. `planner.next_batch` has a claim against that.
 // - A withdrawal goes unheard because its plan came back. `readiness.is_sellable_or_withdrawn` and
 //   the claims of `planner.next_batch` rule that out.

@@ -1,12 +1,14 @@
 #!/usr/bin/env python3
-"""Checks that what comes before a reply's body fits in the room that handsets are told to leave."""
+"""Checks that what comes before a reply's body fits in the room that README.md gives."""
 import json
 import os
+import pathlib
 import re
 import socket
 import subprocess
 
-ROOM = 190  # NOTES.md's figure for a reply with withdrawals
+README = (pathlib.Path(__file__).resolve().parent.parent / "README.md").read_text(encoding="utf-8")
+ROOM = int(re.search(r"headers\s+never\s+exceed\s+(\d+)\s+bytes", README)[1])
 ADMIN = "the-admin-token-of-this-script"
 
 # The digits of the most that each number can be: 2,000 withdrawals and 1,000 offers, an offer whose
