@@ -1,8 +1,9 @@
 # Notes
 
 ## Open questions
-- **May a warning be sent while a withdrawal is left for lack of room?** Here it is, if it fits. It
-  isn't an offer, so rule 2 doesn't hold it back, and the withdrawal couldn't have used that room.
+- **Should two odd kinds of text in `sales` be left out too?** Here they count as invalid JSON, and
+  get 400: over 10,000 levels of nesting, and half of a surrogate pair, such as `\ud800`, in a key or
+  in a string where an object belongs. The server library refuses them before the report is read.
 
 ## What must always hold
 1. My handset is never sent more bytes than it said it can take.
@@ -49,8 +50,6 @@
 - A piece needs `max_bytes` like any report. A total of 0 is a sales total, and an empty day or a
   malformed figure isn't.
 - A total is whole by its value, so `3.0` and `3e0` are 3.
-- These count as invalid JSON, and get 400 even in `sales`: over 10,000 levels of nesting, and half
-  of a surrogate pair in a key, or in a string where an object belongs.
 - `since`, `more`, `warnings` and `holds` may be left out where README.md says, but are never null.
 - Each person has one job. The admin manages people, and can't read or change a catalog.
 - A withdrawn plan is gone. Publishing it again takes all of its parts, and its urgency starts afresh.
@@ -81,6 +80,10 @@
   higher one. Days are India's. Sales are ignored, without refusing the report, if their day isn't
   one of the last seven, or the report doesn't make their plan sellable. So are those from before
   the day that their agent moved to this district, and unreported ones from that day count here.
+- A sales total that was too high can't be taken back.
+- In a burst of reports on a large catalog, one may be acknowledged and then get 504, with no batch.
+- Waits and sales go by the server's clock, so a wrong clock can change the order of a batch.
+- After a restore from an older copy, parts that were published since count as never published.
 - An error isn't a batch, so it may be larger than `max_bytes`.
 - An error has no `withdrawals-due`, and says nothing about what's waiting to be withdrawn.
 - Terms are outdated if they aren't those on offer to the agent. That includes the terms of a plan

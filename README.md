@@ -130,6 +130,7 @@ price for it that a supervisor would see as outdated, and it isn't due a withdra
 
 Warnings go in the order of their plans' offers, in whatever room the batch leaves of `max_bytes`.
 One that doesn't fit is left out, so a reply without a warning doesn't mean that a price is right.
+A warning may be sent while a withdrawal is left.
 
 The handset keeps a list of warnings, which it shows its agent. **A whole 200 reply to a report that
 asked, with at least 59 of its `max_bytes` unused, has every warning that's due, and replaces that
@@ -162,7 +163,8 @@ report without `more` is answered for all that it stands for.
 ```
 **The handset names the last report that it saw answered with 200 or 202, ignoring a reply once it
 has sent a later report. It takes a new number whenever what it reports has changed. After
-`full_report_needed`, it starts again without `since`, in pieces if need be.**
+`full_report_needed`, it starts again without `since`, in pieces if need be.** A retry counts as a
+later report, so the handset ignores a reply to an earlier try.
 
 A report gets 400 if its `since` is negative or isn't below `number`, if it has a `null` plan or no
 `holds` without `since`, if it's a piece with a sales total, or if it lists or would stand for more
@@ -177,7 +179,8 @@ report changes nothing: its number isn't used up, and its sales don't count.
 
 A handset has waited since what it holds was replaced. If it holds nothing, it has waited since the
 plan was published or the agent was posted, whichever is later. A line is as urgent as the most
-urgent change that the handset missed. One that doesn't fit is passed over for smaller ones.
+urgent change that the handset missed, not counting one that was undone by bringing back what the
+handset holds. A line that doesn't fit is passed over for smaller ones.
 
 ## What's proved, and what's tested
 The proofs start from a caller who is signed in and a request that has been parsed, and assume that

@@ -1,5 +1,8 @@
 # Reviews
 
+The owner has decided cases 1 to 16 below. Cases 1, 2, 7, 8 and 10 were faults, and are mended.
+README.md has the answers to 3 and 4, and the others stand.
+
 ## 2027-01-07, at c7a55b2
 
 **No bug found.**

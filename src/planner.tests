@@ -57,6 +57,19 @@ test "a routine change doesn't hide the critical one before it" {
   })
 }
 
+test "a critical change that was undone doesn't count as missed" {
+  with_server(() => {
+    meera = manager_of("sitapur")
+    var asha = phone_of("asha")
+    for plan in ["a", "b"] { publish(meera, plan, 100) }
+    expect asha.sync() == "a b"
+    publish(meera, "b", 200)
+    publish(meera, "a", 200, "critical")
+    for price in [100, 200] { publish(meera, "a", price) }
+    expect asha.sync() == "b a"
+  })
+}
+
 test "new terms don't hide a critical translation before them" {
   with_server(() => {
     (meera, b) = (manager_of("sitapur"), "/districts/sitapur/plans/b")
