@@ -169,6 +169,15 @@ def main():
             plain = sync(agents[3], max_bytes, too_much, sales, due=1000, number=107)
             lines = sync(agents[3], max_bytes, too_much, sales, due=1000, number=107, warnings=True)
             assert lines == plain + warnings[:warned]
+
+        # The longest list outlasts its token, and the new token holds every plan with foreign parts.
+        [before] = all_pages("list agents", supervisor, f"{AGENTS}?can_sell={PLANS[0]}")
+        renewed = json.loads(call("new token", ADMIN, "POST", f"/people/{before['id']}/token"))
+        views = all_pages("list agents", supervisor, f"{AGENTS}?outdated=true")
+        assert {**before, "can_sell": []} in views and len(before["outdated_prices"]) == 2000
+        foreign = dict.fromkeys(too_much, ["AAAAAAAA"] * 4)
+        for _ in range(2):
+            assert len(sync(renewed["token"], LARGEST_LIMIT, foreign, sales, due=2000)) == 3000
         server.terminate()
         assert server.wait(20) == 0
     finally:
