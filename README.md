@@ -112,10 +112,11 @@ terms, price or translation that's held is one that this district published, and
 before the plan last came on offer in that language. A part that has come back hasn't ended, and an
 old commission doesn't count.
 
-A plan that's held with terms, a price and a translation, but isn't sellable, is withdrawn too, unless
-the agent was already selling it. That means that their previous acknowledged report held those three
-parts, in any versions, and wasn't due its withdrawal. A piece acknowledges nothing, a new token has
-no previous report, and a report from before the service kept track counts as having been due none.
+A plan that's held with terms, a price and a translation, but isn't sellable, is withdrawn too,
+unless the agent was already selling it. That means that their previous acknowledged report held
+those three parts, in any versions, and wasn't due its withdrawal. A piece acknowledges nothing, a
+new token has no previous report, and a report from before the service kept track counts as having
+been due none.
 
 After any withdrawal, the plan now on offer is due too, as for a handset that holds none of it. So
 one batch may withdraw a plan and then offer it, and lines are stored in order.
@@ -129,8 +130,8 @@ A plan is due one, whatever its urgency, if its offer is left out of this batch,
 price for it that a supervisor would see as outdated, and it isn't due a withdrawal.
 
 Warnings go in the order of their plans' offers, in whatever room the batch leaves of `max_bytes`.
-One that doesn't fit is left out, so a reply without a warning doesn't mean that a price is right.
-A warning may be sent while a withdrawal is left.
+One that doesn't fit is left out, so a reply without a warning doesn't mean that a price is right. A
+warning may be sent while a withdrawal is left.
 
 The handset keeps a list of warnings, which it shows its agent. **A whole 200 reply to a report that
 asked, with at least 59 of its `max_bytes` unused, has every warning that's due, and replaces that
@@ -195,7 +196,7 @@ tested. So is that a valid request gets its answer, and not an error or a timeou
 | The route sets `withdrawals-due` exactly when the report is due any, and to their number, sent or left. | That the header reaches the handset as it was set. |
 | Withdrawals come first, and nothing is offered unless every withdrawal that's due, as above, is sent. No other plan is withdrawn. | |
 | If a handset holds a plan's terms with a matching price and local translation, all published by this district, the plan is either sellable or due a withdrawal, and never both. | |
-| So is a plan that's held with any terms, price and translation, if the agent wasn't already selling it. A plan comes to count as being sold only by a report that makes it sellable. | That a handset which keeps its rule therefore never starts selling a plan that no report made sellable. |
+| A plan that the agent wasn't already selling, and holds with any terms, price and translation, is likewise either sellable or due a withdrawal. A plan comes to count as being sold only by a report that makes it sellable. | That a handset which keeps its rule therefore never starts selling a plan that no report made sellable. |
 | An offer has the current version and value of each part that the handset lacks, and no other part. After a withdrawal, that's all four. A plan's price, commission and translations are always marked as for its current terms. | That a part which was written for replaced terms is refused. |
 | Each line is JSON that reads back as its withdrawal, offer or warning. No plan is withdrawn twice, offered twice or warned of twice. | That the JSON looks as it does above. |
 | Every withdrawal or offer that's due is sent, unless it's too large for the room that remains, or is an offer behind a withdrawal that is. | |
@@ -216,9 +217,10 @@ Nothing promises that a change arrives. One that never fits waits for ever.
 | Held terms are outdated exactly when their version isn't the one on offer to that agent. | |
 | An agent who has acknowledged a plan's current parts under their present token can sell it, and neither its price nor its terms are shown as outdated. This relies on the record of versions, and the check that they differ, both below. | |
 
-"Sellable" is what the supervisor sees, and the proofs don't cover what a handset sells. After a move
-or a change of language, a plan that was already being sold may be neither sellable nor withdrawn, so
-its handset goes on selling it.
+"Sellable" is what the supervisor sees, and the proofs don't cover what a handset sells. After a
+move or a change of language, a plan that was already being sold may be neither sellable nor
+withdrawn, so its handset goes on selling it. That includes any plan whose three parts were in the
+agent's last report before the service kept track, whether or not it was ever sellable.
 
 A plan that came back on offer before the service began to count its changes is treated as if it had
 never been withdrawn, for handsets as well as supervisors.
