@@ -1,17 +1,8 @@
 // Asha's full report 1 holds all of r99 and r199, and then her token is replaced.
 import server/scenarios { kill, start, wait }
-import ./two_plans { Scene, after_report_1 }
+import ./sitapur { Scene, after_report_1 }
 
 with scenarios
-
-fn Scene.is_listed(self, filter: Str) -> Bool {
-  @supervisor.get("/districts/sitapur/agents?{filter}").body.contains(@asha.id)
-}
-
-fn Scene.is_shown_outdated(self) -> Bool {
-  expect @is_listed("outdated=true") != @is_listed("outdated=false")
-  @is_listed("outdated=true")
-}
 
 test "a new token hides nothing outdated until a report under it is acknowledged" {
   after_report_1(scene => {

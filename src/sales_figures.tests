@@ -3,7 +3,7 @@ import json
 import server/scenarios { Reply }
 import ./phone { Phone, counts, phone_of, plenty, withdrawals_due }
 import ./scene { manager_of, plan_form, with_server }
-import ./two_plans { Scene, after_report_1 }
+import ./sitapur { Scene, after_report_1 }
 
 with scenarios
 

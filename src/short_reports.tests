@@ -1,51 +1,15 @@
 // Asha's full report 1 holds all of r99 and r199, and her next ones say only what has changed.
 import json
-import server/scenarios { Reply, TestClient, kill, start, wait }
-import ./phone { Phone, phone_of, plenty, withdrawals_due }
-import ./scene { agent_form, manager_of, supervisor_of, the_admin, with_server }
+import server/scenarios { Reply, kill, start }
+import ./phone { withdrawals_due }
+import ./scene { agent_form, the_admin }
+import ./sitapur { Scene, after_report_1 }
 
 with scenarios
 
-const catalog = "/districts/sitapur/plans"
 const both = `["r199","r99"]`
 const without_r99 = `"holds":{"r99":null}`
 const more = `"more":true`
-
-data Scene { manager: TestClient, supervisor: TestClient, asha: Phone, bina: Phone }
-
-fn after_report_1(steps: fn(edit Scene)) {
-  with_server(() => {
-    var scene = Scene {
-      manager: manager_of("sitapur"),
-      supervisor: supervisor_of("sitapur"),
-      asha: phone_of("asha"),
-      bina: phone_of("bina"),
-    }
-
-    for plan in ["r99", "r199"] { scene.publish(plan) }
-
-    // She stores what Bina was offered, so that her first report holds both plans.
-    offers = scene.bina.report(plenty).body
-    expect scene.asha.store(offers) == "r99 r199" and scene.asha.sync() == ""
-    wait(1s)
-    steps(edit scene)
-  })
-}
-
-fn Scene.publish(self, plan: Str, price: Int = 19_900) {
-  hindi = json.object().put("name", "Pack").put("description", "28 din")
-  form = json
-    .object()
-    .object("terms", json.object().put("validity_days", 28))
-    .put("price_paise", price)
-    .put("commission_paise", 600)
-    .object("translations", json.object().object("hi", hindi))
-    .finish()
-  expect @manager.put("{catalog}/{plan}", form).status() is 200 | 201
-  wait(1s)
-}
-
-fn Scene.withdraw(self, plan: Str) { expect @manager.delete("{catalog}/{plan}").status() == 204 }
 
 // `fields` is any more of the report's JSON.
 fn Scene.send(self, number: Int, since: Int?, fields: Str = "", max_bytes: Int = 999) -> Reply {
@@ -64,11 +28,6 @@ fn Scene.listing(self, plans: [Str]) -> Text {
 fn Scene.others(self, count: Int) -> Text {
   plans = List.filled_by(count, i => "other-{i}")
   `"holds":` + json.encode(Map.of(plans, plan => (copy plan, @asha.holds["r99"])))
-}
-
-// A field of what her supervisor sees, as JSON.
-fn Scene.shown(self, field: Str) -> Text {
-  @supervisor.get("/districts/sitapur/agents").json_at("items.0.{field}")
 }
 
 fn Scene.is_up_to_date(self) -> Bool {
@@ -98,7 +57,7 @@ test "a short report fetches and acknowledges one price" {
     expect is_empty_batch(quiet) and quiet.header("changes-left") == "0"
     expect scene.shown("can_sell") == both
 
-    scene.publish("r199", 20_900)
+    scene.publish("r199", price: 20_900)
     price = scene.send(3, 2).body
     expect price.size == 49 and scene.asha.store(price) == "r199"
     expect scene.shown("outdated_prices.0.plan") == `"r199"`
@@ -179,7 +138,7 @@ test "a report can be named after a move, but not after a new token" {
 test "a short report's sales count for a plan that it doesn't list" {
   after_report_1(scene => {
     expect is_empty_batch(scene.send(2, 1, sold("r99", 3)))
-    for plan in ["r199", "r99"] { scene.publish(plan, 20_900) }
+    for plan in ["r199", "r99"] { scene.publish(plan, price: 20_900) }
     reply = scene.send(3, 2, max_bytes: 49)
     expect reply.body.size == 48 and scene.asha.store(reply.body) == "r99"
     expect reply.header("changes-left") == "1" and reply.header("next-bytes") == "49"

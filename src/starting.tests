@@ -4,7 +4,7 @@ import tasks
 import server/scenarios { kill, start, wait }
 import ./phone { counts, withdrawals_due }
 import ./scene { agent_form, manager_of, the_admin, translation_form }
-import ./two_plans { Scene, after_report_1, before_report_1, raised }
+import ./sitapur { Scene, after_report_1, before_report_1, raised }
 
 with scenarios
 
@@ -17,7 +17,7 @@ fn Scene.post_to(self, district: Str, language: Str) {
 }
 
 fn Scene.translate_into_tamil(self) {
-  for path in ["r99", "r199"].map(plan => "/districts/sitapur/plans/{plan}") {
+  for path in ["r99", "r199"].map(plan => @path(plan)) {
     form = translation_form(@manager.get(path).text_at("terms_version"), "Pack")
     expect @manager.put("{path}/translations/ta", form).status() == 200
   }

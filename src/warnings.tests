@@ -3,7 +3,7 @@ import json
 import tasks
 import server/scenarios { Reply }
 import ./phone { counts, plenty, warning_of, withdrawals_due }
-import ./two_plans { Scene, after_report_1, raised }
+import ./sitapur { Scene, after_report_1, raised }
 
 with scenarios
 
@@ -219,7 +219,7 @@ test "a handset that keeps its duty never loses a warning while its price is wro
       match step {
         :publish(at, is_reworded, is_raised) =>
           scene.publish(plans[at], is_reworded, if is_raised { raised } else { 19_900 })
-        :withdraw(at) => _ = scene.manager.delete("/districts/sitapur/plans/{plans[at]}")
+        :withdraw(at) => _ = scene.manager.delete(scene.path(plans[at]))
         :listen(max_bytes, asks, lines_heard) => scene.check_listening(max_bytes, asks, lines_heard)
       }
     }
