@@ -7,15 +7,18 @@ pub const plenty = 1_000_000
 const parts: [Str] = ["terms", "price_paise", "commission_paise", "translation"]
 
 pub type Stored = Map<Text, List<Text?>>
+pub type Listed = Map<Text, List<Text?>?>
+pub type Totals = Map<Text, Map<Text, Int>>  // by day and plan
 
+// A field that's none is left out.
 pub data Report is Json {
   number: Int,
   since: Int? = none,
   more: Bool? = none,
   warnings: Bool? = none,
   max_bytes: Int,
-  holds: Map<Text, List<Text?>?>,
-  sales: Map<Text, Map<Text, Int>> = Map(),
+  holds: Listed? = none,
+  sales: Totals? = none,
 }
 
 // The last report that a handset saw answered, and all that it held then.
@@ -26,14 +29,14 @@ pub data Phone {
   client: TestClient,
   number: Int = 0,
   holds: Stored = Map(),
-  sales: Map<Text, Map<Text, Int>> = Map(),
+  sales: Totals = Map(),
   answered: Answered? = none,
   warned_of: Set<Text> = Set(),
 }
 
 // What a report lists, to get from one list of holdings to another.
-pub fn differences(earlier: Stored, later: Stored) -> Map<Text, List<Text?>?> {
-  var listed = Map<Text, List<Text?>?>()
+pub fn differences(earlier: Stored, later: Stored) -> Listed {
+  var listed: Listed = Map()
   for plan, _ in earlier {
     if not later.has(plan) { listed[plan] = none }
   }
@@ -68,18 +71,18 @@ pub fn Phone.next_report(
   max_bytes: Int,
   is_short: Bool = false,
   warnings: Bool? = none,
-) -> Text {
+) -> Report {
   @number += 1
   base = if is_short { @answered } else { none }
   holds = differences(base?.holds else Map(), @holds)
-  json.encode(Report {
-    number: @number,
-    since: base?.number,
-    warnings,
-    max_bytes,
-    holds,
-    sales: @sales,
-  })
+  Report { number: @number, since: base?.number, warnings, max_bytes, holds, sales: @sales }
+}
+
+pub fn Phone.send(self, report: Report) -> Reply { @client.post("/sync", json.encode(report)) }
+
+// Adds a field that no Report could have. `value` goes in as it's written, so it needn't be JSON.
+pub fn Phone.send_with(self, report: Report, field: Str, value: Str) -> Reply {
+  @client.post("/sync", json.encode(report).trim_suffix("}") + ",{json.quote(field)}:{value}}")
 }
 
 // Sends a report, and stores nothing of the reply's body.
@@ -90,7 +93,7 @@ pub fn Phone.report(
   warnings: Bool? = none,
 ) -> Reply {
   report = @next_report(max_bytes, is_short, warnings)
-  reply = @client.post("/sync", report)
+  reply = @send(report)
   expect reply.status() == 200 and reply.body.size <= max_bytes
   @answered = Answered { number: @number, holds: @holds }
   reply

@@ -11,15 +11,8 @@ const r99_withdrawn = `{"withdraw":"r99"}` + "\n"
 
 // Its next full report. `sales` is that field's JSON, with TODAY for the scene's date.
 fn Phone.report_sales(edit self, sales: Str, max_bytes: Int = 500, more: Bool = false) -> Reply {
-  @number += 1
-  others = json.object()
-    .put("number", @number)
-    .put("more", more)
-    .put("max_bytes", max_bytes)
-    .put("holds", @holds)
-    .finish()
-  field = `"sales":` + sales.replace("TODAY", "2027-03-01")
-  @client.post("/sync", others.trim_suffix("}") + ",{field}}")
+  report = phone.Report { ..@next_report(max_bytes), more, sales: none }
+  @send_with(report, "sales", sales.replace("TODAY", "2027-03-01"))
 }
 
 fn total_of_r199(total: Str) -> Text { `{"TODAY":{"r199":` + total + "}}" }

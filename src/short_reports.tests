@@ -1,41 +1,44 @@
 // Asha's full report 1 holds all of r99 and r199, and her next ones say only what has changed.
-import json
 import server/scenarios { Reply, kill, start }
-import ./phone { withdrawals_due }
+import ./phone { Listed, Report, Totals, withdrawals_due }
 import ./scene { agent_form, the_admin }
 import ./sitapur { Scene, after_report_1 }
 
 with scenarios
 
 const both = `["r199","r99"]`
-const without_r99 = `"holds":{"r99":null}`
-const more = `"more":true`
+const without_r99 = dropping(["r99"])
 
-// `fields` is any more of the report's JSON.
-fn Scene.send(self, number: Int, since: Int?, fields: Str = "", max_bytes: Int = 999) -> Reply {
-  var report = `{"number":` + "{number}" + `,"max_bytes":` + "{max_bytes}"
-  if since is some(earlier) { report.add(`,"since":` + "{earlier}") }
-  if not fields.is_empty() { report.add(",{fields}") }
-  @asha.client.post("/sync", report + "}")
+fn Scene.send(
+  self,
+  number: Int,
+  since: Int?,
+  holds: Listed? = none,
+  sales: Totals? = none,
+  more: Bool? = none,
+  max_bytes: Int = 999,
+) -> Reply {
+  @asha.send(Report { number, since, more, max_bytes, holds, sales })
 }
 
-// The field `holds`, with what she has stored of these plans.
-fn Scene.listing(self, plans: [Str]) -> Text {
-  `"holds":` + json.encode(@asha.holds.filter((plan, _) => plans.has(plan)))
+// What she has stored of these plans, in this order.
+fn Scene.listing(self, plans: [Str]) -> Listed {
+  Map.of(plans, plan => (Text(plan), some(@asha.holds[plan])))
 }
 
-// The field `holds`, with this many plans that were never published.
-fn Scene.others(self, count: Int) -> Text {
-  plans = List.filled_by(count, i => "other-{i}")
-  `"holds":` + json.encode(Map.of(plans, plan => (copy plan, @asha.holds["r99"])))
+// This many plans that were never published.
+fn Scene.others(self, count: Int) -> Listed {
+  Map.of(List.filled_by(count, i => "other-{i}"), plan => (copy plan, some(@asha.holds["r99"])))
 }
+
+fn dropping(plans: [Text]) -> Listed { Map.of(plans, plan => (copy plan, none)) }
 
 fn Scene.is_up_to_date(self) -> Bool {
   @shown("outdated_prices") == "[]" and @shown("outdated_terms") == "[]"
 }
 
-fn sold(plan: Str, total: Int) -> Text {
-  `"sales":` + json.object().object("2027-03-01", json.object().put(plan, total)).finish()
+fn sold(plan: Str, total: Int) -> Totals {
+  Map.of_pairs([("2027-03-01", Map<Text, Int>.of_pairs([(plan, total)]))])
 }
 
 fn is_empty_batch(reply: Reply) -> Bool { reply.status() == 200 and reply.body == "" }
@@ -73,7 +76,7 @@ test "a short report hears of a withdrawal, and may drop a plan that it never he
     expect small.header("next-bytes") == "19"
     expect scene.asha.store(scene.send(3, 2).body) == "-r99"
 
-    dropped = scene.send(4, 3, `"holds":{"r99":null,"r5":null}`)
+    dropped = scene.send(4, 3, dropping(["r99", "r5"]))
     expect is_empty_batch(dropped) and withdrawals_due(dropped) == 0 and scene.is_up_to_date()
   })
 }
@@ -105,7 +108,7 @@ test "a number that has had differing holdings is accepted, but can't be named" 
     expect conflict(scene.send(4, 3)) == "full_report_needed"
 
     // Repeating either of its holdings doesn't settle which is meant.
-    expect scene.send(3, 2, each("", without_r99)).status() == 200
+    expect scene.send(3, 2, each(none, some(without_r99))).status() == 200
     expect conflict(scene.send(4, 3)) == "full_report_needed"
     expect is_empty_batch(scene.send(4, 2)) and scene.shown("can_sell") == both
   })
@@ -114,8 +117,8 @@ test "a number that has had differing holdings is accepted, but can't be named" 
 test "a repeat is compared by its holdings, however they're listed" {
   after_report_1(scene => {
     expect is_empty_batch(scene.send(2, 1))
-    reversed = Map.of(["r199", "r99"], plan => (Text(plan), scene.asha.holds[plan]))
-    expect is_empty_batch(scene.send(2, none, `"holds":` + json.encode(reversed), max_bytes: 0))
+    reversed = scene.listing(["r199", "r99"])
+    expect is_empty_batch(scene.send(2, none, reversed, max_bytes: 0))
     expect conflict(scene.send(3, 1)) == "full_report_needed"
     expect is_empty_batch(scene.send(3, 2))
   })
@@ -137,7 +140,7 @@ test "a report can be named after a move, but not after a new token" {
 
 test "a short report's sales count for a plan that it doesn't list" {
   after_report_1(scene => {
-    expect is_empty_batch(scene.send(2, 1, sold("r99", 3)))
+    expect is_empty_batch(scene.send(2, 1, sales: sold("r99", 3)))
     for plan in ["r199", "r99"] { scene.publish(plan, price: 20_900) }
     reply = scene.send(3, 2, max_bytes: 49)
     expect reply.body.size == 48 and scene.asha.store(reply.body) == "r99"
@@ -148,17 +151,18 @@ test "a short report's sales count for a plan that it doesn't list" {
 test "a refused report doesn't use up its number, and its sales don't count" {
   after_report_1(scene => {
     (sale, reported_at) = (sold("r199", 3), scene.shown("reported_at"))
-    for since in [9, 10, -1] { expect scene.send(9, since, sale).status() == 400 }
+    for since in [9, 10, -1] { expect scene.send(9, since, sales: sale).status() == 400 }
     expect scene.send(9, none, without_r99).text_at("field") == "holds.r99"
-    expect scene.send(9, none, sale).text_at("field") == "holds"
-    expect scene.send(9, 1, `"holds":null`).status() == 400
-    expect scene.send(9, 1, "{scene.others(1_999)},{sale}").status() == 400
+    expect scene.send(9, none, sales: sale).text_at("field") == "holds"
+    unlisted = Report { number: 9, since: 1, max_bytes: 999 }
+    expect scene.asha.send_with(unlisted, "holds", "null").status() == 400
+    expect scene.send(9, 1, scene.others(1_999), sale).status() == 400
     for total in [3, 0] {
-      expect scene.send(9, 1, "{more},{sold("r199", total)}").status() == 400
+      expect scene.send(9, 1, sales: sold("r199", total), more: true).status() == 400
     }
 
-    expect scene.send(9, 1, "{more},{scene.others(1_999)}").status() == 400
-    expect conflict(scene.send(9, 8, sale)) == "full_report_needed"
+    expect scene.send(9, 1, scene.others(1_999), more: true).status() == 400
+    expect conflict(scene.send(9, 8, sales: sale)) == "full_report_needed"
     expect scene.shown("reported_at") == reported_at
 
     largest = scene.send(2, 1, scene.others(1_998), max_bytes: 0)
@@ -169,10 +173,10 @@ test "a refused report doesn't use up its number, and its sales don't count" {
 
 test "the plans that a report drops make room for others, but count among those that it lists" {
   after_report_1(scene => {
-    then_drops_r99 = `,"r99":null}`
-    expect scene.send(2, 1, scene.others(1_999).trim_suffix("}") + then_drops_r99).status() == 200
-    drops = scene.others(2_001).replace(json.encode(scene.asha.holds["r99"]), "null")
-    expect scene.send(3, 2, drops).status() == 400
+    var then_drops_r99 = scene.others(1_999)
+    then_drops_r99["r99"] = none
+    expect scene.send(2, 1, then_drops_r99).status() == 200
+    expect scene.send(3, 2, dropping(scene.others(2_001).keys())).status() == 400
   })
 }
 
@@ -190,7 +194,7 @@ test "a piece is accepted and can be named, but acknowledges nothing" {
     scene.withdraw("r99")
     scene.publish("r299")
     before = scene.shown("reported_at")
-    expect is_piece_accepted(scene.send(2, none, "{more},{scene.listing(["r199"])}"))
+    expect is_piece_accepted(scene.send(2, none, scene.listing(["r199"]), more: true))
     expect scene.shown("outdated_terms") == `["r99"]` and scene.shown("reported_at") == before
     expect conflict(scene.send(1, none, scene.listing(["r99", "r199"]))) == "late_report"
 
@@ -204,15 +208,15 @@ test "a new handset's pieces outlast a restart, and count once the last has no `
   after_report_1(scene => {
     reported_at = scene.shown("reported_at")
     scene.asha.replace_token()
-    expect is_piece_accepted(scene.send(0, none, "{more},{scene.listing(["r199"])}"))
-    no_totals = `"sales":{"2027-03-01":{}}`
-    expect is_piece_accepted(scene.send(1, 0, "{more},{scene.listing(["r99"])},{no_totals}"))
+    expect is_piece_accepted(scene.send(0, none, scene.listing(["r199"]), more: true))
+    no_totals: Totals = Map.of_pairs([("2027-03-01", Map())])
+    expect is_piece_accepted(scene.send(1, 0, scene.listing(["r99"]), no_totals, more: true))
     kill()
     start([])
     expect scene.shown("can_sell") == "[]" and scene.shown("reported_at") == reported_at
 
     (since, can_sell) = each((0, `["r199"]`), (1, both))
-    expect scene.send(2, since, `"more":false`).status() == 200
+    expect scene.send(2, since, more: false).status() == 200
     expect scene.shown("can_sell") == can_sell
   })
 }
@@ -223,9 +227,9 @@ test "a piece may share its number with another report, and is compared like any
   after_report_1(scene => {
     for (is_piece, holds) in [
       (first, without_r99),
-      (second, if differs { `"holds":{}` } else { without_r99 }),
+      (second, if differs { Map() } else { without_r99 }),
     ] {
-      reply = scene.send(2, 1, `"more":` + "{is_piece},{holds}")
+      reply = scene.send(2, 1, holds, more: is_piece)
       expect reply.status() == if is_piece { 202 } else { 200 }
     }
 

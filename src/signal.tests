@@ -61,8 +61,6 @@ fn Air.send(edit self, is_retry: Bool, is_piece: Bool) {
   @reports.push(Sent { report, holds: @asha.holds })
 }
 
-fn Air.post(self, sent: Sent) -> Reply { @asha.client.post("/sync", json.encode(sent.report)) }
-
 // Only a report that another has overtaken may be refused, and only as late.
 fn Air.note_reply(edit self, sent: Sent, reply: Reply) {
   if reply.status() == 409 and sent.report.number < @asha.number {
@@ -92,7 +90,7 @@ fn Air.run(edit self, step: Step) {
     }
     :report_arrives(back) => {
       sent = @reports.get(@reports.size - 1 - back) else return
-      @note_reply(sent, @post(sent))
+      @note_reply(sent, @asha.send(sent.report))
     }
     :reply_arrives(back) => {
       answered = @answered.get(@answered.size - 1 - back) else return
@@ -127,7 +125,8 @@ test "nor does it when its short reports race with each other" {
     }
 
     air.send(true, false)
-    replies = simulate(only: [], () => tasks.map_index(4, i => air.post(air.reports[i])))
+    replies =
+      simulate(only: [], () => tasks.map_index(4, i => air.asha.send(air.reports[i].report)))
     for i, reply in replies { air.note_reply(air.reports[i], reply) }
 
     // She may have heard the last reply or not.
@@ -144,7 +143,7 @@ test "whatever fails, a short report that was answered can be named, and so can 
     var air = new_air()
     air.run(:toggle(0))
     air.send(false, is_piece)
-    reply = simulate(() => air.post(air.reports[0]))
+    reply = simulate(() => air.asha.send(air.reports[0].report))
     if is_heard and reply.end is :status(200 | 202) {
       air.note_reply(air.reports[0], reply)
       air.run(:reply_arrives(0))

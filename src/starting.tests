@@ -2,7 +2,7 @@
 import json
 import tasks
 import server/scenarios { kill, start, wait }
-import ./phone { counts, withdrawals_due }
+import ./phone { Report, counts, withdrawals_due }
 import ./scene { agent_form, manager_of, the_admin, translation_form }
 import ./sitapur { Scene, after_report_1, before_report_1, raised }
 
@@ -49,13 +49,13 @@ test "a plan that wasn't yet being sold is withdrawn after a change of language"
   before_report_1(scene => {
     scene.translate_into_tamil()
     scene.report_only_r99()
-    piece = scene.asha.next_report(500).trim_suffix("}") + `,"more":true}`
-    expect scene.asha.client.post("/sync", piece).status() == 202
+    piece = Report { ..scene.asha.next_report(500), more: true }
+    expect scene.asha.send(piece).status() == 202
     scene.post_to("sitapur", "ta")
 
     report_3 = scene.asha.next_report(0)
     for _ in 0..2 {
-      reply = scene.asha.client.post("/sync", report_3)
+      reply = scene.asha.send(report_3)
       expect reply.body == "" and counts(reply) == [some("3"), some("20"), some("1")]
       kill()
       start([])
@@ -119,10 +119,10 @@ test "a report that races with a move is answered as if one came first, and so i
     replies = simulate(only: [], () => tasks.map_index(2, i => if i == 0 {
       the_admin().put("/people/{scene.asha.id}", agent_form("Asha", "gonda", "hi"))
     } else {
-      scene.asha.client.post("/sync", report)
+      scene.asha.send(report)
     }))
 
-    (raced, repeat) = (replies[1], scene.asha.client.post("/sync", report))
+    (raced, repeat) = (replies[1], scene.asha.send(report))
     expect (raced.header("changes-left"), withdrawals_due(raced)) is ("0", 0) | ("3", 1)
     expect withdrawals_due(repeat) == withdrawals_due(raced)
   })

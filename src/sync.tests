@@ -93,10 +93,11 @@ test "a repeated report hears of a new withdrawal, even under an idempotency key
     var asha = phone_of("asha")
     _ = meera.put("{catalog}/a", plan_form(19_900))
     expect asha.sync() == "a"
-    (client, report) = (asha.client.with_header("idempotency-key", "one"), asha.next_report(0))
-    expect withdrawals_due(client.post("/sync", report)) == 0
+    asha.client = asha.client.with_header("idempotency-key", "one")
+    report = asha.next_report(0)
+    expect withdrawals_due(asha.send(report)) == 0
     _ = meera.delete("{catalog}/a")
-    expect withdrawals_due(client.post("/sync", report)) == 1
+    expect withdrawals_due(asha.send(report)) == 1
   })
 }
 
@@ -111,7 +112,7 @@ test "a reply that races with a plan's return counts just the withdrawals in its
       _ = meera.delete("{catalog}/a")
       meera.put("{catalog}/a", plan_form(19_900, 14))
     } else {
-      asha.client.post("/sync", report)
+      asha.send(report)
     }))
 
     expect replies.map(reply => reply.status()) == [201, 200]
@@ -153,11 +154,11 @@ test "a late report is refused, a repeat isn't, and a new token starts the numbe
   with_server(() => {
     var asha = phone_of("asha")
     (first, second) = (asha.next_report(0), asha.next_report(0))
-    for _ in 0..2 { expect asha.client.post("/sync", second).status() == 200 }
-    expect asha.client.post("/sync", first).text_at("error") == "late_report"
+    for _ in 0..2 { expect asha.send(second).status() == 200 }
+    expect asha.send(first).text_at("error") == "late_report"
 
-    token = the_admin().post("/people/{asha.id}/token", "").text_at("token")
-    expect with_token("asha", token).post("/sync", first).status() == 200
+    asha.replace_token()
+    expect asha.send(first).status() == 200
   })
 }
 
@@ -186,10 +187,7 @@ test "of two reports that race, the later one stands" {
     earlier = asha.next_report(0)
     asha.holds.clear()
     reports = [earlier, asha.next_report(0)]
-    statuses = simulate(
-      only: [],
-      () => tasks.map_index(2, i => asha.client.post("/sync", reports[i]).status()),
-    )
+    statuses = simulate(only: [], () => tasks.map_index(2, i => asha.send(reports[i]).status()))
     expect statuses == [200, 200] or statuses == [409, 200]
     expect supervisor_of("sitapur").get("/districts/sitapur/agents").json_at("items.0.can_sell")
       == "[]"
@@ -206,7 +204,7 @@ test "a report that races with its token's replacement leaves no number and noth
     replies = simulate(only: [], () => tasks.map_index(2, i => if i == 0 {
       the_admin().post("/people/{asha.id}/token", "")
     } else {
-      asha.client.post("/sync", report)
+      asha.send(report)
     }))
 
     statuses = replies.map(reply => reply.status())
@@ -224,20 +222,21 @@ test "whatever fails, an answered report is kept, and retries count each sale on
   with_server(() => {
     (meera, sunil) = (manager_of("sitapur"), supervisor_of("sitapur"))
     for plan in ["b", "c", "d"] { _ = meera.put("{catalog}/{plan}", plan_form(19_900)) }
-    var phones = ["asha", "bina", "chitra"].map(name => phone_of(name)), reports = List<Text>()
-    for edit phone in phones { expect phone.sync() == "b c d" }
+    var phones = ["asha", "bina", "chitra"].map(name => phone_of(name))
+    var reports = List<phone.Report>()
+    for edit seller in phones { expect seller.sync() == "b c d" }
     phones[0].sell("b", 2)
     phones[0].sell("d", 4)
-    for edit phone in phones {
-      phone.sell("c", 1)
-      reports.push(phone.next_report(0))
+    for edit seller in phones {
+      seller.sell("c", 1)
+      reports.push(seller.next_report(0))
     }
 
-    replies = simulate(() => tasks.map_index(3, i => phones[i].client.post("/sync", reports[i])))
+    replies = simulate(() => tasks.map_index(3, i => phones[i].send(reports[i])))
     agents = sunil.get("/districts/sitapur/agents")
     for i, reply in replies {
       if reply.end is :status(200) { expect agents.int_at("items.{i}.can_sell.size") == 3 }
-      expect phones[i].client.post("/sync", reports[i]).status() == 200
+      expect phones[i].send(reports[i]).status() == 200
     }
 
     // Ties go by name, so this is the order only if c has sold exactly three.
@@ -256,7 +255,7 @@ test "whatever fails as terms change, a handset gets one whole edition, and can 
     replies = simulate(() => tasks.map_index(2, i => if i == 0 {
       meera.put("{catalog}/a", plan_form(17_900, 24))
     } else {
-      asha.client.post("/sync", report)
+      asha.send(report)
     }))
 
     batch = if replies[1].end is :status(200) { replies[1].body } else { asha.report(plenty).body }

@@ -1,8 +1,7 @@
 // Sends generated reports to the real server, and compares its answers with a plain model that
 // keeps every accepted report. A twin agent sends the full report that each one stands for.
-import json
 import server/scenarios { Reply, TestClient, kill, start, wait }
-import ./phone { Phone, Report, Stored, counts, differences, phone_of, plenty }
+import ./phone { Listed, Phone, Report, Stored, counts, differences, phone_of, plenty }
 import ./scene { manager_of, plan_form, supervisor_of, with_server }
 
 with scenarios
@@ -58,9 +57,10 @@ fn World.base(self, since: Int) -> Stored? {
 
 // Returns what the report stands for, or the error that it gets.
 fn World.verdict(self, report: Report) -> (Stored, Text?) {
+  listed = report.holds else panic("every drawn report has a list")
   is_malformed = match report.since {
     some(since) => since < 0
-    none => report.holds.any((_, versions) => versions is none)
+    none => listed.any((_, versions) => versions is none)
   }
 
   if is_malformed { return (Map(), "bad_request") }
@@ -71,16 +71,16 @@ fn World.verdict(self, report: Report) -> (Stored, Text?) {
     holds = @base(since) else return (Map(), "full_report_needed")
   }
 
-  holds.retain((plan, _) => not report.holds.has(plan))
-  for plan, listed in report.holds {
-    if listed is some(versions) { holds[plan] = versions }
+  holds.retain((plan, _) => not listed.has(plan))
+  for plan, entry in listed {
+    if entry is some(versions) { holds[plan] = versions }
   }
 
   (holds, none)
 }
 
 fn World.written(self, draft: Draft) -> Report {
-  var holds = Map<Text, List<Text?>?>()
+  var holds: Listed = Map()
   for (plan, listing) in [("a", draft.a), ("b", draft.b)] {
     versions = @published[plan]
     match listing {
@@ -115,7 +115,7 @@ fn World.send(edit self, draft: Draft) {
   report = @written(draft)
   (holds, refusal) = @verdict(report)
   reported_at = @shown(1, ["reported_at"])
-  reply = @asha.client.post("/sync", json.encode(report))
+  reply = @asha.send(report)
   if refusal is some(code) {
     expect reply.text_at("error") == code
   } else {

@@ -2,7 +2,7 @@
 import json
 import tasks
 import server/scenarios { Reply }
-import ./phone { counts, plenty, warning_of, withdrawals_due }
+import ./phone { Report, counts, plenty, warning_of, withdrawals_due }
 import ./sitapur { Scene, after_report_1, raised }
 
 with scenarios
@@ -16,10 +16,9 @@ fn Scene.reword_and_raise(self, plan: Str, urgency: Str = "routine") {
 
 fn Scene.ask(edit self, max_bytes: Int = 500) -> Reply { @asha.report(max_bytes, warnings: true) }
 
-// A short report without `holds`, which names the one before it. `fields` is any more of its JSON.
-fn Scene.send_short(self, number: Int, fields: Str) -> Reply {
-  start = `{"max_bytes":500,"number":` + "{number}" + `,"since":` + "{number - 1}"
-  @asha.client.post("/sync", start + fields + "}")
+// It has no `holds`, and names the report before it.
+fn short_report(number: Int, warnings: Bool? = none, more: Bool? = none) -> Report {
+  Report { number, since: number - 1, more, warnings, max_bytes: 500 }
 }
 
 test "a handset that asks is warned of a price whose offer doesn't fit" {
@@ -96,17 +95,17 @@ test "new terms at the same price get no warning, and a warned plan stays sellab
 test "each short report asks for itself, and a piece gets no warning" {
   after_report_1(scene => {
     scene.reword_and_raise("r199")
-    expect scene.send_short(2, `,"warnings":true`).body == warning_of("r199")
-    plain = scene.send_short(3, "")
+    expect scene.asha.send(short_report(2, warnings: true)).body == warning_of("r199")
+    plain = scene.asha.send(short_report(3))
     expect plain.status() == 200 and plain.body == ""
-    piece = scene.send_short(4, `,"warnings":true,"more":true`)
+    piece = scene.asha.send(short_report(4, warnings: true, more: true))
     expect piece.status() == 202 and piece.body == "" and counts(piece) == [none, none, none]
     for value in [`"yes"`, `"true"`, "null", "1", "0", "[]"] {
-      expect scene.send_short(5, `,"warnings":` + value).status() == 400
+      expect scene.asha.send_with(short_report(5), "warnings", value).status() == 400
     }
 
     // Nor is it carried over from a piece.
-    expect scene.send_short(5, "").body == ""
+    expect scene.asha.send(short_report(5)).body == ""
   })
 }
 
@@ -155,7 +154,7 @@ test "a reply that races with a plan's return either warns of it or withdraws it
       scene.publish("r199", is_reworded: true, price: raised)
       ""
     } else {
-      scene.asha.client.post("/sync", report).body
+      scene.asha.send(report).body
     }))
 
     expect [warning_of("r199"), `{"withdraw":"r199"}` + "\n"].has(bodies[1])
