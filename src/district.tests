@@ -3,6 +3,7 @@
 import json
 import time
 import server/scenarios { Reply, TestClient, wait }
+import ./drawn { Of2, Of3, Of4 }
 import ./model { Edition, Held, Model, languages, parts_in, plan_names }
 import ./phone { Phone, counts, phone_of, plenty, warning_of, withdrawals_due }
 import ./scene {
@@ -12,9 +13,6 @@ import ./scene {
 
 with scenarios
 
-type Of2 = Int where 0 <= it < 2
-type Of3 = Int where 0 <= it < 3
-type Of4 = Int where 0 <= it < 4
 type Limit = Int where 0 <= it <= 600
 
 // A catalog is changed in the district of the agent `near`, so that someone is there to notice.

@@ -1,6 +1,7 @@
 // Reports whose sales are malformed, in part or as a whole.
 import json
 import server/scenarios { Reply }
+import ./drawn { Of3, Of8 }
 import ./phone { Phone, counts, phone_of, plenty, withdrawals_due }
 import ./scene { manager_of, plan_form, with_server }
 import ./sitapur { Scene, after_report_1 }
@@ -87,8 +88,6 @@ test "sales figures that aren't JSON, repeat a key or are too large still refuse
   })
 }
 
-type Of3 = Int where 0 <= it < 3
-type Of8 = Int where 0 <= it < 8
 type Count = Int where 0 <= it <= 1_000_000
 
 // A malformed name nearly passes for a good one, or is any text with a mark that no good one has.

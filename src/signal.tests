@@ -3,13 +3,11 @@
 import json
 import tasks
 import server/scenarios { Reply, TestClient }
+import ./drawn { Of3, Of4 }
 import ./phone { Answered, Phone, Report, Stored, differences, phone_of, plenty }
 import ./scene { manager_of, plan_form, supervisor_of, with_server }
 
 with scenarios
-
-type Of3 = Int where 0 <= it < 3
-type Of4 = Int where 0 <= it < 4
 
 const plan_names: [Str] = ["a", "b", "c"]
 

@@ -1,13 +1,12 @@
 // Sends generated reports to the real server, and compares its answers with a plain model that
 // keeps every accepted report. A twin agent sends the full report that each one stands for.
 import server/scenarios { Reply, TestClient, kill, start, wait }
+import ./drawn { Of2, Of4 }
 import ./phone { Listed, Phone, Report, Stored, counts, differences, phone_of, plenty }
 import ./scene { manager_of, plan_form, supervisor_of, with_server }
 
 with scenarios
 
-type Of2 = Int where 0 <= it < 2
-type Of4 = Int where 0 <= it < 4
 type Listing = unlisted | dropped | whole | without_price
 
 // A report's number is `ahead` of the one below the last, and it names the one that's `back` + 1

@@ -2,6 +2,7 @@
 import json
 import tasks
 import server/scenarios { Reply }
+import ./drawn { Of3 }
 import ./phone { Report, counts, plenty, warning_of, withdrawals_due }
 import ./sitapur { Scene, after_report_1, raised }
 
@@ -176,7 +177,6 @@ test "a handset goes on showing a warning until a reply has room to say that it'
   })
 }
 
-type Of3 = Int where 0 <= it < 3
 type Room = Int where 0 <= it <= 250
 
 type Step =

@@ -5,26 +5,15 @@ import os
 import pathlib
 import re
 import socket
-import subprocess
+
+from program import ADMIN, start
 
 README = (pathlib.Path(__file__).resolve().parent.parent / "README.md").read_text(encoding="utf-8")
 ROOM = int(re.search(r"headers\s+never\s+exceed\s+(\d+)\s+bytes", README)[1])
-ADMIN = "the-admin-token-of-this-script"
 
 # The digits of the most that each number can be: 2,000 withdrawals and 1,000 offers, an offer whose
 # 2,100 characters each take a 6-byte escape, and a body of 1,000 such offers.
 DIGITS = {b"changes-left": 4, b"withdrawals-due": 4, b"next-bytes": 5, b"content-length": 8}
-
-
-def start(**settings):
-    server = subprocess.Popen(
-        [os.environ["PROGRAM"]],
-        env={**os.environ, "ADMIN_TOKEN": ADMIN, **settings},
-        stdout=subprocess.PIPE,
-        stderr=open("server.log", "ab"),
-    )
-    assert server.stdout.readline(), "the server didn't start"
-    return server
 
 
 def call(token, method, path, body):

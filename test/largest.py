@@ -4,10 +4,10 @@ import datetime
 import http.client
 import json
 import os
-import subprocess
 import time
 
-ADMIN = "the-admin-token-of-this-script"
+from program import ADMIN, start
+
 PLANS = [f"{i:04}".ljust(40, "p") for i in range(1000)]
 GONE = [f"{i:04}".ljust(40, "g") for i in range(1000)]
 LANGUAGES = [f"l{i}" for i in range(50)]
@@ -16,17 +16,6 @@ CATALOG = "/districts/sitapur/plans"
 AGENTS = "/districts/sitapur/agents"
 LARGEST_LIMIT = 2**56
 slowest = {}
-
-
-def start():
-    server = subprocess.Popen(
-        [os.environ["PROGRAM"]],
-        env={**os.environ, "ADMIN_TOKEN": ADMIN},
-        stdout=subprocess.PIPE,
-        stderr=open("server.log", "ab"),
-    )
-    assert server.stdout.readline(), "the server didn't start"
-    return server
 
 
 def call(label, token, method, path, body=None, status=200, due=None):
