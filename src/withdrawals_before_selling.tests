@@ -1,4 +1,5 @@
-// Asha is sent r199, and her posting changes before she has acknowledged it.
+// Withdrawals of a plan that Asha isn't selling yet. She's sent r199, and her posting changes
+// before she has acknowledged it.
 import json
 import tasks
 import server/scenarios { kill, start, wait }
