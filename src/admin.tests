@@ -17,6 +17,10 @@ test "only the admin enrolls people, whose tokens outlast a crash" {
   })
 }
 
+test "the health check needs no token" {
+  with_server(() => { expect anonymous().get("/healthz").status() == 200 })
+}
+
 test "a person needs a name and a whole job" {
   with_server(() => {
     for form in [

@@ -4,6 +4,7 @@ import ./scene {
   agent_form, amount_form, hire, manager_of, plan_form, staff_form, the_admin, translation_form,
   with_server,
 }
+import ./sitapur { after_report_1 }
 
 with scenarios
 
@@ -21,6 +22,21 @@ test "a plan is published, changed, listed and withdrawn" {
     expect meera.delete(r199).status() == 204
     expect meera.get(r199).status() == 404 and meera.delete(r199).status() == 404
     expect meera.get("/districts/sitapur/plans").int_at("items.size") == 0
+  })
+}
+
+test "plans are listed in pages of 1 to 200" {
+  after_report_1(scene => {
+    list = "/districts/sitapur/plans"
+    first = scene.supervisor.get("{list}?limit=1")
+    expect first.int_at("items.size") == 1 and first.text_at("items.0.plan") == "r199"
+
+    second = scene.supervisor.get("{list}?limit=1&from={first.text_at("next")}")
+    expect second.int_at("items.size") == 1 and second.text_at("items.0.plan") == "r99"
+    expect second.json_at("next") == "null"
+    for (limit, status) in [(200, 200), (0, 400), (201, 400)] {
+      expect scene.supervisor.get("{list}?limit={limit}").status() == status
+    }
   })
 }
 

@@ -1,6 +1,7 @@
 import server/scenarios { TestClient, wait }
 import ./phone { phone_of }
 import ./scene { manager_of, plan_form, supervisor_of, the_admin, translation_form, with_server }
+import ./sitapur { after_report_1 }
 
 with scenarios
 
@@ -78,6 +79,26 @@ test "a supervisor sees who still carries the old price" {
     page = sunil.get("{agents}?outdated=true&limit=1")
     expect page.int_at("items.0.outdated_prices.0.held_paise") == 19_900
     expect page.int_at("items.0.outdated_prices.0.current_paise") == 20_900
+  })
+}
+
+test "both filters apply together, and a price stays replaced at the time that it first was" {
+  after_report_1(scene => {
+    sent_at = Clock.now()
+    scene.raise("r199")
+    answered_at = Clock.now() - 1s  // The scene waits that long after each change.
+    scene.withdraw("r99")
+    expect scene.is_listed("can_sell=r199&outdated=true")
+    expect not scene.is_listed("can_sell=r199&outdated=false")
+    expect not scene.is_listed("can_sell=r99&outdated=true")
+    expect scene.shown("outdated_prices.0.plan") == `"r199"`
+    replaced_at = scene.shown("outdated_prices.0.replaced_at")
+    expect sent_at <= json.decode<Moment>(replaced_at) <= answered_at
+
+    wait(1h)
+    scene.set("r199", "price", 21_900)
+    expect scene.shown("outdated_prices.0.current_paise") == "21900"
+    expect scene.shown("outdated_prices.0.replaced_at") == replaced_at
   })
 }
 

@@ -1,7 +1,7 @@
 // Asha's full report 1 holds all of r99 and r199, and her next ones say only what has changed.
 import server/scenarios { Reply, kill, start }
 import ./phone { Listed, Report, Totals, withdrawals_due }
-import ./scene { agent_form, the_admin }
+import ./scene { agent_form, staff_form, the_admin }
 import ./sitapur { Scene, after_report_1 }
 
 with scenarios
@@ -135,6 +135,22 @@ test "a report can be named after a move, but not after a new token" {
     reply = scene.send(2, 1)
     expect reply.body.size == 39 and scene.asha.store(reply.body) == "-r199 -r99"
     expect withdrawals_due(reply) == 2
+  })
+}
+
+test "a report still stands, and can be named, after a time in another job" {
+  after_report_1(scene => {
+    expect the_admin().delete("/people/{scene.bina.id}").status() == 204  // Asha is the only agent.
+    (person, reported_at) = ("/people/{scene.asha.id}", scene.shown("reported_at"))
+    expect the_admin().put(person, staff_form("Asha", "supervisor", "sitapur")).status() == 200
+    expect scene.send(2, 1, max_bytes: 500).status() == 403
+    expect scene.supervisor.get("/districts/sitapur/agents").json_at("items") == "[]"
+
+    expect the_admin().put(person, agent_form("Asha", "sitapur", "hi")).status() == 200
+    expect scene.shown("can_sell") == both and scene.shown("reported_at") == reported_at
+    expect conflict(scene.send(0, none, scene.listing(["r99", "r199"]), max_bytes: 500))
+      == "late_report"
+    expect is_empty_batch(scene.send(2, 1, max_bytes: 500))
   })
 }
 

@@ -9,6 +9,7 @@ import ./scene {
   agent_form, manager_of, plan_form, supervisor_of, the_admin, translation_form, with_server,
   with_token,
 }
+import ./sitapur { after_report_1 }
 
 with scenarios
 
@@ -24,6 +25,33 @@ test "a change is sent until it's acknowledged, and only in its district" {
 
     asha.holds.clear()
     expect asha.sync() == "a"
+  })
+}
+
+test "an offer has a zero or an empty text that was published, and no allowance that wasn't" {
+  after_report_1(scene => {
+    terms = `{"validity_days":28,"data_mb":0,"sms":100,"conditions":""}`
+    form = `{"terms":`
+      + terms
+      + `,"price_paise":0,"commission_paise":600,`
+      + `"translations":{"hi":{"name":"Pack","description":"28 din"}}}`
+    expect scene.manager.put(scene.path("r299"), form).status() == 201
+
+    reply = scene.asha.report(500)
+    expect reply.body.size == 227 and scene.asha.store(reply.body) == "r299"
+    expect reply.json_at("price_paise.1") == "0" and reply.json_at("terms.1") == terms
+  })
+}
+
+test "a plan that's listed with four nulls is held, but neither sellable nor outdated" {
+  after_report_1(scene => {
+    for plan in ["r99", "r5"] { scene.asha.holds[plan] = [none, none, none, none] }
+    reply = scene.asha.report(500)
+    expect reply.body.size == 210 and withdrawals_due(reply) == 1
+    expect scene.asha.store(reply.body) == "-r5 r99"
+    expect scene.asha.holds["r99"].all(version => version is not none)
+    expect scene.shown("can_sell") == `["r199"]`
+    expect scene.shown("outdated_prices") == "[]" and scene.shown("outdated_terms") == "[]"
   })
 }
 

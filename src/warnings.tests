@@ -131,6 +131,29 @@ test "a warning never takes the room of a less useful offer" {
   })
 }
 
+test "a withdrawal is followed by a warning once that fits, and by the offer once that does" {
+  after_report_1(scene => {
+    scene.reword_and_raise("r199")
+    scene.withdraw("r99")
+    withdrawal = `{"withdraw":"r99"}` + "\n"
+    warned = withdrawal + warning_of("r199")
+    for (max_bytes, body) in [
+      (18, Text("")),
+      (19, withdrawal),
+      (41, withdrawal),
+      (42, warned),
+      (727, warned),
+    ] {
+      reply = scene.ask(max_bytes)
+      expect reply.body == body and withdrawals_due(reply) == 1
+    }
+
+    whole = scene.ask(728)
+    expect whole.body.size == withdrawal.size + 709 and withdrawals_due(whole) == 1
+    expect scene.asha.store(whole.body) == "-r99 r199"
+  })
+}
+
 test "a warning may use the room that's too small for a withdrawal" {
   after_report_1(scene => {
     long_name = "p".repeat(40)
