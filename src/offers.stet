@@ -1,6 +1,6 @@
 // What a handset is told about one plan.
 import json { Json }
-import ./batch { Change }
+import ./batch { Line }
 import ./plans { Edition, Paise, Plan, Terms, Version, Wording }
 
 // The version of each part of a plan that a handset holds.
@@ -99,44 +99,42 @@ fn unless_held<T: Copy>(edition: Edition<T>, held: Version?) -> (Version, T)? {
 }
 
 // Whether a line is JSON that reads back as the value, and then a newline.
-pub spec fn line_says<T: Json>(line: [u8], value: T) -> Bool {
-  line.last() == '\n' and json.spells(line[..line.size - 1], value)
+pub spec fn line_says<T: Json>(text: [u8], value: T) -> Bool {
+  text.last() == '\n' and json.spells(text[..text.size - 1], value)
 }
 
-pub fn Offer.change(self) -> Change {
-  claim result.plan == @plan and line_says(result.line, self)
+pub fn Offer.line(self) -> Line {
+  claim result.plan == @plan and line_says(result.text, self)
 
-  Change { plan: @plan, line: "{json.encode(self)}\n" }
+  Line { plan: @plan, text: "{json.encode(self)}\n" }
 }
 
-pub spec fn is_offer(change: Change, plan: Plan, language: Str, held: Holding) -> Bool {
+pub spec fn is_offer(line: Line, plan: Plan, language: Str, held: Holding) -> Bool {
   opaque
   any offer: Offer {
-    line_says(change.line, offer)
-      and offer.plan == change.plan
+    line_says(line.text, offer)
+      and offer.plan == line.plan
       and offer.has_what_is_lacking(plan, language, held)
   }
 }
 
 // The line that brings a handset up to date with a plan, if it needs one.
-pub fn update(name: Str, plan: Plan, language: Str, held: Holding) -> Change? {
+pub fn update(name: Str, plan: Plan, language: Str, held: Holding) -> Line? {
   claim (result is none)
     == (not plan.translations.has(language) or is_current(held, plan, language))
-  claim if result is some(change) {
-    change.plan == name and is_offer(change, plan, language, held)
-  }
+  claim if result is some(line) { line.plan == name and is_offer(line, plan, language, held) }
 
-  offer_for(name, plan, language, held)?.change()
+  offer_for(name, plan, language, held)?.line()
 }
 
 data Withdrawal is Json { withdraw: Text }
 
-pub spec fn is_withdrawal(change: Change) -> Bool {
-  line_says(change.line, Withdrawal { withdraw: change.plan })
+pub spec fn is_withdrawal(line: Line) -> Bool {
+  line_says(line.text, Withdrawal { withdraw: line.plan })
 }
 
-pub fn withdrawal(name: Str) -> Change {
+pub fn withdrawal(name: Str) -> Line {
   claim result.plan == name and is_withdrawal(result)
 
-  Change { plan: name, line: "{json.encode(Withdrawal { withdraw: name })}\n" }
+  Line { plan: name, text: "{json.encode(Withdrawal { withdraw: name })}\n" }
 }

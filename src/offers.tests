@@ -12,7 +12,7 @@ fn translated_plan() -> Plan {
 
 test "a new plan is offered whole, on one line, and only in a language that it has" {
   plan = translated_plan()
-  line = (offer_for("r199", plan, "hi", Holding {}) else panic("it's new")).change().line
+  line = (offer_for("r199", plan, "hi", Holding {}) else panic("it's new")).line().text
   expect line.count("\n") == 1 and line.ends_with("\n")
   expect json.parse(line).at("terms").item(1).at("validity_days").int() == 28
   expect json.parse(line).at("translation").item(1).at("name").text() == "पैक"
@@ -31,8 +31,8 @@ test "a part that's held isn't sent again" {
   expect offer_for("r199", plan, "hi", held) is none
 
   plan.set_price(20_900, routine)
-  line = offer_for("r199", plan, "hi", held)?.change().line
+  line = offer_for("r199", plan, "hi", held)?.line().text
   expect line == "\{\"plan\":\"r199\",\"price_paise\":[{json.encode(plan.price.version)},20900]}\n"
 }
 
-expect withdrawal("r199").line == `{"withdraw":"r199"}` + "\n"
+expect withdrawal("r199").text == `{"withdraw":"r199"}` + "\n"

@@ -1,5 +1,5 @@
 // Compares what a handset holds with its district's catalog, and chooses its next batch.
-import ./batch { Batch, Change }
+import ./batch { Batch, Line }
 import ./handsets { Handset }
 import ./offers { Holding }
 import ./people { Agent, Posting }
@@ -89,14 +89,14 @@ fn has_current_parts(state: State, posting: Posting, name: Str, held: Holding) -
 }
 
 // The plan that's likeliest to be sold by mistake goes first.
-fn withdrawals(names: Set<Text>, popularity: Popularity) -> List<Change> {
+fn withdrawals(names: Set<Text>, popularity: Popularity) -> List<Line> {
   claim every name in names {
-    any change in result { change.plan == name }
+    any line in result { line.plan == name }
   }
 
-  claim every change in result { names.has(change.plan) and offers.is_withdrawal(change) }
-  claim result.all_distinct(change => change.plan)
-  claim batch.is_in_order(result, change => -popularity.of(change.plan))
+  claim every line in result { names.has(line.plan) and offers.is_withdrawal(line) }
+  claim result.all_distinct(line => line.plan)
+  claim batch.is_in_order(result, line => -popularity.of(line.plan))
 
   names.keys()
     .sorted_by(name => (-popularity.of(name), name[..]))
@@ -111,44 +111,43 @@ fn candidates(
   popularity: Popularity,
 ) -> List<Candidate> {
   proved require are_due_withdrawals(state, agent.posting, handset, ended)
-  claim every it in result { is_due_offer(state, agent.posting, handset, it.change) }
+  claim every it in result { is_line_of_due_offer(state, agent.posting, handset, it.line) }
   claim every name: Text {
-    if is_due(state, agent.posting, handset, name) {
-      any it in result { it.change.plan == name }
+    if is_due_offer(state, agent.posting, handset, name) {
+      any it in result { it.line.plan == name }
     }
   }
 
-  claim result.all_distinct(it => it.change.plan)
+  claim result.all_distinct(it => it.line.plan)
   claim every it in result {
-    ranking.rank(it.need, it.popularity)
-      == rank_of(state, agent, handset, popularity, it.change.plan)
+    ranking.rank(it.need, it.popularity) == rank_of(state, agent, handset, popularity, it.line.plan)
   }
 
   var found = List<Candidate>()
   keys = state.plans.all().under(agent.posting.district).keys()
   for at, (district, name) in keys {
-    invariant every it in found { is_due_offer(state, agent.posting, handset, it.change) }
+    invariant every it in found { is_line_of_due_offer(state, agent.posting, handset, it.line) }
     invariant every it in found {
-      any i in 0..at { keys[i].1 == it.change.plan }
+      any i in 0..at { keys[i].1 == it.line.plan }
     }
 
     invariant every i in 0..at {
-      if is_due(state, agent.posting, handset, keys[i].1) {
-        any it in found { it.change.plan == keys[i].1 }
+      if is_due_offer(state, agent.posting, handset, keys[i].1) {
+        any it in found { it.line.plan == keys[i].1 }
       }
     }
 
-    invariant found.all_distinct(it => it.change.plan)
+    invariant found.all_distinct(it => it.line.plan)
     invariant every it in found {
       ranking.rank(it.need, it.popularity)
-        == rank_of(state, agent, handset, popularity, it.change.plan)
+        == rank_of(state, agent, handset, popularity, it.line.plan)
     }
 
     held = if ended.has(name) { Holding {} } else { handset.holds.get(name) else Holding {} }
     _ = state.plans.read((district, name), plan => {
-      change = offers.update(name, plan, agent.posting.language, held) else return
+      line = offers.update(name, plan, agent.posting.language, held) else return
       need = need_for(state, agent, name, plan, held)
-      found.push(Candidate { change, need, popularity: popularity.of(name) })
+      found.push(Candidate { line: line, need, popularity: popularity.of(name) })
     })
   }
 
@@ -161,20 +160,19 @@ fn offers_for(
   handset: Handset,
   ended: Set<Text>,
   popularity: Popularity,
-) -> List<Change> {
+) -> List<Line> {
   proved require are_due_withdrawals(state, agent.posting, handset, ended)
-  claim every change in result { is_due_offer(state, agent.posting, handset, change) }
+  claim every line in result { is_line_of_due_offer(state, agent.posting, handset, line) }
   claim every name: Text {
-    if is_due(state, agent.posting, handset, name) {
-      any change in result { change.plan == name }
+    if is_due_offer(state, agent.posting, handset, name) {
+      any line in result { line.plan == name }
     }
   }
 
-  claim result.all_distinct(change => change.plan)
-  claim batch.is_in_order(result, change => rank_of(state, agent, handset, popularity, change.plan))
+  claim result.all_distinct(line => line.plan)
+  claim batch.is_in_order(result, line => rank_of(state, agent, handset, popularity, line.plan))
 
-  ranking.most_useful_first(candidates(state, agent, handset, ended, popularity))
-    .map(it => it.change)
+  ranking.most_useful_first(candidates(state, agent, handset, ended, popularity)).map(it => it.line)
 }
 
 // A handset has waited for a part since the edition that it holds was replaced, however often that
@@ -212,47 +210,47 @@ pub fn next_batch(state: State, agent: Agent, handset: Handset) -> Batch {
   claim if not result.offers.is_empty() {
     every name: Text {
       if is_due_withdrawal(state, agent.posting, handset, name) {
-        any change in result.withdrawals { change.plan == name }
+        any line in result.withdrawals { line.plan == name }
       }
     }
   }
 
   // Each line among the withdrawals tells the handset to drop a plan that it holds, and that's no
   // longer on offer, has ended since, or is newly held and not sellable.
-  claim every change in result.all_withdrawals() {
-    is_due_withdrawal(state, agent.posting, handset, change.plan) and offers.is_withdrawal(change)
+  claim every line in result.all_withdrawals() {
+    is_due_withdrawal(state, agent.posting, handset, line.plan) and offers.is_withdrawal(line)
   }
 
   // Each offer has just the parts that the handset then lacks of a plan that's on offer.
-  claim every change in result.all_offers() { is_due_offer(state, agent.posting, handset, change) }
+  claim every line in result.all_offers() {
+    is_line_of_due_offer(state, agent.posting, handset, line)
+  }
 
   // No plan is withdrawn twice or offered twice, whether it's sent or left.
-  claim result.all_withdrawals().all_distinct(change => change.plan)
-  claim result.all_offers().all_distinct(change => change.plan)
+  claim result.all_withdrawals().all_distinct(line => line.plan)
+  claim result.all_offers().all_distinct(line => line.plan)
 
   // No change is lost. It's either sent, or counted among those that are left.
   claim every name: Text {
     if is_due_withdrawal(state, agent.posting, handset, name) {
-      any change in result.all_withdrawals() { change.plan == name }
+      any line in result.all_withdrawals() { line.plan == name }
     }
   }
 
   claim every name: Text {
-    if is_due(state, agent.posting, handset, name) {
-      any change in result.all_offers() {
-        change.plan == name and is_due_offer(state, agent.posting, handset, change)
+    if is_due_offer(state, agent.posting, handset, name) {
+      any line in result.all_offers() {
+        line.plan == name and is_line_of_due_offer(state, agent.posting, handset, line)
       }
     }
   }
 
   // A line is left only if it's too large for the room that remains, or is an offer behind a
   // withdrawal that's left.
-  claim every change in result.withdrawals_left {
-    result.size() + change.line.size > handset.max_bytes
-  }
+  claim every line in result.withdrawals_left { result.size() + line.text.size > handset.max_bytes }
 
   claim if result.withdrawals_left.is_empty() {
-    every change in result.offers_left { result.size() + change.line.size > handset.max_bytes }
+    every line in result.offers_left { result.size() + line.text.size > handset.max_bytes }
   }
 
   // Lines go in order of usefulness, and no offer is crowded out by a less useful one.
@@ -260,14 +258,14 @@ pub fn next_batch(state: State, agent: Agent, handset: Handset) -> Batch {
   claim batch.is_in_order(result.withdrawals, it => -sold.of(it.plan))
   claim batch.is_in_order(result.offers, it => rank_of(state, agent, handset, sold, it.plan))
   claim if result.withdrawals_left.is_empty() {
-    every change in result.offers_left {
+    every line in result.offers_left {
       batch.total_bytes(result.withdrawals)
           + batch.bytes_ahead_of(
-            change,
+            line,
             result.offers,
             it => rank_of(state, agent, handset, sold, it.plan),
           )
-          + change.line.size
+          + line.text.size
         > handset.max_bytes
     }
   }
@@ -287,7 +285,7 @@ pub fn next_batch(state: State, agent: Agent, handset: Handset) -> Batch {
     it => rank_of(state, agent, handset, popularity, it.plan),
   )
   filled = batch.fill(withdrawn, offered, handset.max_bytes)
-  prove filled.all_offers().all_distinct(change => change.plan)
-  prove every change in filled.offers_left { offered.has(change) and not filled.offers.has(change) }
+  prove filled.all_offers().all_distinct(line => line.plan)
+  prove every line in filled.offers_left { offered.has(line) and not filled.offers.has(line) }
   filled
 }

@@ -41,21 +41,17 @@ spec fn kept_of(state: State, posting: Posting, handset: Handset, name: Str) -> 
 }
 
 // Whether a plan is on offer, and the handset lacks a part of it.
-spec fn is_due(state: State, posting: Posting, handset: Handset, name: Str) -> Bool {
+spec fn is_due_offer(state: State, posting: Posting, handset: Handset, name: Str) -> Bool {
   state.plans.row((posting.district, name)) is some(plan)
     and plan.translations.has(posting.language)
     and not offers.is_current(kept_of(state, posting, handset, name), plan, posting.language)
 }
 
-spec fn is_due_offer(state: State, posting: Posting, handset: Handset, change: Change) -> Bool {
-  is_due(state, posting, handset, change.plan)
-    and state.plans.row((posting.district, change.plan)) is some(plan)
-    and offers.is_offer(
-      change,
-      plan,
-      posting.language,
-      kept_of(state, posting, handset, change.plan),
-    )
+// Whether the line offers a plan that's due an offer, with just the parts that the handset lacks.
+spec fn is_line_of_due_offer(state: State, posting: Posting, handset: Handset, line: Line) -> Bool {
+  is_due_offer(state, posting, handset, line.plan)
+    and state.plans.row((posting.district, line.plan)) is some(plan)
+    and offers.is_offer(line, plan, posting.language, kept_of(state, posting, handset, line.plan))
 }
 
 // How pressing one part of a plan is, or none if the handset holds it.

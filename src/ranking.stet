@@ -1,5 +1,5 @@
 // The order of usefulness. Changes queue by how long they've waited, and some get a head start.
-import ./batch { Change }
+import ./batch { Line }
 import ./sales { Share, whole_share }
 import ./urgency { Urgency }
 
@@ -16,7 +16,7 @@ pub fn Need.joined(self, other: Need) -> Need {
   }
 }
 
-pub data Candidate { change: Change, need: Need, popularity: Share }
+pub data Candidate { line: Line, need: Need, popularity: Share }
 
 fn Candidate.is_critical(self) -> Bool { @need.urgency is :critical }
 

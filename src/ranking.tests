@@ -3,11 +3,11 @@ import ./sales { DailyCount, Sales }
 
 fn candidate(plan: Str, urgency: Urgency, waited: Duration, popularity: Share = 0) -> Candidate {
   need = Need { urgency, waiting_since: Moment.epoch() + 10_000h - waited }
-  Candidate { change: Change { plan, line: "" }, need, popularity }
+  Candidate { line: Line { plan, text: "" }, need, popularity }
 }
 
 fn order(candidates: [Candidate]) -> Text {
-  most_useful_first(candidates).map(it => it.change.plan).join(" ")
+  most_useful_first(candidates).map(it => it.line.plan).join(" ")
 }
 
 test "high urgency is worth three days of waiting" {

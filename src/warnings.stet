@@ -1,6 +1,6 @@
 // Tells a handset which of its prices are outdated, when the offers that would correct them wait.
 import json { Json }
-import ./batch { Batch, Change }
+import ./batch { Batch, Line }
 import ./handsets { Handset }
 import ./names { PlanName }
 import ./offers
@@ -11,17 +11,17 @@ import ./state { State }
 
 data Warning is Json { check_price: Text }
 
-spec fn is_warning(line: Change) -> Bool {
-  offers.line_says(line.line, Warning { check_price: line.plan })
+spec fn is_warning(line: Line) -> Bool {
+  offers.line_says(line.text, Warning { check_price: line.plan })
 }
 
-fn warning(name: Str) -> Change {
+fn warning(name: Str) -> Line {
   claim result.plan == name and is_warning(result)
 
   // README.md tells handsets that a reply with this much room to spare has left out no warning.
-  claim if PlanName.of(name) is not none { result.line.size <= 59 }
+  claim if PlanName.of(name) is not none { result.text.size <= 59 }
 
-  Change { plan: name, line: "{json.encode(Warning { check_price: name })}\n" }
+  Line { plan: name, text: "{json.encode(Warning { check_price: name })}\n" }
 }
 
 // For a plan whose offer is left. One that's due a withdrawal isn't to be sold at any price.
@@ -37,7 +37,7 @@ fn needs_warning(state: State, posting: Posting, handset: Handset, name: Str) ->
 }
 
 // The warnings that follow a batch. They get only the room that it leaves.
-pub fn after(state: State, posting: Posting, handset: Handset, chosen: Batch) -> List<Change> {
+pub fn after(state: State, posting: Posting, handset: Handset, chosen: Batch) -> List<Line> {
   proved require chosen.size() <= handset.max_bytes
   spec room = handset.max_bytes - chosen.size()
   claim batch.total_bytes(result) <= room
@@ -51,7 +51,7 @@ pub fn after(state: State, posting: Posting, handset: Handset, chosen: Batch) ->
   claim every offer in chosen.offers_left {
     if needs_warning(state, posting, handset, offer.plan) {
       result.has(warning(offer.plan))
-        or batch.total_bytes(result) + warning(offer.plan).line.size > room
+        or batch.total_bytes(result) + warning(offer.plan).text.size > room
     }
   }
 
