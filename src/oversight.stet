@@ -3,6 +3,7 @@ import json { Json }
 import server/http { Request, SignedIn }
 import server/verbs { Verbs }
 import ./access
+import ./handsets { Holdings }
 import ./names { District, PlanName }
 import ./offers { Holding }
 import ./paging { Page, PageRequest }
@@ -93,12 +94,12 @@ spec fn sells(state: State, agent: Str, posting: Posting, name: Str) -> Bool {
     and readiness.can_sell(state, posting, name, held)
 }
 
-spec fn carries_outdated(state: State, agent: Str, posting: Posting, name: Str) -> Bool {
+spec fn carries_outdated_price(state: State, agent: Str, posting: Posting, name: Str) -> Bool {
   acknowledged(state, agent, name) is some(held)
     and readiness.is_outdated(state, posting, name, held)
 }
 
-spec fn carries_old_terms(state: State, agent: Str, posting: Posting, name: Str) -> Bool {
+spec fn carries_outdated_terms(state: State, agent: Str, posting: Posting, name: Str) -> Bool {
   acknowledged(state, agent, name) is some(held)
     and readiness.has_outdated_terms(state, posting, name, held)
 }
@@ -111,10 +112,10 @@ spec fn AgentView.is_true(self, state: State, posting: Posting) -> Bool {
     and @reported_at == state.handsets.row(@id)?.reported_at
     and every name: Text { @can_sell.has(name) == sells(state, @id, posting, name) }
     and every name: Text {
-      @outdated_terms.has(name) == carries_old_terms(state, @id, posting, name)
+      @outdated_terms.has(name) == carries_outdated_terms(state, @id, posting, name)
     }
     and every name: Text {
-      if carries_outdated(state, @id, posting, name) {
+      if carries_outdated_price(state, @id, posting, name) {
         any price in @outdated_prices { price.plan == name }
       }
     }
@@ -127,8 +128,8 @@ spec fn Filter.admits(self, state: State, agent: Str, posting: Posting) -> Bool 
   (if @can_sell is some(name) { sells(state, agent, posting, name) } else { true })
     and (@outdated is none
       or @outdated == any name: Text {
-        carries_outdated(state, agent, posting, name)
-          or carries_old_terms(state, agent, posting, name)
+        carries_outdated_price(state, agent, posting, name)
+          or carries_outdated_terms(state, agent, posting, name)
       })
 }
 
@@ -141,17 +142,17 @@ fn view(state: State, id: Str, person: Person, filter: Filter) -> AgentView? {
 
   :agent(posting) = person.job else panic("only agents are in that index")
   handset = state.handsets.get(id)
-  holds = handset?.holds else Map<Text, Holding>()
+  holds = handset?.holds else Holdings()
   has_old_token = handset?.has_old_token else false
   if filter.can_sell is some(name)
       and (has_old_token or not readiness.can_sell(state, posting, name, try holds.get(name))) {
     return none
   }
 
-  outdated_prices = old_prices(state, posting, holds)
-  outdated_terms = plans_with_old_terms(state, posting, holds)
+  outdated_prices = outdated_prices_in(state, posting, holds)
+  outdated_terms = outdated_terms_in(state, posting, holds)
   prove if outdated_prices.first() is some(price) {
-    carries_outdated(state, id, posting, price.plan)
+    carries_outdated_price(state, id, posting, price.plan)
   }
 
   is_up_to_date = outdated_prices.is_empty() and outdated_terms.is_empty()
@@ -168,7 +169,7 @@ fn view(state: State, id: Str, person: Person, filter: Filter) -> AgentView? {
   }
 }
 
-fn sellable_plans(state: State, posting: Posting, holds: Map<Text, Holding>) -> List<Text> {
+fn sellable_plans(state: State, posting: Posting, holds: Holdings) -> List<Text> {
   claim every name in result {
     holds.get(name) is some(held) and readiness.can_sell(state, posting, name, held)
   }
@@ -180,7 +181,7 @@ fn sellable_plans(state: State, posting: Posting, holds: Map<Text, Holding>) -> 
   holds.keys().filter(name => readiness.can_sell(state, posting, name, holds[name])).sorted()
 }
 
-fn old_prices(state: State, posting: Posting, holds: Map<Text, Holding>) -> List<OutdatedPrice> {
+fn outdated_prices_in(state: State, posting: Posting, holds: Holdings) -> List<OutdatedPrice> {
   claim every price in result {
     holds.get(price.plan) is some(held) and price.is_true_of(state, posting, held)
   }
@@ -196,7 +197,7 @@ fn old_prices(state: State, posting: Posting, holds: Map<Text, Holding>) -> List
     .sorted_by(price => price.plan[..])
 }
 
-fn plans_with_old_terms(state: State, posting: Posting, holds: Map<Text, Holding>) -> List<Text> {
+fn outdated_terms_in(state: State, posting: Posting, holds: Holdings) -> List<Text> {
   claim every name in result {
     holds.get(name) is some(held) and readiness.has_outdated_terms(state, posting, name, held)
   }

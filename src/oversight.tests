@@ -63,7 +63,7 @@ test "translating new terms doesn't make the ended ones sellable again" {
   })
 }
 
-test "a supervisor sees who still carries the old price" {
+test "a supervisor sees who still carries an outdated price" {
   with_server(() => {
     (meera, sunil) = (manager_of("sitapur"), supervisor_of("sitapur"))
     var asha = phone_of("asha"), bina = phone_of("bina")

@@ -7,13 +7,13 @@ import ./urgency { Notice, Timeline, Urgency, timeline_after }
 
 pub type Paise = Int where it >= 0
 pub type Allowance = Int where it >= 0
-pub type Days = Int where it >= 1
+pub type ValidityDays = Int where it >= 1
 pub type Title = Text where 1 <= it.char_count() <= 100
 pub type Prose = Text where it.char_count() <= 1_000
 
 // An allowance that's left out isn't sent to handsets either.
 pub data Terms is Json {
-  validity_days: Days,
+  validity_days: ValidityDays,
   data_mb: Allowance? = none,
   talk_minutes: Allowance? = none,
   sms: Allowance? = none,

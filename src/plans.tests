@@ -5,7 +5,7 @@ import ./state { State }
 const routine = Notice { urgency: :routine, at: Moment.epoch() }
 const hindi = Wording { name: "महीना पैक", description: "28 दिन" }
 
-fn draft(validity_days: Days, price_paise: Paise) -> Draft {
+fn draft(validity_days: ValidityDays, price_paise: Paise) -> Draft {
   Draft { terms: Terms { validity_days }, price_paise, commission_paise: 600 }
 }
 

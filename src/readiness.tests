@@ -1,4 +1,4 @@
-import ./plans { Days, Draft, Plan, Terms, Wording }
+import ./plans { ValidityDays, Draft, Plan, Terms, Wording }
 import ./urgency { Notice }
 
 const routine = Notice { urgency: :routine, at: Moment.epoch() }
@@ -6,7 +6,7 @@ const in_hindi = Posting { district: "sitapur", language: "hi" }
 const noon = Moment.from_seconds(43_200)
 
 // Publishes r199 in Hindi and Urdu, and returns what a Hindi handset holds once it has that.
-fn publish(edit state: State, validity_days: Days, price_paise: Paise) -> Holding {
+fn publish(edit state: State, validity_days: ValidityDays, price_paise: Paise) -> Holding {
   draft = Draft { terms: Terms { validity_days }, price_paise, commission_paise: 600 }
   var plan = plans.publish(none, draft, noon)
 

@@ -12,11 +12,10 @@ pub type DailyCount = Int where 0 <= it <= 1_000_000
 pub const whole_share = 100_000_000
 pub type Share = Int where 0 <= it <= whole_share
 
-// The tables are by agent or district and day, and each row has a count for each plan.
-pub type Sales {
-  of_agents: store.Table<(Text, Date), Map<Text, Int>> = store.Table(),
-  of_districts: store.Table<(Text, Date), Map<Text, Int>> = store.Table(),
-}
+// It's by agent or district, and day. Each row has a count for each plan.
+type DailyTotals = store.Table<(Text, Date), Map<Text, Int>>
+
+pub type Sales { of_agents: DailyTotals = store.Table(), of_districts: DailyTotals = store.Table() }
 
 pub Sales is store.Tables
 
@@ -30,10 +29,8 @@ pub fn week_until(now: Moment) -> Week {
   Week { first: day_of(now - 24h * (days_counted - 1)), last: day_of(now) }
 }
 
-type Days = store.Table<(Text, Date), Map<Text, Int>>
-
-spec fn sold(days: Days, owner: Str, day: Date, plan: Str) -> Int {
-  days.row((owner, day))?.get(plan) else 0
+spec fn sold(totals: DailyTotals, owner: Str, day: Date, plan: Str) -> Int {
+  totals.row((owner, day))?.get(plan) else 0
 }
 
 // Whether the only news since `before` is that this agent's totals rose, and this district's by the
@@ -57,10 +54,10 @@ pub spec fn Sales.adds_rises_to(
     }
 }
 
-spec fn changes_only(days: Days, before: Days, owner: Str, first: Date) -> Bool {
-  days.has_same_origin(before) and every key: (Text, Date) {
-    identical(days.row(key), before.row(key))
-      or (key.0 == owner and (key.1 < first) == (days.row(key) is none))
+spec fn changes_only(totals: DailyTotals, before: DailyTotals, owner: Str, first: Date) -> Bool {
+  totals.has_same_origin(before) and every key: (Text, Date) {
+    identical(totals.row(key), before.row(key))
+      or (key.0 == owner and (key.1 < first) == (totals.row(key) is none))
   }
 }
 
@@ -127,15 +124,15 @@ pub fn Sales.record(
   remove_days_before(edit @of_districts, district, week.first)
 }
 
-fn remove_days_before(edit days: Days, owner: Str, first: Date) {
-  claim days.has_same_origin(old days)
+fn remove_days_before(edit totals: DailyTotals, owner: Str, first: Date) {
+  claim totals.has_same_origin(old totals)
   claim every key: (Text, Date) {
-    identical(days.row(key), (old days).row(key))
-      or (key.0 == owner and key.1 < first and days.row(key) is none)
+    identical(totals.row(key), (old totals).row(key))
+      or (key.0 == owner and key.1 < first and totals.row(key) is none)
   }
 
-  for (_, day) in days.all().under(owner).keys() {
-    if day < first { days.remove((owner, day)) }
+  for (_, day) in totals.all().under(owner).keys() {
+    if day < first { totals.remove((owner, day)) }
   }
 }
 

@@ -124,7 +124,7 @@ def main():
         assert all(part in offer for offer in lines[2000:] for part in PARTS)
         for agent in agents[1:]:
             assert sync(agent, 0, too_much, due=2000) == []
-        views = all_pages("list old terms", supervisor, f"{AGENTS}?outdated=true")
+        views = all_pages("list outdated terms", supervisor, f"{AGENTS}?outdated=true")
         assert [view["outdated_terms"] for view in views] == [sorted(PLANS + GONE)] * 200
 
         # The longest list goes in pieces, and then every agent keeps two such lists over a restart.
