@@ -6,7 +6,7 @@
 // - A batch is over its handset's limit. The claims in sync.stet and batch.stet rule that out.
 // - Headers crowd out a full batch's last line. test/headers.py checks README.md's figure for them.
 // - An offer is sent while a withdrawal waits. `planner.next_batch` has a claim against that.
-// - A withdrawal goes unheard because its plan came back. `readiness.is_sellable_or_withdrawn` and
+// - A withdrawal goes unheard because its plan came back. `planner.is_sellable_or_withdrawn` and
 //   the claims of `planner.next_batch` rule that out.
 // - A reply hides that withdrawals are due. `sync.reply` has claims against that.
 // - A handset gets half of a plan's changes. `planner.next_batch` has a claim against that.
@@ -14,7 +14,7 @@
 // - An offer is crowded out by a less useful one. `planner.next_batch` has a claim against that.
 // - A plan is sellable without matching parts. `readiness.can_sell` has a claim against that.
 // - A handset starts selling a plan that no report made sellable. The claims of `sync.save_report`
-//   and `readiness.starts_only_what_is_sellable` rule that out, and district.tests tries its rule.
+//   and `planner.starts_only_what_is_sellable` rule that out, and district.tests tries its rule.
 // - A plan that comes back is sellable by parts that it no longer has. The same claim covers that.
 // - A publication hides an urgent change before it. The claims in plans.stet rule that out.
 // - An agent's outdated price or terms are hidden. `oversight.agents_page` has a claim against

@@ -3,7 +3,7 @@ import ./batch { Batch, Line }
 import ./handsets { Handset }
 import ./offers { Holding }
 import ./people { Agent, Posting }
-import ./plans { Edition, Kind, Paise, Plan, Version }
+import ./plans { Edition, Kind, Plan, Version }
 import ./ranking { Candidate, Need }
 import ./readiness
 import ./sales { Popularity }
@@ -11,35 +11,13 @@ import ./state { State }
 
 part planner_spec
 
-// A plan without a translation can't be sold, so to that language's agents it's as if withdrawn.
-pub fn is_on_offer(state: State, posting: Posting, name: Str) -> Bool {
-  claim result
-    == (state.plans.row((posting.district, name)) is some(plan)
-      and plan.translations.has(posting.language))
-
-  price_on_offer(state, posting, name) is not none
-}
-
-pub fn price_on_offer(state: State, posting: Posting, name: Str) -> Paise? {
-  // `get` would copy all of the plan's translations.
-  try state.plans.read((posting.district, name), plan => {
-    if plan.translations.has(posting.language) { some(plan.price.value) } else { none }
-  })
-}
-
-pub fn terms_on_offer(state: State, posting: Posting, name: Str) -> Version? {
-  try state.plans.read((posting.district, name), plan => {
-    if plan.translations.has(posting.language) { some(plan.terms.version) } else { none }
-  })
-}
-
 // A plan may have been withdrawn and come back while its handset had no signal. The held parts show
 // that, since they ended before it came back. An old commission misleads no customer.
 pub fn must_withdraw(state: State, posting: Posting, handset: Handset, name: Str) -> Bool {
   claim result == is_due_withdrawal(state, posting, handset, name)
 
   held = handset.holds.get(name) else return false
-  if not is_on_offer(state, posting, name) { return true }
+  if not readiness.is_on_offer(state, posting, name) { return true }
 
   // Without a withdrawal, the handset would start selling it.
   if handset.newly_held.has(name)
@@ -288,4 +266,28 @@ pub fn next_batch(state: State, agent: Agent, handset: Handset) -> Batch {
   prove filled.all_offers().all_distinct(line => line.plan)
   prove every line in filled.offers_left { offered.has(line) and not filled.offers.has(line) }
   filled
+}
+
+// A handset and a supervisor are never told different things. A plan that's held with matching
+// parts is either sellable or withdrawn from the handset, and never both.
+pub proof fn is_sellable_or_withdrawn(state: State, agent: Agent, handset: Handset, name: Str) {
+  claim if next_batch(state, agent, handset) returns batch {
+    if handset.holds.get(name) is some(held)
+        and readiness.has_matching_parts(state, agent.posting, name, held) {
+      readiness.can_sell(state, agent.posting, name, held)
+        != batch.all_withdrawals().any(it => it.plan == name)
+    }
+  }
+}
+
+// Whatever parts it's held with, a plan that the handset would start selling is sellable.
+pub proof fn starts_only_what_is_sellable(state: State, agent: Agent, handset: Handset, name: Str) {
+  claim if next_batch(state, agent, handset) returns batch {
+    if handset.newly_held.has(name)
+        and handset.holds.get(name) is some(held)
+        and held.is_complete() {
+      readiness.can_sell(state, agent.posting, name, held)
+        != batch.all_withdrawals().any(it => it.plan == name)
+    }
+  }
 }

@@ -12,7 +12,7 @@ spec fn ended_part(state: State, posting: Posting, name: Str, version: Version?)
 
 pub spec fn is_due_withdrawal(state: State, posting: Posting, handset: Handset, name: Str) -> Bool {
   handset.holds.get(name) is some(held)
-    and (not is_on_offer(state, posting, name)
+    and (not readiness.is_on_offer(state, posting, name)
       or ended_part(state, posting, name, held.terms) is some(:terms)
       or ended_part(state, posting, name, held.price) is some(:price(_))
       or ended_part(state, posting, name, held.translation) is some(:translation(_))

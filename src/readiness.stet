@@ -1,11 +1,25 @@
 // What an agent can sell, going by what their handset has acknowledged.
 import json { Json }
-import ./handsets { Handset }
 import ./offers { Holding }
-import ./people { Agent, Posting }
-import ./planner { is_on_offer, price_on_offer, terms_on_offer }
+import ./people { Posting }
 import ./plans { Paise, Part, Plan, Version }
 import ./state { State }
+
+// A plan without a translation can't be sold, so to that language's agents it's as if withdrawn.
+pub fn is_on_offer(state: State, posting: Posting, name: Str) -> Bool {
+  claim result
+    == (state.plans.row((posting.district, name)) is some(plan)
+      and plan.translations.has(posting.language))
+
+  price_on_offer(state, posting, name) is not none
+}
+
+fn price_on_offer(state: State, posting: Posting, name: Str) -> Paise? {
+  // `get` would copy all of the plan's translations.
+  try state.plans.read((posting.district, name), plan => {
+    if plan.translations.has(posting.language) { some(plan.price.value) } else { none }
+  })
+}
 
 spec fn is_terms(state: State, district: Str, name: Str, version: Version) -> Bool {
   state.parts.row((district, name, version)) is some(part) and part.kind is :terms
@@ -36,6 +50,17 @@ spec fn is_local_translation_of(
     and part.terms == terms
 }
 
+// Whether this district published the held terms, and the held price and local translation for
+// them.
+pub spec fn has_matching_parts(state: State, posting: Posting, name: Str, held: Holding) -> Bool {
+  held.terms is some(terms)
+    and held.price is some(price)
+    and held.translation is some(translation)
+    and is_terms(state, posting.district, name, terms)
+    and is_price_for(state, posting.district, name, price, terms)
+    and is_local_translation_of(state, posting, name, translation, terms)
+}
+
 // Whether the plan has had this part since it last came on offer in the agent's language.
 spec fn belongs_to_offer(state: State, posting: Posting, name: Str, version: Version) -> Bool {
   state.parts.row((posting.district, name, version)) is some(part)
@@ -51,9 +76,7 @@ pub fn can_sell(state: State, posting: Posting, name: Str, held: Holding) -> Boo
       and held.terms is some(terms)
       and held.price is some(price)
       and held.translation is some(translation)
-      and is_terms(state, posting.district, name, terms)
-      and is_price_for(state, posting.district, name, price, terms)
-      and is_local_translation_of(state, posting, name, translation, terms)
+      and has_matching_parts(state, posting, name, held)
       and belongs_to_offer(state, posting, name, terms)
       and belongs_to_offer(state, posting, name, price)
       and belongs_to_offer(state, posting, name, translation))
@@ -74,35 +97,6 @@ pub fn can_sell(state: State, posting: Posting, name: Str, held: Holding) -> Boo
     and price_part.outlasted(since)
     and translation_part.outlasted(since)
     and is_on_offer(state, posting, name)
-}
-
-// A handset and a supervisor are never told different things. A plan that's held with matching
-// parts is either sellable or withdrawn from the handset, and never both.
-pub proof fn is_sellable_or_withdrawn(state: State, agent: Agent, handset: Handset, name: Str) {
-  claim if planner.next_batch(state, agent, handset) returns batch {
-    if handset.holds.get(name) is some(held)
-        and held.terms is some(terms)
-        and held.price is some(price)
-        and held.translation is some(translation)
-        and is_terms(state, agent.posting.district, name, terms)
-        and is_price_for(state, agent.posting.district, name, price, terms)
-        and is_local_translation_of(state, agent.posting, name, translation, terms) {
-      can_sell(state, agent.posting, name, held)
-        != batch.all_withdrawals().any(it => it.plan == name)
-    }
-  }
-}
-
-// Whatever parts it's held with, a plan that the handset would start selling is sellable.
-pub proof fn starts_only_what_is_sellable(state: State, agent: Agent, handset: Handset, name: Str) {
-  claim if planner.next_batch(state, agent, handset) returns batch {
-    if handset.newly_held.has(name)
-        and handset.holds.get(name) is some(held)
-        and held.is_complete() {
-      can_sell(state, agent.posting, name, held)
-        != batch.all_withdrawals().any(it => it.plan == name)
-    }
-  }
 }
 
 // Two parts of a plan share a version only if their hashes collide.
@@ -196,4 +190,10 @@ pub fn has_outdated_terms(state: State, posting: Posting, name: Str, held: Holdi
         and plan.terms.version == terms))
 
   held.terms is not none and held.terms != terms_on_offer(state, posting, name)
+}
+
+fn terms_on_offer(state: State, posting: Posting, name: Str) -> Version? {
+  try state.plans.read((posting.district, name), plan => {
+    if plan.translations.has(posting.language) { some(plan.terms.version) } else { none }
+  })
 }

@@ -1,3 +1,6 @@
+import ./handsets { Handset }
+import ./people { Agent }
+import ./planner
 import ./plans { ValidityDays, Draft, Plan, Terms, Wording }
 import ./urgency { Notice }
 
