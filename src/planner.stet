@@ -3,71 +3,17 @@ import ./batch { Batch, Line }
 import ./handsets { Handset }
 import ./offers { Holding }
 import ./people { Agent, Posting }
-import ./plans { Edition, Kind, Plan, Version }
+import ./plans { Edition, Plan, Version }
 import ./ranking { Candidate, Need }
 import ./readiness
 import ./sales { Popularity }
 import ./state { State }
+import ./withdrawals { is_due_withdrawal }
 
 part planner_spec
 
-// A plan may have been withdrawn and come back while its handset had no signal. The held parts show
-// that, since they ended before it came back. An old commission misleads no customer.
-pub fn must_withdraw(state: State, posting: Posting, handset: Handset, name: Str) -> Bool {
-  claim result == is_due_withdrawal(state, posting, handset, name)
-
-  held = handset.holds.get(name) else return false
-  if not readiness.is_on_offer(state, posting, name) { return true }
-
-  // Without a withdrawal, the handset would start selling it.
-  if handset.newly_held.has(name)
-      and held.is_complete()
-      and not readiness.can_sell(state, posting, name, held) {
-    return true
-  }
-
-  since = state.offered_since(posting.district, name, posting.language)
-  terms = state.part(posting.district, name, held.terms)
-  price = state.part(posting.district, name, held.price)
-  translation = state.part(posting.district, name, held.translation)
-  (terms is some(part) and part.kind is :terms and not part.outlasted(since))
-    or (price is some(part) and part.kind is :price(_) and not part.outlasted(since))
-    or (translation is some(part) and part.kind is :translation(_) and not part.outlasted(since))
-}
-
-fn plans_to_withdraw(state: State, posting: Posting, handset: Handset) -> Set<Text> {
-  claim are_due_withdrawals(state, posting, handset, result)
-
-  Set.of(handset.holds.keys().filter(name => must_withdraw(state, posting, handset, name)))
-}
-
-// The same plans, to be saved with their report. Other writers wait for this, so it looks no
-// further into a plan that's already being sold with its current parts, none of which can have
-// ended.
-pub fn withdrawals_to_save(state: State, posting: Posting, handset: Handset) -> Set<Text> {
-  claim if state.knows_its_parts() { are_due_withdrawals(state, posting, handset, result) }
-  claim every name in handset.newly_held {
-    result.has(name) == is_due_withdrawal(state, posting, handset, name)
-  }
-
-  Set.of(handset.holds.keys().filter(name => {
-    (handset.newly_held.has(name)
-        or not has_current_parts(state, posting, name, handset.holds[name]))
-      and must_withdraw(state, posting, handset, name)
-  }))
-}
-
-fn has_current_parts(state: State, posting: Posting, name: Str, held: Holding) -> Bool {
-  state.plans.read((posting.district, name), plan => {
-    held.terms == plan.terms.version
-      and held.price == plan.price.version
-      and plan.translations.get(posting.language) is some(translation)
-      and held.translation == translation.version
-  }) else false
-}
-
 // The plan that's likeliest to be sold by mistake goes first.
-fn withdrawals(names: Set<Text>, popularity: Popularity) -> List<Line> {
+fn withdrawals_for(names: Set<Text>, popularity: Popularity) -> List<Line> {
   claim every name in names {
     any line in result { line.plan == name }
   }
@@ -85,10 +31,10 @@ fn candidates(
   state: State,
   agent: Agent,
   handset: Handset,
-  ended: Set<Text>,
+  to_withdraw: Set<Text>,
   popularity: Popularity,
 ) -> List<Candidate> {
-  proved require are_due_withdrawals(state, agent.posting, handset, ended)
+  proved require withdrawals.are_due(state, agent.posting, handset, to_withdraw)
   claim every it in result { is_line_of_due_offer(state, agent.posting, handset, it.line) }
   claim every name: Text {
     if is_due_offer(state, agent.posting, handset, name) {
@@ -121,7 +67,7 @@ fn candidates(
         == rank_of(state, agent, handset, popularity, it.line.plan)
     }
 
-    held = if ended.has(name) { Holding {} } else { handset.holds.get(name) else Holding {} }
+    held = if to_withdraw.has(name) { Holding {} } else { handset.holds.get(name) else Holding {} }
     _ = state.plans.read((district, name), plan => {
       line = offers.update(name, plan, agent.posting.language, held) else return
       need = need_for(state, agent, name, plan, held)
@@ -136,10 +82,10 @@ fn offers_for(
   state: State,
   agent: Agent,
   handset: Handset,
-  ended: Set<Text>,
+  to_withdraw: Set<Text>,
   popularity: Popularity,
 ) -> List<Line> {
-  proved require are_due_withdrawals(state, agent.posting, handset, ended)
+  proved require withdrawals.are_due(state, agent.posting, handset, to_withdraw)
   claim every line in result { is_line_of_due_offer(state, agent.posting, handset, line) }
   claim every name: Text {
     if is_due_offer(state, agent.posting, handset, name) {
@@ -150,7 +96,8 @@ fn offers_for(
   claim result.all_distinct(line => line.plan)
   claim batch.is_in_order(result, line => rank_of(state, agent, handset, popularity, line.plan))
 
-  ranking.most_useful_first(candidates(state, agent, handset, ended, popularity)).map(it => it.line)
+  ranking.most_useful_first(candidates(state, agent, handset, to_withdraw, popularity))
+    .map(it => it.line)
 }
 
 // A handset has waited for a part since the edition that it holds was replaced, however often that
@@ -193,8 +140,7 @@ pub fn next_batch(state: State, agent: Agent, handset: Handset) -> Batch {
     }
   }
 
-  // Each line among the withdrawals tells the handset to drop a plan that it holds, and that's no
-  // longer on offer, has ended since, or is newly held and not sellable.
+  // Each line among the withdrawals tells the handset to drop a plan that's due a withdrawal.
   claim every line in result.all_withdrawals() {
     is_due_withdrawal(state, agent.posting, handset, line.plan) and offers.is_withdrawal(line)
   }
@@ -249,9 +195,9 @@ pub fn next_batch(state: State, agent: Agent, handset: Handset) -> Batch {
   }
 
   popularity = state.sales.popularity(agent.posting.district, handset.reported_at)
-  ended = plans_to_withdraw(state, agent.posting, handset)
-  withdrawn = withdrawals(ended, popularity)
-  offered = offers_for(state, agent, handset, ended, popularity)
+  to_withdraw = withdrawals.all_due(state, agent.posting, handset)
+  withdrawn = withdrawals_for(to_withdraw, popularity)
+  offered = offers_for(state, agent, handset, to_withdraw, popularity)
   proof batch.less_useful_never_crowds_out(
     withdrawn,
     handset.max_bytes,

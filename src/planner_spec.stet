@@ -2,38 +2,6 @@
 // this, and none of it runs.
 part of planner
 
-// What a version stands for, if this district published it, and it had ended before the plan last
-// came on offer in the agent's language.
-spec fn ended_part(state: State, posting: Posting, name: Str, version: Version?) -> Kind? {
-  part = try state.parts.row((posting.district, name, try version))
-  since = state.offered_since(posting.district, name, posting.language)
-  if part.replaced_at is not none and part.replaced_in <= since { part.kind } else { none }
-}
-
-pub spec fn is_due_withdrawal(state: State, posting: Posting, handset: Handset, name: Str) -> Bool {
-  handset.holds.get(name) is some(held)
-    and (not readiness.is_on_offer(state, posting, name)
-      or ended_part(state, posting, name, held.terms) is some(:terms)
-      or ended_part(state, posting, name, held.price) is some(:price(_))
-      or ended_part(state, posting, name, held.translation) is some(:translation(_))
-      or (handset.newly_held.has(name)
-        and held.terms is not none
-        and held.price is not none
-        and held.translation is not none
-        and not readiness.can_sell(state, posting, name, held)))
-}
-
-pub spec fn are_due_withdrawals(
-  state: State,
-  posting: Posting,
-  handset: Handset,
-  names: Set<Text>,
-) -> Bool {
-  every name: Text {
-    names.has(name) == is_due_withdrawal(state, posting, handset, name)
-  }
-}
-
 // What a handset has of a plan once it has stored its withdrawals.
 spec fn kept_of(state: State, posting: Posting, handset: Handset, name: Str) -> Holding {
   if is_due_withdrawal(state, posting, handset, name) { return Holding {} }

@@ -12,6 +12,7 @@ import ./sales
 import ./state { database, State }
 import ./trails { Base, LastHoldings, Trail }
 import ./warnings
+import ./withdrawals
 
 pub fn add_routes(edit router: http.Router<Text>) { router.write("POST /sync", sync) }
 
@@ -96,7 +97,7 @@ fn save_report(edit state: State, tx: Tx, report: Report) -> (Agent, Handset)? {
       and person.job == :agent(seller.posting)
       and person.assigned_at == seller.assigned_at
       and (not state.knows_its_parts()
-        or planner.are_due_withdrawals(state, seller.posting, handset, handset.due_withdrawal))
+        or withdrawals.are_due(state, seller.posting, handset, handset.due_withdrawal))
       and every name: Text {
         handset.newly_held.has(name)
           == (handset.holds.has(name) and not is_selling(old state, agent, name))
@@ -170,7 +171,7 @@ fn save_report(edit state: State, tx: Tx, report: Report) -> (Agent, Handset)? {
     newly_held: Set.of(newly_held),
   }
 
-  handset.due_withdrawal = planner.withdrawals_to_save(state, seller.posting, handset)
+  handset.due_withdrawal = withdrawals.all_due(state, seller.posting, handset, skips_current: true)
   state.handsets.put(tx.user_id, handset)
   record_sales(edit state, tx, seller.posting, report, handset)
   (seller, handset)

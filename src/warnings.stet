@@ -8,6 +8,7 @@ import ./people { Agent, Posting }
 import ./planner
 import ./readiness
 import ./state { State }
+import ./withdrawals
 
 data Warning is Json { check_price: Text }
 
@@ -29,11 +30,11 @@ fn needs_warning(state: State, posting: Posting, handset: Handset, name: Str) ->
   claim result
     == (handset.holds.get(name) is some(held)
       and readiness.is_outdated(state, posting, name, held)
-      and not planner.is_due_withdrawal(state, posting, handset, name))
+      and not withdrawals.is_due_withdrawal(state, posting, handset, name))
 
   held = handset.holds.get(name) else return false
   readiness.outdated_price(state, posting, name, held) is not none
-    and not planner.must_withdraw(state, posting, handset, name)
+    and not withdrawals.must_withdraw(state, posting, handset, name)
 }
 
 // The warnings that follow a batch. They get only the room that it leaves.
