@@ -1,6 +1,7 @@
 // What a handset reports, and what's kept of that.
 import error
 import json { Json }
+import server/store
 import ./names { PlanName }
 import ./offers { Holding }
 import ./plans { Version }
@@ -104,13 +105,15 @@ pub data Handset {
   reported_at: Moment,
   max_bytes: Size,
   holds: Holdings,
-  newly_held: Set<Text> = Set(),      // the plans in `holds` that weren't already being sold
-  due_withdrawal: Set<Text> = Set(),  // as the report was saved
+  not_yet_selling: Set<Text> = Set(),  // the plans in `holds` that weren't already being sold
+  due_withdrawal: Set<Text> = Set(),   // as the report was saved
   has_old_token: Bool = false,
 }
 
+pub Handset is store.Row { not_yet_selling as "newly_held" }
+
 // The plans in the next report that this one didn't leave its handset selling.
-pub fn Handset.not_selling(self, next: Holdings) -> List<Text> {
+pub fn Handset.not_yet_selling_in(self, next: Holdings) -> List<Text> {
   if @has_old_token { return next.keys() }
   next.keys().filter(name => {
     not (@holds.get(name) is some(held) and held.is_complete()) or @due_withdrawal.has(name)

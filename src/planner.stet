@@ -229,7 +229,7 @@ pub proof fn is_sellable_or_withdrawn(state: State, agent: Agent, handset: Hands
 // Whatever parts it's held with, a plan that the handset would start selling is sellable.
 pub proof fn starts_only_what_is_sellable(state: State, agent: Agent, handset: Handset, name: Str) {
   claim if next_batch(state, agent, handset) returns batch {
-    if handset.newly_held.has(name)
+    if handset.not_yet_selling.has(name)
         and handset.holds.get(name) is some(held)
         and held.is_complete() {
       readiness.can_sell(state, agent.posting, name, held)

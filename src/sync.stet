@@ -99,7 +99,7 @@ fn save_report(edit state: State, tx: Tx, report: Report) -> (Agent, Handset)? {
       and (not state.knows_its_parts()
         or withdrawals.are_due(state, seller.posting, handset, handset.due_withdrawal))
       and every name: Text {
-        handset.newly_held.has(name)
+        handset.not_yet_selling.has(name)
           == (handset.holds.has(name) and not is_selling(old state, agent, name))
       }
   }
@@ -162,13 +162,14 @@ fn save_report(edit state: State, tx: Tx, report: Report) -> (Agent, Handset)? {
   holds = accept(edit state, tx.user_id, report)
   if report.more { return none }
 
-  newly_held = state.handsets.read(tx.user_id, last => last.not_selling(holds)) else holds.keys()
+  not_yet_selling =
+    state.handsets.read(tx.user_id, last => last.not_yet_selling_in(holds)) else holds.keys()
   var handset = Handset {
     report_number: report.number,
     reported_at: tx.now,
     max_bytes: report.max_bytes,
     holds,
-    newly_held: Set.of(newly_held),
+    not_yet_selling: Set.of(not_yet_selling),
   }
 
   handset.due_withdrawal = withdrawals.all_due(state, seller.posting, handset, skips_current: true)

@@ -21,7 +21,7 @@ pub spec fn is_due_withdrawal(state: State, posting: Posting, handset: Handset, 
       or ended_part(state, posting, name, held.terms) is some(:terms)
       or ended_part(state, posting, name, held.price) is some(:price(_))
       or ended_part(state, posting, name, held.translation) is some(:translation(_))
-      or (handset.newly_held.has(name)
+      or (handset.not_yet_selling.has(name)
         and held.terms is not none
         and held.price is not none
         and held.translation is not none
@@ -41,7 +41,7 @@ pub fn must_withdraw(state: State, posting: Posting, handset: Handset, name: Str
   claim result == is_due_withdrawal(state, posting, handset, name)
 
   held = handset.holds.get(name) else return false
-  would_start_selling = handset.newly_held.has(name) and held.is_complete()
+  would_start_selling = handset.not_yet_selling.has(name) and held.is_complete()
   not readiness.is_on_offer(state, posting, name)
     or (would_start_selling and not readiness.can_sell(state, posting, name, held))
     or has_ended_part(state, posting, name, held)
@@ -75,13 +75,13 @@ pub fn all_due(
   skips_current: Bool = false,
 ) -> Set<Text> {
   claim if not skips_current or state.knows_its_parts() { are_due(state, posting, handset, result) }
-  claim every name in handset.newly_held {
+  claim every name in handset.not_yet_selling {
     result.has(name) == is_due_withdrawal(state, posting, handset, name)
   }
 
   Set.of(handset.holds.keys().filter(name => {
     is_skipped = skips_current
-      and not handset.newly_held.has(name)
+      and not handset.not_yet_selling.has(name)
       and has_current_parts(state, posting, name, handset.holds[name])
     not is_skipped and must_withdraw(state, posting, handset, name)
   }))
