@@ -10,8 +10,7 @@ import ./plans { Part, Plan, Version }
 import ./sales { Sales }
 import ./trails { Trail }
 
-const max_plans_in_district = 1_000
-const max_languages_of_plan = 50
+part state_rules
 
 pub data PeopleIndexes { token_hash: store.Index<Text>, agent_district: store.Index<Text> }
 
@@ -181,31 +180,21 @@ pub State is saved_state.Stored {
 
   fn rules(before: State, after: State, edit tx: Tx) {
     // A new table won't compile until it's listed here.
-    State { people, plans, parts, listings: _, handsets, trails, sales } = after
+    State { people: _, plans: _, parts: _, listings: _, handsets: _, trails: _, sales: _ } = after
 
-    by_admin = people.all_changes(before.people, (_, _, _) => tx.role == access.admin_role)
-    kept_by_admin = tx.keeps_rule("only the admin changes people", by_admin)
-    proved require kept_by_admin
+    by_admin =
+      tx.keeps_rule("only the admin changes people", only_admin_changes_people(before, after, tx))
+    proved require by_admin
 
-    by_manager = plans.all_changes(before.plans, ((district, _), _, _) => {
-      access.may(before, tx.user_id, district, :publish)
-    })
-
-    kept_by_manager = tx.keeps_rule("only a district's managers change its plans", by_manager)
-    proved require kept_by_manager
-
-    same_meaning = parts.all_changes(before.parts, (_, earlier, later) => {
-      recorded = earlier else return true
-      later is some(part) and part.means_same_as(recorded)
-    })
-
-    none_shared = plans.all_changes(before.plans, (_, _, plan) => {
-      plan?.has_version_for_each_part() else true
-    })
+    by_manager = tx.keeps_rule(
+      "only a district's managers change its plans",
+      only_managers_change_plans(before, after, tx),
+    )
+    proved require by_manager
 
     tx.guard_rule(
       "a version only ever has one meaning",
-      same_meaning and none_shared,
+      versions_keep_one_meaning(before, after),
       message: "A part has the same version as another. Change it slightly.",
     )
 
@@ -213,66 +202,30 @@ pub State is saved_state.Stored {
       proved require if before.knows_its_parts() { after.knows_its_parts() }
     }
 
-    own_report = handsets.all_changes(before.handsets, (agent, earlier, later) => match later {
-      some(handset) if handset.has_old_token => tx.role == access.admin_role
-        and earlier is some(last)
-        and handset == Handset { ..last, has_old_token: true }
-      some(handset) =>
-        agent == tx.user_id and handset.report_number >= (before.last_report(agent) else 0)
-      none => tx.role == access.admin_role
-    })
-
-    own_trail = trails.all_changes(before.trails, (agent, _, later) => match later {
-      some(trail) => agent == tx.user_id and trail.last_number >= (before.last_report(agent) else 0)
-      none => tx.role == access.admin_role
-    })
-
-    kept_own_report = tx.keeps_rule(
+    own_report = tx.keeps_rule(
       "a report is replaced only by the same agent's later one",
-      own_report and own_trail,
+      only_own_later_report_replaces(before, after, tx),
     )
-    proved require kept_own_report
+    proved require own_report
 
-    still_shown = handsets.all_changes(before.handsets, (agent, earlier, later) => {
-      last = earlier else return true
-      kept = later else return not people.has(agent)
-      agent == tx.user_id or (kept.holds == last.holds and kept.reported_at == last.reported_at)
-    })
+    still_shown = tx.keeps_rule(
+      "what an agent acknowledged lasts until they report or leave",
+      acknowledged_holdings_last(before, after, tx),
+    )
+    proved require still_shown
 
-    kept_still_shown =
-      tx.keeps_rule("what an agent acknowledged lasts until they report or leave", still_shown)
-    proved require kept_still_shown
+    forgotten = tx.keeps_rule(
+      "a report can't be named or sold by once its token is gone",
+      reports_end_with_their_token(before, after),
+    )
+    proved require forgotten
 
-    forgotten = people.all_changes(before.people, (id, earlier, later) => {
-      earlier is none
-        or later?.token_hash == earlier?.token_hash
-        or (not trails.has(id) and (handsets.read(id, it => it.has_old_token) else true))
-    })
-
-    kept_forgotten =
-      tx.keeps_rule("a report can't be named or sold by once its token is gone", forgotten)
-    proved require kept_forgotten
-
-    posted_in: Text? = if people.get(tx.user_id)?.job is some(:agent(posting)) {
-      posting.district
-    } else {
-      none
-    }
-
-    counted_once = sales.keeps_agents_totals(before.sales, tx.now, agent => people.has(agent))
-      and sales.counts_only_rises(before.sales, tx.now, tx.user_id, posted_in)
-
-    kept_counted_once = tx.keeps_rule("a sale never counts twice", counted_once)
-    proved require kept_counted_once
-
-    within_quota = plans.all_changes(before.plans, ((district, _), _, plan) => {
-      plans.count_under(district) <= max_plans_in_district
-        and (plan?.translations.size else 0) <= max_languages_of_plan
-    })
+    counted_once = tx.keeps_rule("a sale never counts twice", sales_count_once(before, after, tx))
+    proved require counted_once
 
     tx.guard_rule(
       "a catalog stays within its quotas",
-      within_quota,
+      catalogs_keep_quotas(before, after),
       message: "A district can have 1,000 plans, and a plan 50 translations.",
     )
   }
