@@ -3,14 +3,13 @@ import error
 import server/saved_state { Tx }
 import server/store
 import ./access
-import ./handsets { Handset, Holdings }
+import ./handsets { Handset, Holdings, Report, ReportNumber }
 import ./listings { Listing }
 import ./people { Person }
 import ./plans { Part, Plan, Version }
 import ./sales { Sales }
-import ./trails { Trail }
 
-part state_rules
+part state_rules, trails
 
 pub data PeopleIndexes { token_hash: store.Index<Text>, agent_district: store.Index<Text> }
 
@@ -27,7 +26,7 @@ pub type State {
   pub readonly parts: store.Table<(Text, Text, Version), Part> = store.Table(),  // of those plans
   pub readonly listings: store.Table<(Text, Text), Listing> = store.Table(),
   pub handsets: store.Table<Text, Handset> = store.Table(),  // by agent
-  pub trails: store.Table<Text, Trail> = store.Table(),      // by agent
+  trails: store.Table<Text, Trail> = store.Table(),          // by agent
   pub sales: Sales = Sales(),
 }
 
@@ -129,24 +128,6 @@ pub fn State.offered_since(self, district: Str, name: Str, language: Str) -> Int
 
 pub fn State.part(self, district: Str, name: Str, version: Version?) -> Part? {
   @parts.get((district, name, try version))
-}
-
-// The number of the last report that was accepted under an agent's token. One that an earlier build
-// saved left no trail.
-pub fn State.last_report(self, agent: Str) -> Int? {
-  acknowledged = @handsets.read(agent, it => if it.has_old_token {
-    none
-  } else {
-    some(it.report_number)
-  }) else none
-
-  accepted = @trails.read(agent, it => it.last_number) else return acknowledged
-  max(accepted, acknowledged else 0)
-}
-
-// What one of an agent's reports stood for, if their next may name it.
-pub fn State.holdings_of(self, agent: Str, number: Int) -> Holdings? {
-  try @trails.read(agent, trail => trail.holdings_of(number, @handsets.get(agent)))
 }
 
 // For a new token. Their last acknowledged report stays, since its handset still has those plans.

@@ -1,16 +1,14 @@
 // The one route that handsets use. It takes a report, and answers with the next batch.
-import error
 import server/http { Request, Response, SignedIn }
 import server/saved_state { Tx }
 import server/verbs { Verbs }
 import ./access
-import ./handsets { Handset, Holdings, Report, ReportNumber }
+import ./handsets { Handset, Report }
 import ./people { Agent, Posting }
 import ./planner
 import ./readiness
 import ./sales
 import ./state { database, State }
-import ./trails { Base, LastHoldings, Trail }
 import ./warnings
 import ./withdrawals
 
@@ -46,11 +44,6 @@ fn sync(caller: SignedIn<Text>, request: Request, report: Report) -> Response {
   database.read(request, state => reply(state, agent, handset, report.warnings))
 }
 
-// The holdings that a report's list is applied to, unless it names a report that it may not.
-spec fn base_of(state: State, agent: Str, report: Report) -> Holdings? {
-  if report.since is some(since) { state.holdings_of(agent, since) } else { some(Map()) }
-}
-
 // Whether the last report that was acknowledged under an agent's token held a plan's terms, a price
 // and a translation, and wasn't due its withdrawal.
 spec fn is_selling(state: State, agent: Str, name: Str) -> Bool {
@@ -67,17 +60,14 @@ spec fn is_selling(state: State, agent: Str, name: Str) -> Bool {
 fn save_report(edit state: State, tx: Tx, report: Report) -> (Agent, Handset)? {
   proved require report.is_well_formed()
   spec agent = tx.user_id
-  spec base = base_of(old state, agent, report)
-  spec latest = (old state).last_report(agent)
+  spec base = (old state).base_of(agent, report)
 
-  // An agent's report is refused only if it's late, names what it may not, or stands for too much.
   claim succeeds
     == ((old state).people.row(agent)?.job is some(:agent(_))
-      and report.number >= (latest else 0)
-      and base is some(earlier)
-      and (report.since is none or report.applied_to(earlier).size <= 2_000))
+      and (old state).can_accept(agent, report))
   claim if fails { identical(state, old state) }
-  claim if succeeds { state.last_report(agent) == report.number }
+  claim if succeeds { state.has_accepted(old state, agent, report) }
+  claim state.keeps_used_numbers(old state, agent)
 
   // It acknowledges all that it stands for, unless it's a piece.
   claim if succeeds { (result is none) == report.more }
@@ -122,32 +112,6 @@ fn save_report(edit state: State, tx: Tx, report: Report) -> (Agent, Handset)? {
       and identical(state.sales, old state.sales)
   }
 
-  // The next report may name this one, unless its number has had other holdings, or the one that
-  // this one named, in case the reply is lost. It may name no other.
-  claim if succeeds and base is some(earlier) {
-    holds = report.applied_to(earlier)
-    state.holdings_of(agent, report.number)
-      == if latest != report.number or (old state).holdings_of(agent, report.number) == holds {
-        some(holds)
-      } else {
-        none
-      }
-  }
-
-  claim if succeeds {
-    every number: Int {
-      number == report.number
-        or state.holdings_of(agent, number) == if report.since == number { base } else { none }
-    }
-  }
-
-  // A number that's been used never comes to stand for other holdings.
-  claim every number: Int {
-    if latest is some(used) and number <= used and state.holdings_of(agent, number) is some(holds) {
-      (old state).holdings_of(agent, number) == holds
-    }
-  }
-
   claim if succeeds {
     state.people.row(tx.user_id)?.job is some(:agent(posted))
       and state.sales.adds_rises_to(
@@ -159,7 +123,7 @@ fn save_report(edit state: State, tx: Tx, report: Report) -> (Agent, Handset)? {
   }
 
   seller = access.agent(state, tx.user_id)
-  holds = accept(edit state, tx.user_id, report)
+  holds = state.accept(tx.user_id, report)
   if report.more { return none }
 
   not_yet_selling =
@@ -176,38 +140,6 @@ fn save_report(edit state: State, tx: Tx, report: Report) -> (Agent, Handset)? {
   state.handsets.put(tx.user_id, handset)
   record_sales(edit state, tx, seller.posting, report, handset)
   (seller, handset)
-}
-
-// Makes this the agent's last accepted report, and returns all the holdings that it stands for.
-fn accept(edit state: State, agent: Str, report: Report) -> Holdings {
-  latest = state.last_report(agent)
-  if latest is some(number) and report.number < number {
-    fail error.conflict("Report {number} has already arrived.", code: "late_report")
-  }
-
-  named: Base? = if report.since is some(number) { base_for(state, agent, number) } else { none }
-  holds = report.applied_to(named?.holds else Map())
-  if holds.size > handsets.max_plans_held {
-    fail error.bad_request("A handset can hold 2,000 plans.")
-  }
-
-  is_unclear = latest == report.number and state.holdings_of(agent, report.number) != holds
-  last: LastHoldings = if is_unclear {
-    :unclear
-  } else if report.more {
-    :piece(holds)
-  } else {
-    :acknowledged
-  }
-
-  state.trails.put(agent, Trail { last_number: report.number, last, named })
-  holds
-}
-
-fn base_for(state: State, agent: Str, number: ReportNumber) -> Base {
-  holds = state.holdings_of(agent, number)
-    else fail error.conflict("Report {number} can't be named.", code: "full_report_needed")
-  Base { number, holds }
 }
 
 // Only the sales of plans that the agent can sell are counted, and not those from before the day

@@ -1,3 +1,4 @@
+import error
 import json
 import tasks
 import server/saved_state
