@@ -13,7 +13,7 @@
 // - A change that fits isn't sent, or is sent twice. `planner.next_batch` has claims against that.
 // - An offer is crowded out by a less useful one. `planner.next_batch` has a claim against that.
 // - A plan is sellable without matching parts. `readiness.can_sell` has a claim against that.
-// - A handset starts selling a plan that no report made sellable. The claims of `sync.save_report`
+// - A handset starts selling a plan that no report made sellable. The claims of `reports.save`
 //   and `planner.starts_only_what_is_sellable` rule that out, and district.tests tries its rule.
 // - A plan that comes back is sellable by parts that it no longer has. The same claim covers that.
 // - A publication hides an urgent change before it. The claims in plans.stet rule that out.
@@ -26,10 +26,10 @@
 //   compares the replies with and without them.
 // - A version comes to mean two parts of a plan. `State.rules` refuses that.
 // - A report is saved for someone else, or over a later one. `State.rules` refuses that.
-// - A short report is applied to the wrong holdings. `sync.save_report` has claims against that.
+// - A short report is applied to the wrong holdings. `reports.save` has claims against that.
 // - A report is named, or makes a plan sellable, after its token was replaced. `State.rules` and
 //   the claim of `oversight.agents_page` rule that out.
-// - A lost reply leaves a handset with no report to name. `sync.save_report` has a claim against
+// - A lost reply leaves a handset with no report to name. `reports.save` has a claim against
 //   that, and signal.tests tries the handset's rule.
 // - A piece gets an offer, or changes what a supervisor sees. The claims in sync.stet rule that
 //   out.

@@ -1,11 +1,6 @@
-import error
-import json
 import tasks
-import server/saved_state
 import server/scenarios
-import ./people { Person }
 import ./phone { phone_of, plenty, withdrawals_due }
-import ./plans
 import ./scene {
   agent_form, manager_of, plan_form, supervisor_of, the_admin, translation_form, with_server,
   with_token,
@@ -215,8 +210,8 @@ test "of two reports that race, the later one stands" {
     expect asha.sync() == "a"
     earlier = asha.next_report(0)
     asha.holds.clear()
-    reports = [earlier, asha.next_report(0)]
-    statuses = simulate(only: [], () => tasks.map_index(2, i => asha.send(reports[i]).status()))
+    sent = [earlier, asha.next_report(0)]
+    statuses = simulate(only: [], () => tasks.map_index(2, i => asha.send(sent[i]).status()))
     expect statuses == [200, 200] or statuses == [409, 200]
     expect supervisor_of("sitapur").get("/districts/sitapur/agents").json_at("items.0.can_sell")
       == "[]"
@@ -252,20 +247,20 @@ test "whatever fails, an answered report is kept, and retries count each sale on
     (meera, sunil) = (manager_of("sitapur"), supervisor_of("sitapur"))
     for plan in ["b", "c", "d"] { _ = meera.put("{catalog}/{plan}", plan_form(19_900)) }
     var phones = ["asha", "bina", "chitra"].map(name => phone_of(name))
-    var reports = List<phone.Report>()
+    var sent = List<phone.Report>()
     for edit seller in phones { expect seller.sync() == "b c d" }
     phones[0].sell("b", 2)
     phones[0].sell("d", 4)
     for edit seller in phones {
       seller.sell("c", 1)
-      reports.push(seller.next_report(0))
+      sent.push(seller.next_report(0))
     }
 
-    replies = simulate(() => tasks.map_index(3, i => phones[i].send(reports[i])))
+    replies = simulate(() => tasks.map_index(3, i => phones[i].send(sent[i])))
     agents = sunil.get("/districts/sitapur/agents")
     for i, reply in replies {
       if reply.end is :status(200) { expect agents.int_at("items.{i}.can_sell.size") == 3 }
-      expect phones[i].send(reports[i]).status() == 200
+      expect phones[i].send(sent[i]).status() == 200
     }
 
     // Ties go by name, so this is the order only if c has sold exactly three.
@@ -296,57 +291,4 @@ test "whatever fails as terms change, a handset gets one whole edition, and can 
       expect meera.get("{catalog}/a").int_at("price_paise") == 17_900
     }
   })
-}
-
-// Returns the status of a report, in a state that no route of this build could make.
-fn status_of(edit state: State, report: Str) -> Int {
-  tx = saved_state.fake_tx("asha", Moment.epoch(), 0)
-  _ = save_report(edit state, tx, json.decode<Report>(report)) catch error.Error(e) {
-    return e.status
-  }
-
-  200
-}
-
-test "a report that an earlier build saved makes others late, but can't be named" {
-  var state = State()
-  (job, at) = (people.Job.agent(Posting { district: "sitapur", language: "hi" }), Moment.epoch())
-  state.people.put("asha", Person { name: "Asha", job, token_hash: "", assigned_at: at })
-  state.handsets.put("asha", Handset {
-    report_number: 5,
-    reported_at: at,
-    max_bytes: 0,
-    holds: Map(),
-  })
-
-  for (report, status) in [
-    (`{"number":4,"max_bytes":0,"holds":{}}`, 409),
-    (`{"number":6,"since":5,"max_bytes":0}`, 409),
-    (`{"number":5,"max_bytes":0,"holds":{}}`, 200),
-    (`{"number":6,"since":5,"max_bytes":0}`, 409),
-    (`{"number":6,"max_bytes":0,"holds":{}}`, 200),
-    (`{"number":7,"since":6,"max_bytes":0}`, 200),
-  ] {
-    expect status_of(edit state, report) == status
-  }
-}
-
-test "a report that an earlier build saved counts as having been due no withdrawal" {
-  var state = State()
-  (job, at) = (people.Job.agent(Posting { district: "sitapur", language: "hi" }), Moment.epoch())
-  state.people.put("asha", Person { name: "Asha", job, token_hash: "", assigned_at: at })
-  form = json.decode<plans.Draft>(plan_form(19_900))
-  for name in ["a", "b"] {
-    state.set_plan("sitapur", name, plans.publish(none, form, at), at)
-  }
-
-  // Both plans are from another district, and the old report held only one.
-  foreign = `["AAAAAAAA","AAAAAAAA",null,"AAAAAAAA"]`
-  earlier = json.decode<Report>(`{"number":5,"max_bytes":0,"holds":{"a":` + foreign + "}}")
-  holds = earlier.applied_to(Map())
-  state.handsets.put("asha", Handset { report_number: 5, reported_at: at, max_bytes: 0, holds })
-
-  both = `{"number":6,"max_bytes":0,"holds":{"a":` + foreign + `,"b":` + foreign + "}}"
-  expect status_of(edit state, both) == 200
-  expect state.handsets.get("asha")?.due_withdrawal.keys() == ["b"]
 }

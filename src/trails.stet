@@ -76,7 +76,7 @@ fn State.base_for(self, agent_id: Str, number: ReportNumber) -> Base {
   Base { number, holds }
 }
 
-// The rest is README.md's rule, for the claims of `sync.save_report`.
+// The rest is README.md's rule, for the claims of `reports.save`.
 
 // The holdings that a report's list is applied to, unless it names a report that it may not.
 pub spec fn State.base_of(self, agent_id: Str, report: Report) -> Holdings? {
