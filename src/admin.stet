@@ -70,7 +70,7 @@ fn replace_token(admin: Staff<Text>, request: Request, id: Str) -> Response {
     var person = error.found(state.people.get(id))
     person.token_hash = codec.hex(token.hash)
     state.people.put(id, person)
-    state.forget_numbers(id)
+    state.note_new_token(id)
     http.json_of(200, view(id, person)).with_token("token", token)
   })
 }
@@ -80,7 +80,7 @@ fn dismiss(admin: Staff<Text>, request: Request, id: Str) -> Response {
     access.permit_admin(tx)
     _ = error.found(state.people.get(id))
     state.people.remove(id)
-    state.forget_reports(id)
+    state.note_dismissal(id)
     state.sales.forget_agent(id)
     http.empty(204)
   })

@@ -99,7 +99,7 @@ pub fn Report.applied_to(self, base: Holdings) -> Holdings {
 }
 
 // An agent's latest report that wasn't a piece. One that an earlier build saved has both sets
-// empty. Once its token is replaced, it only shows a supervisor what's outdated.
+// empty.
 pub data Handset {
   report_number: ReportNumber,
   reported_at: Moment,
@@ -107,14 +107,13 @@ pub data Handset {
   holds: Holdings,
   not_yet_selling: Set<Text> = Set(),  // the plans in `holds` that weren't already being sold
   due_withdrawal: Set<Text> = Set(),   // as the report was saved
-  has_old_token: Bool = false,
+  has_old_token: Bool = false,         // Never true of one that acknowledged.stet hands out.
 }
 
 pub Handset is store.Row { not_yet_selling as "newly_held" }
 
 // The plans in the next report that this one didn't leave its handset selling.
 pub fn Handset.not_yet_selling_in(self, next: Holdings) -> List<Text> {
-  if @has_old_token { return next.keys() }
   next.keys().filter(name => {
     not (@holds.get(name) is some(held) and held.is_complete()) or @due_withdrawal.has(name)
   })

@@ -84,23 +84,22 @@ fn agents_page(
   Page { items: page.items, next: page.next }
 }
 
-spec fn acknowledged(state: State, agent: Str, name: Str) -> Holding? {
-  (try state.handsets.row(agent)).holds.get(name)
+spec fn carried(state: State, agent_id: Str, name: Str) -> Holding? {
+  (try state.handset_of_any_token(agent_id)).holds.get(name)
 }
 
-spec fn sells(state: State, agent: Str, posting: Posting, name: Str) -> Bool {
-  state.handsets.row(agent)?.has_old_token == false
-    and acknowledged(state, agent, name) is some(held)
+spec fn sells(state: State, agent_id: Str, posting: Posting, name: Str) -> Bool {
+  state.handset_of_present_token(agent_id) is some(handset)
+    and handset.holds.get(name) is some(held)
     and readiness.can_sell(state, posting, name, held)
 }
 
-spec fn carries_outdated_price(state: State, agent: Str, posting: Posting, name: Str) -> Bool {
-  acknowledged(state, agent, name) is some(held)
-    and readiness.is_outdated(state, posting, name, held)
+spec fn carries_outdated_price(state: State, agent_id: Str, posting: Posting, name: Str) -> Bool {
+  carried(state, agent_id, name) is some(held) and readiness.is_outdated(state, posting, name, held)
 }
 
-spec fn carries_outdated_terms(state: State, agent: Str, posting: Posting, name: Str) -> Bool {
-  acknowledged(state, agent, name) is some(held)
+spec fn carries_outdated_terms(state: State, agent_id: Str, posting: Posting, name: Str) -> Bool {
+  carried(state, agent_id, name) is some(held)
     and readiness.has_outdated_terms(state, posting, name, held)
 }
 
@@ -109,7 +108,7 @@ spec fn carries_outdated_terms(state: State, agent: Str, posting: Posting, name:
 spec fn AgentView.is_true(self, state: State, posting: Posting) -> Bool {
   opaque
   @language == posting.language
-    and @reported_at == state.handsets.row(@id)?.reported_at
+    and @reported_at == state.handset_of_any_token(@id)?.reported_at
     and every name: Text { @can_sell.has(name) == sells(state, @id, posting, name) }
     and every name: Text {
       @outdated_terms.has(name) == carries_outdated_terms(state, @id, posting, name)
@@ -120,16 +119,16 @@ spec fn AgentView.is_true(self, state: State, posting: Posting) -> Bool {
       }
     }
     and every price in @outdated_prices {
-      acknowledged(state, @id, price.plan) is some(held) and price.is_true_of(state, posting, held)
+      carried(state, @id, price.plan) is some(held) and price.is_true_of(state, posting, held)
     }
 }
 
-spec fn Filter.admits(self, state: State, agent: Str, posting: Posting) -> Bool {
-  (if @can_sell is some(name) { sells(state, agent, posting, name) } else { true })
+spec fn Filter.admits(self, state: State, agent_id: Str, posting: Posting) -> Bool {
+  (if @can_sell is some(name) { sells(state, agent_id, posting, name) } else { true })
     and (@outdated is none
       or @outdated == any name: Text {
-        carries_outdated_price(state, agent, posting, name)
-          or carries_outdated_terms(state, agent, posting, name)
+        carries_outdated_price(state, agent_id, posting, name)
+          or carries_outdated_terms(state, agent_id, posting, name)
       })
 }
 
@@ -141,14 +140,13 @@ fn view(state: State, id: Str, person: Person, filter: Filter) -> AgentView? {
   }
 
   :agent(posting) = person.job else panic("only agents are in that index")
-  handset = state.handsets.get(id)
-  holds = handset?.holds else Holdings()
-  has_old_token = handset?.has_old_token else false
-  if filter.can_sell is some(name)
-      and (has_old_token or not readiness.can_sell(state, posting, name, try holds.get(name))) {
-    return none
+  if filter.can_sell is some(name) {
+    held = try try state.read_handset(id, it => it.holds.get(name))
+    if not readiness.can_sell(state, posting, name, held) { return none }
   }
 
+  last = state.carried_by(id)
+  holds = last?.holds else Holdings()
   outdated_prices = outdated_prices_in(state, posting, holds)
   outdated_terms = outdated_terms_in(state, posting, holds)
   prove if outdated_prices.first() is some(price) {
@@ -162,8 +160,8 @@ fn view(state: State, id: Str, person: Person, filter: Filter) -> AgentView? {
     id,
     name: person.name,
     language: posting.language,
-    reported_at: handset?.reported_at,
-    can_sell: if has_old_token { [] } else { sellable_plans(state, posting, holds) },
+    reported_at: last?.reported_at,
+    can_sell: state.read_handset(id, it => sellable_plans(state, posting, it.holds)) else [],
     outdated_prices,
     outdated_terms,
   }

@@ -35,7 +35,7 @@ pub fn save(edit state: State, tx: Tx, report: Report) -> (Agent, Handset)? {
   if report.more { return none }
 
   not_yet_selling =
-    state.handsets.read(tx.user_id, last => last.not_yet_selling_in(holds)) else holds.keys()
+    state.read_handset(tx.user_id, last => last.not_yet_selling_in(holds)) else holds.keys()
   var handset = Handset {
     report_number: report.number,
     reported_at: tx.now,
@@ -45,7 +45,7 @@ pub fn save(edit state: State, tx: Tx, report: Report) -> (Agent, Handset)? {
   }
 
   handset.due_withdrawal = withdrawals.all_due(state, agent.posting, handset, skips_current: true)
-  state.handsets.put(tx.user_id, handset)
+  state.acknowledge(tx.user_id, handset)
   reported_sales.record(edit state, tx, agent.posting, report, handset)
   (agent, handset)
 }
@@ -60,7 +60,7 @@ spec fn is_posted_as(state: State, agent_id: Str, agent: Agent) -> Bool {
 
 // A supervisor's page is made from these tables alone.
 spec fn looks_the_same_to_supervisors(state: State, before: State) -> Bool {
-  identical(state.handsets, before.handsets)
+  state.has_same_handsets(before)
     and identical(state.people, before.people)
     and identical(state.plans, before.plans)
     and identical(state.parts, before.parts)
@@ -81,15 +81,13 @@ spec fn acknowledges(
     and handset.report_number == report.number
     and handset.reported_at == tx.now
     and handset.max_bytes == report.max_bytes
-    and not handset.has_old_token
-    and identical(state.handsets.row(tx.user_id), some(handset))
+    and identical(state.handset_of_present_token(tx.user_id), some(handset))
 }
 
 // Whether the last report that was acknowledged under an agent's token held a plan's terms, a price
 // and a translation, and wasn't due its withdrawal.
 spec fn is_selling(state: State, agent_id: Str, name: Str) -> Bool {
-  state.handsets.row(agent_id) is some(last)
-    and not last.has_old_token
+  state.handset_of_present_token(agent_id) is some(last)
     and last.holds.get(name) is some(held)
     and held.terms is not none
     and held.price is not none

@@ -16,7 +16,7 @@ test "a report that an earlier build saved makes others late, but can't be named
   var state = State()
   (job, at) = (people.Job.agent(Posting { district: "sitapur", language: "hi" }), Moment.epoch())
   state.people.put("asha", Person { name: "Asha", job, token_hash: "", assigned_at: at })
-  state.handsets.put("asha", Handset {
+  state.acknowledge("asha", Handset {
     report_number: 5,
     reported_at: at,
     max_bytes: 0,
@@ -48,9 +48,9 @@ test "a report that an earlier build saved counts as having been due no withdraw
   foreign = `["AAAAAAAA","AAAAAAAA",null,"AAAAAAAA"]`
   earlier = json.decode<Report>(`{"number":5,"max_bytes":0,"holds":{"a":` + foreign + "}}")
   holds = earlier.applied_to(Map())
-  state.handsets.put("asha", Handset { report_number: 5, reported_at: at, max_bytes: 0, holds })
+  state.acknowledge("asha", Handset { report_number: 5, reported_at: at, max_bytes: 0, holds })
 
   both = `{"number":6,"max_bytes":0,"holds":{"a":` + foreign + `,"b":` + foreign + "}}"
   expect status_of(edit state, both) == 200
-  expect state.handsets.get("asha")?.due_withdrawal.keys() == ["b"]
+  expect state.read_handset("asha", it => it.due_withdrawal.keys()) == ["b"]
 }

@@ -9,7 +9,7 @@ import ./people { Person }
 import ./plans { Part, Plan, Version }
 import ./sales { Sales }
 
-part state_rules, trails
+part acknowledged, state_rules, trails
 
 pub data PeopleIndexes { token_hash: store.Index<Text>, agent_district: store.Index<Text> }
 
@@ -25,8 +25,8 @@ pub type State {
   pub readonly plans: store.Table<(Text, Text), Plan> = store.Table(),  // by district and name
   pub readonly parts: store.Table<(Text, Text, Version), Part> = store.Table(),  // of those plans
   pub readonly listings: store.Table<(Text, Text), Listing> = store.Table(),
-  pub handsets: store.Table<Text, Handset> = store.Table(),  // by agent
-  trails: store.Table<Text, Trail> = store.Table(),          // by agent
+  handsets: store.Table<Text, Handset> = store.Table(),  // by agent
+  trails: store.Table<Text, Trail> = store.Table(),      // by agent
   pub sales: Sales = Sales(),
 }
 
@@ -128,17 +128,6 @@ pub fn State.offered_since(self, district: Str, name: Str, language: Str) -> Int
 
 pub fn State.part(self, district: Str, name: Str, version: Version?) -> Part? {
   @parts.get((district, name, try version))
-}
-
-// For a new token. Their last acknowledged report stays, since its handset still has those plans.
-pub fn State.forget_numbers(edit self, agent: Str) {
-  _ = @handsets.update(agent, handset => { handset.has_old_token = true })
-  @trails.remove(agent)
-}
-
-pub fn State.forget_reports(edit self, agent: Str) {
-  @handsets.remove(agent)
-  @trails.remove(agent)
 }
 
 // Whether every part of every plan is recorded as what it is, and as current.

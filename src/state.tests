@@ -93,9 +93,9 @@ test "a report is replaced only by the same agent's later one" {
   expect not is_allowed("gita", state => add_report(edit state, "gita", 4))
   expect not is_allowed(each("sunil", "admin"), state => add_report(edit state, "asha", 6))
   expect not is_allowed("asha", state => state.handsets.remove("asha"))
-  expect not is_allowed(each("asha", "sunil"), state => state.forget_numbers("asha"))
+  expect not is_allowed(each("asha", "sunil"), state => state.note_new_token("asha"))
   expect not is_allowed("admin", state => {
-    state.forget_numbers("asha")
+    state.note_new_token("asha")
     _ = state.handsets.update("asha", it => { it.report_number = 6 })
   })
 }
@@ -121,7 +121,7 @@ test "a report can't be named or sold by once its token is gone" {
   (agent, forgets) = (each("asha", "gita"), each(true, false))
   expect forgets == is_allowed("admin", state => {
     _ = state.people.update(agent, it => { it.token_hash = "another" })
-    if forgets { state.forget_numbers(agent) }
+    if forgets { state.note_new_token(agent) }
   })
 
   expect not is_allowed("admin", state => state.people.remove("gita"))
@@ -155,7 +155,7 @@ test "an agent's totals are forgotten only with the agent, so that a repeat can'
 
   expect is_allowed("admin", state => {
     state.people.remove("asha")
-    state.forget_reports("asha")
+    state.note_dismissal("asha")
     state.sales.forget_agent("asha")
   })
 }

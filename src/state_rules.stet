@@ -28,16 +28,15 @@ fn versions_keep_one_meaning(before: State, after: State) -> Bool {
 }
 
 fn only_own_later_report_replaces(before: State, after: State, tx: Tx) -> Bool {
-  own_handset = after.handsets.all_changes(
-    before.handsets,
-    (agent_id, earlier, later) => match later {
-      some(handset) if handset.has_old_token => tx.role == access.admin_role
-        and earlier is some(last)
-        and handset == Handset { ..last, has_old_token: true }
-      some(handset) => is_own_and_not_late(before, tx, agent_id, handset.report_number)
-      none => tx.role == access.admin_role
-    },
-  )
+  own_handset = after.handsets.all_changes(before.handsets, (agent_id, earlier, later) => {
+    if after.read_handset(agent_id, it => it.report_number) is some(number) {
+      return is_own_and_not_late(before, tx, agent_id, number)
+    }
+
+    // The admin may remove it, or mark it as an old token's and change nothing else.
+    tx.role == access.admin_role
+      and (later is none or later == earlier.map(last => Handset { ..last, has_old_token: true }))
+  })
 
   own_trail = after.trails.all_changes(before.trails, (agent_id, _, later) => match later {
     some(trail) => is_own_and_not_late(before, tx, agent_id, trail.last_number)
@@ -61,9 +60,7 @@ fn acknowledged_holdings_last(before: State, after: State, tx: Tx) -> Bool {
 
 fn reports_end_with_their_token(before: State, after: State) -> Bool {
   after.people.all_changes(before.people, (id, earlier, later) => {
-    earlier is none
-      or later?.token_hash == earlier?.token_hash
-      or (not after.trails.has(id) and (after.handsets.read(id, it => it.has_old_token) else true))
+    earlier is none or later?.token_hash == earlier?.token_hash or after.last_report(id) is none
   })
 }
 

@@ -16,35 +16,31 @@ pub data Trail { last_number: ReportNumber, last: LastHoldings, named: Base? }
 // The number of the last report that was accepted under an agent's token. One that an earlier build
 // saved left no trail.
 pub fn State.last_report(self, agent_id: Str) -> Int? {
-  acknowledged = @handsets.read(agent_id, it => if it.has_old_token {
-    none
-  } else {
-    some(it.report_number)
-  }) else none
+  claim (result is none)
+    == (@trails.row(agent_id) is none and @handset_of_present_token(agent_id) is none)
 
+  acknowledged = @read_handset(agent_id, it => it.report_number)
   accepted = @trails.read(agent_id, it => it.last_number) else return acknowledged
   max(accepted, acknowledged else 0)
 }
 
 // What one of an agent's reports stood for, if their next may name it.
 pub fn State.holdings_of(self, agent_id: Str, number: Int) -> Holdings? {
-  try @trails.read(agent_id, trail => trail.holdings_of(number, @handsets.get(agent_id)))
-}
+  try @trails.read(agent_id, trail => {
+    if number != trail.last_number {
+      return if trail.named is some(base) and base.number == number { base.holds } else { none }
+    }
 
-fn Trail.holdings_of(self, number: Int, handset: Handset?) -> Holdings? {
-  if number != @last_number {
-    return if @named is some(base) and base.number == number { base.holds } else { none }
-  }
-
-  match @last {
-    :acknowledged => handset?.holds
-    :piece(holds) => holds
-    :unclear => none
-  }
+    match trail.last {
+      :acknowledged => @read_handset(agent_id, it => copy it.holds)
+      :piece(holds) => holds
+      :unclear => none
+    }
+  })
 }
 
 // Makes this the agent's last accepted report, and returns all the holdings that it stands for.
-// Unless it's a piece, the caller has to save those in the agent's Handset.
+// Unless it's a piece, the caller has to save those with `acknowledge`.
 pub fn State.accept(edit self, agent_id: Str, report: Report) -> Holdings {
   latest = @last_report(agent_id)
   if latest is some(number) and report.number < number {
