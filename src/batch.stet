@@ -44,8 +44,6 @@ pub proof fn less_useful_never_crowds_out(lines: [Line], room: Int, rank: fn(Lin
 pub fn fit(lines: [Line], room: Size) -> Selection {
   claim result.sent == best_that_fit(lines, room)
   claim total_bytes(result.sent) <= room
-  claim every line in result.sent { lines.has(line) }
-  claim every line in lines { result.sent.has(line) or result.left.has(line) }
   claim is_permutation(result.sent + result.left, lines)
   claim every line in result.left { total_bytes(result.sent) + line.text.size > room }
 
@@ -96,41 +94,25 @@ pub fn Batch.next_bytes(self) -> Int? {
 
 pub fn fill(withdrawals: [Line], offers: [Line], limit: Size) -> Batch {
   claim result.size() <= limit
-  claim every line in result.withdrawals { withdrawals.has(line) }
-  claim every line in result.offers { offers.has(line) }
 
   // Each line is either sent or left, and just once.
   claim is_permutation(result.all_withdrawals(), withdrawals)
   claim is_permutation(result.all_offers(), offers)
 
   // Nothing is offered while a withdrawal waits, even if there's room for it.
-  claim result.offers.is_empty() or every line in withdrawals { result.withdrawals.has(line) }
-
-  // Whatever waits is too large for the room that remains, or is held up by such a withdrawal.
-  claim every line in withdrawals {
-    result.withdrawals.has(line) or result.size() + line.text.size > limit
-  }
-
+  claim result.withdrawals == best_that_fit(withdrawals, limit)
   claim if total_bytes(withdrawals) <= limit {
-    every line in offers {
-      result.offers.has(line) or result.size() + line.text.size > limit
-    }
-  }
-
-  claim every line in result.withdrawals_left { result.size() + line.text.size > limit }
-  claim if result.withdrawals_left.is_empty() {
-    every line in result.offers_left { result.size() + line.text.size > limit }
-  }
-
-  claim if total_bytes(withdrawals) <= limit {
-    result.withdrawals == withdrawals and result.withdrawals_left.is_empty()
+    result.withdrawals == withdrawals
+      and result.withdrawals_left.is_empty()
+      and result.offers == best_that_fit(offers, limit - total_bytes(withdrawals))
   } else {
     result.offers.is_empty() and not result.withdrawals_left.is_empty()
   }
 
-  claim result.withdrawals == best_that_fit(withdrawals, limit)
-  claim if total_bytes(withdrawals) <= limit {
-    result.offers == best_that_fit(offers, limit - total_bytes(withdrawals))
+  // Whatever waits is too large for the room that remains, or is held up by such a withdrawal.
+  claim every line in result.withdrawals_left { result.size() + line.text.size > limit }
+  claim if result.withdrawals_left.is_empty() {
+    every line in result.offers_left { result.size() + line.text.size > limit }
   }
 
   first = fit(withdrawals, limit)

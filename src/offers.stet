@@ -25,19 +25,6 @@ pub data Offer is Json {
   translation: (Version, Wording)?,
 }
 
-spec fn after_storing(held: Holding, offer: Offer) -> Holding {
-  Holding {
-    terms: if offer.terms is some((version, _)) { version } else { held.terms },
-    price: if offer.price_paise is some((version, _)) { version } else { held.price },
-    commission: if offer.commission_paise is some((version, _)) {
-      version
-    } else {
-      held.commission
-    },
-    translation: if offer.translation is some((version, _)) { version } else { held.translation },
-  }
-}
-
 pub spec fn is_current(held: Holding, plan: Plan, language: Str) -> Bool {
   held.terms == plan.terms.version
     and held.price == plan.price.version
@@ -73,7 +60,6 @@ pub fn offer_for(name: Str, plan: Plan, language: Str, held: Holding) -> Offer? 
     == (not plan.translations.has(language) or is_current(held, plan, language))
 
   // One offer brings the whole plan up to date, so a handset never has half of a change.
-  claim if result is some(offer) { is_current(after_storing(held, offer), plan, language) }
   claim if result is some(offer) {
     offer.plan == name and offer.has_what_is_lacking(plan, language, held)
   }

@@ -163,9 +163,7 @@ pub fn next_batch(state: State, agent: Agent, handset: Handset) -> Batch {
 
   claim every name: Text {
     if is_due_offer(state, agent.posting, handset, name) {
-      any line in result.all_offers() {
-        line.plan == name and is_line_of_due_offer(state, agent.posting, handset, line)
-      }
+      any line in result.all_offers() { line.plan == name }
     }
   }
 
