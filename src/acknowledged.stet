@@ -8,12 +8,23 @@ pub fn State.read_handset<R: Owned>(self, agent_id: Str, f: fn(Handset) -> R) ->
   try @handsets.read(agent_id, it => if it.has_old_token { none } else { some(f(it)) })
 }
 
-pub data Carried { reported_at: Moment, holds: Holdings }
+// What an agent last acknowledged under any token, for their supervisor's page.
+pub type Carried {
+  pub readonly reported_at: Moment? = none,
+  pub readonly holds: Holdings = Map(),  // only for finding what's outdated
+  has_old_token: Bool = false,
+}
 
-// What an agent last acknowledged under any token, which is only for finding what's outdated.
-pub fn State.carried_by(self, agent_id: Str) -> Carried? {
-  Handset { reported_at, holds, .. } = take (try @handsets.get(agent_id))
-  Carried { reported_at, holds }
+const nothing_held: Holdings = Map()
+
+pub fn Carried.holds_to_sell_by(self) -> read Holdings {
+  if @has_old_token { nothing_held } else { @holds }
+}
+
+pub fn State.carried_by(self, agent_id: Str) -> Carried {
+  handset = @handsets.get(agent_id) else return Carried {}
+  Handset { reported_at, holds, has_old_token, .. } = take handset
+  Carried { reported_at, holds, has_old_token }
 }
 
 pub fn State.acknowledge(edit self, agent_id: Str, take handset: Handset) {

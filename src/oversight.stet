@@ -84,7 +84,7 @@ fn agents_page(
   Page { items: page.items, next: page.next }
 }
 
-spec fn carried(state: State, agent_id: Str, name: Str) -> Holding? {
+spec fn held_by(state: State, agent_id: Str, name: Str) -> Holding? {
   (try state.handset_of_any_token(agent_id)).holds.get(name)
 }
 
@@ -95,11 +95,11 @@ spec fn sells(state: State, agent_id: Str, posting: Posting, name: Str) -> Bool 
 }
 
 spec fn carries_outdated_price(state: State, agent_id: Str, posting: Posting, name: Str) -> Bool {
-  carried(state, agent_id, name) is some(held) and readiness.is_outdated(state, posting, name, held)
+  held_by(state, agent_id, name) is some(held) and readiness.is_outdated(state, posting, name, held)
 }
 
 spec fn carries_outdated_terms(state: State, agent_id: Str, posting: Posting, name: Str) -> Bool {
-  carried(state, agent_id, name) is some(held)
+  held_by(state, agent_id, name) is some(held)
     and readiness.has_outdated_terms(state, posting, name, held)
 }
 
@@ -119,7 +119,7 @@ spec fn AgentView.is_true(self, state: State, posting: Posting) -> Bool {
       }
     }
     and every price in @outdated_prices {
-      carried(state, @id, price.plan) is some(held) and price.is_true_of(state, posting, held)
+      held_by(state, @id, price.plan) is some(held) and price.is_true_of(state, posting, held)
     }
 }
 
@@ -140,15 +140,15 @@ fn view(state: State, id: Str, person: Person, filter: Filter) -> AgentView? {
   }
 
   :agent(posting) = person.job else panic("only agents are in that index")
-  if filter.can_sell is some(name) {
-    held = try try state.read_handset(id, it => it.holds.get(name))
-    if not readiness.can_sell(state, posting, name, held) { return none }
+  carried = state.carried_by(id)
+  to_sell_by = carried.holds_to_sell_by()
+  if filter.can_sell is some(name)
+      and not readiness.can_sell(state, posting, name, try to_sell_by.get(name)) {
+    return none
   }
 
-  last = state.carried_by(id)
-  holds = last?.holds else Holdings()
-  outdated_prices = outdated_prices_in(state, posting, holds)
-  outdated_terms = outdated_terms_in(state, posting, holds)
+  outdated_prices = outdated_prices_in(state, posting, carried.holds)
+  outdated_terms = outdated_terms_in(state, posting, carried.holds)
   prove if outdated_prices.first() is some(price) {
     carries_outdated_price(state, id, posting, price.plan)
   }
@@ -160,8 +160,8 @@ fn view(state: State, id: Str, person: Person, filter: Filter) -> AgentView? {
     id,
     name: person.name,
     language: posting.language,
-    reported_at: last?.reported_at,
-    can_sell: state.read_handset(id, it => sellable_plans(state, posting, it.holds)) else [],
+    reported_at: carried.reported_at,
+    can_sell: sellable_plans(state, posting, to_sell_by),
     outdated_prices,
     outdated_terms,
   }
