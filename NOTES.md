@@ -30,10 +30,9 @@
 ### People and catalogs
 - Each person has one job. The admin manages people, and can't read or change a catalog.
 - An agent is posted anew when their district or language changes, and not by a new name or token.
-- A district, a plan or a language is named by 1 to 40 lower-case letters, digits or hyphens. A
-  district needs no setting up, beyond being in someone's job.
+- A district needs no setting up, beyond being in someone's job.
 - A district may have 1,000 plans, a plan 50 translations and a person 1,000 districts. A name may
-  have 100 characters, a description or conditions 1,000, and a body 1 MiB.
+  have 100 characters, and a description or conditions 1,000.
 - A withdrawn plan is gone. Publishing it again takes all of its parts, and its urgency starts afresh.
 - Publishing a plan with the same terms keeps the translations that the request leaves out.
 - An urgency covers every part in the request, changed or not. Publishing the same content again can
@@ -48,9 +47,8 @@
   of that number named can no longer be named.
 - A report that was saved before short reports existed can't be named even once it's been repeated
   with the same holdings. A full report with a higher number can be.
-- The plans that a short report drops count among the 2,000 that it may list. What it stands for is
-  counted after all of its changes, and only if it isn't late and its `since` can be named.
-- A piece needs `max_bytes` like any report. `since`, `more`, `warnings` and `holds` are never null.
+- The plans that a short report stands for are counted after all of its changes, and only if it isn't
+  late and its `since` can be named.
 - An error has no `withdrawals-due`, and says nothing about what's waiting to be withdrawn.
 - When the server can't save, as with a full disk, a report gets 507 and no batch. In a burst of
   reports on a large catalog, one may be acknowledged and then get 504, with no batch.
@@ -58,10 +56,8 @@
 ### Selling, withdrawals and warnings
 - A plan can be sellable before its commission is acknowledged. It stays so on replaced terms, or at
   an outdated price, for as long as it stays on offer.
-- A price is outdated if its amount isn't the one on offer to the agent, and terms if their version
-  isn't. That includes a plan that's no longer offered to them, and a part that their district never
-  published, but not null.
-- New terms without a translation withdraw the plan from handsets in that language until it has one.
+- A price or terms are outdated too if their plan is no longer offered to the agent, or their district
+  never published them. A null is never outdated.
 - An ended part causes a withdrawal even if it's a translation into a language that the agent has
   left, or came from their last district. A version that's reported in another kind of part's place
   counts as never published.
@@ -69,8 +65,8 @@
   withdrawal goes by the catalog as it was saved, and not by whether its reply arrived.
 - A move doesn't restart the wait of a handset that holds a part which the new district also had and
   has replaced.
-- A warning that doesn't fit is passed over for those with shorter names. A handset that never
-  leaves 59 bytes unused may go on showing a warning of a price that's been put back.
+- A handset that never leaves 59 bytes unused may go on showing a warning of a price that's been put
+  back.
 
 ### Sales
 - A total is whole by its value, so `3.0` and `3e0` are 3. A total of 0 keeps a piece from being

@@ -1,53 +1,72 @@
 # Thin Signal Catalog Sync
 
-An HTTP service that chooses which catalog changes fit into a sales agent's brief connection.
-Managers publish recharge plans by district. A handset reports what it holds and how many bytes it
-can take, and gets the most useful changes that fit. Supervisors see who can sell what, and who
-carries an outdated price or old terms.
+Rural agents sell mobile recharge plans from handsets that get a signal for moments at a time. This
+HTTP service keeps those handsets up to date. Managers publish each district's plans. A handset
+reports what it holds and how many bytes it can take, and gets the most useful changes that fit.
+Supervisors see who can sell which plans, and who carries an outdated price or outdated terms.
 
-## Running it
+A plan has four parts: terms, a price, a commission and a translation. Each part has a short
+*version*, and a handset *acknowledges* a part by listing that version in its next report.
+
+[Try it](#try-it) first. The rest covers [the routes](#routes), [writing a handset](#writing-a-handset)
+and [what's proved](#whats-proved-and-whats-only-tested). NOTES.md has the finer rules.
+
+## Try it
+Build the program with `stet build`, which writes tmp/main. It listens at `HOST` and `PORT`
+(127.0.0.1:8080), and saves its data in the folder `DATA` (data). This tour needs bash, curl and jq,
+and shows what comes back after `#>`.
 ```sh
-stet build
-export ADMIN_TOKEN=$(python3 -c 'import secrets; print(secrets.token_hex(16))')
-tmp/main &
-```
-It listens at `HOST` and `PORT` (127.0.0.1:8080), and saves its data in the folder `DATA` (data).
-This tour needs curl and jq:
-```sh
-api() { curl -sw "\n" -X "$2" "127.0.0.1:8080$3" -H "Authorization: Bearer $1" ${4:+--json "$4"}; }
+export ADMIN_TOKEN=$(od -An -N16 -tx1 /dev/urandom | tr -d ' \n')
+DATA=$(mktemp -d) tmp/main >/dev/null 2>&1 &
+URL=127.0.0.1:${PORT:-8080}
+curl -s --retry 5 --retry-connrefused -o /dev/null "$URL/healthz"
+api() { curl -s -X "$2" "$URL$3" -H "Authorization: Bearer $1" ${4:+--json "$4"}; }
+
+# The admin enrolls three people, and is shown their tokens.
 hire() { api "$ADMIN_TOKEN" POST /people "$1" | jq -r .token; }
 MANAGER=$(hire '{"name":"Meera","job":{"role":"manager","districts":["sitapur"]}}')
 SUPERVISOR=$(hire '{"name":"Sunil","job":{"role":"supervisor","districts":["sitapur"]}}')
 AGENT=$(hire '{"name":"Asha","job":{"role":"agent","district":"sitapur","language":"hi"}}')
 
+# Meera publishes a plan.
 api "$MANAGER" PUT /districts/sitapur/plans/r199 '{"terms":{"validity_days":28,"data_mb":2048},
   "price_paise":19900,"commission_paise":600,
-  "translations":{"hi":{"name":"महीना पैक","description":"28 दिन, 2 GB"}}}'
+  "translations":{"hi":{"name":"महीना पैक","description":"28 दिन, 2 GB"}}}' | jq .terms_version
+#> "ezCRX9f9"
 
-# The handset gets the plan, and acknowledges it in its next report.
+# Asha's handset holds nothing, so it gets all four parts. Its next report acknowledges them.
 api "$AGENT" POST /sync '{"number":1,"max_bytes":500,"holds":{}}'
-HOLDS='{"r199":["ezCRX9f9","cGxMdzi8","sjncEnvE","IqGpm7+5"]}'
-api "$AGENT" POST /sync '{"number":2,"max_bytes":0,"holds":'"$HOLDS"'}'
+#> {"plan":"r199","terms":["ezCRX9f9",{"validity_days":28,"data_mb":2048}],"price_paise":["cGxMdzi8",19900],"commission_paise":["sjncEnvE",600],"translation":["IqGpm7+5",{"name":"महीना पैक","description":"28 दिन, 2 GB"}]}
+api "$AGENT" POST /sync '{"number":2,"max_bytes":0,
+  "holds":{"r199":["ezCRX9f9","cGxMdzi8","sjncEnvE","IqGpm7+5"]}}'
 
-# The price changes. Asha is shown as outdated, and 60 bytes are enough to correct her.
+# The price goes up, and Sunil sees that Asha still carries the earlier one.
 api "$MANAGER" PUT /districts/sitapur/plans/r199/price \
-  '{"terms_version":"ezCRX9f9","paise":20900,"urgency":"critical"}'
-api "$SUPERVISOR" GET '/districts/sitapur/agents?outdated=true'
-api "$AGENT" POST /sync '{"number":3,"max_bytes":60,"holds":'"$HOLDS"'}'
+  '{"terms_version":"ezCRX9f9","paise":20900,"urgency":"critical"}' | jq .price_paise
+#> 20900
+agents() { api "$SUPERVISOR" GET /districts/sitapur/agents | jq -c ".items[] | $1"; }
+agents '.outdated_prices[] | {plan, held_paise, current_paise}'
+#> {"plan":"r199","held_paise":19900,"current_paise":20900}
 
-# With too little room for the price, she can still be warned of it.
-api "$AGENT" POST /sync '{"number":4,"max_bytes":30,"warnings":true,"holds":'"$HOLDS"'}'
+# With `since`, a report lists only what has changed. A warning fits in 30 bytes, and the price in 60.
+api "$AGENT" POST /sync '{"number":3,"since":2,"max_bytes":30,"warnings":true}'
+#> {"check_price":"r199"}
+api "$AGENT" POST /sync '{"number":4,"since":3,"max_bytes":60}'
+#> {"plan":"r199","price_paise":["uMd5153l",20900]}
 
-# A short report lists only the plans that differ from an earlier one, or none if nothing does.
+# Once she acknowledges the price, she's up to date.
 api "$AGENT" POST /sync '{"number":5,"since":4,"max_bytes":60,
   "holds":{"r199":["ezCRX9f9","uMd5153l","sjncEnvE","IqGpm7+5"]}}'
-api "$AGENT" POST /sync '{"number":6,"since":5,"max_bytes":60}'
-api "$SUPERVISOR" GET '/districts/sitapur/agents?outdated=false'
+agents '{name, can_sell, outdated_prices}'
+#> {"name":"Asha","can_sell":["r199"],"outdated_prices":[]}
+kill $!
 ```
 
 ## Routes
-All but `GET /healthz` need a bearer token. A list takes `limit` (50, up to 200) and `from`, and
-returns `items` and `next`, which is the following page's `from`. An error has `error` and `message`.
+Every route but `GET /healthz` needs a bearer token. A list takes `limit` (50, from 1 to 200) and
+`from`, and returns `items` and `next`, which is the following page's `from`. An error has `error`
+and `message`. A district, a plan or a language is named by 1 to 40 lower-case letters, digits or
+hyphens.
 
 | Who | Route | What it does |
 |-|-|-|
@@ -58,199 +77,197 @@ returns `items` and `next`, which is the following page's `from`. An error has `
 | | `PUT …/:plan/price`, `…/:plan/commission` | Takes `terms_version` and `paise` |
 | | `PUT …/:plan/translations/:language` | Takes `terms_version`, `name` and `description` |
 | Manager or supervisor | `GET /districts/:district/plans`, `…/:plan` | Shows the catalog |
-| Supervisor | `GET /districts/:district/agents` | Shows each agent's `can_sell`, `outdated_prices` and `outdated_terms`. Filter with `can_sell=PLAN`, `outdated=true` (either is outdated) or `outdated=false` (neither) |
-| Agent | `POST /sync` | Takes a report, and returns a batch, or 202 for a piece |
+| Supervisor | `GET /districts/:district/agents` | Shows the district's agents |
+| Agent | `POST /sync` | Takes a report, and returns a batch of changes |
 
 Terms have `validity_days`, and may have `data_mb`, `talk_minutes`, `sms` and `conditions`. New terms
-drop the translations that aren't published with them. A part that's published alone gets 409
-`terms_changed` if the terms that it names have been replaced. Each publication may have an
-`urgency`, which is `routine` (the default), `high` or `critical`.
+drop the translations that aren't published with them, and a plan is *on offer* only in the languages
+that it has. A part that's published alone gets 409 `terms_changed` if its terms have been replaced.
+A publication may have an `urgency` of `routine` (the default), `high` or `critical`.
 
-A new token's report numbers start afresh. Until a report under it is acknowledged, the agent's
-`can_sell` is empty, and supervisors go on seeing the last acknowledged report's `reported_at`, with
-its outdated prices and terms by today's catalog. The `outdated` filter follows those.
+### What a supervisor sees
+Each agent has an `id`, a `name` and a `language`. The other fields compare their last acknowledged
+report, which came at `reported_at`, with today's catalog.
+- `can_sell` lists the *sellable* plans. Those are on offer, and are held with terms, a price for
+  them and a translation of them into the agent's language. This district must have published all
+  three, and none may have ended before the plan last came on offer.
+- `outdated_terms` lists the plans whose held terms aren't those on offer.
+- `outdated_prices` has each `plan` whose held price isn't the amount on offer. `held_paise` is the
+  amount on the handset, or null if this district never published that price. `current_paise` is the
+  amount on offer, or null if the plan isn't offered to this agent. `replaced_at` is when the held
+  price was replaced or withdrawn, or null if it wasn't, and later prices don't move it.
 
-## What a handset does
-It sends a report:
+Filter with `can_sell=PLAN`, and with `outdated=true` (a price or terms) or `outdated=false`
+(neither). After a new token, `can_sell` is empty until a report under it is acknowledged, but the
+other fields and the `outdated` filter still go by the old token's last report.
 
+## Writing a handset
+### Its duties
+1. **Leave room for the headers.** `max_bytes` covers only a 200 reply's body, and an error may be
+   larger. That reply's status line and the service's own headers never exceed 320 bytes, counting
+   the blank line after them. A proxy may add more.
+2. **Store each line whole, and in order.** If the signal drops, use the lines that arrived whole.
+3. **Start selling a plan only when it's safe.** First report its terms, a price and a translation.
+   Then store as many withdrawals from the 200 reply as `withdrawals-due` says, none of them for that
+   plan. Go on selling it until you're told otherwise.
+4. **Take a new number whenever what you report has changed.** Ignore a reply once you've sent a
+   later report, and count a retry as a later report.
+5. **In `since`, name the last report that you saw answered with 200 or 202.** After
+   `full_report_needed`, start again without `since`, in pieces if need be.
+6. **Keep a list of warnings, and show it to the agent.** If you asked for warnings, a whole 200 reply
+   with at least 59 of its `max_bytes` unused has all that are due, and replaces the list. After any
+   other reply, add its warnings and keep the earlier ones, except for plans whose offers or
+   withdrawals you've just stored.
+
+### The report
 | Field | Meaning |
 |-|-|
-| `number` | Goes up with each report. A retry may repeat it, and a lower one gets 409 `late_report` |
-| `max_bytes` | The most that the reply's body may have. With 0, the report only acknowledges |
-| `holds` | Every plan that it has stored, as `"r199": [terms, price, commission, translation]`. Each is a version, or null |
-| `sales` | Optional. Each day's totals so far, as `{"2027-01-06": {"r199": 3}}`. They're safe to repeat |
-| `since` | Optional. The number of an earlier report, which makes this a short report |
-| `more` | Optional. With `true`, this is a piece |
-| `warnings` | Optional. With `true`, the reply may end with warnings. Any value but `true` or `false` gets 400 |
+| `number` | It's 0 or more, goes up with each report, and starts afresh with a new token. A retry may repeat it. A well-formed report with a lower one gets 409 `late_report`, whatever it names. |
+| `max_bytes` | The reply's body may have this many bytes. With 0, the report only acknowledges. |
+| `holds` | It lists every stored plan, as `"r199": [terms, price, commission, translation]`. Each is a version or null. |
+| `sales` | Optional. It has each day's totals so far, as `{"2027-01-06": {"r199": 3}}`, which are safe to repeat. |
+| `since` | Optional. It's the number of an earlier report, and makes this a *short report*. |
+| `more` | Optional. With `true`, this is a *piece*. |
+| `warnings` | Optional. With `true`, the reply may end with warnings. |
 
-A malformed sales figure is treated as left out, and the report's other totals count. That's a total
-that isn't a whole number from 0 to 1,000,000, a malformed day or plan name, and a day's totals or
-`sales` itself if it isn't an object. Invalid JSON or a repeated key still gets 400.
+**A short report** lists only the plans that differ from report `since`, each with all four versions,
+or as `null` if it's no longer held. With no changes, `holds` may be left out. It's treated as a full
+report of those holdings, whatever arrived in between, and carries over no other field.
 
-The reply has one line of JSON for each change, so if the signal drops, the lines that arrived whole
-can still be used. A line withdraws a plan, or has all the parts of it that the handset lacks, each
-as `[version, value]`. The parts are `terms`, `price_paise`, `commission_paise` and `translation`.
+`since` may name the agent's last accepted report, or the one that it named, even after a restart, a
+move or a change of language. Any other gets 409 `full_report_needed`. So does a report under an
+earlier token, one from before the service took short reports, and a number under which differing
+holdings were accepted.
+
+**Pieces** carry a list that's too long for one connection. A piece, full or short, needs `max_bytes`
+like any report, but gets 202 with no body and none of the three headers below. It makes lower
+numbers late and can be named, but acknowledges nothing. The first report without `more` is answered
+for all that it stands for.
+```text
+{"number":7,"more":true,"max_bytes":0,"holds":{"r99":[…]}}
+{"number":8,"since":7,"max_bytes":500,"holds":{"r199":[…]}}
+```
+**A refused report** changes nothing, so its number isn't used up and its sales don't count. As on every
+route, a body over 1 MiB gets 413. A report gets 400 in these cases:
+- It's invalid JSON, repeats a key, or has a field other than `sales` that's null or of the wrong type.
+- Its `since` is negative, or isn't below `number`.
+- It has no `since`, and has a `null` plan or no `holds`.
+- It lists more than 2,000 plans, counting those that it drops, or would stand for more than that.
+- It's a piece with a sales total.
+
+A malformed sales figure is only left out, and the other totals count. That's a total that isn't a
+whole number from 0 to 1,000,000, a malformed day or plan name, and a day's totals or `sales` itself
+if it isn't an object.
+
+### The reply
+The body has a line of JSON for each withdrawal, then each offer, and then each warning.
 ```text
 {"withdraw":"r99"}
 {"plan":"r199","price_paise":["uMd5153l",20900]}
+{"check_price":"r299"}
 ```
-`max_bytes` covers only the body, so the handset leaves room for what comes before it. **A 200 reply's
-status line and the service's own headers never exceed 320 bytes,** counting the blank line after
-them. A proxy may add more.
+Withdrawals and offers are the *changes*, and each is sent again until a report shows it. Three
+headers describe them:
+- `changes-left` counts those that weren't sent.
+- `next-bytes` is the size of the most useful one that's left, if any is.
+- `withdrawals-due` counts the report's withdrawals, sent or left. With none, it's left out. The
+  report is acknowledged either way.
 
-The header `changes-left` counts the changes that weren't sent, and `next-bytes` is the size of the
-most useful one. The handset stores each line whole. A change is sent again until a report shows it.
+**An offer** has every part of a plan that the handset lacks, each as `[version, value]`. The parts
+are `terms`, `price_paise`, `commission_paise` and `translation`. After a withdrawal, the handset
+lacks all four, so one batch may withdraw a plan and then offer it.
 
-The header `withdrawals-due` counts the withdrawals that the report is due, whether they're in this
-batch or left, since the signal may drop before the body arrives. With none, it's left out. The
-report is acknowledged either way. **The handset starts selling a plan only after it has reported its
-terms, a price and a translation, and has stored that many withdrawals from the 200 reply, none of
-them for that plan.** What it was already selling, it sells until told otherwise.
+**A withdrawal** is due for a held plan in three cases:
+- The plan isn't on offer in the agent's language.
+- This district published the held terms, price or translation, and that part had ended before the
+  plan last came on offer in that language. A part that has come back hasn't ended.
+- The plan is held with those three parts but isn't sellable, and wasn't already being sold. It was
+  being sold if the previous acknowledged report under this token held all three, in any versions,
+  and wasn't due its withdrawal. A report from before the service kept track was due none.
 
-A held plan is withdrawn if it isn't on offer in the agent's language. It's also withdrawn if the
-terms, price or translation that's held is one that this district published, and that had ended
-before the plan last came on offer in that language. A part that has come back hasn't ended, and an
-old commission doesn't count.
+**A warning** is due if a plan's offer is left out, its held price is outdated, and it isn't due a
+withdrawal, whatever its urgency. Warnings go in the order of their offers, in the room that remains,
+even while a withdrawal is left. One that doesn't fit is left out, so silence doesn't mean that a
+price is right. A warning isn't a change: it's never acknowledged or counted in a header, and its
+plan stays as sellable as it was.
 
-A plan that's held with terms, a price and a translation, but isn't sellable, is withdrawn too,
-unless the agent was already selling it. That means that their previous acknowledged report held
-those three parts, in any versions, and wasn't due its withdrawal. A piece acknowledges nothing, a
-new token has no previous report, and a report from before the service kept track counts as having
-been due none.
-
-After any withdrawal, the plan now on offer is due too, as for a handset that holds none of it. So
-one batch may withdraw a plan and then offer it, and lines are stored in order.
-
-### Warnings
-If a report has `"warnings":true`, its reply's withdrawals and offers are followed by lines like this:
-```text
-{"check_price":"r199"}
-```
-A plan is due one, whatever its urgency, if its offer is left out of this batch, the handset holds a
-price for it that a supervisor would see as outdated, and it isn't due a withdrawal.
-
-Warnings go in the order of their plans' offers, in whatever room the batch leaves of `max_bytes`.
-One that doesn't fit is left out, so a reply without a warning doesn't mean that a price is right. A
-warning may be sent while a withdrawal is left.
-
-The handset keeps a list of warnings, which it shows its agent. **A whole 200 reply to a report that
-asked, with at least 59 of its `max_bytes` unused, has every warning that's due, and replaces that
-list. After any other reply, the handset adds the new warnings and keeps its earlier ones, except for
-plans whose offers or withdrawals it has just stored.**
-
-A warning isn't a change. It isn't acknowledged, the three headers take no account of it, and the
-plan stays as sellable as it was. A report without `warnings`, or with `false`, gets none, and nor
-does a piece.
-
-### Short reports and pieces
-With `since`, `holds` lists only the plans that differ from that report, each with all four versions,
-or as `null` if it's no longer held. With no changes, it may be left out. The report stands for the
-holdings of report `since` with those changes, whatever arrived in between, and is treated as a full
-report of them. Sales, `max_bytes` and `warnings` aren't carried over.
-
-`since` may name the agent's last accepted report, or the one that it named, even after a restart, a
-move or a change of language. Any other gets 409 `full_report_needed`. So does a report from before
-the agent's token was replaced, one that was saved before the service took short reports, and a
-number under which differing holdings were accepted.
-
-A list that's too long for one connection goes in pieces. A report with `"more":true`, full or short,
-gets 202, an empty body and none of the three headers. Lower numbers are then late, and the next
-report can name it, but it acknowledges nothing, and supervisors see the agent as before. The first
-report without `more` is answered for all that it stands for.
-```text
-{"number":7,"more":true,"max_bytes":0,"holds":{"r99":[…]}}
-{"number":8,"since":7,"more":true,"max_bytes":0,"holds":{"r199":[…]}}
-{"number":9,"since":8,"max_bytes":500,"holds":{"r299":[…]}}
-```
-**The handset names the last report that it saw answered with 200 or 202, ignoring a reply once it
-has sent a later report. It takes a new number whenever what it reports has changed. After
-`full_report_needed`, it starts again without `since`, in pieces if need be.** A retry counts as a
-later report, so the handset ignores a reply to an earlier try.
-
-A report gets 400 if its `since` is negative or isn't below `number`, if it has a `null` plan or no
-`holds` without `since`, if it's a piece with a sales total, or if it lists or would stand for more
-than 2,000 plans. A well-formed one that's late gets `late_report`, whatever it names. A refused
-report changes nothing: its number isn't used up, and its sales don't count.
-
-## What goes first
-1. Withdrawals, best seller first. Nothing is offered until they all fit.
-2. Critical changes, and then the others. Within each group, whichever has waited longest goes
-   first. High urgency gives a head start of 72 hours. The district's best seller over the last
-   seven days gets 48 hours, and other plans their share of that. Ties go by name.
+### What goes first
+Withdrawals go first, starting with the best seller, and nothing is offered until they all fit.
+Critical offers come next, and then the others. Within each of those two groups, whichever has waited
+longest goes first. High urgency gives a head start of 72 hours. The district's best seller over the
+last seven days gets 48 hours, and other plans their share of that. Ties go by name.
 
 A handset has waited since what it holds was replaced. If it holds nothing, it has waited since the
-plan was published or the agent was posted, whichever is later. A line is as urgent as the most
-urgent change that the handset missed, not counting one that was undone by bringing back what the
-handset holds. A line that doesn't fit is passed over for smaller ones.
+plan was published or the agent was posted, whichever is later. An offer is as urgent as the most
+urgent change that the handset missed, unless that was undone by bringing back what it holds.
 
-## What's proved, and what's tested
-The proofs start from a caller who is signed in and a request that has been parsed, and assume that
-the server library and its store work as they say. Signing in, finding the route and parsing are only
-tested. So is that a valid request gets its answer, and not an error or a timeout.
+A line that doesn't fit is passed over for smaller ones. It's never split, so one that never fits
+waits for ever.
 
-**What a handset is sent**
+## What's proved, and what's only tested
+`stet prove` checks the proofs, and `stet test --scripts` runs the tests. The proofs start from a
+signed-in caller and a parsed request, and assume that the server library and its store work as they
+say. Signing in, routing, parsing, the look of the JSON and the choice of error are only tested. So
+is that a valid request gets its answer, and that an answered report outlasts a crash.
 
-| Proved | Only tested |
-|-|-|
-| A piece that's accepted gets 202 and an empty body. A 200 reply's body is the batch for the caller's own report, and the district and language that they had as it was saved, followed by warnings only if it asked. It's never over that report's `max_bytes`, though an error may be. | The headers `changes-left` and `next-bytes`, and that a piece gets none of the three. That the status line and headers fit in 320 bytes. |
-| The route sets `withdrawals-due` exactly when the report is due any, and to their number, sent or left. | That the header reaches the handset as it was set. |
-| Withdrawals come first, and nothing is offered unless every withdrawal that's due, as above, is sent. No other plan is withdrawn. | |
-| If a handset holds a plan's terms with a matching price and local translation, all published by this district, the plan is either sellable or due a withdrawal, and never both. | |
-| A plan that the agent wasn't already selling, and holds with any terms, price and translation, is likewise either sellable or due a withdrawal. A plan comes to count as being sold only by a report that makes it sellable. | That a handset which keeps its rule therefore never starts selling a plan that no report made sellable. |
-| An offer has the current version and value of each part that the handset lacks, and no other part. After a withdrawal, that's all four. A plan's price, commission and translations are always marked as for its current terms. | That a part which was written for replaced terms is refused. |
-| Each line is JSON that reads back as its withdrawal, offer or warning. No plan is withdrawn twice, offered twice or warned of twice. | That the JSON looks as it does above. |
-| Every withdrawal or offer that's due is sent, unless it's too large for the room that remains, or is an offer behind a withdrawal that is. | |
-| Withdrawals and offers go in the order above, with those weights, and no offer is crowded out by a less useful one. Within a batch, critical offers go first, and only a critical one can pass an offer that has waited over five days longer. | What the order is worked out from: each plan's share of the week's sales, when a part was first published and how urgently, and when an agent was posted. Ties. |
-| A warning is only of a held price that's outdated, whose offer is left, and never of a plan that the reply offers or that's due a withdrawal. Each one that's due is sent if the report asks, unless it's too large for the room that remains, and one for a well-formed plan name takes at most 59 bytes. | The order of the warnings, and so which of them get the room. That a handset which keeps its duty never loses one while its price is wrong. |
-| For a saved report, the withdrawals, the offers and `withdrawals-due` are the same with warnings or without. | That asking changes neither of the other two headers, the sales that count, nor what a supervisor sees. |
+**Batches.** It's proved that a 200 reply's body is chosen for the caller's own report, district and
+language, and is never over `max_bytes`. Nothing is offered until every due withdrawal is sent, no
+other plan is withdrawn, and `withdrawals-due` is set to the number that are due. An offer has just
+the current parts that the handset lacks. No reply has the same change twice, and one that's due is
+left only if it's too large for the room that remains, or waits behind a withdrawal. The other two
+headers are only tested, and so is that all three reach the handset and fit in the 320 bytes.
 
-Nothing promises that a change arrives. One that never fits waits for ever.
+**Order.** It's proved that changes go in the order above, and that no offer is crowded out by a less
+useful one. Ties are only tested. So is what the order is worked out from: each plan's share of the
+sales, when a part was published and how urgently, and when an agent was posted.
 
-**What a supervisor is shown**
+**Warnings.** It's proved that a handset gets only those that are due, and only if it asks. It then
+gets each one that there's still room for, and one for a well-formed plan name takes at most 59 bytes.
+They never change a saved report's withdrawals, offers or `withdrawals-due`. Their order is only
+tested, and so is that asking changes nothing else.
 
-| Proved | Only tested |
-|-|-|
-| A district's agents are shown to its supervisors, and anyone else gets a refusal that doesn't depend on what's stored. | That no other reply gives away what an agent holds, or another district's catalog. Who may read a catalog, or the list of people. |
-| Each agent shown is in that district and meets the filter, and is shown with all that they can sell and all their outdated prices and terms, and nothing else. | That the pages leave no agent out. The order of the lists, and their JSON. |
-| A plan is shown as sellable exactly when it's on offer, and the agent has acknowledged, under their present token, terms, a price for them and a translation of them into the agent's language. This district must have published all three, and none may have ended before the plan last came on offer. | |
-| A held price is outdated exactly when it isn't known to be the amount on offer, and it's shown with the amounts that were recorded. | |
-| Held terms are outdated exactly when their version isn't the one on offer to that agent. | |
-| An agent who has acknowledged a plan's current parts under their present token can sell it, and neither its price nor its terms are shown as outdated. This relies on the record of versions, and the check that they differ, both below. | |
+**Selling.** It's proved that a held plan is either sellable or due a withdrawal, and never both, if
+this district published its three matching parts, or if it has any three and wasn't already being
+sold. A plan comes to count as being sold only by a report that makes it sellable.
 
-"Sellable" is what the supervisor sees, and the proofs don't cover what a handset sells. After a
-move or a change of language, a plan that was already being sold may be neither sellable nor
-withdrawn, so its handset goes on selling it. That includes any plan whose three parts were in the
-agent's last report before the service kept track, whether or not it was ever sellable.
+**Supervisors.** It's proved that only a district's supervisors get its agents, and that anyone else's
+refusal doesn't depend on what's stored. Each agent shown meets the filter, and has exactly the
+sellable plans and outdated prices and terms that are described above. It's only tested that lists
+are in order and leave nobody out, and that no other reply gives away what an agent holds or another
+district's catalog.
 
-A plan that came back on offer before the service began to count its changes is treated as if it had
-never been withdrawn, for handsets as well as supervisors.
+**Reports.** It's proved that if the store can save, an agent's well-formed report is refused only
+when it's late, names what it may not or stands for too many plans, and then changes nothing. A piece
+gets no batch, and changes nothing that a supervisor sees. Any other report is saved with all that it
+stands for. The next may name just the reports described above. A new token leaves no report to name
+or sell by, and hides nothing outdated. It's only tested that a short report gets the same bytes and
+counts the same sales as its full report, and that a move or a change of language leaves it nameable.
 
-**What's saved**
+**People, catalogs and sales.** It's proved that only the admin changes people, and only a district's
+managers change its plans. A report is replaced only by the same agent, and never with a late one.
+Saving a plan records what each of its versions stands for, and an agent who repeats a sales total
+adds nothing. It's only tested that a route saves what was sent over the plan that was there, and
+refuses a part for replaced terms. So are how a version is computed, who may read a catalog or the
+list of people, which sales count, and that a malformed figure changes no reply.
 
-| Proved | Only tested |
-|-|-|
-| No route lets anyone but the admin change people, or anyone but a district's managers change its plans. | |
-| Saving a plan records what each of its versions stands for, when the old ones were replaced, and since which change it's been on offer in each language. The record of current parts is true in a new store, and no route makes it untrue. Data that an earlier build saved isn't checked again. | That the routes save the plan or part that was sent, and how a version is computed. |
-| A plan that's published over an earlier one doesn't forget when each part that they both have was first published, or that it has been urgent. | That the routes publish over the saved plan. That a part is marked as urgent as its publication said, and no more. |
-| If the store can save, a well-formed report is refused only when it isn't an agent's, is late, names a report that can't be named, or would stand for over 2,000 plans. Those are always refused, and change nothing. | Which error it gets. |
-| Unless it's a piece, a report is saved with its number and limit, and with the holdings that it lists, applied to those of the report that it names. The batch is chosen for what was saved. Only the same agent can replace it, and never with a late report. Only the admin can remove it, along with its agent. | That a short report gets the same bytes as its full report, which may list the plans in another order, and that the same sales count. That an answered report outlasts a crash. |
-| A report is saved with the plans that weren't already being sold, and with the withdrawals that it's due. For plans that were being sold, this relies on the record of current parts. | That an earlier build's report counts as due none. |
-| After a report is saved, the next may name the one that it named. It may also name the report itself, unless that number has had other holdings or is from an earlier build. It may name no other. Saving a report never makes a used number stand for other holdings. | That a handset which keeps its rule therefore never needs its full list again. That a move or a change of language leaves both nameable, and that an earlier build's report isn't. |
-| A piece changes none of the people, catalogs, acknowledged holdings or sales, which are all that a supervisor's page is made from. | |
-| No route replaces an agent's token and leaves a report of theirs that can be named, makes another late, or makes a plan sellable. What they last acknowledged, and when, stays for their supervisor until they report or are dismissed. | |
-| An agent who repeats a day's total adds nothing, since a district's count rises only as the total of an agent who reports there does. An agent's totals for the week are never lowered or forgotten while they're enrolled. | Which of a report's sales are counted, and which days make up the week. That a malformed figure changes nobody's reply. |
+Two rules aren't proved, but are checked on each change. A catalog stays within its quotas, and no two
+parts that a district's plan has ever had share a version, which is the first 48 bits of a hash.
 
-A sale can still count twice in two ways. Someone who's dismissed and enrolled again is a new agent,
-whose repeated totals count again. And if the server's clock is set back into days that have left the
-week, an agent who has moved could have those days' sales counted again.
+The tests compare the server with two plain models, and race reports against each other, crashes and
+disk faults. They also run the largest catalog, and the tour above, through the built program.
 
-**Checked at run time,** on each change: the quotas, and that no two parts that a district's plan
-has ever had share a version, which is the first 48 bits of a hash. A clash is still assumed not to
-happen between two districts, or with a part that was saved before whole hashes were kept.
-
-The tests also compare the server with a plain model of two districts, in which agents move, change
-language, get new tokens and ask for warnings. Another model checks short reports and pieces against
-a twin agent's full reports, and a handset keeps its rule over a signal that loses, repeats and
-delays. They race reports against each other, crashes and disk faults. test/largest.py runs the
-largest catalog and reports through the built program, and test/headers.py measures its longest
-headers.
+### Where the proofs stop
+- They don't cover the handset. It's only tested that one which keeps its duties never starts selling
+  a plan that no report made sellable, never loses a warning while its price is wrong, and never has
+  to send its full list again.
+- After a move or a change of language, a plan that was already being sold may be neither sellable
+  nor withdrawn, so its handset sells it until the new parts fit. That includes any plan whose three
+  parts were in the agent's last report before the service kept track, even if it was never sellable.
+- Data that an earlier build saved isn't checked again, and how its reports are read is only tested.
+  A plan that came back on offer before the service counted its changes is treated as never withdrawn.
+- A version is assumed not to clash between two districts, or with a part that was saved before whole
+  hashes were kept. An agent who moved with such a price would be shown as up to date, and not sent
+  the right one.
+- A sale can count twice in two ways. Someone who's dismissed and enrolled again is a new agent, whose
+  repeated totals count again, which replacing their token would avoid. And if the server's clock is
+  set back into days that have left the week, an agent who has moved could have those counted again.
