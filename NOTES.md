@@ -65,6 +65,7 @@
   withdrawal goes by the catalog as it was saved, and not by whether its reply arrived.
 - A move doesn't restart the wait of a handset that holds a part which the new district also had and
   has replaced.
+- New terms at the same price get no warning, even if they're critical. Only the supervisor is told.
 - A handset that never leaves 59 bytes unused may go on showing a warning of a price that's been put
   back.
 
@@ -76,12 +77,16 @@
 - Days are India's. Sales are ignored, without refusing the report, if their day isn't one of the
   last seven, or the report doesn't make their plan sellable. So are those from before the day that
   their agent moved to this district, and unreported ones from that day count here.
+- Sales that are first reported after their plan's withdrawal don't help to rank that withdrawal.
 - A lower total never replaces a higher one, so one that was too high can't be taken back. A new
   token keeps an agent's sales, so a new handset's total counts only once it passes the old one's.
 
 ### Running the service
-- Waits and sales go by the server's clock, so a wrong clock can change the order of a batch.
-- After a restore from an older copy, parts that were published since count as never published.
+- Waits and sales go by the server's clock, so a wrong clock can change the order of a batch. A sale
+  that's reported while it's a week or more ahead erases the district's week, which repeated totals
+  don't restore.
+- After a restore from an older copy, parts that were published since count as never published. So
+  a handset that holds one may get no withdrawal when its plan is withdrawn and comes back.
 - A handset may stay away for any time. Every version is kept for good, so new terms with 50
   translations take about 5 KB of memory that's never freed.
 - An agent whose last report was short has two lists of holdings saved, or three after a piece, where
